@@ -1,0 +1,68 @@
+// Pitches, and their names.
+
+pub const highest = 119
+
+// Semitones above C0, up to B9. Middle C is C4, which is 48.
+pub type Pitch = u8 where it <= highest
+
+pub type Spelling = sharps | flats
+
+const sharp_names: List<Text> = ["C", "C#", "D", "D#", "E", "F", "F#", "G", "G#", "A", "A#", "B"]
+const flat_names: List<Text> = ["C", "Db", "D", "Eb", "E", "F", "Gb", "G", "Ab", "A", "Bb", "B"]
+
+pub fn name(pitch: Pitch, spelling: Spelling) -> Text {
+  match spelling {
+    :sharps => "{sharp_names[pitch % 12]}{pitch / 12}"
+    :flats => "{flat_names[pitch % 12]}{pitch / 12}"
+  }
+}
+
+// Reads a letter, then perhaps # or b, then perhaps an octave. With no octave, a capital is in
+// octave 4 and a small letter in octave 5, as in ABC notation.
+pub fn parse(word: [u8]) -> Pitch? {
+  letter = try word.first()
+  natural = try semitones_above_c(letter.lower_ascii())
+  (accidental, rest) = match word[1..] {
+    ['#', ..] => (1, word[2..])
+    ['b', ..] => (-1, word[2..])
+    else => (0, word[1..])
+  }
+
+  octave = match rest {
+    [] => if letter is 'A'..='G' { 4 } else { 5 }
+    [digit] => Int(try digit.to_digit(10))
+    else => return none
+  }
+
+  Pitch.of(12 * octave + natural + accidental)
+}
+
+table semitones_above_c(letter: u8) -> Int? {
+  'c'  => 0
+  'd'  => 2
+  'e'  => 4
+  'f'  => 5
+  'g'  => 7
+  'a'  => 9
+  'b'  => 11
+  else => none
+}
+
+// The index keeps no keys, so a tune is spelled by the key signature that fits most of its notes.
+// Of those that fit equally well, the simplest wins.
+pub fn spelling_for(notes: [Pitch]) -> Spelling {
+  var best = 0, best_count = 0
+  for sharps in [0, 1, -1, 2, -2, 3, -3, 4, -4, 5, -5] {
+    count = notes.count(note => is_in_signature(note, sharps))
+    if count > best_count { (best, best_count) = (sharps, count) }
+  }
+
+  if best < 0 { :flats } else { :sharps }
+}
+
+// A signature's notes are seven neighbors on the circle of fifths. With no sharps they start at F,
+// and each sharp moves them on by one. Flats count as negative sharps.
+fn is_in_signature(note: Pitch, sharps: Int) -> Bool {
+  fifths_above_f = 7 * Int(note) + 1
+  (fifths_above_f - sharps).floor_mod(12) < 7
+}
