@@ -1,0 +1,137 @@
+// An FM-index of many short strings. It finds where a phrase occurs, and gives any string back,
+// without keeping the strings themselves.
+//
+// Each *row* stands for one suffix, in sorted order. The column has the symbol that comes before
+// each row's suffix, and ranks in it lead from a suffix to the one that's a symbol longer.
+// Separators sort first and in the text's order, so row n is the end of string n.
+import parallel
+import ./bits { Bits }
+import ./column { Column }
+import ./damage { Damage }
+import ./suffixes { separator }
+
+// The rows of offsets 0, 32, 64 and so on in each string are sampled. A wider spacing would make
+// the index smaller, and each hit slower to locate.
+const sample_spacing = 32
+
+pub data Place { string: u32, offset: u16 }
+
+// The rows whose suffixes begin with one phrase.
+pub data Rows { from: Int, to: Int }
+
+pub fn Rows.size(self) -> Int { @to - @from }
+
+pub type Index {
+  pub readonly sizes: List<u16>,  // Each string's size, with its separator.
+  column: Column,
+  sampled_rows: List<u32>,          // In the text's order.
+  // The rest are worked out from those.
+  pub readonly alphabet: List<u8>,  // The symbols that occur, other than the separator.
+  first_rows: [Int; 256],           // The first row that begins with each symbol.
+  is_sampled: Bits,
+  sampled_places: List<Place>,  // In the rows' order.
+}
+
+// Each string in the text ends with a separator.
+pub fn Index.of(text: [u8]) -> Index {
+  sizes = text.split_inclusive(separator).map(string => u16(string.size))
+  starts = suffixes.sort(text)
+  symbols = parallel.map(starts, start => if start == 0 { separator } else { text[start - 1] })
+  assemble(sizes, Column.of(symbols), find_sampled_rows(sizes, starts))
+}
+
+fn find_sampled_rows(sizes: [u16], starts: [u32]) -> List<u32> {
+  var positions = List<u32>(), string_start = 0
+  for size in sizes {
+    for offset in 0..Int(size) by sample_spacing { positions.push(u32(string_start + offset)) }
+    string_start += size
+  }
+
+  is_wanted = Bits.at_positions(starts.size, positions)
+  var rows = List.filled(positions.size, u32(0))
+  for row, start in starts {
+    if is_wanted.is_set(start) { rows[is_wanted.ones_before(start)] = u32(row) }
+  }
+
+  rows
+}
+
+fn assemble(take sizes: List<u16>, take column: Column, take sampled_rows: List<u32>) -> Index {
+  var first_rows = [0; 256], alphabet = List<u8>(), rows = 0
+  for symbol in 0..256 {
+    count = column.rank(u8(symbol), column.size)
+    if count > 0 and symbol != separator { alphabet.push(u8(symbol)) }
+    first_rows[symbol] = rows
+    rows += count
+  }
+
+  is_sampled = Bits.at_positions(column.size, sampled_rows)
+  var sampled_places = List.filled(sampled_rows.size, Place { string: 0, offset: 0 }), sample = 0
+  for string, size in sizes {
+    for offset in 0..Int(size) by sample_spacing {
+      place = Place { string: u32(string), offset: u16(offset) }
+      sampled_places[is_sampled.ones_before(sampled_rows[sample])] = place
+      sample += 1
+    }
+  }
+
+  Index { sizes, column, sampled_rows, alphabet, first_rows, is_sampled, sampled_places }
+}
+
+// The rows of the empty phrase.
+pub fn Index.all_rows(self) -> Rows { Rows { from: 0, to: @column.size } }
+
+// One step of backward search: from a phrase's rows to those of the symbol and then the phrase.
+pub fn Index.prepend(self, symbol: u8, rows: Rows) -> Rows {
+  require symbol != separator
+
+  Rows {
+    from: @first_rows[symbol] + @column.rank(symbol, rows.from),
+    to: @first_rows[symbol] + @column.rank(symbol, rows.to),
+  }
+}
+
+// Returns the symbol before a row's suffix, and the row that begins with it. If that's a separator,
+// the suffix was a whole string, and the row means nothing.
+pub inline fn Index.step_back(self, row: Int) -> (u8, Int) {
+  (symbol, rank) = @column.symbol_and_rank(row)
+  (symbol, @first_rows[symbol] + rank)
+}
+
+inline fn Index.sample_at(self, row: Int) -> Place? {
+  if @is_sampled.is_set(row) { @sampled_places[@is_sampled.ones_before(row)] } else { none }
+}
+
+// Returns where a row's suffix starts, by stepping back to a sample.
+pub fn Index.locate(self, row: Int) -> Place {
+  var at = row
+  for steps in 0..sample_spacing {
+    if @sample_at(at) is some(sample) {
+      offset = Int(sample.offset) + steps
+      if offset >= @sizes[sample.string] { break }
+      return Place { string: sample.string, offset: u16(offset) }
+    }
+
+    at = @step_back(at).1
+  }
+
+  fail Damage.inconsistent
+}
+
+// Returns a string without its separator, by stepping back from its end. It checks the string's
+// samples as it passes them.
+pub fn Index.extract(self, string: Size) -> List<u8> {
+  require string < @sizes.size
+
+  var symbols = List.filled(Int(@sizes[string]) - 1, separator), row: Int = string
+  for offset in reverse 0..Int(@sizes[string]) {
+    place = Place { string: u32(string), offset: u16(offset) }
+    if offset % sample_spacing == 0 and @sample_at(row) != place { fail Damage.inconsistent }
+    (symbol, longer) = @step_back(row)
+    if (symbol == separator) != (offset == 0) { fail Damage.inconsistent }
+    if offset > 0 { symbols[offset - 1] = symbol }
+    row = longer
+  }
+
+  symbols
+}
