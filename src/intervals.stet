@@ -1,0 +1,45 @@
+// Turns a melody into the symbols of its intervals, and back.
+import ./pitch { Pitch }
+import ./suffixes { separator }
+
+// The symbol of a repeated note.
+const unison = 128
+
+pub inline fn semitones(symbol: u8) -> Int { Int(symbol) - unison }
+
+// Whether the symbols are the steps between these notes.
+spec fn are_steps_of(symbols: [u8], notes: [Pitch]) -> Bool {
+  notes.size == symbols.size + 1
+    and every at in 0..symbols.size { notes[at] + semitones(symbols[at]) == notes[at + 1] }
+}
+
+pub fn of(notes: [Pitch]) -> List<u8> {
+  require not notes.is_empty()
+
+  claim never panics
+  claim are_steps_of(result, notes)
+
+  // No leap, however wide, can be taken for the end of a tune.
+  claim every symbol in result { symbol != separator }
+
+  List.filled_by(notes.size - 1, at => u8(unison + Int(notes[at + 1]) - Int(notes[at])))
+}
+
+// Returns none if the intervals lead out of the range of pitches.
+pub fn melody(opening: Pitch, symbols: [u8]) -> List<Pitch>? {
+  // If there's a melody with this opening and these intervals, it's the one that's returned.
+  claim every original: [Pitch] {
+    if are_steps_of(symbols, original) and original[0] == opening { result == original }
+  }
+
+  var notes: List<Pitch> = [opening]
+  for at, symbol in symbols {
+    invariant every original: [Pitch] {
+      if are_steps_of(symbols, original) and original[0] == opening { notes == original[..at + 1] }
+    }
+
+    notes.push(try Pitch.of(Int(notes[at]) + semitones(symbol)))
+  }
+
+  notes
+}

@@ -1,0 +1,21 @@
+import ./composer
+import ./tune { max_notes }
+
+fn expect_recovered(tunes: [Tune]) {
+  book = Tunebook.of(tunes)
+  expect List.filled_by(book.size(), number => book.tune(number)) == tunes
+}
+
+test "any tunes come back note for note" (tunes: List<Tune>) { expect_recovered(tunes) }
+
+test "composed tunes come back, from more than one block of the index" {
+  expect_recovered(composer.collection(1, 70))
+}
+
+test "so do the shortest tune, the longest, and the widest leaps" {
+  expect_recovered([
+    Tune { title: "One Note", metre: :jig, notes: [60] },
+    Tune { title: "Drone", metre: :reel, notes: List.filled(max_notes, Pitch(50)) },
+    Tune { title: "Leaps", metre: :polka, notes: [0, pitch.highest, 0] },
+  ])
+}
