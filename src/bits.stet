@@ -1,4 +1,5 @@
 // A row of bits that can count, in constant time, the ones before any position.
+import cursor { Cursor }
 
 // The lowest bit of a word comes first. Both lists go one past the last whole word, so `size` is
 // a position like any other. The counts take half as much room as the bits, and are never saved.
@@ -46,4 +47,16 @@ inline fn ones_below(word: u64, bit: Int) -> Int {
   require 0 <= bit < 64
 
   (word & ((u64(1) << bit) - 1)).count_ones()
+}
+
+// Writes the bits, padded to a whole byte. The reader has to know the size.
+pub fn Bits.write(self, edit out: List<u8>) {
+  end = out.size + @size.ceil_div(8)
+  for word in @words { out.put_le64(word) }
+  out.truncate(end)
+}
+
+pub fn Bits.read(edit input: Cursor, size: Size) -> Bits {
+  bytes = input.bytes(size.ceil_div(8))
+  with_counts(size, List.filled_by(size / 64 + 1, at => bytes[8 * at..].load_le64_padded()))
 }

@@ -2,6 +2,7 @@
 //
 // Neighbors in that column come before the same phrase, so each stretch of it favors a few symbols.
 // It's cut into blocks with a Huffman code each, which makes it both smaller and quicker to read.
+import cursor { Cursor }
 import parallel
 import ./wavelet { Tree }
 
@@ -45,4 +46,18 @@ pub inline fn Column.symbol_and_rank(self, position: Int) -> (u8, Int) {
   block = position / block_size
   (symbol, rank) = @blocks[block].symbol_and_rank(position % block_size)
   (symbol, Int(@counts_before[block][symbol]) + rank)
+}
+
+// Writes each block's tree. The reader has to know the size.
+pub fn Column.write(self, edit out: List<u8>) {
+  for block in @blocks { block.write(edit out) }
+}
+
+pub fn Column.read(edit input: Cursor, size: Size) -> Column {
+  var blocks = List<Tree>()
+  for start in 0..size by block_size {
+    blocks.push(Tree.read(edit input, min(block_size, size - start)))
+  }
+
+  with_counts(size, blocks)
 }

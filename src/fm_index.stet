@@ -4,7 +4,10 @@
 // Each *row* stands for one suffix, in sorted order. The column has the symbol that comes before
 // each row's suffix, and ranks in it lead from a suffix to the one that's a symbol longer.
 // Separators sort first and in the text's order, so row n is the end of string n.
+import cursor { Cursor }
+import leb128
 import parallel
+import cursor/low_bits
 import ./bits { Bits }
 import ./column { Column }
 import ./damage { Damage }
@@ -134,4 +137,43 @@ pub fn Index.extract(self, string: Size) -> List<u8> {
   }
 
   symbols
+}
+
+// Writes each string's size as a varint, the sampled rows in as many bits as the row count needs,
+// and the column. The reader has to know how many strings there are.
+pub fn Index.write(self, edit out: List<u8>) {
+  for size in @sizes { leb128.put(edit out, size) }
+
+  var packed = low_bits.Writer.new()
+  for row in @sampled_rows { packed.put(row, u64(@column.size).bit_width()) }
+  out.append(packed.finish())
+
+  @column.write(edit out)
+}
+
+// Checks what keeps every later step in range. A walk can still go astray in a forged index, so
+// `locate` and `extract` check where theirs end.
+pub fn Index.read(edit input: Cursor, strings: Size, max_string_size: u16) -> Index {
+  require strings * max_string_size <= u32.max_value()
+
+  var sizes = List<u16>(), rows = 0, samples = 0
+  for _ in 0..strings {
+    size = input.varint_size()
+    if size < 1 or size > max_string_size { fail Damage.inconsistent }
+    sizes.push(u16(size))
+    rows += size
+    samples += size.ceil_div(sample_spacing)
+  }
+
+  width = u64(rows).bit_width()
+  var packed = low_bits.reader(input.bytes((samples * width).ceil_div(8)))
+  sampled_rows = List.filled_by(samples, _ => u32(packed.unsigned(width)))
+  if sampled_rows.any(row => row >= rows) { fail Damage.inconsistent }
+
+  column = Column.read(edit input, rows)
+  if column.rank(separator, rows) != strings { fail Damage.inconsistent }
+
+  index = assemble(sizes, column, sampled_rows)
+  if index.is_sampled.ones() != samples { fail Damage.inconsistent }  // A row was sampled twice.
+  index
 }

@@ -2,8 +2,16 @@ import random
 
 type Letter = u8 where 1 <= it <= 3
 
+// The index goes through its saved form, so every test here covers that too.
 fn index_of(strings: [List<u8>]) -> Index {
-  Index.of(strings.flat_map(string => string + [separator]))
+  var saved = List<u8>()
+  Index.of(strings.flat_map(string => string + [separator])).write(edit saved)
+  read_from(saved, strings.size)
+}
+
+fn read_from(saved: [u8], strings: Size) -> Index {
+  var input = cursor.new(saved)
+  Index.read(edit input, strings, 1000)
 }
 
 fn Index.places_of(self, phrase: [u8]) -> List<(Int, Int)> {
@@ -47,4 +55,26 @@ test "every row is located, in strings that end on each side of a sample" (seed:
   var rng = random.new(seed)
   sizes = [0, 30, 31, 32, 33, 63, 64, 100]
   expect_agreement(sizes.map(size => List.filled_by(size, _ => u8(rng.between(1, 2)))), [])
+}
+
+// The strings "a" and "a" have four rows, and their column is a, a and two separators. The bytes
+// are the two sizes, the two sampled rows in three bits each, and the tree.
+fn two_strings(sizes: [u8; 2] = [2, 2], rows: [u8; 2] = [2, 3], sides: u8 = 0b1100) -> List<u8> {
+  [sizes[0], sizes[1], rows[0] | (rows[1] << 3), 1, sides, 0, 'a', 0, separator]
+}
+
+test "an index whose parts don't fit together is refused" {
+  expect read_from(two_strings(), 2).extract(1) == "a".bytes
+  expect read_from(two_strings(sizes: [0, 4]), 2) fails Damage.inconsistent
+  expect read_from(two_strings(rows: [2, 4]), 2) fails Damage.inconsistent
+  expect read_from(two_strings(rows: [2, 2]), 2) fails Damage.inconsistent
+  expect read_from(two_strings(sides: 0b1000), 2) fails Damage.inconsistent
+}
+
+test "a walk that goes astray is refused" {
+  expect read_from(two_strings(rows: [3, 2]), 2).extract(0) fails Damage.inconsistent
+  expect read_from(two_strings(sizes: [1, 3]), 2).locate(0) fails Damage.inconsistent
+
+  // Row 3 steps back to itself, and is never sampled.
+  expect read_from(two_strings(rows: [0, 1], sides: 0b0011), 2).locate(3) fails Damage.inconsistent
 }

@@ -2,10 +2,13 @@
 // as that code would, and finds a symbol, or counts one, with a rank for each bit of its code.
 //
 // Each branch has a bit for every symbol that reaches it, which says which child that goes on to.
+import cursor { Cursor }
 import ./bits { Bits }
+import ./damage { Damage }
 
-// A Huffman code for a block of this size is never longer than 22 bits.
-pub const max_size = 1 << 16
+// A Huffman code for a block of this size is never longer than this.
+const max_size = 1 << 16
+const max_code_bits = 22
 
 const symbol_count = 256
 
@@ -127,4 +130,45 @@ pub inline fn Tree.symbol_and_rank(self, position: Int) -> (u8, Int) {
 inline fn Branch.position_in_child(self, is_right: Bool, position: Int) -> Int {
   ones = @sides.ones_before(position)
   [position - ones, ones][Int(is_right)]
+}
+
+const leaf_tag = 0
+const branch_tag = 1
+
+// A leaf is its tag and its symbol. A branch is its tag, its bits, and then its two children, whose
+// sizes are its counts of zeros and ones. No count is saved, so none can disagree with the bits.
+pub fn Tree.write(self, edit out: List<u8>) { @write_from(@root, edit out) }
+
+fn Tree.write_from(self, link: Link, edit out: List<u8>) {
+  if link < symbol_count { return out.extend([leaf_tag, u8(link)]) }
+  branch = @branches[link - symbol_count]
+  out.push(branch_tag)
+  branch.sides.write(edit out)
+  for child in branch.children { @write_from(child, edit out) }
+}
+
+pub fn Tree.read(edit input: Cursor, size: Size) -> Tree {
+  require 1 <= size <= max_size
+
+  var tree = Tree {}
+  tree.root = tree.read_node(edit input, size, 0, 0)
+  tree
+}
+
+fn Tree.read_node(edit self, edit input: Cursor, size: Size, path: u32, depth: Int) -> Link {
+  if size == 0 or depth > max_code_bits { fail Damage.inconsistent }
+  match input.u8() {
+    wavelet.leaf_tag => {
+      symbol = input.u8()
+      if @count(symbol) > 0 { fail Damage.inconsistent }
+      @add_leaf(symbol, path, size)
+    }
+    wavelet.branch_tag => {
+      sides = Bits.read(edit input, size)
+      left = @read_node(edit input, size - sides.ones(), path, depth + 1)
+      right = @read_node(edit input, sides.ones(), path | (1 << depth), depth + 1)
+      @add_branch(Branch { sides, children: [left, right] })
+    }
+    else => fail Damage.inconsistent
+  }
 }
