@@ -7,8 +7,9 @@
 // never makes fewer wrong, so a branch can stop as soon as it's over the allowance. Each branch
 // spells a different phrase, so nothing is found twice.
 import parallel
+import ./damage { Damage }
 import ./fit { Fit }
-import ./fm_index { Index, Rows }
+import ./fm_index { Index, Place, Rows }
 import ./intervals
 import ./pitch { Pitch }
 import ./suffixes { separator }
@@ -36,11 +37,17 @@ pub fn find(book: Tunebook, fragment: [Pitch], allowance: Size) -> List<Match> {
 
   var matches = parallel.map(search.hits, hit => {
     place = book.index.locate(hit.row)
+    if not lies_within(book, place, fragment.size) { fail Damage.inconsistent }
     Match { tune: place.string, start: place.offset, wrong: hit.wrong, distance: hit.distance }
   })
 
   matches.sort_by_int(each => (Int(each.tune) << 16) + each.start)
   matches
+}
+
+// Only a forged index can place a match where its tune has no room for it.
+fn lies_within(book: Tunebook, place: Place, notes: Size) -> Bool {
+  Int(place.offset) + notes <= book.index.sizes[place.string]
 }
 
 // A gap is the difference of two intervals, one in the tune and one in the fragment.

@@ -1,5 +1,5 @@
 import ./composer
-import ./tune { max_notes }
+import ./pitch { Pitch }
 
 fn expect_recovered(tunes: [Tune]) {
   book = Tunebook.of(tunes)
