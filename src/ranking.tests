@@ -1,0 +1,40 @@
+fn in_tune(tune: u32, wrong: u16, distance: u32) -> Match {
+  Match { tune, start: 0, wrong, distance }
+}
+
+fn order_of(matches: [Match]) -> List<u32> { rank(matches).map(each => each.best.tune) }
+
+test "fewer wrong notes come first, and then nearer ones" {
+  expect order_of([in_tune(0, 2, 2), in_tune(1, 1, 7), in_tune(2, 1, 1), in_tune(3, 0, 0)])
+    == [3, 2, 1, 0]
+}
+
+test "many poor matches don't outrank one good one" {
+  expect order_of([in_tune(0, 1, 1), in_tune(0, 1, 1), in_tune(1, 1, 5), in_tune(1, 0, 0)])
+    == [1, 0]
+}
+
+test "a tie goes to the tune that has the phrase more often, and then to the earlier" {
+  expect order_of([
+    in_tune(0, 0, 0),
+    in_tune(1, 0, 0),
+    in_tune(1, 1, 1),
+    in_tune(2, 0, 0),
+    in_tune(2, 0, 0),
+  ]) == [2, 0, 1]
+}
+
+test "each tune is ranked once, by its closest match, and keeps all of its matches" (
+  drawn: List<Match>,
+) {
+  matches =
+    drawn.map(found => Match { ..found, tune: found.tune % 4 }).sorted_by(found => found.tune)
+  candidates = rank(matches)
+  expect candidates.size == Set.of(matches.map(found => found.tune)).size
+  for each in candidates {
+    expect each.matches == matches.filter(found => found.tune == each.best.tune)
+    expect each.matches.all(found => {
+      (each.best.wrong, each.best.distance) <= (found.wrong, found.distance)
+    })
+  }
+}
