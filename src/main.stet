@@ -6,27 +6,41 @@ import system
 import ./composer
 import ./damage { Damage }
 import ./index_file
+import ./pitch { Pitch }
 import ./report
-import ./tune { Tune, max_tunes }
+import ./search
+import ./tune { Tune, max_notes, max_tunes }
 import ./tunebook { Tunebook }
 
 // Finds half-remembered fragments among thousands of generated folk tunes.
 type Command =
-  | build(index: cli.File, Build)       // compose the tunes, and save their index
-  | show(index: cli.File, tune: Count)  // print a whole tune, by its number
+  | build(index: cli.File, Build)              // compose the tunes, and save their index
+  | find(index: cli.File, notes: Words, Find)  // look for a fragment, such as D4 F#4 Bb4
+  | show(index: cli.File, tune: Count)         // print a whole tune, by its number
 
 data Build {
   tunes: Count = 20_000,  // how many to compose
   seed: u64 = 1,          // the same seed gives the same tunes
 }
 
+data Find {
+  wrong: Allowance = 1,  // how many notes may be wrong
+  top: Count = 5,        // how many tunes to show
+  list: Bool,            // list every match instead: its tune, first note and count of wrong notes
+}
+
+type Words = List<Text> where it.size > 0
+type Allowance = Int where 0 <= it <= max_notes
 type Count = Int where 1 <= it <= max_tunes
 
 Command is cli.Cli
 Build is cli.Cli
+Find is cli.Cli
 
 // A request that can't be met, with the message for the user.
 data Mistake { message: Text }
+
+data NoMatch { allowance: Allowance }
 
 fn build(path: Path, options: Build) {
   // A file is only saved once it has given every tune back.
@@ -50,6 +64,30 @@ fn gives_back(file: [u8], tunes: [Tune]) -> Bool {
 
 fn load(path: Path) -> Tunebook { index_file.decode(io.read(path)) }
 
+fn find(book: Tunebook, fragment: [Pitch], options: Find) {
+  matches = search.find(book, fragment, options.wrong)
+  if matches.is_empty() { fail NoMatch { allowance: options.wrong } }
+  io.write_stdout(
+    if options.list {
+      report.listing(matches)
+    } else {
+      report.likeliest(book, fragment, matches, options.top)
+    }
+  )
+}
+
+// The notes may be separate arguments, or share one.
+fn parse_fragment(arguments: [Text]) -> List<Pitch> {
+  fragment = arguments.join(" ").words().map(word => {
+    pitch.parse(word) else fail Mistake {
+      message: "\"{word}\" isn't a note: write them as D4, F#4 or Bb3, from C0 to B9",
+    }
+  })
+
+  if fragment.is_empty() { fail Mistake { message: "there are no notes to look for" } }
+  fragment
+}
+
 fn show(book: Tunebook, number: Count) {
   if number > book.size() {
     fail Mistake { message: "there's no tune {number}: the last is {book.size()}" }
@@ -61,6 +99,7 @@ fn show(book: Tunebook, number: Count) {
 fn run(command: Command) {
   match command {
     :build(index, options) => build(index.path(), options)
+    :find(index, words, options) => find(load(index.path()), parse_fragment(words), options)
     :show(index, number) => show(load(index.path()), number)
   }
 }
@@ -69,6 +108,7 @@ fn main() -> u8 {
   command = cli.read<Command>("folktune") catch e { return cli.report(e) }
   run(command) catch e {
     return match e {
+      NoMatch(miss) => complain(1, "no tune matches with --wrong {miss.allowance}")
       Mistake(mistake) => complain(2, mistake.message)
       io.Error(error) => if error.reason is :closed { 141 } else { complain(2, "{error}") }
       Damage(damage) => complain(3, damage.message)

@@ -38,6 +38,62 @@ test "show prints a whole tune" with scenarios {
   })
 }
 
+test "find ranks the tunes, and underlines each match in its bars" with scenarios {
+  with_book(() => {
+    expect run_command("find book D E F# A B").stdout.lines() == [
+      "3 matches in 3 tunes.",
+      "",
+      "1. The Hare (tune 1, jig in 6/8)",
+      "   From bar 1, in your key.",
+      "     1 | D4  E4  F#4 A4  B4  A4  | D5  B4  A4  F#4 E4  D4  |",
+      "         ~~  ~~  ~~~ ~~  ~~",
+      "",
+      "2. The Wren (tune 2, polka in 2/4)",
+      "   From bar 1, 3 semitones higher than you had it.",
+      "     1 | F4  G4  A4  C5  | D5  C5  A4  F4  | G4  A4  Bb4 G4  |",
+      "         ~~  ~~  ~~  ~~    ~~",
+      "",
+      "3. The Lark (tune 3, polka in 2/4)",
+      "   From bar 1, 5 semitones higher than you had it. Your note 3 is 1 semitone flat.",
+      "     1 | G4  A4  C5  D5  | E5  D5  B4  G4  |",
+      "         ~~  ~~  ^^  ~~    ~~",
+    ]
+  })
+}
+
+test "find takes an allowance, a number of tunes to show, or a list" with scenarios {
+  with_book(() => {
+    expect run_command("find book 'D E F# A B' --list").stdout == "1 1 0\n2 1 0\n3 1 1\n"
+    expect run_command("find book F G A c --list --wrong 0").stdout == "1 1 0\n2 1 0\n2 13 0\n"
+
+    shown = run_command("find book d e f# a b --top 1").stdout
+    expect shown.starts_with("3 matches in 3 tunes, showing the likeliest 1.\n")
+    expect shown.contains("12 semitones lower") and not shown.contains("Wren")
+  })
+}
+
+test "a tune's closest matches come first, and those in the same bars are shown once" {
+  melody = notes("C C C C  D E G A  C C C C" + "  D E F# A  C C C C".repeat(2))
+  book = Tunebook.of([Tune { title: "Round", metre: :polka, notes: melody }])
+  fragment = notes("D E F# A")
+  matches = search.find(book, fragment, 1).filter(found => found.start % 4 == 0)
+  expect report.likeliest(book, fragment, matches, 1).lines().filter(line => line.contains("From"))
+    == [
+      "   From bar 4 (again from 6), in your key.",
+      "   From bar 2, in your key. Your note 3 is 1 semitone flat.",
+    ]
+}
+
+test "find says when nothing matches, or the notes can't be read" with scenarios {
+  with_book(() => {
+    expect run_command("find book C0 C9 C0 C9") == refusal(1, "no tune matches with --wrong 1")
+    expect run_command("find book D H")
+      == refusal(2, "\"H\" isn't a note: write them as D4, F#4 or Bb3, from C0 to B9")
+    expect run_command("find book ' '") == refusal(2, "there are no notes to look for")
+    expect run_command("find book D --wrong -1").exit_code == 2
+  })
+}
+
 test "build saves the tunes that its seed composes" with scenarios {
   with_book(() => {
     expect run_command("build new --tunes 3 --seed 9").stdout.starts_with("Indexed 3 tunes (")
@@ -57,7 +113,7 @@ test "build's check notices other tunes, and a bad file" {
 }
 
 test "a damaged index is refused" with scenarios {
-  command = "show book 1"
+  command = each("show book 1", "find book D E")
   with_book(() => {
     var file = read_file_bytes("book") else panic("it was just written")
     file[file.size / 2] ^= 1

@@ -1,7 +1,12 @@
 // Words what the commands print.
 import printf
+import ./excerpts { Excerpt }
+import ./pitch { Pitch }
+import ./ranking
+import ./search { Match }
 import ./sheet
-import ./tune { Tune }
+import ./tune { Metre, Tune }
+import ./tunebook { Tunebook }
 
 pub fn built(tunes: [Tune], file_size: Size) -> Text {
   notes = tunes.sum(tune => tune.notes.size)
@@ -12,6 +17,64 @@ pub fn built(tunes: [Tune], file_size: Size) -> Text {
 
 pub fn whole_tune(number: Size, tune: Tune) -> Text {
   "{heading(number, tune)}\n{sheet.whole(tune)}"
+}
+
+// Counts the matches, and then shows each match in the `top` likeliest tunes.
+pub fn likeliest(book: Tunebook, fragment: [Pitch], matches: [Match], top: Size) -> Text {
+  candidates = ranking.rank(matches)
+  var text = "{counted(matches.size, "match", "matches")} in "
+    + counted(candidates.size, "tune", "tunes")
+    + if candidates.size > top { ", showing the likeliest {top.with_commas()}.\n" } else { ".\n" }
+
+  for place, candidate in candidates.first_items(top) {
+    tune = book.tune(candidate.best.tune)
+    text.add("\n{place + 1}. {heading(candidate.best.tune, tune)}\n")
+    closest_first = candidate.matches.sorted_by(found => ranking.closeness(found))
+    starts = closest_first.map(found => Size(found.start))
+    for excerpt in excerpts.gather(tune, fragment, starts) {
+      text.add("   {caption(tune.metre, excerpt)}\n{sheet.around(tune, excerpt.passage)}")
+    }
+  }
+
+  text
+}
+
+// One line for each match: the tune's number, the note that it starts at, and how many are wrong.
+pub fn listing(matches: [Match]) -> Text {
+  var text = ""
+  for found in matches {
+    text.add("{found.tune + 1} {found.start + 1} {found.wrong}\n")
+  }
+
+  text
+}
+
+fn caption(metre: Metre, excerpt: Excerpt) -> Text {
+  var text = "From bar {sheet.bar_number(metre, excerpt.passage.start)}"
+  if not excerpt.repeats.is_empty() {
+    bars = excerpt.repeats.map(start => "{sheet.bar_number(metre, start)}")
+    text.add(" (again from {bars.join(", ")})")
+  }
+
+  text.add(
+    if excerpt.shift == 0 {
+      ", in your key."
+    } else {
+      ", {offset(excerpt.shift, "higher", "lower")} than you had it."
+    }
+  )
+
+  for at, error in excerpt.errors {
+    if error != 0 {
+      text.add(" Your note {at + 1} is {offset(error, "sharp", "flat")}.")
+    }
+  }
+
+  text
+}
+
+fn offset(semitones: Int, up: Str, down: Str) -> Text {
+  "{counted(semitones.abs(), "semitone", "semitones")} {if semitones > 0 { up } else { down }}"
 }
 
 fn heading(number: Size, tune: Tune) -> Text {
