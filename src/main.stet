@@ -2,9 +2,11 @@
 import cli
 import io
 import parallel
+import random
 import system
 import ./composer
 import ./damage { Damage }
+import ./humming
 import ./index_file
 import ./pitch { Pitch }
 import ./report
@@ -16,7 +18,9 @@ import ./tunebook { Tunebook }
 type Command =
   | build(index: cli.File, Build)              // compose the tunes, and save their index
   | find(index: cli.File, notes: Words, Find)  // look for a fragment, such as D4 F#4 Bb4
+  | hum(index: cli.File, Hum)                  // make up a half-remembered fragment to look for
   | show(index: cli.File, tune: Count)         // print a whole tune, by its number
+  | export(index: cli.File)                    // print every tune, one to a line
 
 data Build {
   tunes: Count = 20_000,  // how many to compose
@@ -29,6 +33,10 @@ data Find {
   list: Bool,            // list every match instead: its tune, first note and count of wrong notes
 }
 
+data Hum {
+  seed: u64?,  // the same seed gives the same fragment
+}
+
 type Words = List<Text> where it.size > 0
 type Allowance = Int where 0 <= it <= max_notes
 type Count = Int where 1 <= it <= max_tunes
@@ -36,6 +44,7 @@ type Count = Int where 1 <= it <= max_tunes
 Command is cli.Cli
 Build is cli.Cli
 Find is cli.Cli
+Hum is cli.Cli
 
 // A request that can't be met, with the message for the user.
 data Mistake { message: Text }
@@ -88,6 +97,17 @@ fn parse_fragment(arguments: [Text]) -> List<Pitch> {
   fragment
 }
 
+// Only the notes go to standard output, so that they can be passed straight to `find`.
+fn hum(book: Tunebook, options: Hum) {
+  if book.size() == 0 { fail Mistake { message: "the index has no tunes" } }
+  var rng = random.new(options.seed else Random.bytes(8).load_le64(0))
+  number = rng.below(book.size())
+  tune = book.tune(number)
+  hummed = humming.hum(tune.notes, edit rng)
+  io.print_error(report.hum_source(number, tune, hummed))
+  io.write_stdout(report.note_line(hummed.notes))
+}
+
 fn show(book: Tunebook, number: Count) {
   if number > book.size() {
     fail Mistake { message: "there's no tune {number}: the last is {book.size()}" }
@@ -96,11 +116,25 @@ fn show(book: Tunebook, number: Count) {
   io.write_stdout(report.whole_tune(number - 1, book.tune(number - 1)))
 }
 
+fn export(book: Tunebook) {
+  // A batch keeps every core busy, without holding all the output at once.
+  batch_size = 1024
+  for first in 0..book.size() by batch_size {
+    lines = parallel.filled_by(min(batch_size, book.size() - first), at => {
+      report.export_line(first + at, book.tune(first + at))
+    })
+
+    io.write_stdout(lines.join(""))
+  }
+}
+
 fn run(command: Command) {
   match command {
     :build(index, options) => build(index.path(), options)
     :find(index, words, options) => find(load(index.path()), parse_fragment(words), options)
+    :hum(index, options) => hum(load(index.path()), options)
     :show(index, number) => show(load(index.path()), number)
+    :export(index) => export(load(index.path()))
   }
 }
 

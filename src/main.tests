@@ -94,6 +94,28 @@ test "find says when nothing matches, or the notes can't be read" with scenarios
   })
 }
 
+test "find names the tune that hum was thinking of" (seed: u8) with scenarios {
+  with_book(() => {
+    hummed = run_command("hum book --seed {seed}")
+    heading =
+      hummed.stderr.cut_text(" of ").1?.strip_suffix(".\n") else panic("no source was given")
+
+    // It needn't be first, since the slip may have brought the notes closer to another tune.
+    expect run_command("find book '{hummed.stdout}'").stdout.contains(". {heading}\n")
+    expect run_command("hum book --seed {seed}") == hummed
+  })
+}
+
+test "export prints every tune" with scenarios {
+  with_book(() => {
+    expect run_command("export book").stdout.lines() == [
+      "1\tThe Hare\t6/8\tD4 E4 F#4 A4 B4 A4 D5 B4 A4 F#4 E4 D4",
+      "2\tThe Wren\t2/4\tF4 G4 A4 C5 D5 C5 A4 F4 G4 A4 Bb4 G4 F4 G4 A4 C5",
+      "3\tThe Lark\t2/4\tG4 A4 C5 D5 E5 D5 B4 G4",
+    ]
+  })
+}
+
 test "build saves the tunes that its seed composes" with scenarios {
   with_book(() => {
     expect run_command("build new --tunes 3 --seed 9").stdout.starts_with("Indexed 3 tunes (")
@@ -113,7 +135,7 @@ test "build's check notices other tunes, and a bad file" {
 }
 
 test "a damaged index is refused" with scenarios {
-  command = each("show book 1", "find book D E")
+  command = each("show book 1", "find book D E", "hum book", "export book")
   with_book(() => {
     var file = read_file_bytes("book") else panic("it was just written")
     file[file.size / 2] ^= 1

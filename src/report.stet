@@ -1,6 +1,7 @@
 // Words what the commands print.
 import printf
 import ./excerpts { Excerpt }
+import ./humming { Hum }
 import ./pitch { Pitch }
 import ./ranking
 import ./search { Match }
@@ -17,6 +18,19 @@ pub fn built(tunes: [Tune], file_size: Size) -> Text {
 
 pub fn whole_tune(number: Size, tune: Tune) -> Text {
   "{heading(number, tune)}\n{sheet.whole(tune)}"
+}
+
+pub fn note_line(notes: [Pitch]) -> Text {
+  spelling = pitch.spelling_for(notes)
+  notes.map(note => pitch.name(note, spelling)).join(" ") + "\n"
+}
+
+pub fn export_line(number: Size, tune: Tune) -> Text {
+  "{number + 1}\t{title(tune)}\t{tune.metre.signature}\t{note_line(tune.notes)}"
+}
+
+pub fn hum_source(number: Size, tune: Tune, hum: Hum) -> Text {
+  "Hummed from bar {sheet.bar_number(tune.metre, hum.start)} of {heading(number, tune)}."
 }
 
 // Counts the matches, and then shows each match in the `top` likeliest tunes.
