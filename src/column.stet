@@ -4,7 +4,7 @@
 // It's cut into blocks with a Huffman code each, which makes it both smaller and quicker to read.
 import cursor { Cursor }
 import parallel
-import ./wavelet { Tree }
+import ./wavelet { Span, Tree }
 
 pub const block_size = 1 << 14
 
@@ -46,6 +46,30 @@ pub inline fn Column.symbol_and_rank(self, position: Int) -> (u8, Int) {
   block = position / block_size
   (symbol, rank) = @blocks[block].symbol_and_rank(position % block_size)
   (symbol, Int(@counts_before[block][symbol]) + rank)
+}
+
+// Adds a Span for each symbol that occurs in the range, in no particular order.
+pub fn Column.add_spans(self, from: Int, to: Int, edit spans: List<Span>) {
+  require 0 <= from < to <= @size
+
+  block = from / block_size
+  block_start = block * block_size
+  if to - block_start > block_size { return @add_spans_across_blocks(from, to, edit spans) }
+
+  first_new = spans.size
+  @blocks[block].add_spans(from - block_start, to - block_start, edit spans)
+  for edit span in spans[first_new..] {
+    span.from += @counts_before[block][span.symbol]
+    span.to += @counts_before[block][span.symbol]
+  }
+}
+
+fn Column.add_spans_across_blocks(self, from: Int, to: Int, edit spans: List<Span>) {
+  for at in 0..256 {
+    symbol = u8(at)
+    span = Span { symbol, from: @rank(symbol, from), to: @rank(symbol, to) }
+    if span.from < span.to { spans.push(span) }
+  }
 }
 
 // Writes each block's tree. The reader has to know the size.

@@ -49,6 +49,23 @@ test "the deepest tree that a block can have" {
   expect_agreement(symbols)
 }
 
+test "a range's spans are its symbols' ranks, inside a block or across an edge" {
+  var rng = random.new(1)
+  symbols = List.filled_by(2 * block_size, at => u8(rng.below(5) + at / block_size))
+  column = Column.of(symbols)
+  ends = [0, 1, 3, block_size - 1, block_size, block_size + 1, block_size + 40, 2 * block_size]
+  for at, from in ends {
+    for to in ends[at + 1..] {
+      var spans = List<Span>()
+      column.add_spans(from, to, edit spans)
+      expect spans.sorted_by(span => span.symbol)
+        == Set.of(symbols[from..to]).keys().sorted().map(symbol => {
+          Span { symbol, from: column.rank(symbol, from), to: column.rank(symbol, to) }
+        })
+    }
+  }
+}
+
 test "the format, worked by hand" {
   expect written(Column.of("aaba")) == [1, 0b1011, 0, 'b', 0, 'a']
 }

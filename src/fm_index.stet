@@ -12,6 +12,7 @@ import ./bits { Bits }
 import ./column { Column }
 import ./damage { Damage }
 import ./suffixes { separator }
+import ./wavelet { Span }
 
 // The rows of offsets 0, 32, 64 and so on in each string are sampled. A wider spacing would make
 // the index smaller, and each hit slower to locate.
@@ -27,10 +28,9 @@ pub fn Rows.size(self) -> Int { @to - @from }
 pub type Index {
   pub readonly sizes: List<u16>,  // Each string's size, with its separator.
   column: Column,
-  sampled_rows: List<u32>,          // In the text's order.
+  sampled_rows: List<u32>,  // In the text's order.
   // The rest are worked out from those.
-  pub readonly alphabet: List<u8>,  // The symbols that occur, other than the separator.
-  first_rows: [Int; 256],           // The first row that begins with each symbol.
+  first_rows: [Int; 256],   // The first row that begins with each symbol.
   is_sampled: Bits,
   sampled_places: List<Place>,  // In the rows' order.
 }
@@ -60,12 +60,10 @@ fn find_sampled_rows(sizes: [u16], starts: [u32]) -> List<u32> {
 }
 
 fn assemble(take sizes: List<u16>, take column: Column, take sampled_rows: List<u32>) -> Index {
-  var first_rows = [0; 256], alphabet = List<u8>(), rows = 0
+  var first_rows = [0; 256], rows = 0
   for symbol in 0..256 {
-    count = column.rank(u8(symbol), column.size)
-    if count > 0 and symbol != separator { alphabet.push(u8(symbol)) }
     first_rows[symbol] = rows
-    rows += count
+    rows += column.rank(u8(symbol), column.size)
   }
 
   is_sampled = Bits.at_positions(column.size, sampled_rows)
@@ -78,25 +76,31 @@ fn assemble(take sizes: List<u16>, take column: Column, take sampled_rows: List<
     }
   }
 
-  Index { sizes, column, sampled_rows, alphabet, first_rows, is_sampled, sampled_places }
+  Index { sizes, column, sampled_rows, first_rows, is_sampled, sampled_places }
 }
 
 // The rows of the empty phrase.
 pub fn Index.all_rows(self) -> Rows { Rows { from: 0, to: @column.size } }
 
-// One step of backward search: from a phrase's rows to those of the symbol and then the phrase.
-pub fn Index.prepend(self, symbol: u8, rows: Rows) -> Rows {
-  require symbol != separator
+// One step of backward search, for all symbols at once. For each symbol that comes before this
+// phrase somewhere, it adds the rows of the longer phrase. The separator isn't one of them, so no
+// search leads into the string before.
+pub fn Index.add_longer_phrases(self, rows: Rows, edit longer: List<Span>) {
+  first_new = longer.size
+  @column.add_spans(rows.from, rows.to, edit longer)
+  if longer[first_new..].find_where(span => span.symbol == separator) is some(at) {
+    _ = longer.swap_remove(first_new + at)
+  }
 
-  Rows {
-    from: @first_rows[symbol] + @column.rank(symbol, rows.from),
-    to: @first_rows[symbol] + @column.rank(symbol, rows.to),
+  for edit span in longer[first_new..] {
+    span.from += @first_rows[span.symbol]
+    span.to += @first_rows[span.symbol]
   }
 }
 
 // Returns the symbol before a row's suffix, and the row that begins with it. If that's a separator,
 // the suffix was a whole string, and the row means nothing.
-pub inline fn Index.step_back(self, row: Int) -> (u8, Int) {
+inline fn Index.step_back(self, row: Int) -> (u8, Int) {
   (symbol, rank) = @column.symbol_and_rank(row)
   (symbol, @first_rows[symbol] + rank)
 }

@@ -16,7 +16,14 @@ fn read_from(saved: [u8], strings: Size) -> Index {
 
 fn Index.places_of(self, phrase: [u8]) -> List<(Int, Int)> {
   var rows = @all_rows()
-  for symbol in reverse phrase { rows = @prepend(symbol, rows) }
+  for symbol in reverse phrase {
+    if rows.size() == 0 { break }
+    var longer = List<Span>()
+    @add_longer_phrases(rows, edit longer)
+    span = longer.first_where(each => each.symbol == symbol) else return []
+    rows = Rows { from: span.from, to: span.to }
+  }
+
   places = List.filled_by(rows.size(), at => @locate(rows.from + at))
   places.map(place => (Int(place.string), Int(place.offset))).sorted()
 }
@@ -38,6 +45,7 @@ test "a phrase is found inside strings, and not across them" {
   index = index_of([concat(["banana"]), concat(["nab"]), concat(["ana"])])
   expect index.places_of("ana") == [(0, 1), (0, 3), (2, 0)]
   expect index.places_of("ba") == [(0, 0)]
+  expect index.places_of(['a', separator, 'n']) == []
   expect index.places_of("x") == []
 }
 

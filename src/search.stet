@@ -12,8 +12,8 @@ import ./fit { Fit }
 import ./fm_index { Index, Place, Rows }
 import ./intervals
 import ./pitch { Pitch }
-import ./suffixes { separator }
 import ./tunebook { Tunebook }
+import ./wavelet { Span }
 
 // `start` is the position of the first note. `wrong` and `distance` are as in a Fit.
 pub data Match { tune: u32, start: u16, wrong: u16, distance: u32 }
@@ -25,17 +25,7 @@ pub fn find(book: Tunebook, fragment: [Pitch], allowance: Size) -> List<Match> {
   // This also limits how deep the search recurses, to the length of the longest tune.
   if book.index.sizes.all(size => size < fragment.size) { return [] }
 
-  var search = Search {
-    index: book.index,
-    fragment,
-    allowance,
-    gaps: List.filled(fragment.size, 0),
-  }
-
-  search.gap_counts[widest_gap] = 1
-  search.extend(book.index.all_rows(), fragment.size - 1, 1)
-
-  var matches = parallel.map(search.hits, hit => {
+  var matches = parallel.map(find_hits(book.index, fragment, allowance), hit => {
     place = book.index.locate(hit.row)
     if not lies_within(book, place, fragment.size) { fail Damage.inconsistent }
     Match { tune: place.string, start: place.offset, wrong: hit.wrong, distance: hit.distance }
@@ -62,40 +52,58 @@ type Search {
   allowance: Size,
   gaps: List<Int>,  // For each note of the fragment that the current branch has reached.
   gap_counts: [Int; 2 * widest_gap + 1] = [0; 2 * widest_gap + 1],  // How many have each gap.
+  branches: List<Span> = [],  // A stack, which saves making a list at each step.
   hits: List<Hit> = [],
 }
 
-// `rows` are the passages that line up with the fragment from note `reached` to its end, and
-// `right` of those notes agree.
-fn Search.extend(edit self, rows: Rows, reached: Int, right: Int) {
-  if reached == 0 { return @record(rows) }
-
-  // Most deep branches have one row, and then there's just one interval to try.
-  if rows.size() == 1 {
-    symbol = @index.step_back(rows.from).0
-    if symbol != separator { @try_interval(symbol, rows, reached, right) }
-    return
-  }
-
-  // The alphabet has no separator, so no branch leads into the tune before.
-  for at in 0..@index.alphabet.size { @try_interval(@index.alphabet[at], rows, reached, right) }
+fn Search.new(index: Index, fragment: [Pitch], allowance: Size) -> Search {
+  var search = Search { index, fragment, allowance, gaps: List.filled(fragment.size, 0) }
+  search.gap_counts[widest_gap] = 1  // The last note's gap.
+  search
 }
 
-fn Search.try_interval(edit self, symbol: u8, rows: Rows, reached: Int, right: Int) {
-  note = reached - 1
-  remembered = Int(@fragment[reached]) - Int(@fragment[note])
-  gap = @gaps[reached] + remembered - intervals.semitones(symbol)
-  if gap.abs() > widest_gap { return }  // No tune spans that much.
+// Each choice of the last interval is searched separately, so that they can share out the cores.
+fn find_hits(index: Index, fragment: [Pitch], allowance: Size) -> List<Hit> {
+  if fragment.size == 1 {
+    return List.filled_by(index.all_rows().size(), row => Hit {
+      row: u32(row),
+      wrong: 0,
+      distance: 0,
+    })
+  }
+
+  var last_intervals = List<Span>()
+  index.add_longer_phrases(index.all_rows(), edit last_intervals)
+  hits_by_interval = parallel.map(last_intervals, branch => {
+    var search = Search(index, fragment, allowance)
+    search.follow(branch, fragment.size - 2, 1)
+    take search.hits
+  })
+
+  hits_by_interval.flat_map(hits => hits)
+}
+
+// The branch's passages line up with the fragment from `note` to its end, and begin with the
+// branch's interval. Of the notes after this one, `right` agree.
+fn Search.follow(edit self, branch: Span, note: Int, right: Int) {
+  remembered = Int(@fragment[note + 1]) - Int(@fragment[note])
+  gap = @gaps[note + 1] + remembered - intervals.semitones(branch.symbol)
+  if gap.abs() > widest_gap { fail Damage.inconsistent }
 
   now_right = max(right, @gap_counts[widest_gap + gap] + 1)
   if @fragment.size - note - now_right > @allowance { return }
 
-  longer = @index.prepend(symbol, rows)
-  if longer.size() == 0 { return }
-
   @gaps[note] = gap
+  rows = Rows { from: branch.from, to: branch.to }
+  if note == 0 { return @record(rows) }
+
   @gap_counts[widest_gap + gap] += 1
-  @extend(longer, note, now_right)
+  outer_branches = @branches.size
+  @index.add_longer_phrases(rows, edit @branches)
+  while @branches.size > outer_branches and @branches.pop() is some(longer) {
+    @follow(longer, note - 1, now_right)
+  }
+
   @gap_counts[widest_gap + gap] -= 1
 }
 

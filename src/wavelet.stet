@@ -127,6 +127,23 @@ pub inline fn Tree.symbol_and_rank(self, position: Int) -> (u8, Int) {
   (u8(link), at)
 }
 
+// A symbol, with its ranks at the two ends of a range.
+pub data Span { symbol: u8, from: Int, to: Int }
+
+// Adds a Span for each symbol that occurs in the range. It only visits the branches that have one.
+pub fn Tree.add_spans(self, from: Int, to: Int, edit spans: List<Span>) {
+  @add_spans_below(@root, from, to, edit spans)
+}
+
+fn Tree.add_spans_below(self, link: Link, from: Int, to: Int, edit spans: List<Span>) {
+  if from == to { return }
+  if link < symbol_count { return spans.push(Span { symbol: u8(link), from, to }) }
+  branch = @branches[link - symbol_count]
+  (ones_from, ones_to) = (branch.sides.ones_before(from), branch.sides.ones_before(to))
+  @add_spans_below(branch.children[0], from - ones_from, to - ones_to, edit spans)
+  @add_spans_below(branch.children[1], ones_from, ones_to, edit spans)
+}
+
 inline fn Branch.position_in_child(self, is_right: Bool, position: Int) -> Int {
   ones = @sides.ones_before(position)
   [position - ones, ones][Int(is_right)]
