@@ -1,8 +1,7 @@
 // Composes dance tunes. A tune has two to four parts of eight bars, and each is played twice. A
 // part asks a four-bar question, and answers it with the same opening and an ending on the tonic.
 //
-// Melodies are worked out in degrees of the scale, where 0 is the tonic and 7 is an octave above
-// it.
+// Melodies are worked out in degrees of the scale: 0 is the tonic, and 7 is the octave above.
 import parallel
 import random { Rng }
 import ./pitch { Pitch }
@@ -23,36 +22,34 @@ table Mode   | scale: [Int; 7]        | away: Int {
 
 data Key { tonic: Pitch, mode: Mode }
 
-// The keys that suit a fiddle. The commonest are listed twice.
+// The keys that suit a fiddle: D, G, A, C and F major, D and A mixolydian, E and A dorian, and E
+// and G minor. The commonest are listed twice.
 const keys: List<Key> = [
-  Key { tonic: 50, mode: :major },  // D
   Key { tonic: 50, mode: :major },
-  Key { tonic: 55, mode: :major },  // G
+  Key { tonic: 50, mode: :major },
   Key { tonic: 55, mode: :major },
-  Key { tonic: 57, mode: :major },       // A
-  Key { tonic: 48, mode: :major },       // C
-  Key { tonic: 53, mode: :major },       // F
-  Key { tonic: 50, mode: :mixolydian },  // D
-  Key { tonic: 57, mode: :mixolydian },  // A
-  Key { tonic: 52, mode: :dorian },      // E
-  Key { tonic: 57, mode: :dorian },      // A
-  Key { tonic: 52, mode: :minor },       // E
-  Key { tonic: 55, mode: :minor },       // G
+  Key { tonic: 55, mode: :major },
+  Key { tonic: 57, mode: :major },
+  Key { tonic: 48, mode: :major },
+  Key { tonic: 53, mode: :major },
+  Key { tonic: 50, mode: :mixolydian },
+  Key { tonic: 57, mode: :mixolydian },
+  Key { tonic: 52, mode: :dorian },
+  Key { tonic: 57, mode: :dorian },
+  Key { tonic: 52, mode: :minor },
+  Key { tonic: 55, mode: :minor },
 ]
 
-const metres: List<Metre> = [
-  :reel,
-  :reel,
-  :reel,
-  :reel,
-  :jig,
-  :jig,
-  :jig,
-  :slip_jig,
-  :slide,
-  :polka,
-  :waltz,
-]
+fn choose_metre(edit rng: Rng) -> Metre {
+  match rng.below(11) {
+    0..=3 => :reel
+    4..=6 => :jig
+    7 => :slip_jig
+    8 => :slide
+    9 => :polka
+    else => :waltz
+  }
+}
 
 // Each tune has a stream of its own, so a larger collection begins with the smaller one's tunes.
 pub fn collection(seed: u64, count: Size) -> List<Tune> {
@@ -61,7 +58,7 @@ pub fn collection(seed: u64, count: Size) -> List<Tune> {
 
 fn compose(take stream: Rng) -> Tune {
   var rng = stream
-  metre = metres[rng.below(metres.size)]
+  metre = choose_metre(edit rng)
   key = keys[rng.below(keys.size)]
   title = titles.invent(edit rng, metre)
 
@@ -85,7 +82,7 @@ type Fiddler {
   played: List<Int> = [],
 }
 
-// How many degrees a part strays from its center.
+// A part turns back before it strays more than this many degrees from its center.
 const reach = 5
 
 fn Fiddler.play_part(edit self, is_high: Bool) {
@@ -133,20 +130,38 @@ fn Fiddler.play_bar(edit self, chord: Int) { @play_notes(chord, @metre.notes_per
 fn Fiddler.play_notes(edit self, chord: Int, count: Int) {
   var direction = 1
   for at in 0..count {
-    last = @last_degree()
-    if at % @metre.notes_per_beat == 0 {
+    is_on_beat = at % @metre.notes_per_beat == 0
+    if is_on_beat {
       direction = @choose_direction()
-      @played.push(next_in_chord(last, direction, chord))
-      continue
+    } else if @rng.below(4) == 0 {
+      direction = -direction
     }
 
-    if (last - @center) * direction >= reach or @rng.below(4) == 0 { direction = -direction }
-    @played.push(match @rng.below(16) {
-      0..=9 => last + direction
-      10..=13 => next_in_chord(last, direction, chord)
-      14 => next_in_chord(last + 2 * direction, direction, chord)
-      else => last
-    })
+    move = if is_on_beat { Move.skip } else { @choose_move() }
+    last = @last_degree()
+    if (move.apply(last, direction, chord) - @center) * direction > reach { direction = -direction }
+    @played.push(move.apply(last, direction, chord))
+  }
+}
+
+// A skip goes to the next note of the chord, and a leap to one that's further.
+type Move = stay | step | skip | leap
+
+fn Move.apply(self, from: Int, direction: Int, chord: Int) -> Int {
+  match self {
+    :stay => from
+    :step => from + direction
+    :skip => next_in_chord(from, direction, chord)
+    :leap => next_in_chord(from + 2 * direction, direction, chord)
+  }
+}
+
+fn Fiddler.choose_move(edit self) -> Move {
+  match @rng.below(16) {
+    0..=9 => :step
+    10..=13 => :skip
+    14 => :leap
+    else => :stay
   }
 }
 

@@ -7,6 +7,10 @@ test "a tune is a few hundred notes in whole parts, and ends on a repeated note"
   }
 }
 
+test "a tune stays between G3 and F#6, where a fiddler can play it" (seed: u64) {
+  for tune in collection(seed, 3) { expect tune.notes.all(note => 43 <= note <= 78) }
+}
+
 test "a seed always gives the same tunes, however many are asked for" {
   expect collection(7, 5)[..3] == collection(7, 3)
   expect collection(7, 3) != collection(8, 3)
