@@ -3,9 +3,9 @@ import cursor { Cursor }
 import leb128
 import ./damage { Damage }
 import ./pitch { Pitch }
-import ./tune { Metre, max_tunes }
+import ./tune { Metre, Title, max_title_size, max_tunes }
 
-pub data Entry { title: Text, metre: Metre, opening: Pitch }
+pub data Entry { title: Title, metre: Metre, opening: Pitch }
 
 // Titles share most of their words, so this writes the count of distinct words, and each with its
 // length. Then comes the count of entries, and for each, a byte for its metre, a byte for its
@@ -48,6 +48,9 @@ fn read_entry(edit input: Cursor, words: [Str]) -> Entry {
   for at in 0..input.varint_size() {
     if at > 0 { title.push(' ') }
     title.add(words.get(input.varint_size()) else fail Damage.inconsistent)
+
+    // Otherwise a small file could fill memory, by naming one long word again and again.
+    if title.size > max_title_size { fail Damage.inconsistent }
   }
 
   Entry { title, metre, opening }

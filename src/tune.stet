@@ -15,6 +15,9 @@ pub table Metre | dance: Str | signature: Str | notes_per_bar: Int | notes_per_b
   waltz         | "waltz"    | "3/4"          | 6                  | 2
 }
 
+pub const max_title_size = 255
+
+pub type Title = Text where it.size <= max_title_size
 pub type Melody = List<Pitch> where 1 <= it.size <= max_notes
 
-pub data Tune { title: Text, metre: Metre, notes: Melody }
+pub data Tune { title: Title, metre: Metre, notes: Melody }
