@@ -13,6 +13,11 @@ pub fn closeness(found: Match) -> (u16, u32) { (found.wrong, found.distance) }
 // The matches are in order of tune, as a search returns them. A tune ranks by its closest match.
 // After that, a phrase that comes round more often is likelier to be the one that stuck.
 pub fn rank(matches: [Match]) -> List<Candidate> {
+  // No match of a tune has fewer wrong notes than the one that it's ranked by.
+  claim every each in result {
+    each.matches.has(each.best) and every found in each.matches { each.best.wrong <= found.wrong }
+  }
+
   // A tune is never above one whose best match has fewer wrong notes, or as many that are nearer.
   claim every later in 0..result.size {
     every earlier in 0..later {

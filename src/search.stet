@@ -22,6 +22,14 @@ pub data Match { tune: u32, start: u16, wrong: u16, distance: u32 }
 pub fn find(book: Tunebook, fragment: [Pitch], allowance: Size) -> List<Match> {
   require not fragment.is_empty()
 
+  // No match runs past the end of its tune.
+  claim if succeeds {
+    every found in result {
+      found.tune < book.index.sizes.size
+        and found.start + fragment.size <= book.index.sizes[found.tune]
+    }
+  }
+
   // This also limits how deep the search recurses, to the length of the longest tune.
   if book.index.sizes.all(size => size < fragment.size) { return [] }
 
