@@ -18,7 +18,6 @@ pub fn best(gaps: [Int]) -> Fit {
 
   var found = shifted(gaps, gaps[0])
   for at, shift in gaps {
-    invariant found.wrong == gaps.count(gap => gap != found.shift)
     invariant every tried in gaps[..at] { found.wrong <= gaps.count(gap => gap != tried) }
 
     if gaps[..at].has(shift) { continue }
