@@ -1,7 +1,8 @@
 import ./composer
 import ./samples { notes }
 import ./search
-import ./tune { Tune }
+import ./tune { Metre, Tune }
+import ./pitch { Pitch }
 
 fn small_file() -> List<u8> {
   encode(Tunebook.of([
@@ -25,6 +26,18 @@ test "the format, worked by hand" {
   size_and_sample: List<u8> = [2, 1]
   tree: List<u8> = [1, 0b10, 0, 130, 0, 0]
   expect encode(book) == sealed(concat(["FOLKTUNE", [1], words, entries, size_and_sample, tree]))
+}
+
+// The block size, the sample spacing and the order of the metres are all part of the format.
+test "the format of a longer file doesn't change without a new version" {
+  tunes = Metre.all.map(metre => Tune {
+    title: metre.name,
+    metre,
+    notes: List.filled_by(3000, at => Pitch(at * (at + metre.notes_per_bar) % 23)),
+  })
+
+  file = encode(Tunebook.of(tunes.sorted_by(tune => tune.title)))
+  expect (version, crc.crc32(0, file)) == (1, 2_178_321_237)
 }
 
 fn expect_recovered(tunes: [Tune]) {

@@ -27,7 +27,8 @@ scan() {
         for (right = 1; right <= allowance + 1; right++) {
           shift = notes[before + right] - wanted[right]
           wrong = 0
-          for (i = 1; i <= size && wrong < fewest; i++) wrong += notes[before + i] != wanted[i] + shift
+          for (i = 1; i <= size && wrong < fewest; i++)
+            wrong += notes[before + i] != wanted[i] + shift
           if (wrong < fewest) fewest = wrong
         }
         if (fewest <= allowance) print $1, before + 1, fewest
@@ -36,14 +37,20 @@ scan() {
 }
 
 compare() {
-  "$PROGRAM" find tunes.fm "$2" --wrong "$1" --list > found
-  scan "$1" "$2" > scanned
-  cmp found scanned
+  "$PROGRAM" find tunes.fm "$3" --wrong "$2" --list > "$1.found"
+  scan "$2" "$3" > "$1.scanned"
+  cmp "$1.found" "$1.scanned"
 }
 
-compare 1 "$("$PROGRAM" hum tunes.fm --seed 1 2> /dev/null)"
-compare 2 "D4 E4 F#4 A4 B4 A4 F#4 E4"
+hummed=$("$PROGRAM" hum tunes.fm --seed 1 2> /dev/null)
 
-# A tune's last notes and the next one's first, which are neighbors in the index.
-compare 0 "$(awk -F '\t' 'NR == 1 { n = split($4, a, " "); printf "%s %s %s ", a[n - 2], a[n - 1], a[n] }
-  NR == 2 { split($4, a, " "); print a[1], a[2]; exit }' tunes.tsv)"
+# The first tune's last notes and the second's first, which are neighbors in the index.
+ending=$(sed -n 1p tunes.tsv | awk '{ print $(NF - 2), $(NF - 1), $NF }')
+opening=$(sed -n 2p tunes.tsv | cut -f 4 | cut -d ' ' -f 1-2)
+
+# Each scan takes some seconds, so they run side by side.
+compare hummed 1 "$hummed" & first=$!
+compare common 2 "D4 E4 F#4 A4 B4 A4 F#4 E4" & second=$!
+compare joined 1 "$ending $opening"
+wait $first
+wait $second
