@@ -13,3 +13,16 @@
 4. A damaged index file is refused, and never gives me wrong music.
 5. A closer match is never ranked below a worse one, and the notes marked for me are the ones that
    matched.
+
+## Other rules
+- A wrong note may be off by any amount, and a note in the wrong octave is wrong.
+- Repeats are written out, so a fragment usually matches a tune more than once. Each match counts,
+  but those whose surrounding bars are the same are printed once, with "again from" and their bars.
+- An excerpt has the bars that the match touches, and one more on each side. A tune's closest
+  matches are printed first.
+- Tunes that rank equally are listed by number. Tunes, bars and notes are numbered from 1.
+- Two tunes may have the same title.
+- The index keeps no keys, so a tune is spelled with sharps or flats by the signature that fits most
+  of its notes.
+- The format holds up to 1,000,000 tunes, each of up to 4,096 notes and with a title of up to 255
+  bytes. An index from another version of the format is refused, with exit code 3.
