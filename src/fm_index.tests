@@ -9,9 +9,9 @@ fn index_of(strings: [List<u8>]) -> Index {
   read_from(saved, strings.size)
 }
 
-fn read_from(saved: [u8], strings: Size) -> Index {
+fn read_from(saved: [u8], strings: Size, max_size: u16 = u16.max_value()) -> Index {
   var input = cursor.new(saved)
-  Index.read(edit input, strings, 1000)
+  Index.read(edit input, strings, max_size)
 }
 
 fn Index.places_of(self, phrase: [u8]) -> List<(Int, Int)> {
@@ -59,6 +59,10 @@ test "strings come back, and phrases are where a scan finds them" (
   )
 }
 
+test "every row of a long run of one symbol is located" {
+  expect_agreement([List.filled(1000, u8(1))], [])
+}
+
 test "every row is located, in strings that end on each side of a sample" (seed: u8) {
   var rng = random.new(seed)
   sizes = [0, 30, 31, 32, 33, 63, 64, 100]
@@ -73,6 +77,7 @@ fn two_strings(sizes: [u8; 2] = [2, 2], rows: [u8; 2] = [2, 3], sides: u8 = 0b11
 
 test "an index whose parts don't fit together is refused" {
   expect read_from(two_strings(), 2).extract(1) == "a".bytes
+  expect read_from(two_strings(), 2, max_size: 1) fails Damage.inconsistent
   expect read_from(two_strings(sizes: [0, 4]), 2) fails Damage.inconsistent
   expect read_from(two_strings(rows: [2, 4]), 2) fails Damage.inconsistent
   expect read_from(two_strings(rows: [2, 2]), 2) fails Damage.inconsistent
