@@ -59,15 +59,40 @@ pub fn collection(seed: u64, count: Size) -> List<Tune> {
 fn compose(take stream: Rng) -> Tune {
   var rng = stream
   metre = choose_metre(edit rng)
-  key = keys[rng.below(keys.size)]
+  key_number = rng.below(keys.size)
   title = titles.invent(edit rng, metre)
 
   part_length = 2 * bars_per_part * metre.notes_per_bar
   parts = rng.between(max(2, min_length.ceil_div(part_length)), min(4, max_length / part_length))
-  var fiddler = Fiddler { rng, metre, away: key.mode.away }
+  var fiddler = Fiddler {
+    rng,
+    metre,
+    away: keys[key_number].mode.away,
+    pitches: key_pitches[key_number],
+    notes: List.filled(parts * part_length, Pitch(0)),
+  }
+
   for part_number in 0..parts { fiddler.play_part(is_high: part_number % 2 == 1) }
 
-  Tune { title, metre, notes: fiddler.played.map(degree => key.pitch_of(degree)) }
+  Tune { title, metre, notes: take fiddler.notes }
+}
+
+// A part keeps near a center, and turns back before it strays more than `reach` degrees from it.
+const lowest_center = 2
+const highest_center = 7
+const reach = 5
+
+// A rung is a degree, counted from the lowest that any part reaches.
+const lowest_degree = lowest_center - reach
+const rungs = highest_center + reach - lowest_degree + 1
+type Rung = u8 where it < rungs
+
+const key_pitches: List<[Pitch; rungs]> = keys.map(key => key.pitches())
+
+fn Key.pitches(self) -> [Pitch; rungs] {
+  var pitches = [Pitch(0); rungs]
+  for rung in 0..rungs { pitches[rung] = @pitch_of(lowest_degree + rung) }
+  pitches
 }
 
 fn Key.pitch_of(self, degree: Int) -> Pitch {
@@ -78,70 +103,112 @@ type Fiddler {
   rng: Rng,
   metre: Metre,
   away: Int,
-  center: Int = 0,  // The degree that the part keeps near.
-  played: List<Int> = [],
+  pitches: [Pitch; rungs],
+  notes: List<Pitch>,  // As long as the whole tune, of which `played` are filled in.
+  played: Size = 0,
+  center: Int = 0,
+  rung: Rung = 0,  // The last note's.
 }
-
-// A part turns back before it strays more than this many degrees from its center.
-const reach = 5
 
 fn Fiddler.play_part(edit self, is_high: Bool) {
   @center = if is_high { @rng.between(5, 7) } else { @rng.between(2, 3) }
+  if @played == 0 { @rung = Rung(@center - lowest_degree) }
   bar = @metre.notes_per_bar
-  start = @played.size
+  start = @played
 
   @play_bar(0)
   @play_bar([0, 3, 5, @away][@rng.below(4)])
+  after_two_bars = @rung
   @play_bar([0, 0, 3, 1][@rng.below(4)])
   @play_bar(@away)
 
-  @play_again(start, 2 * bar)
+  @play_again(start, 2 * bar, after_two_bars)
   @play_ending()
 
   // The repeat sometimes has a second ending.
   if @rng.below(3) == 0 {
-    @play_again(start, 6 * bar)
+    @play_again(start, 6 * bar, after_two_bars)
     @play_ending()
   } else {
-    @play_again(start, bars_per_part * bar)
+    @play_again(start, bars_per_part * bar, @rung)
   }
 }
 
-fn Fiddler.play_again(edit self, start: Int, count: Int) {
-  for at in start..start + count { @played.push(@played[at]) }
+fn Fiddler.play_again(edit self, start: Int, count: Int, last: Rung) {
+  @notes.copy_items(start, @played, count)
+  @played += count
+  @rung = last
 }
 
 // Plays two bars, whose last notes step onto the nearest tonic and stay there.
 fn Fiddler.play_ending(edit self) {
   @play_bar([0, 3, 5][@rng.below(3)])
   @play_notes(@away, @metre.notes_per_bar - 3)
-  last = @last_degree()
-  tonic = if last > 3 { 7 } else { 0 }
-  @played.extend([
-    if last == tonic + 1 or last < tonic { tonic - 1 } else { tonic + 1 },
-    tonic,
-    tonic,
-  ])
+  last = lowest_degree + Int(@rung)
+  tonic = 7 * Int(last > 3)
+  approach = tonic + 1 - 2 * Int((last == tonic + 1) | (last < tonic))
+  for degree in [approach, tonic, tonic] {
+    @rung = Rung(degree - lowest_degree)
+    @notes[@played] = @pitches[@rung]
+    @played += 1
+  }
 }
 
 fn Fiddler.play_bar(edit self, chord: Int) { @play_notes(chord, @metre.notes_per_bar) }
 
-// Each beat starts on a note of the chord, and goes on by steps, leaps and turns.
+// Each beat starts on a note of the chord, and goes on by steps, leaps and turns. What's drawn
+// never decides a branch here, since a processor can't predict it.
 fn Fiddler.play_notes(edit self, chord: Int, count: Int) {
-  var direction = 1
-  for at in 0..count {
-    is_on_beat = at % @metre.notes_per_beat == 0
-    if is_on_beat {
-      direction = @choose_direction()
-    } else if @rng.below(4) == 0 {
-      direction = -direction
+  landings = all_landings[7 * (@center - lowest_center) + chord]
+  var rng = @rng, heading = Heading(2 * @rung), until_beat = 0
+  for edit note in @notes[@played..@played + count] {
+    if until_beat == 0 {
+      // The further the melody is from its center, the likelier it is to head back.
+      is_rising = rng.between(1 - reach, reach) > lowest_degree + Int(heading / 2) - @center
+      heading = landings[skip_roll][(heading & ~1) | u8(Int(is_rising))]
+      until_beat = @metre.notes_per_beat
+    } else {
+      turn = u8(Int(rng.below(4) == 0))
+      heading = landings[rng.below(16)][heading ^ turn]
     }
 
-    move = if is_on_beat { Move.skip } else { @choose_move() }
-    last = @last_degree()
-    if (move.apply(last, direction, chord) - @center) * direction > reach { direction = -direction }
-    @played.push(move.apply(last, direction, chord))
+    note = @pitches[heading / 2]
+    until_beat -= 1
   }
+
+  (@rng, @rung) = (rng, heading / 2)
+  @played += count
+}
+
+// Twice a rung, plus one if the melody is rising.
+type Heading = u8 where it < 2 * rungs
+
+// Where each roll of 16 takes each heading.
+type Landings = [[Heading; 2 * rungs]; 16]
+
+// There's a table for each center and chord.
+const all_landings: List<Landings> = List.filled_by(
+  7 * (highest_center - lowest_center + 1),
+  at => { landings_for(lowest_center + at / 7, at % 7) },
+)
+
+fn landings_for(center: Int, chord: Int) -> Landings {
+  var landings = [[Heading(0); 2 * rungs]; 16]
+  for roll in 0..16 {
+    move = move_for(roll)
+    for heading in 0..2 * rungs {
+      last = lowest_degree + heading / 2
+      var direction = 2 * (heading % 2) - 1
+      if (move.apply(last, direction, chord) - center) * direction > reach {
+        direction = -direction
+      }
+
+      rung = move.apply(last, direction, chord) - lowest_degree
+      landings[roll][heading] = Heading(2 * rung + Int(direction > 0))
+    }
+  }
+
+  landings
 }
 
 // A skip goes to the next note of the chord, and a leap to one that's further.
@@ -156,21 +223,14 @@ fn Move.apply(self, from: Int, direction: Int, chord: Int) -> Int {
   }
 }
 
-fn Fiddler.choose_move(edit self) -> Move {
-  match @rng.below(16) {
-    0..=9 => :step
-    10..=13 => :skip
-    14 => :leap
-    else => :stay
-  }
-}
+const skip_roll = 10
 
-// The further the melody is from its center, the likelier it is to head back.
-fn Fiddler.choose_direction(edit self) -> Int {
-  if @rng.between(1 - reach, reach) > @last_degree() - @center { 1 } else { -1 }
+table move_for(roll: Int) -> Move {
+  0..=9   => :step
+  10..=13 => :skip
+  14      => :leap
+  else    => :stay
 }
-
-fn Fiddler.last_degree(self) -> Int { @played.last() else @center }
 
 // Returns the nearest degree beyond `from` that's in the triad on `chord`.
 fn next_in_chord(from: Int, direction: Int, chord: Int) -> Int {
