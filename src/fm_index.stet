@@ -82,6 +82,12 @@ fn assemble(take sizes: List<u16>, take column: Column, take sampled_rows: List<
 // The rows of the empty phrase.
 pub fn Index.all_rows(self) -> Rows { Rows { from: 0, to: @column.size } }
 
+// One step of backward search. Returns the rows of this phrase with the symbol before it.
+pub fn Index.longer_phrase(self, rows: Rows, symbol: u8) -> Rows {
+  first = @first_rows[symbol]
+  Rows { from: first + @column.rank(symbol, rows.from), to: first + @column.rank(symbol, rows.to) }
+}
+
 // One step of backward search, for all symbols at once. For each symbol that comes before this
 // phrase somewhere, it adds the rows of the longer phrase. The separator isn't one of them, so no
 // search leads into the string before.

@@ -7,6 +7,11 @@ const unison = 128
 
 pub inline fn semitones(symbol: u8) -> Int { Int(symbol) - unison }
 
+// Returns none if no two pitches are that far apart.
+pub inline fn symbol(semitones: Int) -> u8? {
+  if -pitch.highest <= semitones <= pitch.highest { u8(unison + semitones) } else { none }
+}
+
 // Whether the symbols are the steps between these notes.
 spec fn are_steps_of(symbols: [u8], notes: [Pitch]) -> Bool {
   notes.size == symbols.size + 1
