@@ -6,19 +6,17 @@
 // Separators sort first and in the text's order, so row n is the end of string n.
 import cursor { Cursor }
 import leb128
-import parallel
 import cursor/low_bits
 import ./bits { Bits }
 import ./column { Column }
 import ./damage { Damage }
-import ./suffixes { separator }
+import ./strings { Place, Strings, separator }
+import ./suffixes { Sorted }
 import ./wavelet { Span }
 
 // The rows of offsets 0, 32, 64 and so on in each string are sampled. A wider spacing would make
 // the index smaller, and each hit slower to locate.
-const sample_spacing = 32
-
-pub data Place { string: u32, offset: u16 }
+pub const sample_spacing = 32
 
 // The rows whose suffixes begin with one phrase.
 pub data Rows { from: Int, to: Int }
@@ -35,28 +33,15 @@ pub type Index {
   sampled_places: List<Place>,  // In the rows' order.
 }
 
-// Each string in the text ends with a separator.
-pub fn Index.of(text: [u8]) -> Index {
-  sizes = text.split_inclusive(separator).map(string => u16(string.size))
-  starts = suffixes.sort(text)
-  symbols = parallel.map(starts, start => if start == 0 { separator } else { text[start - 1] })
-  assemble(sizes, Column.of(symbols), find_sampled_rows(sizes, starts))
-}
-
-fn find_sampled_rows(sizes: [u16], starts: [u32]) -> List<u32> {
-  var positions = List<u32>(), string_start = 0
-  for size in sizes {
-    for offset in 0..Int(size) by sample_spacing { positions.push(u32(string_start + offset)) }
-    string_start += size
-  }
-
-  is_wanted = Bits.at_positions(starts.size, positions)
-  var rows = List.filled(positions.size, u32(0))
-  for row, start in starts {
-    if is_wanted.is_set(start) { rows[is_wanted.ones_before(start)] = u32(row) }
-  }
-
-  rows
+// Each string's period is `sample_spacing`.
+pub fn Index.of(strings: Strings) -> Index {
+  Sorted { alphabet, column, samples } = suffixes.sort(strings)
+  in_text_order = samples.sorted_by(sample => (sample.place.string, sample.place.offset))
+  assemble(
+    strings.shapes.map(shape => u16(shape.size)),
+    Column.of(column.map(code => alphabet.symbol(code))),
+    in_text_order.map(sample => sample.row),
+  )
 }
 
 fn assemble(take sizes: List<u16>, take column: Column, take sampled_rows: List<u32>) -> Index {

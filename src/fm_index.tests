@@ -1,11 +1,13 @@
 import random
+import ./strings { Length, Shape }
 
 type Letter = u8 where 1 <= it <= 3
 
 // The index goes through its saved form, so every test here covers that too.
 fn index_of(strings: [List<u8>]) -> Index {
   var saved = List<u8>()
-  Index.of(strings.flat_map(string => string + [separator])).write(edit saved)
+  shapes = strings.map(string => Shape { size: Length(string.size + 1), period: sample_spacing })
+  Index.of(Strings.of(shapes, at => copy strings[at])).write(edit saved)
   read_from(saved, strings.size)
 }
 

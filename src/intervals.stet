@@ -1,6 +1,6 @@
 // Turns a melody into the symbols of its intervals, and back.
 import ./pitch { Pitch }
-import ./suffixes { separator }
+import ./strings { separator }
 
 // The symbol of a repeated note.
 const unison = 128

@@ -10,10 +10,11 @@
 import parallel
 import ./damage { Damage }
 import ./fit { Fit }
-import ./fm_index { Index, Place, Rows }
+import ./fm_index { Index, Rows }
 import ./intervals
 import ./lower_bounds
 import ./pitch { Pitch }
+import ./strings { Place }
 import ./tunebook { Tunebook }
 import ./wavelet { Span }
 

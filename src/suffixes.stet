@@ -1,105 +1,194 @@
-// Sorts the suffixes of a text that's made of many short strings, each ended by a separator.
+// Sorts the suffixes of many short strings, just far enough to give what an FM-index keeps: the
+// symbol before each, and the rows of those that are sampled.
 //
-// A suffix stops at its separator, and equal ones stay in the text's order. So no comparison is
-// longer than a string, and plain radix sorting, on all cores, is quick however much a tune
-// repeats.
+// A suffix stops at its separator, and equal ones stay in the strings' order. Sorting by keys does
+// nearly all the work. Suffixes with equal keys are only compared if their order shows, because
+// they come after different symbols or one of them is sampled.
+import masks
 import parallel
+import sorted/numbers
+import ./strings { Alphabet, Place, Strings, padding, separator }
+import ./suffix_keys { Batch, Layout, sample_flag, twin_flag }
 
-pub const separator: u8 = 0
+pub data Sample { row: u32, place: Place }
 
-// A key holds this many symbols, so that it fits in an Int.
-const key_size = 7
+// `column` has the code of the symbol before each row's suffix. A string's first symbol counts as
+// coming after a separator. The samples are in order of row.
+pub data Sorted { alphabet: Alphabet, column: List<u8>, samples: List<Sample> }
 
-// Below this size, a group isn't worth the lists that sorting by keys makes.
-const small_group = 12
+// A job has several buckets, which share its scratch space.
+const buckets_per_job = 8
 
-data Keyed { key: Int, start: u32 }
+pub fn sort(strings: Strings) -> Sorted {
+  alphabet = Alphabet.of(strings.text)
+  layout = Layout.of(strings, alphabet)
+  batches = suffix_keys.deal(strings, alphabet, layout)
 
-// Returns where each suffix starts, in sorted order.
-pub fn sort(text: [u8]) -> List<u32> {
-  require text.is_empty() or text.last() == separator
-
-  padded = concat([text, [separator; 8]])  // Any key can then be read with one load.
-  var bounds = List.filled((1 << 16) + 1, 0)
-  for start in 0..text.size { bounds[bucket_of(padded, start) + 1] += 1 }
-  for bucket in 1..bounds.size { bounds[bucket] += bounds[bucket - 1] }
-
-  var starts = List.filled(text.size, u32(0)), next = copy bounds
-  for start in 0..text.size {
-    edit slot = next[bucket_of(padded, start)]
-    starts[slot] = u32(start)
-    slot += 1
+  var first_rows = List.filled(layout.buckets() + 1, 0)
+  for batch in batches {
+    for bucket, count in batch.suffixes { first_rows[bucket + 1] += count }
   }
 
-  bounds.dedup()
-  parallel.parts(edit starts, bounds, (_, edit group) => sort_group(padded, edit group, 1))
-  starts
+  for bucket in 1..first_rows.size { first_rows[bucket] += first_rows[bucket - 1] }
+
+  bounds = List.filled_by(layout.buckets().ceil_div(buckets_per_job) + 1, job => {
+    first_rows[min(job * buckets_per_job, layout.buckets())]
+  })
+
+  var column = List.filled(strings.size(), u8(0))
+  samples = parallel.map_parts(edit column, bounds, (job, edit rows) => {
+    var sorter = Sorter { strings, layout }
+    for bucket in job * buckets_per_job..min((job + 1) * buckets_per_job, layout.buckets()) {
+      (from, to) = (first_rows[bucket], first_rows[bucket + 1])
+      sorter.gather(batches, bucket)
+      sorter.sort_bucket(from, edit rows[from - bounds[job]..to - bounds[job]])
+    }
+
+    take sorter.samples
+  })
+
+  Sorted { alphabet, column, samples: samples.flatten() }
 }
 
-// A suffix's bucket is its first two symbols.
-inline fn bucket_of(text: [u8], start: Int) -> Int {
-  if text[start] == separator { 0 } else { text.load_be16(start) }
+// An item whose order among equal keys may show, and its row within the bucket.
+data Doubt { item: u32, row: u32 }
+
+// A suffix that has to be compared with others. `start` is its position in the text.
+data Tied { start: u32, place: Place, code: u8, is_sampled: Bool }
+
+// Some rows of a bucket whose keys are equal.
+data Tie { row: u32, size: u32 }
+
+type Sorter {
+  strings: read Strings,
+  layout: Layout,
+  items: List<u64> = [],
+  doubts: List<Doubt> = [],
+  ties: List<Tie> = [],
+  tied: List<Tied> = [],  // The suffixes of each tie in turn.
+  samples: List<Sample> = [],
 }
 
-// Sorts suffixes that agree in their first `depth` symbols, and keeps equal ones in order.
-fn sort_group(text: [u8], edit starts: [u32], depth: Int) {
-  if starts.size < 2 or text[Int(starts[0]) + depth - 1] == separator { return }
-  if starts.size < small_group { return insertion_sort(text, edit starts, depth) }
+fn Sorter.gather(edit self, batches: [Batch], bucket: Int) {
+  @items.clear()
+  for batch in batches { @items.extend(batch.items_in(bucket)) }
+}
 
-  var keyed = starts.map(start => Keyed { key: key_at(text, Int(start) + depth), start })
-  keyed.sort_by_int(each => each.key)
-  for at, each in keyed { starts[at] = each.start }
+fn Sorter.sort_bucket(edit self, first_row: Int, edit column: [u8]) {
+  numbers.sort_u64s(edit @items)
+  @doubts.grow_to(@items.size, Doubt { item: 0, row: 0 })
+  doubts = write_codes(@items, @layout, edit column, edit @doubts)
+
+  // All the ties are listed first, so that their text has reached the cache when it's compared.
+  @ties.clear()
+  @tied.clear()
+  var listed = 0
+  for at in 0..doubts {
+    if @doubts[at].item >= listed { listed = @list_tie(@doubts[at]) }
+  }
 
   var from = 0
-  for tied in keyed.chunks_by(each => each.key) {
-    if not is_final(tied[0].key) {
-      sort_group(text, edit starts[from..from + tied.size], depth + key_size)
+  for tie in @ties {
+    edit group = @tied[from..from + tie.size]
+    sort_tied(@strings.text, edit group)
+    for at, suffix in group {
+      column[tie.row + at] = suffix.code
+      if suffix.is_sampled {
+        @samples.push(Sample { row: u32(first_row + tie.row + at), place: suffix.place })
+      }
     }
 
-    from += tied.size
+    from += tie.size
   }
 }
 
-fn insertion_sort(text: [u8], edit starts: [u32], depth: Int) {
-  for next in 1..starts.size {
+// Writes the column as the keys alone would have it. Returns how many doubts it listed.
+simd fn write_codes(items: [u64], layout: Layout, edit column: [u8], edit doubts: [Doubt]) -> Size {
+  var row = 0, count = 0, earlier = items.first() else 0
+  for at, item in items {
+    doubts[count] = Doubt { item: u32(at), row: u32(row) }
+    differences = item ^ earlier
+    is_mixed = (layout.key_of(differences) == 0) & (layout.code_of(differences) != 0)
+    count += Int(is_mixed | (item & sample_flag != 0))
+    earlier = item
+
+    twins = Int(item & twin_flag)
+    column[row] = layout.code_of(item)
+    column[row + twins] = layout.code_of(item)
+    row += 1 + twins
+  }
+
+  count
+}
+
+// Lists the suffixes whose keys equal a doubtful item's. Returns the item after the last of them.
+simd fn Sorter.list_tie(edit self, doubt: Doubt) -> Size {
+  key = @layout.key_of(@items[doubt.item])
+  var at = Int(doubt.item), row = doubt.row
+  while at > 0 and @layout.key_of(@items[at - 1]) == key {
+    at -= 1
+    row -= 1 + u32(@items[at] & twin_flag)
+  }
+
+  first = @tied.size
+  while at < @items.size and @layout.key_of(@items[at]) == key {
+    item = @items[at]
+    (place, code) = (@layout.place_of(item), @layout.code_of(item))
+    @add_tied(place, code, is_sampled: item & sample_flag != 0)
+    if item & twin_flag != 0 {
+      offset = place.offset + @strings.shapes[place.string].period
+      @add_tied(Place { ..place, offset }, code, is_sampled: false)
+    }
+
+    at += 1
+  }
+
+  @ties.push(Tie { row, size: u32(@tied.size - first) })
+  at
+}
+
+inline fn Sorter.add_tied(edit self, place: Place, code: u8, is_sampled: Bool) {
+  start = @strings.starts[place.string] + place.offset
+  @strings.text.prefetch(start)
+  @strings.text.prefetch(start + 64)
+  @tied.push(Tied { start: u32(start), place, code, is_sampled })
+}
+
+// Most ties are of two to four suffixes, from one tune.
+const small_tie = 8
+
+simd fn sort_tied(text: [u8], edit group: [Tied]) {
+  if group.size > small_tie {
+    if every at in 1..group.size { is_before(text, group[at - 1].start, group[at].start) } {
+      return
+    }
+
+    return group.sort_with((a, b) => is_before(text, a.start, b.start))
+  }
+
+  for next in 1..group.size {
+    suffix = group[next]
     var at = next
-    while at > 0 and is_before(text, Int(starts[at]) + depth, Int(starts[at - 1]) + depth) {
-      starts.swap(at, at - 1)
+    while at > 0 and is_before(text, suffix.start, group[at - 1].start) {
+      group[at] = group[at - 1]
       at -= 1
     }
+
+    group[at] = suffix
   }
 }
 
-fn is_before(text: [u8], first: Int, second: Int) -> Bool {
+inline fn is_before(text: [u8], first: Int, second: Int) -> Bool {
   var depth = 0
   loop {
-    (first_key, second_key) = (key_at(text, first + depth), key_at(text, second + depth))
-    if first_key != second_key or is_final(first_key) { return first_key < second_key }
-    depth += key_size
+    ours = text[first + depth..first + depth + padding]
+    theirs = text[second + depth..second + depth + padding]
+    stops = masks.bitmask_x32(at => (ours[at] != theirs[at]) | (ours[at] == separator))
+    if stops != 0 {
+      at = stops.trailing_zeros()
+      return (ours[at] < theirs[at]) | ((ours[at] == theirs[at]) & (first < second))
+    }
+
+    depth += padding
   }
 }
-
-// Returns the next symbols as one number, with zeros in place of any that follow a separator.
-inline fn key_at(text: [u8], at: Int) -> Int {
-  Int(up_to_separator(text.load_le64(at)).swap_bytes() >> 8)
-}
-
-// Whether a key reaches the end of its string.
-inline fn is_final(key: Int) -> Bool { key % 256 == 0 }
-
-// Clears each byte that's above the word's lowest zero byte.
-inline fn up_to_separator(word: u64) -> u64 {
-  claim every at in 0..8 {
-    byte_of(result, at)
-      == if (any below in 0..8 { below < at and byte_of(word, below) == 0 }) {
-        0
-      } else {
-        byte_of(word, at)
-      }
-  } by bits
-
-  zero_flags = (word -% 0x0101_0101_0101_0101) & ~word & 0x8080_8080_8080_8080
-  word & (zero_flags ^ (zero_flags -% 1))
-}
-
-spec fn byte_of(word: u64, at: Int) -> u64 { (word >> (8 * at)) & 0xff }

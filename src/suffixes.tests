@@ -1,28 +1,62 @@
 import random
+import ./composer
+import ./intervals
+import ./strings { Length, Shape }
 
-fn plain_sort(text: [u8]) -> List<u32> {
-  starts = List.filled_by(text.size, start => u32(start))
-  starts.sorted_by(start => text[start..].cut(separator).0)
+fn strings_of(lists: [List<u8>], period: Length) -> Strings {
+  Strings.of(lists.map(list => Shape { size: Length(list.size + 1), period }), at => copy lists[at])
+}
+
+// The plain version sorts every suffix in full.
+fn plain_sort(lists: [List<u8>], period: Length) -> (List<u8>, List<Sample>) {
+  var places = List<Place>()
+  for string, list in lists {
+    for offset in 0..=list.size {
+      places.push(Place { string: u32(string), offset: u16(offset) })
+    }
+  }
+
+  places.sort_by(place => lists[place.string][place.offset..])
+  var symbols = List<u8>(), samples = List<Sample>()
+  for row, place in places {
+    symbols.push(lists[place.string].get(Int(place.offset) - 1) else separator)
+    if place.offset % period == 0 { samples.push(Sample { row: u32(row), place }) }
+  }
+
+  (symbols, samples)
+}
+
+fn expect_agreement(lists: [List<u8>], period: Length) {
+  Sorted { alphabet, column, samples } = sort(strings_of(lists, period))
+  expect (column.map(code => alphabet.symbol(code)), samples) == plain_sort(lists, period)
 }
 
 test "the order, worked by hand" {
-  expect sort([2, 1, 0, 1, 0]) == [2, 4, 1, 3, 0]
-  expect sort([]) == []
+  sorted = sort(strings_of([[2, 1], [1]], 1))
+  expect sorted.column == [1, 1, 2, 0, 0]
+  expect sorted.samples.map(sample => (Int(sample.place.string), Int(sample.place.offset)))
+    == [(0, 2), (1, 1), (0, 1), (1, 0), (0, 0)]
+  expect sort(strings_of([], 1)).column == []
 }
 
-test "any text sorts as it does plainly" (symbols: List<u8>) {
-  text = symbols + [separator]
-  expect sort(text) == plain_sort(text)
+// With a period of 1, every row is sampled, so the whole order shows.
+test "any text sorts as it does plainly" (text: List<u8>, period: Length) {
+  lists = text.split(separator).map(part => copy part)
+  expect_agreement(lists, 1)
+  expect_agreement(lists, period)
 }
 
-// Long ties are what take the sort through several keys, in both large groups and small ones.
+// Long ties are what make twins, and comparisons of many steps, in large groups and small ones.
 test "strings that repeat themselves and each other sort as they do plainly" (seed: u8) {
-  var rng = random.new(seed), text = List<u8>()
-  phrases = List.filled_by(3, _ => List.filled_by(rng.between(1, 9), _ => u8(rng.between(1, 2))))
-  for _ in 0..20 {
-    for _ in 0..rng.below(7) { text.extend(phrases[rng.below(3)]) }
-    text.push(separator)
-  }
+  var rng = random.new(seed)
+  phrases = List.filled_by(3, _ => List.filled_by(rng.between(1, 40), _ => u8(rng.between(1, 2))))
+  lists =
+    List.filled_by(8, _ => List.filled_by(rng.below(7), _ => copy phrases[rng.below(3)]).flatten())
+  expect_agreement(lists, 1)
+  expect_agreement(lists, Length(phrases[0].size))
+}
 
-  expect sort(text) == plain_sort(text)
+test "composed tunes sort as they do plainly, in several batches and jobs" {
+  lists = composer.collection(1, 300).map(tune => intervals.of(tune.notes))
+  expect_agreement(lists, 48)
 }

@@ -4,7 +4,7 @@ import ./catalogue { Entry }
 import ./damage { Damage }
 import ./fm_index { Index }
 import ./intervals
-import ./suffixes { separator }
+import ./strings { Length, Shape, Strings }
 import ./tune { Tune, max_notes, max_tunes }
 
 // Tune n is string n of the index. With its separator, a string has one symbol for each note, so
@@ -15,17 +15,14 @@ pub type Tunebook { pub readonly entries: List<Entry>, pub readonly index: Index
 pub fn Tunebook.of(tunes: [Tune]) -> Tunebook {
   require tunes.size <= max_tunes
 
-  var text = List<u8>()
-  for tune in tunes {
-    text.extend(intervals.of(tune.notes))
-    text.push(separator)
-  }
-
+  shapes =
+    tunes.map(tune => Shape { size: Length(tune.notes.size), period: fm_index.sample_spacing })
+  strings = Strings.of(shapes, number => intervals.of(tunes[number].notes))
   entries = tunes.map(tune => {
     Entry { title: tune.title, metre: tune.metre, opening: tune.notes[0] }
   })
 
-  Tunebook { entries, index: Index.of(text) }
+  Tunebook { entries, index: Index.of(strings) }
 }
 
 pub fn Tunebook.size(self) -> Size { @entries.size }
