@@ -1,0 +1,358 @@
+// A block of an FM-index: 4,096 rows of its column, with their ranks and their samples. It's read
+// straight from the saved bytes, so there's nothing to unpack when an index is opened.
+//
+// Neighbors in the column come before the same phrase, so a block favors a few symbols. It lists
+// them in *slots*, commonest first. Each row has a digit of two bits, which is 0, 1 or 2 for the
+// first three slots, and otherwise an *escape*. Each escape has another digit, for the next three
+// slots, and so on. Those *levels* follow each other in one row of digits, so the nth escape's
+// digit is at position 4,096 + n. A row takes 1.4 digits on average.
+//
+//   2 bytes    where the slots start
+//   2 bytes    how many there are
+//   34 bytes   where the marks of each 256 rows start, and then where the last end
+//   …          the digits, in lines. The last line stops early if its second half isn't needed.
+//   …          each slot's code, in a byte
+//   …          each slot's base, in two bytes
+//   …          the marks: the low byte of each sampled row
+//   …          each sample's value, in as many bits as the index says
+//
+// A line has 256 digits. Each 64 are a word of low bits and a word of high bits, and in the middle
+// are five bytes that count the 0s, 1s and 2s before that point, in 13 bits each.
+//
+// Nothing here trusts the bytes to be in range, but a forged block can give any rank.
+import masks
+import cursor/low_bits
+import ./damage { Damage }
+
+pub const rows = 4096
+
+// Ranks count from the start of a *group* of this many blocks, so that a base fits in two bytes.
+pub const per_group = 16
+
+// A block's bytes have to be followed by this many more, since reads may go past its end.
+pub const slack = 32
+
+const rows_per_mark_list = 256
+const mark_lists_at = 4
+const lines_at = mark_lists_at + 2 * (rows / rows_per_mark_list + 1)
+
+const escape = 3
+const slots_per_level = 3
+const digits_per_line = 256
+const line_size = 69
+const counts_at = 32
+const counts_size = 5
+const count_bits = 13
+
+// A slot's base is how often its code occurs in the group's earlier blocks, less how often its
+// digit occurs in the earlier levels, plus this.
+const base_bias = rows - 1
+
+pub data Mark { row: u16, value: u64 }
+
+// `before` has how often each code occurs in the group so far, and this block is added to it. A
+// code that hasn't occurred by the end of this block has no slot. The marks are in order of row.
+pub simd fn write(
+  codes: [u8],
+  marks: [Mark],
+  value_bits: Int,
+  edit before: [Int],
+  edit out: List<u8>,
+) {
+  require 1 <= codes.size <= rows
+
+  counts = histogram(codes)
+  var slots = List<u8>()
+  for code, earlier in before {
+    if earlier + counts[code] > 0 { slots.push(u8(code)) }
+  }
+
+  slots.sort_by(code => -Int(counts[code]))
+
+  start = out.size
+  out.grow_by(lines_at, 0)
+  write_lines(digits_of(codes, slots), edit out)
+
+  out.store_le16(start, u16(out.size - start))
+  out.store_le16(start + 2, u16(slots.size))
+  out.extend(slots)
+  var digit_counts = [0; slots_per_level]
+  for slot, code in slots {
+    out.put_le16(u16(base_bias + before[code] - digit_counts[slot % slots_per_level]))
+    digit_counts[slot % slots_per_level] += counts[code]
+    if slot == 0 { digit_counts[0] += rows - codes.size }
+    before[code] += counts[code]
+  }
+
+  var listed = 0
+  for list in 0..=rows / rows_per_mark_list {
+    while listed < marks.size and marks[listed].row < list * rows_per_mark_list { listed += 1 }
+    out.store_le16(start + mark_lists_at + 2 * list, u16(out.size - start + listed))
+  }
+
+  for mark in marks { out.push(u8(mark.row % rows_per_mark_list)) }
+  var values = low_bits.Writer.append_to(out.take())
+  for mark in marks { values.put(Int(mark.value), value_bits) }
+  out = values.finish()
+}
+
+// Neighbors are often the same, so they're counted in different tables, and don't wait in turn.
+inline fn histogram(codes: [u8]) -> [u16; 256] {
+  var tables = [[u16(0); 256]; 4]
+  whole = codes.size - codes.size % 4
+  for at in 0..whole by 4 {
+    for lane in 0..4 { tables[lane][codes[at + lane]] += 1 }
+  }
+
+  for code in codes[whole..] { tables[0][code] += 1 }
+  for code in 0..256 {
+    tables[0][code] += tables[1][code] + tables[2][code] + tables[3][code]
+  }
+
+  tables[0]
+}
+
+// Returns every level's digits, in a byte each. A short block's first level is filled up with 0s.
+inline fn digits_of(codes: [u8], slots: [u8]) -> List<u8> {
+  // Each level starts as codes. Its escapes are copied on to the next, and it then becomes digits.
+  var digits = copy codes, start = 0
+  digits.grow_to(rows, slots[0])
+  for named in slots.chunks(slots_per_level) {
+    (first, second, third) = (named[0], named[min(1, named.size - 1)], named[named.size - 1])
+    end = digits.size
+    digits.grow_by(end - start + 64, 0)
+    var next = end
+    for at in start..end by 64 {
+      part = digits[at..at + 64]
+      var escapes = masks.bitmask_x64(lane => {
+        (part[lane] != first) & (part[lane] != second) & (part[lane] != third)
+      })
+
+      if end - at < 64 { escapes &= (u64(1) << (end - at)) - 1 }
+      while escapes != 0 {
+        digits[next] = digits[at + masks.first_set_bit(escapes)]
+        next += 1
+        escapes = masks.clear_first_set_bit(escapes)
+      }
+    }
+
+    digits.truncate(next)
+    for edit digit in digits[start..end] {
+      digit = if digit == first {
+        0
+      } else if digit == second {
+        1
+      } else if digit == third {
+        2
+      } else {
+        escape
+      }
+    }
+
+    start = end
+  }
+
+  digits
+}
+
+inline fn write_lines(take digits: List<u8>, edit out: List<u8>) {
+  // The position after the last digit has ranks too, so it needs a place in a line.
+  pairs = 2 * (digits.size / 128 + 1)
+  digits.grow_to(64 * pairs, escape)
+  var counts = u64(0)
+  for pair in 0..pairs {
+    part = digits[64 * pair..64 * pair + 64]
+    low = masks.bitmask_x64(lane => part[lane] & 1 != 0)
+    high = masks.bitmask_x64(lane => part[lane] & 2 != 0)
+    out.put_le64(low)
+    out.put_le64(high)
+    counts += counts_of(low, high)
+    if pair % 4 == 1 { out.extend(counts.le_bytes()[..counts_size]) }
+  }
+}
+
+// Returns the counts of 0s, 1s and 2s in a pair of words, as a line has them.
+inline fn counts_of(low: u64, high: u64) -> u64 {
+  u64((~low & ~high).count_ones())
+    | (u64((low & ~high).count_ones()) << count_bits)
+    | (u64((~low & high).count_ones()) << (2 * count_bits))
+}
+
+// The bytes start with the block, and may run on past it.
+pub data Block { bytes: [u8] }
+
+// All that's needed to count the digits before one position. Counting goes from the middle of the
+// line, forward or backward, so it covers part of the position's own pair and at most one other.
+data Window {
+  low: u64,
+  high: u64,
+  between: u64,  // Which of those digits lie between the position and the middle.
+  other_low: u64,
+  other_high: u64,
+  other_between: u64,
+  direction: Int,
+  middle: Int,
+  counts: u64,
+}
+
+inline fn Block.window(self, position: Int) -> Window fails Damage {
+  start = lines_at + line_size * (position >> 8)
+  line = @bytes.slice(start, start + line_size) else fail :inconsistent
+  pair = (position >> 6) & 3
+  (own, other) = (pair_at(pair), pair_at(pair ^ 1))
+  backward = u64(pair >> 1) -% 1
+  Window {
+    low: line.load_le64(own),
+    high: line.load_le64(own + 8),
+    between: ((u64(1) << (position & 63)) - 1) ^ backward,
+    other_low: line.load_le64(other),
+    other_high: line.load_le64(other + 8),
+    other_between: u64((pair ^ (pair >> 1)) & 1) -% 1,
+    direction: (pair & 2) - 1,
+    middle: (position & -digits_per_line) + digits_per_line / 2,
+    counts: line.load_le64(counts_at),
+  }
+}
+
+inline fn pair_at(pair: Int) -> Int { 16 * pair + counts_size * (pair >> 1) }
+
+type Digit = Int where 0 <= it <= escape
+
+inline fn Window.digit(self, position: Int) -> Digit {
+  Int((@low >> (position & 63)) & 1) + 2 * Int((@high >> (position & 63)) & 1)
+}
+
+inline fn matches(low: u64, high: u64, digit: Digit) -> u64 {
+  (low ^ (u64(digit & 1) -% 1)) & (high ^ (u64(digit >> 1) -% 1))
+}
+
+// Returns how often a digit occurs before the position.
+inline fn Window.rank(self, digit: Digit) -> Int {
+  at_middle = if digit == escape {
+    @middle - count_of(@counts, 0) - count_of(@counts, 1) - count_of(@counts, 2)
+  } else {
+    count_of(@counts, digit)
+  }
+
+  own = matches(@low, @high, digit) & @between
+  other = matches(@other_low, @other_high, digit) & @other_between
+  at_middle + @direction * (own.count_ones() + other.count_ones())
+}
+
+inline fn count_of(counts: u64, digit: Digit) -> Int {
+  Int((counts >> (count_bits * digit)) & ((1 << count_bits) - 1))
+}
+
+// The codes of a block's slots, and their bases.
+data Slots { codes: [u8], bases: [u8] }
+
+inline fn Block.slots(self) -> Slots fails Damage {
+  header = @bytes.le32(0) else fail :inconsistent
+  (start, count) = (Int(header & 0xffff), Int(header >> 16))
+  both = @bytes.slice(start, start + 3 * count) else fail :inconsistent
+  Slots { codes: both[..count], bases: both[count..] }
+}
+
+inline fn Slots.base(self, slot: Int) -> Int { Int(@bases.load_le16(2 * slot)) - base_bias }
+
+// Some rows in a row that have the same code, and how often it occurs in the group before them.
+pub data Run { code: u8, rank: Int, size: Int }
+
+// Returns the run that starts at this row. It has at most `limit` rows, and may stop sooner than it
+// has to.
+pub inline fn Block.run_at(self, row: Int, limit: Int) -> Run fails Damage {
+  slots = @slots()
+  var position = row, size = limit
+  for first_slot in 0..slots.codes.size by slots_per_level {
+    window = @window(position)
+    digit = window.digit(position)
+    size =
+      min(size, (~(matches(window.low, window.high, digit) >> (position & 63))).trailing_zeros())
+    if digit != escape {
+      code = slots.codes.get(first_slot + digit) else break
+      return Run { code, rank: slots.base(first_slot + digit) + window.rank(digit), size }
+    }
+
+    position = rows + window.rank(escape)
+  }
+
+  fail :inconsistent
+}
+
+// Returns how often the code occurs in the group before each of two rows.
+pub inline fn Block.ranks(self, code: u8, from: Int, to: Int) -> (Int, Int) fails Damage {
+  slots = @slots()
+  slot = slots.codes.find(code) else return (0, 0)
+  var first = from, second = to
+  for _ in 0..slot / slots_per_level {
+    (first, second) = (rows + @window(first).rank(escape), rows + @window(second).rank(escape))
+  }
+
+  digit = slot % slots_per_level
+  base = slots.base(slot)
+  (base + @window(first).rank(digit), base + @window(second).rank(digit))
+}
+
+// Passes on each code that occurs between two rows, with its ranks at both.
+pub inline fn Block.each_between(self, from: Int, to: Int, add: fn(u8, Int, Int)) fails Damage {
+  slots = @slots()
+  var first = from, second = to
+  for first_slot in 0..slots.codes.size by slots_per_level {
+    (low, high) = (@window(first), @window(second))
+    for digit in 0..slots_per_level {
+      (before, after) = (low.rank(digit), high.rank(digit))
+      if before < after {
+        code = slots.codes.get(first_slot + digit) else fail :inconsistent
+        base = slots.base(first_slot + digit)
+        add(code, base + before, base + after)
+      }
+    }
+
+    (first, second) = (rows + low.rank(escape), rows + high.rank(escape))
+    if first == second { return }
+  }
+}
+
+// Passes on each code that has a slot, with its rank at this row. The others' ranks are 0.
+pub inline fn Block.each_rank(self, row: Int, add: fn(u8, Int) fails Damage) fails Damage {
+  slots = @slots()
+  var position = row
+  for first_slot in 0..slots.codes.size by slots_per_level {
+    window = @window(position)
+    for digit, code in slots.codes[first_slot..].first_items(slots_per_level) {
+      add(code, slots.base(first_slot + digit) + window.rank(digit))
+    }
+
+    position = rows + window.rank(escape)
+  }
+}
+
+// The first sampled row from some row on, and where its mark is. If there's none before the next
+// multiple of 256, `row` is that multiple.
+pub data NextMark { row: Int, at: Int, is_found: Bool }
+
+pub inline fn Block.next_mark(self, row: Int) -> NextMark fails Damage {
+  bounds = @bytes.le32(mark_lists_at + 2 * (row >> 8)) else fail :inconsistent
+  var at = Int(bounds & 0xffff)
+  end = Int(bounds >> 16)
+  low_byte = u8(row & 0xff)
+  loop {
+    some_marks = @bytes.slice(at, at + 17) else fail :inconsistent
+    passed = masks.bitmask_x16(lane => some_marks[lane] >= low_byte).trailing_zeros()
+    at += passed
+    if passed < 16 or at >= end {
+      is_found = at < end
+      ahead = [rows_per_mark_list, Int(some_marks[passed])][Int(is_found)]
+      return NextMark { row: (row & -rows_per_mark_list) + ahead, at, is_found }
+    }
+  }
+}
+
+pub inline fn Block.sample(self, mark: NextMark, value_bits: Int) -> u64 fails Damage {
+  require mark.is_found, 0 <= value_bits <= 56
+
+  header = @bytes.slice(0, lines_at) else fail :inconsistent
+  bit = (mark.at - Int(header.load_le16(mark_lists_at))) * value_bits
+  word = @bytes.le64(Int(header.load_le16(lines_at - 2)) + (bit >> 3)) else fail :inconsistent
+  (word >> (bit & 7)) & ((u64(1) << value_bits) - 1)
+}
