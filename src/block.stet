@@ -44,6 +44,9 @@ const counts_at = 32
 const counts_size = 5
 const count_bits = 13
 
+// The first level alone takes this much.
+pub const min_size = rows / 4
+
 // A slot's base is how often its code occurs in the group's earlier blocks, less how often its
 // digit occurs in the earlier levels, plus this.
 const base_bias = rows - 1
@@ -294,7 +297,8 @@ pub inline fn Block.ranks(self, code: u8, from: Int, to: Int) -> (Int, Int) fail
 }
 
 // Passes on each code that occurs between two rows, with its ranks at both.
-pub inline fn Block.each_between(self, from: Int, to: Int, add: fn(u8, Int, Int)) fails Damage {
+pub inline fn Block.each_between(self, from: Int, to: Int, add: fn(u8, Int, Int) fails Damage)
+    fails Damage {
   slots = @slots()
   var first = from, second = to
   for first_slot in 0..slots.codes.size by slots_per_level {
@@ -314,7 +318,7 @@ pub inline fn Block.each_between(self, from: Int, to: Int, add: fn(u8, Int, Int)
 }
 
 // Passes on each code that has a slot, with its rank at this row. The others' ranks are 0.
-pub inline fn Block.each_rank(self, row: Int, add: fn(u8, Int) fails Damage) fails Damage {
+pub inline fn Block.each_rank(self, row: Int, add: fn(u8, Int)) fails Damage {
   slots = @slots()
   var position = row
   for first_slot in 0..slots.codes.size by slots_per_level {

@@ -1,55 +1,110 @@
 // What the intervals leave out: each tune's title, metre and opening pitch.
+//
+// Each entry is a row with the same number of bits, so one can be read without the others. A row
+// has the metre, the opening, and a number for each place in a title. Titles share most of their
+// words, so each place has a list of those that are used there, numbered from 1. A 0 ends the
+// title.
 import cursor { Cursor }
 import leb128
+import cursor/low_bits
 import ./damage { Damage }
 import ./pitch { Pitch }
+import ./source { Buffer, Source }
 import ./tune { Metre, Title, max_title_size, max_tunes }
 
 pub data Entry { title: Title, metre: Metre, opening: Pitch }
 
-// Titles share most of their words, so this writes the count of distinct words, and each with its
-// length. Then comes the count of entries, and for each, a byte for its metre, a byte for its
-// opening, its count of words and their numbers. Counts, lengths and numbers are varints.
-pub fn write(entries: [Entry], edit out: List<u8>) {
-  var word_numbers = Map<Text, Int>(), rows = List<u8>()
+const metre_bits = 3
+const opening_bits = 7
+const most_places = max_title_size + 1
+
+pub type Catalogue {
+  words: List<List<Text>>,
+  row_bits: Size,
+  rows_at: Size,
+  pub readonly end: Size,
+}
+
+// Adds to `directory` the count of places, and for each, its count of words and each word with its
+// length, all as varints. Returns the rows.
+pub fn write(entries: [Entry], edit directory: List<u8>) -> List<u8> {
+  var places = List<Map<Str, u32>>(), numbers = List<u32>()
   for entry in entries {
-    words = entry.title.split(' ').list()
-    rows.extend([u8(Int(entry.metre)), entry.opening])
-    leb128.put(edit rows, u64(words.size))
-    for word in words {
-      next_number = word_numbers.size
-      leb128.put(edit rows, u64(word_numbers.get_or_insert(word, next_number)))
+    var place = 0
+    for word in entry.title.split(' ') {
+      if place == places.size { places.push(Map()) }
+      next_number = u32(places[place].size + 1)
+      numbers.push(places[place].get_or_insert(word, next_number))
+      place += 1
     }
+
+    numbers.push(0)
   }
 
-  leb128.put(edit out, u64(word_numbers.size))
-  for word, _ in word_numbers { cursor.put_length_prefixed(edit out, word) }
-  leb128.put(edit out, u64(entries.size))
-  out.append(rows)
+  leb128.put(edit directory, u64(places.size))
+  for words in places {
+    leb128.put(edit directory, u64(words.size))
+    for word, _ in words { cursor.put_length_prefixed(edit directory, word) }
+  }
+
+  widths = places.map(words => number_bits(words.size))
+  var rows = low_bits.Writer.new(), next = 0
+  for entry in entries {
+    rows.put(Int(entry.metre), metre_bits)
+    rows.put(entry.opening, opening_bits)
+    for width in widths {
+      rows.put(numbers[next], width)
+      next += Int(numbers[next] != 0)
+    }
+
+    next += 1
+  }
+
+  rows.finish()
 }
 
-pub fn read(edit input: Cursor) -> List<Entry> {
-  var words = List<Str>()
-  for _ in 0..input.varint_size() {
-    words.push(input.length_prefixed().utf8() else fail Damage.inconsistent)
-  }
+fn number_bits(words: Size) -> Int { u64(words).bit_width() }
 
-  count = input.varint_size()
+// Reads the directory's part. `rows_at` is where the rows start in the source.
+pub fn Catalogue.read(edit directory: Cursor, entries: Size, rows_at: Size) -> Catalogue {
+  require entries <= max_tunes
+
+  places = directory.varint_size()
+  if places > most_places { fail Damage.inconsistent }
+  words = List.filled_by(places, _ => read_words(edit directory))
+  row_bits = metre_bits + opening_bits + words.sum(list => number_bits(list.size))
+  Catalogue { words, row_bits, rows_at, end: rows_at + (entries * row_bits).ceil_div(8) }
+}
+
+fn read_words(edit directory: Cursor) -> List<Text> {
+  count = directory.varint_size()
   if count > max_tunes { fail Damage.inconsistent }
-  var entries = List<Entry>()
-  for _ in 0..count { entries.push(read_entry(edit input, words)) }
-  entries
+  var words = List<Text>()
+  for _ in 0..count {
+    words.push(directory.length_prefixed().utf8() else fail Damage.inconsistent)
+  }
+
+  words
 }
 
-fn read_entry(edit input: Cursor, words: [Str]) -> Entry {
-  metre = Metre.all.get(input.u8()) else fail Damage.inconsistent
-  opening = Pitch.of(input.u8()) else fail Damage.inconsistent
-  var title = ""
-  for at in 0..input.varint_size() {
-    if at > 0 { title.push(' ') }
-    title.add(words.get(input.varint_size()) else fail Damage.inconsistent)
+pub fn Catalogue.entry<S: Source>(self, source: S, number: Size) -> Entry {
+  (from, to) = (number * @row_bits, (number + 1) * @row_bits)
+  var buffer = Buffer {}
+  var row =
+    low_bits.reader(source.piece(@rows_at + from / 8, to.ceil_div(8) - from / 8, edit buffer))
+  @read_row(edit row, from % 8) catch cursor.Error(_) { panic("the piece has the whole row") }
+}
 
-    // Otherwise a small file could fill memory, by naming one long word again and again.
+fn Catalogue.read_row(self, edit row: low_bits.Reader, bits_before: Int) -> Entry {
+  row.skip(bits_before)
+  metre = Metre.all.get(row.unsigned(metre_bits)) else fail Damage.inconsistent
+  opening = Pitch.of(row.unsigned(opening_bits)) else fail Damage.inconsistent
+  var title = ""
+  for place, words in @words {
+    number = row.unsigned(number_bits(words.size))
+    if number == 0 { break }
+    if place > 0 { title.push(' ') }
+    title.add(words.get(number - 1) else fail Damage.inconsistent)
     if title.size > max_title_size { fail Damage.inconsistent }
   }
 

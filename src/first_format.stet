@@ -18,6 +18,7 @@ import ./pitch { Pitch }
 import ./strings { Alphabet, Length, Place, Shape, separator }
 import ./suffixes { Sample, Sorted }
 import ./tune { Metre, max_notes, max_title_size, max_tunes }
+import ./tunebook { Contents }
 
 const sample_spacing = 32
 const block_size = 1 << 14
@@ -26,8 +27,6 @@ const branch_tag = 1
 
 // No Huffman code for a block is longer than this.
 const max_code_bits = 22
-
-pub data Contents { entries: List<Entry>, shapes: List<Shape>, sorted: Sorted }
 
 pub fn read(bytes: [u8]) -> Contents fails Damage {
   var input = cursor.new(bytes)

@@ -4,11 +4,11 @@ import cursor
 import leb128
 import cursor/low_bits
 import ./catalogue { Entry }
-import ./first_format { Contents }
 import ./intervals
 import ./strings { Length, Shape, Strings }
 import ./suffixes
 import ./tune { Tune }
+import ./tunebook { Contents }
 
 pub fn file(tunes: [Tune]) -> List<u8> {
   var out = concat(["FOLKTUNE", [1], written(contents_of(tunes))])

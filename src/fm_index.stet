@@ -4,171 +4,195 @@
 // Each *row* stands for one suffix, in sorted order. The column has the symbol that comes before
 // each row's suffix, and ranks in it lead from a suffix to the one that's a symbol longer.
 // Separators sort first and in the text's order, so row n is the end of string n.
+//
+// This file writes an index and opens it. Only a small directory is read then, and the blocks stay
+// in their source until a walk comes to them. The directory has:
+//
+// - the count of rows, the alphabet's shift and its size
+// - how many bits number a shape, a size and a period for each such number, and each string's
+//   number
+// - for each group of blocks and each code, the row that its first occurrence leads to, in 4 bytes
+// - each block's size
+//
+// Numbers are varints unless that says otherwise. A sample's value is its string, and below that,
+// its offset in periods.
+part walks
+
 import cursor { Cursor }
 import leb128
+import parallel
 import cursor/low_bits
-import ./bits { Bits }
-import ./column { Column }
+import ./block { Block, Mark }
 import ./damage { Damage }
-import ./strings { Place, Strings, separator }
-import ./suffixes { Sorted }
-import ./wavelet { Span }
+import ./source { Buffer, Source }
+import ./strings { Alphabet, Length, Place, Shape, separator }
+import ./suffixes { Sample, Sorted }
 
-// The rows of offsets 0, 32, 64 and so on in each string are sampled. A wider spacing would make
-// the index smaller, and each hit slower to locate.
-pub const sample_spacing = 32
+const rows_per_group = block.rows * block.per_group
 
-// The rows whose suffixes begin with one phrase.
-pub data Rows { from: Int, to: Int }
-
-pub fn Rows.size(self) -> Int { @to - @from }
+// There are never more shapes than strings.
+const most_shape_bits = 32
 
 pub type Index {
-  pub readonly sizes: List<u16>,  // Each string's size, with its separator.
-  column: Column,
-  sampled_rows: List<u32>,  // In the text's order.
-  // The rest are worked out from those.
-  first_rows: [Int; 256],   // The first row that begins with each symbol.
-  is_sampled: Bits,
-  sampled_places: List<Place>,  // In the rows' order.
+  pub readonly strings: Size,
+  pub readonly longest: Size,  // No string is longer, with its separator.
+  rows: Size,
+  alphabet: Alphabet,
+  shapes: List<Shape>,
+  shape_numbers: List<u8>,
+  shape_bits: Int,
+  value: ValueLayout,
+  group_rows: List<u32>,
+  block_starts: List<Int>,  // In the source, and then where the last block ends.
 }
 
-// Each string's period is `sample_spacing`.
-pub fn Index.of(strings: Strings) -> Index {
-  Sorted { alphabet, column, samples } = suffixes.sort(strings)
-  in_text_order = samples.sorted_by(sample => (sample.place.string, sample.place.offset))
-  assemble(
-    strings.shapes.map(shape => u16(shape.size)),
-    Column.of(column.map(code => alphabet.symbol(code))),
-    in_text_order.map(sample => sample.row),
-  )
+data ValueLayout { offset_bits: Int, bits: Int }
+
+fn ValueLayout.of(strings: Size, shapes: [Shape]) -> ValueLayout {
+  offset_bits = u64(shapes.map(shape => (shape.size - 1) / shape.period).max() else 0).bit_width()
+  ValueLayout { offset_bits, bits: offset_bits + u64(strings).bit_width() }
 }
 
-fn assemble(take sizes: List<u16>, take column: Column, take sampled_rows: List<u32>) -> Index {
-  var first_rows = [0; 256], rows = 0
-  for symbol in 0..256 {
-    first_rows[symbol] = rows
-    rows += column.rank(u8(symbol), column.size)
+// Some blocks as they're saved, and how often each code occurs in them.
+data Group { bytes: List<u8>, block_sizes: List<Int>, counts: List<Int> }
+
+// Adds the index's part of the directory, and returns its blocks in pieces. The reader has to know
+// how many strings there are.
+pub fn write(shapes: [Shape], sorted: Sorted, edit directory: List<u8>) -> List<List<u8>> {
+  for number in [sorted.column.size, Int(sorted.alphabet.shift), sorted.alphabet.size] {
+    leb128.put(edit directory, u64(number))
   }
 
-  is_sampled = Bits.at_positions(column.size, sampled_rows)
-  var sampled_places = List.filled(sampled_rows.size, Place { string: 0, offset: 0 }), sample = 0
-  for string, size in sizes {
-    for offset in 0..Int(size) by sample_spacing {
-      place = Place { string: u32(string), offset: u16(offset) }
-      sampled_places[is_sampled.ones_before(sampled_rows[sample])] = place
-      sample += 1
+  value = ValueLayout.of(shapes.size, write_shapes(shapes, edit directory))
+  var groups = parallel.filled_by(sorted.column.size.ceil_div(rows_per_group), group => {
+    write_group(group * rows_per_group, shapes, sorted, value)
+  })
+
+  var next_rows = List<Int>(), rows = 0
+  for code in 0..sorted.alphabet.size {
+    next_rows.push(rows)
+    rows += groups.sum(group => group.counts[code])
+  }
+
+  for group in groups {
+    for code, count in group.counts {
+      directory.put_le32(u32(next_rows[code]))
+      next_rows[code] += count
     }
   }
 
-  Index { sizes, column, sampled_rows, first_rows, is_sampled, sampled_places }
-}
-
-// The rows of the empty phrase.
-pub fn Index.all_rows(self) -> Rows { Rows { from: 0, to: @column.size } }
-
-// One step of backward search. Returns the rows of this phrase with the symbol before it.
-pub fn Index.longer_phrase(self, rows: Rows, symbol: u8) -> Rows {
-  first = @first_rows[symbol]
-  Rows { from: first + @column.rank(symbol, rows.from), to: first + @column.rank(symbol, rows.to) }
-}
-
-// One step of backward search, for all symbols at once. For each symbol that comes before this
-// phrase somewhere, it adds the rows of the longer phrase. The separator isn't one of them, so no
-// search leads into the string before.
-pub fn Index.add_longer_phrases(self, rows: Rows, edit longer: List<Span>) {
-  first_new = longer.size
-  @column.add_spans(rows.from, rows.to, edit longer)
-  if longer[first_new..].find_where(span => span.symbol == separator) is some(at) {
-    _ = longer.swap_remove(first_new + at)
+  for group in groups {
+    for size in group.block_sizes { leb128.put(edit directory, u64(size)) }
   }
 
-  for edit span in longer[first_new..] {
-    span.from += @first_rows[span.symbol]
-    span.to += @first_rows[span.symbol]
+  var pieces = List<List<u8>>()
+  for group in take groups { pieces.push(take group.bytes) }
+  pieces.push(List.filled(block.slack, u8(0)))
+  pieces
+}
+
+// Returns the distinct shapes. The last is written again for any numbers that are left over.
+fn write_shapes(shapes: [Shape], edit directory: List<u8>) -> List<Shape> {
+  var numbers = Map<Shape, Int>()
+  by_string = shapes.map(shape => {
+    next_number = numbers.size
+    numbers.get_or_insert(shape, next_number)
+  })
+
+  distinct = numbers.keys()
+  bits = u64(max(distinct.size - 1, 0)).bit_width()
+  leb128.put(edit directory, u64(bits))
+  for number in 0..1 << bits {
+    shape = distinct.get(min(number, distinct.size - 1)) else Shape { size: 1, period: 1 }
+    leb128.put(edit directory, shape.size)
+    leb128.put(edit directory, shape.period)
   }
-}
-
-// Returns the symbol before a row's suffix, and the row that begins with it. If that's a separator,
-// the suffix was a whole string, and the row means nothing.
-inline fn Index.step_back(self, row: Int) -> (u8, Int) {
-  (symbol, rank) = @column.symbol_and_rank(row)
-  (symbol, @first_rows[symbol] + rank)
-}
-
-inline fn Index.sample_at(self, row: Int) -> Place? {
-  if @is_sampled.is_set(row) { @sampled_places[@is_sampled.ones_before(row)] } else { none }
-}
-
-// Returns where a row's suffix starts, by stepping back to a sample.
-pub fn Index.locate(self, row: Int) -> Place {
-  var at = row
-  for steps in 0..sample_spacing {
-    if @sample_at(at) is some(sample) {
-      offset = Int(sample.offset) + steps
-      if offset >= @sizes[sample.string] { break }
-      return Place { string: sample.string, offset: u16(offset) }
-    }
-
-    at = @step_back(at).1
-  }
-
-  fail Damage.inconsistent
-}
-
-// Returns a string without its separator, by stepping back from its end. It checks the string's
-// samples as it passes them.
-pub fn Index.extract(self, string: Size) -> List<u8> {
-  require string < @sizes.size
-
-  var symbols = List.filled(Int(@sizes[string]) - 1, separator), row: Int = string
-  for offset in reverse 0..Int(@sizes[string]) {
-    place = Place { string: u32(string), offset: u16(offset) }
-    if offset % sample_spacing == 0 and @sample_at(row) != place { fail Damage.inconsistent }
-    (symbol, longer) = @step_back(row)
-    if (symbol == separator) != (offset == 0) { fail Damage.inconsistent }
-    if offset > 0 { symbols[offset - 1] = symbol }
-    row = longer
-  }
-
-  symbols
-}
-
-// Writes each string's size as a varint, the sampled rows in as many bits as the row count needs,
-// and the column. The reader has to know how many strings there are.
-pub fn Index.write(self, edit out: List<u8>) {
-  for size in @sizes { leb128.put(edit out, size) }
 
   var packed = low_bits.Writer.new()
-  for row in @sampled_rows { packed.put(row, u64(@column.size).bit_width()) }
-  out.append(packed.finish())
-
-  @column.write(edit out)
+  for number in by_string { packed.put(number, bits) }
+  directory.append(packed.finish())
+  distinct
 }
 
-// Checks what keeps every later step in range. A walk can still go astray in a forged index, so
-// `locate` and `extract` check where theirs end.
-pub fn Index.read(edit input: Cursor, strings: Size, max_string_size: u16) -> Index {
-  require strings * max_string_size <= u32.max_value()
+fn write_group(first_row: Int, shapes: [Shape], sorted: Sorted, value: ValueLayout) -> Group {
+  var group = Group { bytes: [], block_sizes: [], counts: List.filled(sorted.alphabet.size, 0) }
+  var next = sorted.samples.partition_point(sample => sample.row < first_row), marks = List<Mark>()
+  for start in first_row..min(first_row + rows_per_group, sorted.column.size) by block.rows {
+    marks.clear()
+    while sorted.samples.get(next) is some(sample) and sample.row < start + block.rows {
+      Place { string, offset } = sample.place
+      marks.push(Mark {
+        row: u16(sample.row - start),
+        value: (u64(string) << value.offset_bits) | u64(offset / shapes[string].period),
+      })
 
-  var sizes = List<u16>(), rows = 0, samples = 0
-  for _ in 0..strings {
-    size = input.varint_size()
-    if size < 1 or size > max_string_size { fail Damage.inconsistent }
-    sizes.push(u16(size))
-    rows += size
-    samples += size.ceil_div(sample_spacing)
+      next += 1
+    }
+
+    before = group.bytes.size
+    codes = sorted.column[start..].first_items(block.rows)
+    block.write(codes, marks, value.bits, edit group.counts, edit group.bytes)
+    group.block_sizes.push(group.bytes.size - before)
   }
 
-  width = u64(rows).bit_width()
-  var packed = low_bits.reader(input.bytes((samples * width).ceil_div(8)))
-  sampled_rows = List.filled_by(samples, _ => u32(packed.unsigned(width)))
-  if sampled_rows.any(row => row >= rows) { fail Damage.inconsistent }
+  group
+}
 
-  column = Column.read(edit input, rows)
-  if column.rank(separator, rows) != strings { fail Damage.inconsistent }
+// Reads the directory's part. `blocks_at` is where the blocks start in the source. The blocks are
+// checked as they're used, and a walk can go astray in a forged index, so each checks where it
+// ends.
+pub fn Index.read(
+  edit directory: Cursor,
+  strings: Size,
+  max_size: Length,
+  blocks_at: Size,
+) -> Index {
+  require strings * max_size <= u32.max_value()
 
-  index = assemble(sizes, column, sampled_rows)
-  if index.is_sampled.ones() != samples { fail Damage.inconsistent }  // A row was sampled twice.
-  index
+  (rows, shift, codes) = (directory.varint_size(), directory.varint_size(), directory.varint_size())
+  if rows < strings or rows > strings * max_size { fail Damage.inconsistent }
+  if codes < 1 or shift + codes > 256 { fail Damage.inconsistent }
+
+  shape_bits = directory.varint_size()
+  if shape_bits > most_shape_bits { fail Damage.inconsistent }
+  var shapes = List<Shape>()
+  for _ in 0..1 << shape_bits {
+    size = Length.of(directory.varint_size()) else fail Damage.inconsistent
+    period = Length.of(directory.varint_size()) else fail Damage.inconsistent
+    if size > max_size { fail Damage.inconsistent }
+    shapes.push(Shape { size, period })
+  }
+
+  shape_numbers = copy directory.bytes((strings * shape_bits).ceil_div(8))
+  group_rows = directory.bytes(4 * codes * rows.ceil_div(rows_per_group)).load_le32s(row => row)
+
+  var block_starts: List<Int> = [blocks_at]
+  for number in 0..rows.ceil_div(block.rows) {
+    size = directory.varint_size()
+    if size < block.min_size or size > u32.max_value() { fail Damage.inconsistent }
+    block_starts.push(block_starts[number] + size)
+  }
+
+  Index {
+    strings,
+    longest: shapes.map(shape => shape.size).max() else panic("there's at least one shape"),
+    rows,
+    alphabet: Alphabet { shift: u8(shift), size: codes },
+    value: ValueLayout.of(strings, shapes),
+    shapes,
+    shape_numbers,
+    shape_bits,
+    group_rows,
+    block_starts,
+  }
+}
+
+// Where the index ends in its source.
+pub fn Index.end(self) -> Int { @block_starts[@block_starts.size - 1] + block.slack }
+
+pub inline fn Index.shape(self, string: Size) -> Shape {
+  require string < @strings
+
+  bits = low_bits.peek_at(@shape_numbers, string * @shape_bits)
+  @shapes[Int(bits & ((u64(1) << @shape_bits) - 1))]
 }

@@ -1,37 +1,70 @@
 import random
-import ./strings { Length, Shape }
+import ./source { Memory }
+import ./strings { Strings }
+import ./suffixes
 
 type Letter = u8 where 1 <= it <= 3
 
-// The index goes through its saved form, so every test here covers that too.
-fn index_of(strings: [List<u8>]) -> Index {
-  var saved = List<u8>()
-  shapes = strings.map(string => Shape { size: Length(string.size + 1), period: sample_spacing })
-  Index.of(Strings.of(shapes, at => copy strings[at])).write(edit saved)
-  read_from(saved, strings.size)
+data Saved { strings: Size, directory: List<u8>, blocks: List<u8> }
+
+fn saved(shapes: [Shape], sorted: Sorted) -> Saved {
+  var directory = List<u8>()
+  blocks = write(shapes, sorted, edit directory).flatten()
+  Saved { strings: shapes.size, directory, blocks }
 }
 
-fn read_from(saved: [u8], strings: Size, max_size: u16 = u16.max_value()) -> Index {
-  var input = cursor.new(saved)
-  Index.read(edit input, strings, max_size)
+fn index_of(strings: [List<u8>], period: Length = 32) -> Saved {
+  shapes = strings.map(string => Shape { size: Length(string.size + 1), period })
+  saved(shapes, suffixes.sort(Strings.of(shapes, at => copy strings[at])))
 }
 
-fn Index.places_of(self, phrase: [u8]) -> List<(Int, Int)> {
-  var rows = @all_rows()
+fn Saved.open(self, max_size: Length = u16.max_value()) -> Index {
+  var input = cursor.new(@directory)
+  Index.read(edit input, @strings, max_size, 0)
+}
+
+fn Saved.extract(self, string: Size) -> List<u8> {
+  (index, memory) = (@open(), Memory { bytes: @blocks })
+  var reader = index.reader(memory)
+  reader.extract(string)
+}
+
+fn Saved.locate(self, rows: Rows) -> List<(Int, Int)> {
+  (index, memory) = (@open(), Memory { bytes: @blocks })
+  var reader = index.reader(memory), places = List<(Int, Int)>()
+  reader.locate([Walker { row: u32(rows.from), size: u32(rows.size()), tag: 7 }], (tag, place) => {
+    expect tag == 7
+    places.push((Int(place.string), Int(place.offset)))
+  })
+
+  places.sorted()
+}
+
+// It checks that the two kinds of step agree.
+fn Saved.places_of(self, phrase: [u8]) -> List<(Int, Int)> {
+  (index, memory) = (@open(), Memory { bytes: @blocks })
+  var reader = index.reader(memory), rows = index.all_rows()
   for symbol in reverse phrase {
     if rows.size() == 0 { break }
-    var longer = List<Span>()
-    @add_longer_phrases(rows, edit longer)
-    span = longer.first_where(each => each.symbol == symbol) else return []
-    rows = Rows { from: span.from, to: span.to }
+    var longer = List<Branch>()
+    reader.add_longer_phrases(rows, edit longer)
+    for branch in longer {
+      expect reader.longer_phrase(rows, branch.symbol) == branch.rows
+    }
+
+    branch = longer.first_where(each => each.symbol == symbol) else {
+      expect symbol == separator or reader.longer_phrase(rows, symbol).size() == 0
+      return []
+    }
+
+    rows = branch.rows
   }
 
-  places = List.filled_by(rows.size(), at => @locate(rows.from + at))
-  places.map(place => (Int(place.string), Int(place.offset))).sorted()
+  @locate(rows)
 }
 
-fn expect_agreement(strings: [List<u8>], phrase: [u8]) {
-  index = index_of(strings)
+fn expect_agreement(strings: [List<u8>], phrase: [u8], period: Length = 32) {
+  index = index_of(strings, period)
   var expected = List<(Int, Int)>()
   for number, string in strings {
     expect index.extract(number) == string
@@ -62,7 +95,7 @@ test "strings come back, and phrases are where a scan finds them" (
 }
 
 test "every row of a long run of one symbol is located" {
-  expect_agreement([List.filled(1000, u8(1))], [])
+  expect_agreement([List.filled(1000, u8(1))], [], each(1, 32, 2000))
 }
 
 test "every row is located, in strings that end on each side of a sample" (seed: u8) {
@@ -71,25 +104,56 @@ test "every row is located, in strings that end on each side of a sample" (seed:
   expect_agreement(sizes.map(size => List.filled_by(size, _ => u8(rng.between(1, 2)))), [])
 }
 
-// The strings "a" and "a" have four rows, and their column is a, a and two separators. The bytes
-// are the two sizes, the two sampled rows in three bits each, and the tree.
-fn two_strings(sizes: [u8; 2] = [2, 2], rows: [u8; 2] = [2, 3], sides: u8 = 0b1100) -> List<u8> {
-  [sizes[0], sizes[1], rows[0] | (rows[1] << 3), 1, sides, 0, 'a', 0, separator]
+// The last strings have a symbol of their own, so some blocks have no slot for it.
+test "ranks carry across blocks and groups, to an end that's on an edge or just past one" {
+  var rng = random.new(1)
+  var strings = List.filled_by(32, at => List.filled_by(4095, _ => u8(rng.between(1, 3 + at / 30))))
+  strings[0].grow_by(each(0, 1), 1)
+  expect_agreement(strings, [4, 1, 2, 3, 4])
 }
 
-test "an index whose parts don't fit together is refused" {
-  expect read_from(two_strings(), 2).extract(1) == "a".bytes
-  expect read_from(two_strings(), 2, max_size: 1) fails Damage.inconsistent
-  expect read_from(two_strings(sizes: [0, 4]), 2) fails Damage.inconsistent
-  expect read_from(two_strings(rows: [2, 4]), 2) fails Damage.inconsistent
-  expect read_from(two_strings(rows: [2, 2]), 2) fails Damage.inconsistent
-  expect read_from(two_strings(sides: 0b1000), 2) fails Damage.inconsistent
+// The strings "a" and "a" have four rows, and their column is a, a and two separators.
+fn two_strings(
+  sizes: [Length; 2] = [2, 2],
+  rows: [u32; 2] = [2, 3],
+  column: [u8] = [1, 1, 0, 0],
+) -> Saved {
+  samples =
+    List.filled_by(2, at => Sample { row: rows[at], place: Place { string: u32(at), offset: 0 } })
+  saved(sizes.map(size => Shape { size, period: 32 }), Sorted {
+    alphabet: Alphabet { shift: 'a' - 1, size: 2 },
+    column,
+    samples: samples.sorted_by(sample => sample.row),
+  })
+}
+
+// The directory starts with the count of rows, the alphabet's shift and size, the bits that number
+// a shape, and the one shape's size and period. Two bases follow, and then the block's size.
+fn with_directory_byte(at: Int, byte: u8) -> Saved {
+  var index = two_strings()
+  index.directory[at] = byte
+  index
+}
+
+test "a directory whose parts don't fit together is refused" {
+  expect two_strings().extract(1) == "a".bytes
+  expect two_strings().open(max_size: 1) fails Damage.inconsistent
+  expect two_strings(sizes: [1, 3]).open(max_size: 2) fails Damage.inconsistent
+  (at, byte) = each((0, 1), (2, 0), (3, 33), (4, 0), (5, 0), (15, 0))
+  expect with_directory_byte(at, u8(byte)).open() fails Damage.inconsistent
 }
 
 test "a walk that goes astray is refused" {
-  expect read_from(two_strings(rows: [3, 2]), 2).extract(0) fails Damage.inconsistent
-  expect read_from(two_strings(sizes: [1, 3]), 2).locate(0) fails Damage.inconsistent
+  expect two_strings(rows: [3, 2]).extract(0) fails Damage.inconsistent
+  expect two_strings(rows: [2, 2]).extract(1) fails Damage.inconsistent
+  expect two_strings(column: [1, 1, 1, 0]).extract(each(0, 1)) fails Damage.inconsistent
+  expect two_strings(sizes: [1, 3]).locate(Rows { from: 0, to: 1 }) fails Damage.inconsistent
 
   // Row 3 steps back to itself, and is never sampled.
-  expect read_from(two_strings(rows: [0, 1], sides: 0b0011), 2).locate(3) fails Damage.inconsistent
+  expect two_strings(rows: [0, 1], column: [0, 0, 1, 1])
+    .locate(Rows { from: 3, to: 4 }) fails Damage.inconsistent
+
+  // The base of "a" now leads past the last row.
+  expect with_directory_byte(10, 3).places_of("a") fails Damage.inconsistent
+  expect with_directory_byte(10, 3).extract(1) fails Damage.inconsistent
 }

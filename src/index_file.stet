@@ -2,36 +2,54 @@
 //
 //   8 bytes   "FOLKTUNE"
 //   1 byte    the format's version
-//   …         the catalogue (catalogue.write)
-//   …         the FM-index (Index.write)
-//   8 bytes   the CRC-64 of all that, lowest byte first
+//   8 bytes   the directory's size
+//   …         the tunebook's directory, and its body
+//   8 bytes   the CRC-64 of all that
+//
+// Numbers have their lowest byte first.
 import crc
-import cursor
 import ./damage { Damage }
-import ./tunebook { Tunebook }
+import ./first_format
+import ./source { Memory }
+import ./tunebook { Contents, Tunebook }
 
 const magic = "FOLKTUNE"
-const version: u8 = 1
+const version: u8 = 2
+const first_version: u8 = 1
 const header_size = magic.size + 1
+const directory_at = header_size + 8
 const checksum_size = 8
 
-pub fn encode(book: Tunebook) -> List<u8> {
-  var out = concat([magic, [version]])
-  book.write(edit out)
+pub fn encode(contents: Contents) -> List<u8> {
+  (directory, body) = contents.write()
+  var out = List<u8>()
+  out.reserve_exact(directory_at + directory.size + body.sum(piece => piece.size) + checksum_size)
+  out.extend(concat([magic, [version], u64(directory.size).le_bytes(), directory]))
+  for piece in body { out.extend(piece) }
   out.put_le64(crc.crc64(0, out))
   out
 }
 
-pub fn decode(file: [u8]) -> Tunebook fails Damage {
-  // Only a file that ends with the checksum of all its other bytes is accepted.
-  claim if succeeds {
-    file.size >= 8 and file.load_le64(file.size - 8) == crc.crc64(0, file[..file.size - 8])
-  }
+spec fn is_sealed(file: [u8]) -> Bool {
+  file.size >= 8 and file.load_le64(file.size - 8) == crc.crc64(0, file[..file.size - 8])
+}
 
-  var input = cursor.new(unseal(file))
-  book = Tunebook.read(edit input) catch cursor.Error(_) { fail Damage.inconsistent }
-  if not input.is_at_end() { fail Damage.inconsistent }
-  book
+// Returns a file of the first version in this one. Any other is returned as it is.
+pub fn upgrade(take file: List<u8>) -> List<u8> fails Damage {
+  // A damaged file is never given a new checksum.
+  claim if succeeds { result == file or is_sealed(file) }
+
+  if file.get(magic.size) != first_version { return file }
+  encode(first_format.read(unseal(file)))
+}
+
+pub fn decode(file: [u8]) -> Tunebook<Memory> fails Damage {
+  // Only a file that ends with the checksum of all its other bytes is accepted.
+  claim if succeeds { is_sealed(file) }
+
+  end = header_size + unseal(file).size
+  body_at = find_body(file, end)
+  tunebook.open(Memory { bytes: file }, file[directory_at..body_at], body_at, end)
 }
 
 // Returns what's between the header and the checksum.
@@ -41,6 +59,15 @@ fn unseal(file: [u8]) -> [u8] fails Damage {
   if not file.starts_with(magic) { fail :not_an_index }
   end = file.size - checksum_size
   if end < header_size or file.load_le64(end) != crc.crc64(0, file[..end]) { fail :bad_checksum }
-  if file[magic.size] != version { fail :other_version }
   file[header_size..end]
+}
+
+// `start` is the start of a sealed file, whose checksum is at `end`.
+fn find_body(start: [u8], end: Size) -> Size fails Damage {
+  if start[magic.size] != version { fail :other_version }
+  if end < directory_at or start.load_le64(header_size) > u64(end - directory_at) {
+    fail :inconsistent
+  }
+
+  directory_at + Int(start.load_le64(header_size))
 }

@@ -1,14 +1,31 @@
 import ./composer
-import ./samples { notes }
+import ./first_writer
+import ./samples { file_of, notes }
 import ./search
 import ./tune { Metre, Tune }
 import ./pitch { Pitch }
 
-fn small_file() -> List<u8> {
-  encode(Tunebook.of([
+fn small_tunes() -> List<Tune> {
+  [
     Tune { title: "The Hare", metre: :jig, notes: notes("D E F# D E F# A F# E D") },
     Tune { title: "The Wren", metre: :polka, notes: notes("G A B d B A G G ".repeat(5)) },
-  ]))
+  ]
+}
+
+// A test that calls this runs for both versions of the format.
+fn small_file() -> List<u8> {
+  if each(true, false) { file_of(small_tunes()) } else { first_writer.file(small_tunes()) }
+}
+
+fn tunes_in(file: [u8]) -> List<Tune> {
+  upgraded = upgrade(copy file)
+  book = decode(upgraded)
+  List.filled_by(book.size(), number => book.tune(number))
+}
+
+fn size_of(file: [u8]) -> Size {
+  upgraded = upgrade(copy file)
+  decode(upgraded).size()
 }
 
 // Gives changed contents the checksum that a forger would.
@@ -20,15 +37,29 @@ fn unsealed_small_file() -> List<u8> {
 }
 
 test "the format, worked by hand" {
-  book = Tunebook.of([Tune { title: "Hey Hey", metre: :jig, notes: notes("D E") }])
+  file = file_of([Tune { title: "Hey Hey", metre: :jig, notes: notes("D E") }])
+  words: List<u8> = [2, 1, 3, 'H', 'e', 'y', 1, 3, 'H', 'e', 'y']
+  rows_and_alphabet: List<u8> = [2, 129, 1, 2]
+  shapes: List<u8> = [0, 2, 48]
+  bases: List<u8> = [0, 0, 0, 0, 1, 0, 0, 0]
+  block_size: List<u8> = [0xa3, 0x09]
+  directory = concat([[1], words, rows_and_alphabet, shapes, bases, block_size])
+  entry = u16(1 | (50 << 3) | (1 << 10) | (1 << 11)).le_bytes()
+  start = concat(["FOLKTUNE", [2], u64(directory.size).le_bytes(), directory, entry])
+  expect file.starts_with(start) and file.size == start.size + 0x4a3 + 32 + 8
+  expect file == sealed(file[..file.size - 8])
+}
+
+test "the first version's format, worked by hand" {
   words: List<u8> = [1, 3, 'H', 'e', 'y']
   entries: List<u8> = [1, 1, 50, 2, 0, 0]
   size_and_sample: List<u8> = [2, 1]
   tree: List<u8> = [1, 0b10, 0, 130, 0, 0]
-  expect encode(book) == sealed(concat(["FOLKTUNE", [1], words, entries, size_and_sample, tree]))
+  expect tunes_in(sealed(concat(["FOLKTUNE", [1], words, entries, size_and_sample, tree])))
+    == [Tune { title: "Hey Hey", metre: :jig, notes: notes("D E") }]
 }
 
-// The block size, the sample spacing and the order of the metres are all part of the format.
+// The block size, the order of the slots and the order of the metres are all part of the format.
 test "the format of a longer file doesn't change without a new version" {
   tunes = Metre.all.map(metre => Tune {
     title: metre.name,
@@ -36,13 +67,13 @@ test "the format of a longer file doesn't change without a new version" {
     notes: List.filled_by(3000, at => Pitch(at * (at + metre.notes_per_bar) % 23)),
   })
 
-  file = encode(Tunebook.of(tunes.sorted_by(tune => tune.title)))
-  expect (version, crc.crc32(0, file)) == (1, 2_178_321_237)
+  file = file_of(tunes.sorted_by(tune => tune.title))
+  expect (version, crc.crc32(0, file)) == (2, 1_328_889_881)
 }
 
 fn expect_recovered(tunes: [Tune]) {
-  book = decode(encode(Tunebook.of(tunes)))
-  expect List.filled_by(book.size(), number => book.tune(number)) == tunes
+  expect tunes_in(file_of(tunes)) == tunes
+  expect tunes_in(first_writer.file(tunes)) == tunes
 }
 
 test "any tunes come back from a file" (tunes: List<Tune>) { expect_recovered(tunes) }
@@ -54,7 +85,7 @@ test "a file with any one bit flipped is refused" {
   for at in 0..file.size {
     for bit in 0..8 {
       file[at] ^= 1 << bit
-      expect decode(file) fails :not_an_index | :bad_checksum
+      expect size_of(file) fails :not_an_index | :bad_checksum
       file[at] ^= 1 << bit
     }
   }
@@ -62,24 +93,24 @@ test "a file with any one bit flipped is refused" {
 
 test "a file that's cut short anywhere, or added to, is refused" {
   file = small_file()
-  for size in 0..magic.size { expect decode(file[..size]) fails :not_an_index }
-  for size in magic.size..file.size { expect decode(file[..size]) fails :bad_checksum }
-  expect decode(file + [0]) fails :bad_checksum
+  for size in 0..magic.size { expect size_of(file[..size]) fails :not_an_index }
+  for size in magic.size..file.size { expect size_of(file[..size]) fails :bad_checksum }
+  expect size_of(file + [0]) fails :bad_checksum
 }
 
 test "the wrong length is refused even with the right checksum" {
   contents = unsealed_small_file()
   for size in header_size..contents.size {
-    expect decode(sealed(contents[..size])) fails :inconsistent
+    expect size_of(sealed(contents[..size])) fails :inconsistent
   }
 
-  expect decode(sealed(contents + [0])) fails :inconsistent
+  expect size_of(sealed(contents + [0])) fails :inconsistent
 }
 
 test "another version is refused" {
   var contents = unsealed_small_file()
   contents[magic.size] = version + 1
-  expect decode(sealed(contents)) fails :other_version
+  expect size_of(sealed(contents)) fails :other_version
 }
 
 // A forged file may be a sound index of other tunes, so it needn't be refused.
@@ -89,9 +120,10 @@ test "a forged file can't cause a panic, a hang or a match outside its tune" (
   var contents = unsealed_small_file()
   for (position, byte) in changes.first_items(3) { contents[position % contents.size] = byte }
   {
-    book = decode(sealed(contents))
+    file = upgrade(sealed(contents))
+    book = decode(file)
     for found in search.find(book, notes("D E F#"), 1) {
-      expect Int(found.start) + 3 <= book.index.sizes[found.tune]
+      expect Int(found.start) + 3 <= book.index.shape(found.tune).size
     }
 
     for number in 0..book.size() { _ = book.tune(number) }

@@ -11,8 +11,9 @@ import ./index_file
 import ./pitch { Pitch }
 import ./report
 import ./search
+import ./source { Memory }
 import ./tune { Tune, max_notes, max_tunes }
-import ./tunebook { Tunebook }
+import ./tunebook { Contents, Tunebook }
 
 // Finds half-remembered fragments among thousands of generated folk tunes.
 type Command =
@@ -56,7 +57,7 @@ fn build(path: Path, options: Build) {
   claim before io.save(_, saved, _) { gives_back(file: saved) returned true }
 
   tunes = composer.collection(options.seed, options.tunes)
-  file = index_file.encode(Tunebook.of(tunes))
+  file = index_file.encode(Contents.of(tunes))
   if not gives_back(file, tunes) { panic("the new index doesn't give its tunes back") }
   io.save(path, file)
   io.write_stdout(report.built(tunes, file.size))
@@ -71,9 +72,12 @@ fn gives_back(file: [u8], tunes: [Tune]) -> Bool {
   }
 }
 
-fn load(path: Path) -> Tunebook { index_file.decode(io.read(path)) }
+fn with_loaded<E>(path: Path, use: fn(Tunebook<Memory>) fails E) {
+  file = index_file.upgrade(io.read(path))
+  use(index_file.decode(file))
+}
 
-fn find(book: Tunebook, fragment: [Pitch], options: Find) {
+fn find(book: Tunebook<Memory>, fragment: [Pitch], options: Find) {
   matches = search.find(book, fragment, options.wrong)
   if matches.is_empty() { fail NoMatch { allowance: options.wrong } }
   io.write_stdout(
@@ -98,7 +102,7 @@ fn parse_fragment(arguments: [Text]) -> List<Pitch> {
 }
 
 // Only the notes go to standard output, so that they can be passed straight to `find`.
-fn hum(book: Tunebook, options: Hum) {
+fn hum(book: Tunebook<Memory>, options: Hum) {
   if book.size() == 0 { fail Mistake { message: "the index has no tunes" } }
   var rng = random.new(options.seed else Random.bytes(8).load_le64(0))
   number = rng.below(book.size())
@@ -108,7 +112,7 @@ fn hum(book: Tunebook, options: Hum) {
   io.write_stdout(report.note_line(hummed.notes))
 }
 
-fn show(book: Tunebook, number: Count) {
+fn show(book: Tunebook<Memory>, number: Count) {
   if number > book.size() {
     fail Mistake { message: "there's no tune {number}: the last is {book.size()}" }
   }
@@ -116,7 +120,7 @@ fn show(book: Tunebook, number: Count) {
   io.write_stdout(report.whole_tune(number - 1, book.tune(number - 1)))
 }
 
-fn export(book: Tunebook) {
+fn export(book: Tunebook<Memory>) {
   // A batch keeps every core busy, without holding all the output at once.
   batch_size = 1024
   for first in 0..book.size() by batch_size {
@@ -131,10 +135,11 @@ fn export(book: Tunebook) {
 fn run(command: Command) {
   match command {
     :build(index, options) => build(index.path(), options)
-    :find(index, words, options) => find(load(index.path()), parse_fragment(words), options)
-    :hum(index, options) => hum(load(index.path()), options)
-    :show(index, number) => show(load(index.path()), number)
-    :export(index) => export(load(index.path()))
+    :find(index, words, options) =>
+      with_loaded(index.path(), book => find(book, parse_fragment(words), options))
+    :hum(index, options) => with_loaded(index.path(), book => hum(book, options))
+    :show(index, number) => with_loaded(index.path(), book => show(book, number))
+    :export(index) => with_loaded(index.path(), book => export(book))
   }
 }
 

@@ -2,12 +2,13 @@
 import server/scenarios {
   CommandResult, check_all_or_nothing, check_concurrent, read_file_bytes, run_command, write_file,
 }
-import ./samples { notes }
+import ./first_writer
+import ./samples { file_of, notes }
 
 // Runs a test's commands on a machine where the file "book" is an index of three short tunes.
 fn with_book(scene: fn()) {
   scenarios.run(main, autostart: false, () => {
-    write_file("book", index_file.encode(Tunebook.of([
+    write_file("book", file_of([
       Tune { title: "The Hare", metre: :jig, notes: notes("D E F# A B A  d B A F# E D") },
       Tune {
         title: "The Wren",
@@ -15,7 +16,7 @@ fn with_book(scene: fn()) {
         notes: notes("F G A c  d c A F  G A Bb G  F G A c"),
       },
       Tune { title: "The Lark", metre: :polka, notes: notes("G A c d  e d B G") },
-    ])))
+    ]))
 
     scene()
   })
@@ -74,7 +75,8 @@ test "find takes an allowance, a number of tunes to show, or a list" with scenar
 
 test "a tune's closest matches come first, and those in the same bars are shown once" {
   melody = notes("C C C C  D E G A  C C C C" + "  D E F# A  C C C C".repeat(2))
-  book = Tunebook.of([Tune { title: "Round", metre: :polka, notes: melody }])
+  file = file_of([Tune { title: "Round", metre: :polka, notes: melody }])
+  book = index_file.decode(file)
   fragment = notes("D E F# A")
   matches = search.find(book, fragment, 1).filter(found => found.start % 4 == 0)
   expect report.likeliest(book, fragment, matches, 1).lines().filter(line => line.contains("From"))
@@ -127,9 +129,20 @@ test "build saves the tunes that its seed composes" with scenarios {
   })
 }
 
+test "an index in the first version of the format gives the same answers" with scenarios {
+  command = each("show book 2", "find book D E F# A B", "hum book --seed 1", "export book")
+  with_book(() => {
+    tunes = composer.collection(9, 3)
+    write_file("book", file_of(tunes))
+    expected = run_command(command)
+    write_file("book", first_writer.file(tunes))
+    expect run_command(command) == expected and expected.exit_code == 0
+  })
+}
+
 test "build's check notices other tunes, and a bad file" {
   tunes = composer.collection(1, 2)
-  file = index_file.encode(Tunebook.of(tunes))
+  file = file_of(tunes)
   expect gives_back(file, tunes)
   expect not gives_back(file, tunes.reversed()) and not gives_back(file[1..], tunes)
 }

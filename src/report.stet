@@ -6,6 +6,7 @@ import ./pitch { Pitch }
 import ./ranking
 import ./search { Match }
 import ./sheet
+import ./source { Source }
 import ./tune { Metre, Tune }
 import ./tunebook { Tunebook }
 
@@ -34,7 +35,12 @@ pub fn hum_source(number: Size, tune: Tune, hum: Hum) -> Text {
 }
 
 // Counts the matches, and then shows each match in the `top` likeliest tunes.
-pub fn likeliest(book: Tunebook, fragment: [Pitch], matches: [Match], top: Size) -> Text {
+pub fn likeliest<S: Source>(
+  book: Tunebook<S>,
+  fragment: [Pitch],
+  matches: [Match],
+  top: Size,
+) -> Text {
   candidates = ranking.rank(matches)
   var text = "{counted(matches.size, "match", "matches")} in "
     + counted(candidates.size, "tune", "tunes")

@@ -10,102 +10,150 @@
 import parallel
 import ./damage { Damage }
 import ./fit { Fit }
-import ./fm_index { Index, Rows }
+import ./fm_index { Branch, Index, Reader, Rows, Walker }
 import ./intervals
 import ./lower_bounds
 import ./pitch { Pitch }
-import ./strings { Place }
+import ./source { Source }
 import ./tunebook { Tunebook }
-import ./wavelet { Span }
 
 // `start` is the position of the first note. `wrong` and `distance` are as in a Fit.
 pub data Match { tune: u32, start: u16, wrong: u16, distance: u32 }
 
 // Returns every match with at most `allowance` wrong notes, in order of tune and position.
-pub fn find(book: Tunebook, fragment: [Pitch], allowance: Size) -> List<Match> {
+pub fn find<S: Source>(book: Tunebook<S>, fragment: [Pitch], allowance: Size) -> List<Match> {
   require not fragment.is_empty()
 
   // No match runs past the end of its tune.
-  claim if succeeds {
+  tested claim if succeeds {
     every found in result {
-      found.tune < book.index.sizes.size
-        and found.start + fragment.size <= book.index.sizes[found.tune]
+      found.tune < book.index.strings
+        and found.start + fragment.size <= book.index.shape(found.tune).size
     }
   }
 
   // This also limits how deep the search recurses, to the length of the longest tune.
-  if book.index.sizes.all(size => size < fragment.size) { return [] }
+  if book.size() == 0 or book.index.longest < fragment.size { return [] }
 
-  var matches = parallel.map(find_hits(book.index, fragment, allowance), hit => {
-    place = book.index.locate(hit.row)
-    if not lies_within(book, place, fragment.size) { fail Damage.inconsistent }
-    Match { tune: place.string, start: place.offset, wrong: hit.wrong, distance: hit.distance }
-  })
+  hits = find_hits(book.index, book.source, fragment, allowance)
+  batches = in_batches(hits)
+  var matches = if batches.size > 1 and book.source.in_memory() is some(memory) {
+    parallel.map(batches, batch => locate(book.index, memory, hits, batch, fragment.size)).flatten()
+  } else {
+    batches.flat_map(batch => locate(book.index, book.source, hits, batch, fragment.size))
+  }
 
   matches.sort_by_int(each => (Int(each.tune) << 16) + each.start)
   matches
 }
 
-// Only a forged index can place a match where its tune has no room for it.
-fn lies_within(book: Tunebook, place: Place, notes: Size) -> Bool {
-  Int(place.offset) + notes <= book.index.sizes[place.string]
+// Fewer rows than this are located in less time than it takes to start the other cores.
+const rows_per_batch = 1024
+
+// Each walker's tag is the position of its hit.
+fn in_batches(hits: [Hit]) -> List<List<Walker>> {
+  var batches = List<List<Walker>>(), room = 0
+  for tag, hit in hits {
+    var row = hit.rows.from
+    while row < hit.rows.to {
+      if room == 0 {
+        batches.push([])
+        room = rows_per_batch
+      }
+
+      size = min(hit.rows.to - row, room)
+      batches[batches.size - 1].push(Walker { row: u32(row), size: u32(size), tag: u32(tag) })
+      (row, room) = (row + size, room - size)
+    }
+  }
+
+  batches
+}
+
+fn locate<S: Source>(
+  index: Index,
+  source: S,
+  hits: [Hit],
+  batch: [Walker],
+  notes: Size,
+) -> List<Match> {
+  var matches = List<Match>(), reader = index.reader(source)
+  reader.locate(copy batch, (tag, place) => {
+    // Only a forged index can place a match where its tune has no room for it.
+    if Int(place.offset) + notes > index.shape(place.string).size { fail Damage.inconsistent }
+    Hit { wrong, distance, .. } = hits[tag]
+    matches.push(Match { tune: place.string, start: place.offset, wrong, distance })
+  })
+
+  matches
 }
 
 // A gap is the difference of two intervals, one in the tune and one in the fragment.
 const widest_gap = 2 * pitch.highest
 
-// A match that hasn't been located yet.
-data Hit { row: u32, wrong: u16, distance: u32 }
+// The matches of one phrase, before they're located.
+data Hit { rows: Rows, wrong: u16, distance: u32 }
 
 // The most notes of a branch that have the same gap, and that gap, unless there's a tie.
 data Lead { notes: Int, gap: Int? }
 
-type Search {
-  index: read Index,
+type Search<S: Source> {
+  reader: Reader<S>,
   fragment: [Pitch],
   allowances: [Int],  // How many may be wrong, of the notes from each one to the end.
   gaps: List<Int>,  // For each note of the fragment that the current branch has reached.
   gap_counts: [Int; 2 * widest_gap + 1] = [0; 2 * widest_gap + 1],  // How many have each gap.
-  branches: List<Span> = [],  // A stack, which saves making a list at each step.
+  branches: List<Branch> = [],  // A stack, which saves making a list at each step.
   hits: List<Hit> = [],
 }
 
-fn Search.new(index: Index, fragment: [Pitch], allowances: [Int]) -> Search {
-  var search = Search { index, fragment, allowances, gaps: List.filled(fragment.size, 0) }
-  search.gap_counts[widest_gap] = 1  // The last note's gap.
-  search
-}
-
-// Each choice of the last interval is searched separately, so that they can share out the cores.
-fn find_hits(index: Index, fragment: [Pitch], allowance: Size) -> List<Hit> {
+fn find_hits<S: Source>(index: Index, source: S, fragment: [Pitch], allowance: Size) -> List<Hit> {
   if fragment.size == 1 {
-    return List.filled_by(index.all_rows().size(), row => Hit {
-      row: u32(row),
-      wrong: 0,
-      distance: 0,
-    })
+    return [Hit { rows: index.all_rows(), wrong: 0, distance: 0 }]
   }
 
+  var reader = index.reader(source), last_intervals = List<Branch>()
   symbols = intervals.of(fragment)
-  allowances = lower_bounds
-    .of(fragment.size, (from, to) => occurs(index, symbols[from..to - 1]))
-    .map(bound => allowance - bound)
+  bounds = lower_bounds.of(fragment.size, (from, to) => occurs(edit reader, symbols[from..to - 1]))
+  allowances = bounds.map(bound => allowance - bound)
+  reader.add_longer_phrases(index.all_rows(), edit last_intervals)
 
-  var last_intervals = List<Span>()
-  index.add_longer_phrases(index.all_rows(), edit last_intervals)
-  hits_by_interval = parallel.map(last_intervals, branch => {
-    var search = Search(index, fragment, allowances)
-    search.follow(branch, fragment.size - 2, Lead { notes: 1, gap: 0 })
-    take search.hits
-  })
+  // Each choice of the last interval can be searched separately, to share out the cores.
+  if is_long_search(allowances) and source.in_memory() is some(memory) {
+    return parallel
+      .map(last_intervals, branch => {
+        search_from(index.reader(memory), [branch], fragment, allowances)
+      })
+      .flatten()
+  }
 
-  hits_by_interval.flat_map(hits => hits)
+  search_from(reader, last_intervals, fragment, allowances)
 }
 
-fn occurs(index: Index, phrase: [u8]) -> Bool {
-  var rows = index.all_rows()
+// Nearly every phrase of six notes occurs, so the work depends on how many of those may be wrong.
+fn is_long_search(allowances: [Int]) -> Bool {
+  allowances.size > 6 and allowances[allowances.size - 7] >= 3
+}
+
+fn search_from<S: Source>(
+  take reader: Reader<S>,
+  last_intervals: [Branch],
+  fragment: [Pitch],
+  allowances: [Int],
+) -> List<Hit> {
+  var search = Search { reader, fragment, allowances, gaps: List.filled(fragment.size, 0) }
+  search.gap_counts[widest_gap] = 1  // The last note's gap.
+  for branch in last_intervals {
+    search.follow(branch, fragment.size - 2, Lead { notes: 1, gap: 0 })
+  }
+
+  take search.hits
+}
+
+fn occurs<S: Source>(edit reader: Reader<S>, phrase: [u8]) -> Bool {
+  var rows = reader.index.all_rows()
   for symbol in reverse phrase {
-    rows = index.longer_phrase(rows, symbol)
+    rows = reader.longer_phrase(rows, symbol)
     if rows.size() == 0 { return false }
   }
 
@@ -114,7 +162,7 @@ fn occurs(index: Index, phrase: [u8]) -> Bool {
 
 // The branch's passages line up with the fragment from `note` to its end, and begin with the
 // branch's interval. `earlier` is the lead among the notes after this one.
-fn Search.follow(edit self, branch: Span, note: Int, earlier: Lead) {
+fn Search.follow(edit self, branch: Branch, note: Int, earlier: Lead) {
   gap = @gaps[note + 1] + @interval_after(note) - intervals.semitones(branch.symbol)
   if gap.abs() > widest_gap { fail Damage.inconsistent }
 
@@ -123,19 +171,19 @@ fn Search.follow(edit self, branch: Span, note: Int, earlier: Lead) {
   if wrong > @allowances[note] { return }
 
   @gaps[note] = gap
-  rows = Rows { from: branch.from, to: branch.to }
+  rows = branch.rows
   if note == 0 { return @record(rows) }
 
   @gap_counts[widest_gap + gap] += 1
   if wrong == @allowances[note - 1] and lead.gap is some(right_gap) {
     // The next note has to be right, and only one interval makes it so.
     if intervals.symbol(gap + @interval_after(note - 1) - right_gap) is some(symbol) {
-      Rows { from, to } = @index.longer_phrase(rows, symbol)
-      if from < to { @follow(Span { symbol, from, to }, note - 1, lead) }
+      longer = @reader.longer_phrase(rows, symbol)
+      if longer.size() > 0 { @follow(Branch { symbol, rows: longer }, note - 1, lead) }
     }
   } else {
     outer_branches = @branches.size
-    @index.add_longer_phrases(rows, edit @branches)
+    @reader.add_longer_phrases(rows, edit @branches)
     while @branches.size > outer_branches and @branches.pop() is some(longer) {
       @follow(longer, note - 1, lead)
     }
@@ -157,7 +205,5 @@ fn Lead.after(self, gap: Int, notes: Int) -> Lead {
 
 fn Search.record(edit self, rows: Rows) {
   Fit { wrong, distance, .. } = fit.best(@gaps)
-  for row in rows.from..rows.to {
-    @hits.push(Hit { row: u32(row), wrong: u16(wrong), distance: u32(distance) })
-  }
+  @hits.push(Hit { rows, wrong: u16(wrong), distance: u32(distance) })
 }

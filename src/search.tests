@@ -1,6 +1,7 @@
 import random
 import ./composer
-import ./samples { notes }
+import ./index_file
+import ./samples { file_of, notes }
 import ./tune { Tune, max_notes }
 
 // The plain version: lays the fragment over every passage of every tune, in each key that would
@@ -38,10 +39,14 @@ fn scan(tunes: [Tune], fragment: [Pitch], allowance: Int) -> List<Match> {
 
 fn untitled(notes: [Pitch]) -> Tune { Tune { title: "", metre: :jig, notes } }
 
+fn find_in(tunes: [Tune], fragment: [Pitch], allowance: Size) -> List<Match> {
+  file = file_of(tunes)
+  find(index_file.decode(file), fragment, allowance)
+}
+
 // Returns each match's tune, start and count of wrong notes.
 fn found_in(melodies: [Str], fragment: Str, allowance: Size) -> List<(Int, Int, Int)> {
-  book = Tunebook.of(melodies.map(names => untitled(notes(names))))
-  find(book, notes(fragment), allowance)
+  find_in(melodies.map(names => untitled(notes(names))), notes(fragment), allowance)
     .map(each => (Int(each.tune), Int(each.start), Int(each.wrong)))
 }
 
@@ -84,7 +89,7 @@ test "a search finds what a scan does" (
 ) {
   tunes = melodies.map(melody => untitled(melody.map(note => note.pitch)))
   fragment = remembered.map(note => note.pitch)
-  expect find(Tunebook.of(tunes), fragment, allowance) == scan(tunes, fragment, allowance)
+  expect find_in(tunes, fragment, allowance) == scan(tunes, fragment, allowance)
 }
 
 test "a search of composed tunes finds what a scan does" (seed: u64) {
@@ -96,12 +101,19 @@ test "a search of composed tunes finds what a scan does" (seed: u64) {
   allowance = rng.between(1, 3)
   for _ in 0..allowance { fragment[rng.below(fragment.size)] -= u8(rng.between(1, 3)) }
 
-  matches = find(Tunebook.of(tunes), fragment, allowance)
+  matches = find_in(tunes, fragment, allowance)
   expect matches == scan(tunes, fragment, allowance) and not matches.is_empty()
 }
 
 test "a fragment may be as long as the longest tune, or longer" {
-  book = Tunebook.of([untitled(List.filled(max_notes, Pitch(50)))])
-  expect find(book, List.filled(max_notes, Pitch(40)), 1).size == 1
-  expect find(book, List.filled(max_notes + 1, Pitch(40)), 1) == []
+  tunes = [untitled(List.filled(max_notes, Pitch(50)))]
+  expect find_in(tunes, List.filled(max_notes, Pitch(40)), 1).size == 1
+  expect find_in(tunes, List.filled(max_notes + 1, Pitch(40)), 1) == []
+}
+
+test "a search with many matches, or many wrong notes, is shared out and finds what a scan does" {
+  tunes = composer.collection(3, 12)
+  (size, allowance) = each((1, 0), (3, 1), (9, 5))
+  fragment = tunes[5].notes[40..40 + size]
+  expect find_in(tunes, fragment, allowance) == scan(tunes, fragment, allowance)
 }

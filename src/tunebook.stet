@@ -1,48 +1,84 @@
 // A collection of tunes, kept only as an FM-index of their intervals and a small catalogue.
-import cursor { Cursor }
-import ./catalogue { Entry }
+//
+// It's saved as a directory, which is read when it's opened, and a body, which is read a piece at a
+// time. The directory has the count of tunes, as a varint, and then the catalogue's part and the
+// index's. The body has the catalogue's rows and the index's blocks.
+import cursor
+import leb128
+import ./catalogue { Catalogue, Entry }
 import ./damage { Damage }
 import ./fm_index { Index }
 import ./intervals
+import ./source { Source }
 import ./strings { Length, Shape, Strings }
+import ./suffixes { Sorted }
 import ./tune { Tune, max_notes, max_tunes }
 
-// Tune n is string n of the index. With its separator, a string has one symbol for each note, so
-// an offset in the string is also the position of a note.
-pub type Tunebook { pub readonly entries: List<Entry>, pub readonly index: Index }
-  where entries.size == index.sizes.size
+// A tunebook that's ready to be written. Tune n is string n of the index. With its separator, a
+// string has one symbol for each note, so an offset in the string is also the position of a note.
+pub data Contents { entries: List<Entry>, shapes: List<Shape>, sorted: Sorted }
 
-pub fn Tunebook.of(tunes: [Tune]) -> Tunebook {
+// A part is this long, and is played twice. With that as the period, a passage and its repeat are
+// sorted as one, and reach their samples in the same step.
+const bars_per_period = 8
+
+pub fn Contents.of(tunes: [Tune]) -> Contents {
   require tunes.size <= max_tunes
 
-  shapes =
-    tunes.map(tune => Shape { size: Length(tune.notes.size), period: fm_index.sample_spacing })
-  strings = Strings.of(shapes, number => intervals.of(tunes[number].notes))
   entries = tunes.map(tune => {
     Entry { title: tune.title, metre: tune.metre, opening: tune.notes[0] }
   })
 
-  Tunebook { entries, index: Index.of(strings) }
+  shapes = tunes.map(tune => {
+    Shape {
+      size: Length(tune.notes.size),
+      period: Length(bars_per_period * tune.metre.notes_per_bar),
+    }
+  })
+
+  sorted = suffixes.sort(Strings.of(shapes, number => intervals.of(tunes[number].notes)))
+  Contents { entries, shapes, sorted }
 }
 
-pub fn Tunebook.size(self) -> Size { @entries.size }
+// Returns the directory, and the body in pieces.
+pub fn Contents.write(self) -> (List<u8>, List<List<u8>>) {
+  var directory = List<u8>()
+  leb128.put(edit directory, u64(@entries.size))
+  var body: List<List<u8>> = [catalogue.write(@entries, edit directory)]
+  body.append(fm_index.write(@shapes, @sorted, edit directory))
+  (directory, body)
+}
+
+pub type Tunebook<S: Source> {
+  pub readonly source: S,
+  pub readonly index: Index,
+  catalogue: Catalogue,
+}
+
+// The body has to be just the part of the source from `body_at` to `end`.
+pub fn open<S: Source>(take source: S, directory: [u8], body_at: Size, end: Size) -> Tunebook<S>
+    fails Damage {
+  var input = cursor.new(directory)
+  {
+    size = input.varint_size()
+    if size > max_tunes { fail Damage.inconsistent }
+    catalogue = Catalogue.read(edit input, size, body_at)
+    index = Index.read(edit input, size, max_notes, catalogue.end)
+    if not input.is_at_end() or index.end() != end { fail Damage.inconsistent }
+    Tunebook { source, index, catalogue }
+  } catch cursor.Error(_) {
+    fail Damage.inconsistent
+  }
+}
+
+pub fn Tunebook.size(self) -> Size { @index.strings }
 
 // Tunes are numbered from 0 here, and from 1 for the user.
 pub fn Tunebook.tune(self, number: Size) -> Tune {
   require number < @size()
 
-  entry = @entries[number]
-  notes = intervals.melody(entry.opening, @index.extract(number)) else fail Damage.inconsistent
+  entry = @catalogue.entry(@source, number)
+  var reader = @index.reader(@source)
+  notes = intervals.melody(entry.opening, reader.extract(number)) else fail Damage.inconsistent
   Tune { title: entry.title, metre: entry.metre, notes }
-}
-
-pub fn Tunebook.write(self, edit out: List<u8>) {
-  catalogue.write(@entries, edit out)
-  @index.write(edit out)
-}
-
-pub fn Tunebook.read(edit input: Cursor) -> Tunebook {
-  entries = catalogue.read(edit input)
-  index = Index.read(edit input, entries.size, max_notes)
-  Tunebook { entries, index }
 }

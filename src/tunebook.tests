@@ -1,8 +1,11 @@
 import ./composer
+import ./index_file
 import ./pitch { Pitch }
+import ./samples { file_of }
 
 fn expect_recovered(tunes: [Tune]) {
-  book = Tunebook.of(tunes)
+  file = file_of(tunes)
+  book = index_file.decode(file)
   expect List.filled_by(book.size(), number => book.tune(number)) == tunes
 }
 

@@ -1,0 +1,189 @@
+// The walks through an FM-index: backward search, locating rows, and recovering a string.
+part of fm_index
+
+// The rows whose suffixes begin with one phrase.
+pub data Rows { from: Int, to: Int }
+
+pub fn Rows.size(self) -> Int { @to - @from }
+
+// The rows of the empty phrase.
+pub fn Index.all_rows(self) -> Rows { Rows { from: 0, to: @rows } }
+
+// A phrase's first symbol, and its rows.
+pub data Branch { symbol: u8, rows: Rows }
+
+pub type Reader<S: Source> { pub readonly index: read Index, source: read S, buffer: Buffer }
+
+pub fn Index.reader<S: Source>(self, source: read S) -> Reader<S> {
+  Reader { index: self, source, buffer: Buffer {} }
+}
+
+inline fn Reader.block(edit self, number: Int) -> Block {
+  (start, end) = (@index.block_starts[number], @index.block_starts[number + 1])
+  Block { bytes: @source.piece(start, end - start + block.slack, edit @buffer) }
+}
+
+// Returns the row that a code's first occurrence in a block's group leads to.
+inline fn Index.group_row(self, block_number: Int, code: u8) -> Int fails Damage {
+  if code >= @alphabet.size { fail :inconsistent }
+  @group_rows[block_number / block.per_group * @alphabet.size + code]
+}
+
+// A step back leads to rows of the index, and never to more than it came from. Without that check,
+// a forged index could make a search grow without end.
+inline fn Index.checked(self, from: Int, to: Int, most: Int) -> Rows fails Damage {
+  if from < 0 or to < from or to > @rows or to - from > most { fail :inconsistent }
+  Rows { from, to }
+}
+
+// One step of backward search. Returns the rows of this phrase with the symbol before it.
+pub fn Reader.longer_phrase(edit self, rows: Rows, symbol: u8) -> Rows {
+  require 0 <= rows.from < rows.to <= @index.rows, symbol != separator
+
+  code = @index.alphabet.code(symbol) else return Rows { from: 0, to: 0 }
+  if rows.size() == @index.rows { return @index.rows_starting_with(code) }
+
+  (first, last) = (rows.from / block.rows, (rows.to - 1) / block.rows)
+  (from, to) = (rows.from - first * block.rows, rows.to - last * block.rows)
+  var ranks = @block(first).ranks(code, from, if first == last { to } else { from })
+  if first != last { ranks.1 = @block(last).ranks(code, to, to).1 }
+  @index.checked(
+    @index.group_row(first, code) + ranks.0,
+    @index.group_row(last, code) + ranks.1,
+    rows.size(),
+  )
+}
+
+fn Index.rows_starting_with(self, code: u8) -> Rows {
+  to = if code + 1 == @alphabet.size { @rows } else { @group_row(0, code + 1) }
+  @checked(@group_row(0, code), to, @rows)
+}
+
+// One step of backward search, for all symbols at once. It adds a branch for each symbol that comes
+// before this phrase somewhere. The separator isn't one of them, so no search leads into the string
+// before.
+pub fn Reader.add_longer_phrases(edit self, rows: Rows, edit longer: List<Branch>) {
+  require 0 <= rows.from < rows.to <= @index.rows
+
+  index = @index
+  (first, last) = (rows.from / block.rows, (rows.to - 1) / block.rows)
+  (from, to) = (rows.from - first * block.rows, rows.to - last * block.rows)
+  var left = rows.size()
+  if first == last {
+    return @block(first).each_between(from, to, (code, before, after) => {
+      start = index.group_row(first, code)
+      index.add_branch(code, start + before, start + after, edit left, edit longer)
+    })
+  }
+
+  var ranks = [(0, 0); 256]
+  @block(first).each_rank(from, (code, rank) => ranks[code].0 = rank)
+  @block(last).each_rank(to, (code, rank) => ranks[code].1 = rank)
+  for number in 1..index.alphabet.size {
+    code = u8(number)
+    (start, end) = (index.group_row(first, code), index.group_row(last, code))
+    index.add_branch(code, start + ranks[code].0, end + ranks[code].1, edit left, edit longer)
+  }
+}
+
+// `left` is how many of the shorter phrase's rows no branch has accounted for.
+inline fn Index.add_branch(
+  self,
+  code: u8,
+  from: Int,
+  to: Int,
+  edit left: Int,
+  edit longer: List<Branch>,
+) fails Damage {
+  rows = @checked(from, to, left)
+  left -= rows.size()
+  if code != 0 and from < to { longer.push(Branch { symbol: @alphabet.symbol(code), rows }) }
+}
+
+// Some rows to locate, and the caller's number for them.
+pub data Walker { row: u32, size: u32, tag: u32 }
+
+// Passes on the place of each of the walkers' rows, with its walker's tag, in no particular order.
+//
+// It steps them all back to their samples. Rows that are neighbors take each step together for as
+// long as they have the same symbols, as a passage and its repeat do.
+pub simd fn Reader.locate(edit self, take start: List<Walker>, found: fn(u32, Place) fails Damage) {
+  index = @index
+  var walkers = start, next = List<Walker>()
+  for steps in 0..index.longest {
+    if walkers.is_empty() { return }
+    for walker in walkers {
+      var row = Int(walker.row)
+      end = row + walker.size
+      while row < end {
+        (number, in_block) = (row / block.rows, row % block.rows)
+        here = @block(number)
+        mark = here.next_mark(in_block)
+        if mark.row == in_block {
+          found(walker.tag, index.place_of(here.sample(mark, index.value.bits), steps))
+          row += 1
+        } else {
+          run = here.run_at(in_block, min(end - row, mark.row - in_block))
+          if run.code == 0 or run.size < 1 { fail Damage.inconsistent }
+          to = index.group_row(number, run.code) + run.rank
+          rows = index.checked(to, to + run.size, run.size)
+          next.push(Walker { row: u32(rows.from), size: u32(run.size), tag: walker.tag })
+          row += run.size
+        }
+      }
+    }
+
+    swap(edit walkers, edit next)
+    next.clear()
+  }
+
+  if not walkers.is_empty() { fail Damage.inconsistent }
+}
+
+// Returns the place that's some steps after a sample.
+inline fn Index.place_of(self, sample: u64, steps: Int) -> Place fails Damage {
+  string = Int(sample >> @value.offset_bits)
+  if string >= @strings { fail :inconsistent }
+  shape = @shape(string)
+  offset = Int(sample & ((u64(1) << @value.offset_bits) - 1)) * shape.period + steps
+  if steps >= shape.period or offset >= shape.size { fail :inconsistent }
+  Place { string: u32(string), offset: u16(offset) }
+}
+
+// Fails unless the row is sampled, as this place.
+fn Reader.check_sample(edit self, row: Int, place: Place) {
+  index = @index
+  here = @block(row / block.rows)
+  mark = here.next_mark(row % block.rows)
+  if mark.row != row % block.rows { fail Damage.inconsistent }
+  if index.place_of(here.sample(mark, index.value.bits), 0) != place { fail Damage.inconsistent }
+}
+
+// Returns the code before a row's suffix, and the row that begins with it. If that's a separator's,
+// the suffix was a whole string, and the row means nothing.
+inline fn Reader.step_back(edit self, row: Int) -> (u8, Int) {
+  run = @block(row / block.rows).run_at(row % block.rows, 1)
+  to = @index.group_row(row / block.rows, run.code) + run.rank
+  (run.code, @index.checked(to, to + 1, 1).from)
+}
+
+// Returns a string without its separator, by stepping back from its end. It checks the string's
+// samples as it passes them.
+pub simd fn Reader.extract(edit self, string: Size) -> List<u8> {
+  require string < @index.strings
+
+  shape = @index.shape(string)
+  var symbols = List.filled(Int(shape.size) - 1, separator), row: Int = string
+  for offset in reverse 0..Int(shape.size) {
+    if offset % shape.period == 0 {
+      @check_sample(row, Place { string: u32(string), offset: u16(offset) })
+    }
+
+    (code, longer) = @step_back(row)
+    if (code == 0) != (offset == 0) { fail Damage.inconsistent }
+    if offset > 0 { symbols[offset - 1] = @index.alphabet.symbol(code) }
+    row = longer
+  }
+
+  symbols
+}
