@@ -360,3 +360,52 @@ pub inline fn Block.sample(self, mark: NextMark, value_bits: Int) -> u64 fails D
   word = @bytes.le64(Int(header.load_le16(lines_at - 2)) + (bit >> 3)) else fail :inconsistent
   (word >> (bit & 7)) & ((u64(1) << value_bits) - 1)
 }
+
+// An unpacked row is a *step*: its slot times 4,096, plus a rank to add to that slot's base. The
+// slots from this one on are all given as this one, and their rows have to be looked up.
+pub const step_slots = 15
+
+// Sets each row's step, and passes on each slot that a step can name, with its code and its base.
+// It checks the counts in each line that it passes, so a search would find the same ranks.
+pub simd fn Block.unpack(self, edit steps: [u16], add: fn(Int, u8, Int) fails Damage) fails Damage {
+  require steps.size == rows
+
+  slots = @slots()
+  for slot, code in slots.codes.first_items(step_slots) { add(slot, code, slots.base(slot)) }
+
+  // This has the row of each digit that's been reached, so an escape adds its own to the end.
+  var owners = List.filled_by(rows, row => u16(row)), ranks = [0; slots_per_level], position = 0
+  for first_slot in 0..step_slots by slots_per_level {
+    level_end = owners.size
+    while position < level_end {
+      window = @window(position)
+      if position % 64 == 0
+          and (any digit in 0..slots_per_level { window.rank(digit) != ranks[digit] }) {
+        fail :inconsistent
+      }
+
+      (start, end) = (position & -64, min((position | 63) + 1, level_end))
+      in_level = (~u64(0) <<% (position - start)) & (~u64(0) >> (start + 64 - end))
+      for digit in 0..slots_per_level {
+        var found = matches(window.low, window.high, digit) & in_level
+        if found != 0 and first_slot + digit >= slots.codes.size { fail :inconsistent }
+        var step = (first_slot + digit) * rows + ranks[digit]
+        ranks[digit] += found.count_ones()
+        while found != 0 {
+          steps[owners[start + masks.first_set_bit(found)]] = u16(step)
+          (found, step) = (masks.clear_first_set_bit(found), step + 1)
+        }
+      }
+
+      var escapes = window.low & window.high & in_level
+      while escapes != 0 {
+        owners.push(owners[start + masks.first_set_bit(escapes)])
+        escapes = masks.clear_first_set_bit(escapes)
+      }
+
+      position = end
+    }
+  }
+
+  for row in owners[position..] { steps[row] = step_slots * rows }
+}

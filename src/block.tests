@@ -98,3 +98,12 @@ test "a block that's cut short, or whose digits lead nowhere, is refused" {
   bytes[38 + 8] = 0b0101  // The first row is now a 2, which has no slot, and the third an escape.
   expect Block { bytes }.run_at(each(0, 2), 1) fails Damage.inconsistent
 }
+
+test "unpacking refuses a line whose counts are wrong, and a digit that has no slot" {
+  var bytes = written([7, 7, 5, 7]), steps = List.filled(rows, u16(0))
+  Block { bytes }.unpack(edit steps, (_, _, _) => {})
+  expect steps[..4] == [0, 1, rows, 2]
+
+  bytes[each(38 + 8, 38 + 69 + 32)] ^= 1
+  expect Block { bytes }.unpack(edit steps, (_, _, _) => {}) fails Damage.inconsistent
+}

@@ -16,7 +16,7 @@
 //
 // Numbers are varints unless that says otherwise. A sample's value is its string, and below that,
 // its offset in periods.
-part walks
+part walks, unpacked
 
 import cursor { Cursor }
 import leb128
@@ -24,7 +24,7 @@ import parallel
 import cursor/low_bits
 import ./block { Block, Mark }
 import ./damage { Damage }
-import ./source { Buffer, Source }
+import ./source { Buffer, Memory, Source }
 import ./strings { Alphabet, Length, Place, Shape, separator }
 import ./suffixes { Sample, Sorted }
 

@@ -29,6 +29,11 @@ fn Saved.extract(self, string: Size) -> List<u8> {
   reader.extract(string)
 }
 
+fn Saved.extract_all(self) -> List<List<u8>> {
+  index = @open()
+  index.unpack(Memory { bytes: @blocks }).extract(0, @strings)
+}
+
 fn Saved.locate(self, rows: Rows) -> List<(Int, Int)> {
   (index, memory) = (@open(), Memory { bytes: @blocks })
   var reader = index.reader(memory), places = List<(Int, Int)>()
@@ -73,7 +78,7 @@ fn expect_agreement(strings: [List<u8>], phrase: [u8], period: Length = 32) {
     }
   }
 
-  expect index.places_of(phrase) == expected
+  expect index.extract_all() == strings and index.places_of(phrase) == expected
 }
 
 test "a phrase is found inside strings, and not across them" {
@@ -110,6 +115,11 @@ test "ranks carry across blocks and groups, to an end that's on an edge or just 
   var strings = List.filled_by(32, at => List.filled_by(4095, _ => u8(rng.between(1, 3 + at / 30))))
   strings[0].grow_by(each(0, 1), 1)
   expect_agreement(strings, [4, 1, 2, 3, 4])
+}
+
+test "strings come back together even if a block has more symbols than a step can name" {
+  var rng = random.new(1)
+  expect_agreement(List.filled_by(70, _ => List.filled_by(70, _ => u8(rng.between(1, 255)))), [9])
 }
 
 // The strings "a" and "a" have four rows, and their column is a, a and two separators.
@@ -156,4 +166,16 @@ test "a walk that goes astray is refused" {
   // The base of "a" now leads past the last row.
   expect with_directory_byte(10, 3).places_of("a") fails Damage.inconsistent
   expect with_directory_byte(10, 3).extract(1) fails Damage.inconsistent
+}
+
+test "so is one that's among many" {
+  astray = each(
+    two_strings(rows: [3, 2]),
+    two_strings(rows: [2, 2]),
+    two_strings(column: [1, 1, 1, 0]),
+    two_strings(column: [0, 1, 1, 0]),
+    with_directory_byte(10, 3),
+  )
+
+  expect astray.extract_all() fails Damage.inconsistent
 }

@@ -3,6 +3,7 @@ import ./first_writer
 import ./samples { file_of, notes }
 import ./search
 import ./tune { Metre, Tune }
+import ./tunebook { OpenBook }
 import ./pitch { Pitch }
 
 fn small_tunes() -> List<Tune> {
@@ -127,5 +128,11 @@ test "a forged file can't cause a panic, a hang or a match outside its tune" (
     }
 
     for number in 0..book.size() { _ = book.tune(number) }
+  } catch Damage(_) {}
+
+  {
+    file = upgrade(sealed(contents))
+    book = decode(file)
+    _ = OpenBook.of(book).batch(0)
   } catch Damage(_) {}
 }

@@ -37,13 +37,17 @@ pub fn melody(opening: Pitch, symbols: [u8]) -> List<Pitch>? {
     if are_steps_of(symbols, original) and original[0] == opening { result == original }
   }
 
-  var notes: List<Pitch> = [opening]
+  var notes = List.filled(symbols.size + 1, opening), note = opening
   for at, symbol in symbols {
+    invariant notes.size == symbols.size + 1 and note == notes[at]
     invariant every original: [Pitch] {
-      if are_steps_of(symbols, original) and original[0] == opening { notes == original[..at + 1] }
+      if are_steps_of(symbols, original) and original[0] == opening {
+        every earlier in 0..=at { notes[earlier] == original[earlier] }
+      }
     }
 
-    notes.push(try Pitch.of(Int(notes[at]) + semitones(symbol)))
+    note = try Pitch.of(Int(note) + semitones(symbol))
+    notes[at + 1] = note
   }
 
   notes

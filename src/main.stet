@@ -13,7 +13,7 @@ import ./report
 import ./search
 import ./source { Memory }
 import ./tune { Tune, max_notes, max_tunes }
-import ./tunebook { Contents, Tunebook }
+import ./tunebook { Contents, OpenBook, Tunebook, batch_size }
 
 // Finds half-remembered fragments among thousands of generated folk tunes.
 type Command =
@@ -66,7 +66,13 @@ fn build(path: Path, options: Build) {
 fn gives_back(file: [u8], tunes: [Tune]) -> Bool {
   {
     book = index_file.decode(file)
-    parallel.filled_by(book.size(), number => book.tune(number)) == tunes
+    if book.size() != tunes.size { return false }
+    open = OpenBook.of(book)
+    agreements = parallel.filled_by(book.size().ceil_div(batch_size), batch => {
+      open.batch(batch * batch_size) == tunes.chunk_up_to(batch, batch_size)
+    })
+
+    not agreements.has(false)
   } catch _ {
     false
   }
@@ -121,14 +127,16 @@ fn show(book: Tunebook<Memory>, number: Count) {
 }
 
 fn export(book: Tunebook<Memory>) {
-  // A batch keeps every core busy, without holding all the output at once.
-  batch_size = 1024
-  for first in 0..book.size() by batch_size {
-    lines = parallel.filled_by(min(batch_size, book.size() - first), at => {
-      report.export_line(first + at, book.tune(first + at))
+  // A round keeps every core busy, without holding all the output at once.
+  round_size = 8 * batch_size
+  open = OpenBook.of(book)
+  for start in 0..book.size() by round_size {
+    texts = parallel.filled_by(min(round_size, book.size() - start).ceil_div(batch_size), batch => {
+      first = start + batch * batch_size
+      report.export_lines(first, open.batch(first))
     })
 
-    io.write_stdout(lines.join(""))
+    for text in texts { io.write_stdout(text) }
   }
 }
 

@@ -145,6 +145,7 @@ test "build's check notices other tunes, and a bad file" {
   file = file_of(tunes)
   expect gives_back(file, tunes)
   expect not gives_back(file, tunes.reversed()) and not gives_back(file[1..], tunes)
+  expect not gives_back(file, tunes[..1]) and not gives_back(file, tunes + tunes)
 }
 
 test "a damaged index is refused" with scenarios {

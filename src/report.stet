@@ -26,8 +26,13 @@ pub fn note_line(notes: [Pitch]) -> Text {
   notes.map(note => pitch.name(note, spelling)).join(" ") + "\n"
 }
 
-pub fn export_line(number: Size, tune: Tune) -> Text {
-  "{number + 1}\t{title(tune)}\t{tune.metre.signature}\t{note_line(tune.notes)}"
+pub fn export_lines(first: Size, tunes: [Tune]) -> Text {
+  var text = ""
+  for at, tune in tunes {
+    text.add("{first + at + 1}\t{title(tune)}\t{tune.metre.signature}\t{note_line(tune.notes)}")
+  }
+
+  text
 }
 
 pub fn hum_source(number: Size, tune: Tune, hum: Hum) -> Text {

@@ -7,9 +7,9 @@ import cursor
 import leb128
 import ./catalogue { Catalogue, Entry }
 import ./damage { Damage }
-import ./fm_index { Index }
+import ./fm_index { Index, Unpacked }
 import ./intervals
-import ./source { Source }
+import ./source { Memory, Source }
 import ./strings { Length, Shape, Strings }
 import ./suffixes { Sorted }
 import ./tune { Tune, max_notes, max_tunes }
@@ -77,8 +77,29 @@ pub fn Tunebook.size(self) -> Size { @index.strings }
 pub fn Tunebook.tune(self, number: Size) -> Tune {
   require number < @size()
 
-  entry = @catalogue.entry(@source, number)
   var reader = @index.reader(@source)
-  notes = intervals.melody(entry.opening, reader.extract(number)) else fail Damage.inconsistent
-  Tune { title: entry.title, metre: entry.metre, notes }
+  @tune_from(number, reader.extract(number))
+}
+
+fn Tunebook.tune_from(self, number: Size, symbols: [u8]) -> Tune {
+  Entry { title, metre, opening } = @catalogue.entry(@source, number)
+  Tune { title, metre, notes: intervals.melody(opening, symbols) else fail Damage.inconsistent }
+}
+
+// A tunebook that's ready to give back all of its tunes, which takes 2 bytes of memory a note.
+pub type OpenBook { book: read Tunebook<Memory>, unpacked: Unpacked }
+
+pub fn OpenBook.of(book: Tunebook<Memory>) -> OpenBook {
+  OpenBook { book, unpacked: book.index.unpack(book.source) }
+}
+
+// It's quickest to ask for about this many tunes at once.
+pub const batch_size = 256
+
+// Returns the tunes from `first` on, up to a batch of them.
+pub fn OpenBook.batch(self, first: Size) -> List<Tune> {
+  require first <= @book.size()
+
+  strings = @unpacked.extract(first, min(first + batch_size, @book.size()))
+  List.filled_by(strings.size, at => @book.tune_from(first + at, strings[at]))
 }

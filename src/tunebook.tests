@@ -7,6 +7,7 @@ fn expect_recovered(tunes: [Tune]) {
   file = file_of(tunes)
   book = index_file.decode(file)
   expect List.filled_by(book.size(), number => book.tune(number)) == tunes
+  expect OpenBook.of(book).batch(0) == tunes.first_items(batch_size)
 }
 
 test "any tunes come back note for note" (tunes: List<Tune>) { expect_recovered(tunes) }

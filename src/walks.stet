@@ -55,7 +55,7 @@ pub fn Reader.longer_phrase(edit self, rows: Rows, symbol: u8) -> Rows {
 }
 
 fn Index.rows_starting_with(self, code: u8) -> Rows {
-  to = if code + 1 == @alphabet.size { @rows } else { @group_row(0, code + 1) }
+  to = if code == @alphabet.size - 1 { @rows } else { @group_row(0, code + 1) }
   @checked(@group_row(0, code), to, @rows)
 }
 
