@@ -89,9 +89,10 @@ fn read_words(edit directory: Cursor) -> List<Text> {
 
 pub fn Catalogue.entry<S: Source>(self, source: S, number: Size) -> Entry {
   (from, to) = (number * @row_bits, (number + 1) * @row_bits)
+  (at, size) = (@rows_at + from / 8, to.ceil_div(8) - from / 8)
   var buffer = Buffer {}
-  var row =
-    low_bits.reader(source.piece(@rows_at + from / 8, to.ceil_div(8) - from / 8, edit buffer))
+  source.fetch(at, size, edit buffer)
+  var row = low_bits.reader(source.piece(at, size, buffer))
   @read_row(edit row, from % 8) catch cursor.Error(_) { panic("the piece has the whole row") }
 }
 

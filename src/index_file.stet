@@ -8,7 +8,9 @@
 //
 // Numbers have their lowest byte first.
 import crc
+import io
 import ./damage { Damage }
+import ./disk { Disk }
 import ./first_format
 import ./source { Memory }
 import ./tunebook { Contents, Tunebook }
@@ -52,6 +54,37 @@ pub fn decode(file: [u8]) -> Tunebook<Memory> fails Damage {
   tunebook.open(Memory { bytes: file }, file[directory_at..body_at], body_at, end)
 }
 
+// The checksum is worked out over pieces of this size, which stay in the cache.
+const piece_size = 1 << 15
+
+// Opens a file of this version without keeping it in memory. Every byte is still checked first.
+pub fn open(file: read io.File) -> Tunebook<Disk> {
+  size = file.size()
+  end = size - checksum_size
+  if end < directory_at { fail Damage.not_an_index }
+  header = read_piece(file, 0, directory_at)
+  if not header.starts_with(magic) { fail Damage.not_an_index }
+  body_at = find_body(header, end)
+
+  var piece = List.filled(piece_size, u8(0)), sum = u64(0)
+  for at in 0..end by piece_size {
+    edit part = piece.first_items(end - at)
+    if file.read_at(at, edit part) < part.size { fail file.error(:changed) }
+    sum = crc.crc64(sum, part)
+  }
+
+  if read_piece(file, end, checksum_size).load_le64(0) != sum { fail Damage.bad_checksum }
+
+  piece.grow_to(body_at - directory_at, 0)
+  edit directory = piece[..body_at - directory_at]
+  if file.read_at(directory_at, edit directory) < directory.size { fail file.error(:changed) }
+  tunebook.open(Disk.of(file, size), directory, body_at, end)
+}
+
+fn read_piece(file: io.File, at: Size, size: Size) -> List<u8> {
+  file.read_exact(at, size) else fail file.error(:changed)
+}
+
 // Returns what's between the header and the checksum.
 fn unseal(file: [u8]) -> [u8] fails Damage {
   claim never panics
@@ -62,7 +95,7 @@ fn unseal(file: [u8]) -> [u8] fails Damage {
   file[header_size..end]
 }
 
-// `start` is the start of a sealed file, whose checksum is at `end`.
+// `start` is the start of a file, whose checksum is at `end`.
 fn find_body(start: [u8], end: Size) -> Size fails Damage {
   if start[magic.size] != version { fail :other_version }
   if end < directory_at or start.load_le64(header_size) > u64(end - directory_at) {

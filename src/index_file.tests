@@ -1,3 +1,4 @@
+import system { FakeDisk }
 import ./composer
 import ./first_writer
 import ./samples { file_of, notes }
@@ -5,6 +6,8 @@ import ./search
 import ./tune { Metre, Tune }
 import ./tunebook { OpenBook }
 import ./pitch { Pitch }
+
+with Fs, system.Disk, FileInfo, FileControl = FakeDisk.new()
 
 fn small_tunes() -> List<Tune> {
   [
@@ -135,4 +138,42 @@ test "a forged file can't cause a panic, a hang or a match outside its tune" (
     book = decode(file)
     _ = OpenBook.of(book).batch(0)
   } catch Damage(_) {}
+}
+
+fn on_disk(contents: [u8]) -> io.File {
+  Fs.files["book"] = copy contents
+  io.open("book")
+}
+
+test "a file that's read in place gives the tunes and the matches that one in memory does" {
+  tunes = composer.collection(2, 40)
+  contents = file_of(tunes)
+  file = on_disk(contents)
+  book = open(file)
+  for number in [0, 17, 39] {
+    expect book.tune(number) == tunes[number]
+    fragment = tunes[number].notes[60..72]
+    expect search.find(book, fragment, 1) == search.find(decode(contents), fragment, 1)
+  }
+}
+
+test "reading in place stops once it would be quicker to read the whole file" {
+  file = on_disk(file_of(composer.collection(2, 40)))
+  expect search.find(open(file), notes("D E F#"), 1) fails disk.TooManyReads {}
+}
+
+test "damage to any byte is noticed before anything is read in place" {
+  var contents = file_of(small_tunes())
+  for at in 0..contents.size {
+    contents[at] ^= 1 << (at % 8)
+    flipped = on_disk(contents)
+    expect open(flipped) fails Damage(_)
+    contents[at] ^= 1 << (at % 8)
+
+    shortened = on_disk(contents[..at])
+    expect open(shortened) fails Damage(_)
+  }
+
+  longer = on_disk(contents + [0])
+  expect open(longer) fails Damage.bad_checksum
 }

@@ -1,17 +1,19 @@
-// The folktune command. Only this module reads or writes anything.
+// The folktune command.
 import cli
+import cores
 import io
 import parallel
 import random
 import system
 import ./composer
 import ./damage { Damage }
+import ./disk { TooManyReads }
 import ./humming
 import ./index_file
 import ./pitch { Pitch }
 import ./report
 import ./search
-import ./source { Memory }
+import ./source { Source }
 import ./tune { Tune, max_notes, max_tunes }
 import ./tunebook { Contents, OpenBook, Tunebook, batch_size }
 
@@ -56,6 +58,7 @@ fn build(path: Path, options: Build) {
   // A file is only saved once it has given every tune back.
   claim before io.save(_, saved, _) { gives_back(file: saved) returned true }
 
+  cores.use_huge_pages()
   tunes = composer.collection(options.seed, options.tunes)
   file = index_file.encode(Contents.of(tunes))
   if not gives_back(file, tunes) { panic("the new index doesn't give its tunes back") }
@@ -78,21 +81,66 @@ fn gives_back(file: [u8], tunes: [Tune]) -> Bool {
   }
 }
 
-fn with_loaded<E>(path: Path, use: fn(Tunebook<Memory>) fails E) {
-  file = index_file.upgrade(io.read(path))
-  use(index_file.decode(file))
+// What a command wants to know from an index.
+type Question = find(Words, Find) | hum(seed: u64) | show(Count)
+
+// Nothing is printed until the whole answer is known, so a question can be asked again.
+type Answer = no_match(Allowance) | text(Text) | hummed(source: Text, notes: Text)
+
+fn ask(path: Path, question: Question) {
+  file = io.open(path)
+  match answer_in_place(file, question) else answer_in_memory(file, question) {
+    :no_match(allowance) => fail NoMatch { allowance }
+    :text(text) => io.write_stdout(text)
+
+    // Only the notes go to standard output, so that they can be passed straight to `find`.
+    :hummed(source, notes) => {
+      io.print_error(source)
+      io.write_stdout(notes)
+    }
+  }
 }
 
-fn find(book: Tunebook<Memory>, fragment: [Pitch], options: Find) {
-  matches = search.find(book, fragment, options.wrong)
-  if matches.is_empty() { fail NoMatch { allowance: options.wrong } }
-  io.write_stdout(
-    if options.list {
-      report.listing(matches)
-    } else {
-      report.likeliest(book, fragment, matches, options.top)
+// Returns none if the file should be read whole instead. That's also what's done if it's damaged,
+// old, changing or a pipe, so only that way has to deal with them.
+fn answer_in_place(file: io.File, question: Question) -> Answer? {
+  if question is :find(words, options) and not is_narrow(words, options) { return none }
+  file.fail_if_changed(() => answer(index_file.open(file), question)) catch e {
+    match e {
+      Mistake(mistake) => fail mistake
+      Damage(_) | io.Error(_) | TooManyReads(_) => return none
     }
-  )
+  }
+}
+
+// Whether a search is likely to have few branches and few matches.
+fn is_narrow(words: [Text], options: Find) -> Bool {
+  options.wrong <= 2 and words.sum(each => each.words().count()) >= 8 + 2 * options.wrong
+}
+
+fn answer_in_memory(file: io.File, question: Question) -> Answer {
+  bytes = load(file)
+  answer(index_file.decode(bytes), question)
+}
+
+fn load(file: io.File) -> List<u8> {
+  cores.use_huge_pages()
+  index_file.upgrade(file.read_all())
+}
+
+fn answer<S: Source>(book: Tunebook<S>, question: Question) -> Answer {
+  match question {
+    :find(words, options) => find(book, parse_fragment(words), options)
+    :hum(seed) => hum(book, seed)
+    :show(number) => show(book, number)
+  }
+}
+
+fn find<S: Source>(book: Tunebook<S>, fragment: [Pitch], options: Find) -> Answer {
+  matches = search.find(book, fragment, options.wrong)
+  if matches.is_empty() { return :no_match(options.wrong) }
+  if options.list { return :text(report.listing(matches)) }
+  :text(report.likeliest(book, fragment, matches, options.top))
 }
 
 // The notes may be separate arguments, or share one.
@@ -107,26 +155,27 @@ fn parse_fragment(arguments: [Text]) -> List<Pitch> {
   fragment
 }
 
-// Only the notes go to standard output, so that they can be passed straight to `find`.
-fn hum(book: Tunebook<Memory>, options: Hum) {
+fn hum<S: Source>(book: Tunebook<S>, seed: u64) -> Answer {
   if book.size() == 0 { fail Mistake { message: "the index has no tunes" } }
-  var rng = random.new(options.seed else Random.bytes(8).load_le64(0))
+  var rng = random.new(seed)
   number = rng.below(book.size())
   tune = book.tune(number)
   hummed = humming.hum(tune.notes, edit rng)
-  io.print_error(report.hum_source(number, tune, hummed))
-  io.write_stdout(report.note_line(hummed.notes))
+  :hummed(report.hum_source(number, tune, hummed), report.note_line(hummed.notes))
 }
 
-fn show(book: Tunebook<Memory>, number: Count) {
+fn show<S: Source>(book: Tunebook<S>, number: Count) -> Answer {
   if number > book.size() {
     fail Mistake { message: "there's no tune {number}: the last is {book.size()}" }
   }
 
-  io.write_stdout(report.whole_tune(number - 1, book.tune(number - 1)))
+  :text(report.whole_tune(number - 1, book.tune(number - 1)))
 }
 
-fn export(book: Tunebook<Memory>) {
+fn export(path: Path) {
+  bytes = load(io.open(path))
+  book = index_file.decode(bytes)
+
   // A round keeps every core busy, without holding all the output at once.
   round_size = 8 * batch_size
   open = OpenBook.of(book)
@@ -143,11 +192,10 @@ fn export(book: Tunebook<Memory>) {
 fn run(command: Command) {
   match command {
     :build(index, options) => build(index.path(), options)
-    :find(index, words, options) =>
-      with_loaded(index.path(), book => find(book, parse_fragment(words), options))
-    :hum(index, options) => with_loaded(index.path(), book => hum(book, options))
-    :show(index, number) => with_loaded(index.path(), book => show(book, number))
-    :export(index) => with_loaded(index.path(), book => export(book))
+    :find(index, words, options) => ask(index.path(), :find(words, options))
+    :hum(index, options) => ask(index.path(), :hum(options.seed else Random.bytes(8).load_le64(0)))
+    :show(index, number) => ask(index.path(), :show(number))
+    :export(index) => export(index.path())
   }
 }
 

@@ -140,6 +140,22 @@ test "an index in the first version of the format gives the same answers" with s
   })
 }
 
+// Each is narrow enough to be tried in place, and the drone then matches too often for that.
+test "a search in place prints what one in memory does, even if it gives up" with scenarios {
+  fragment = each("D D D D D D D D D D", "D E F# A B A d B A F#")
+  with_book(() => {
+    file = file_of([
+      Tune { title: "The Hare", metre: :jig, notes: notes("D E F# A B A  d B A F# E D") },
+      Tune { title: "Drone", metre: :reel, notes: notes("G ".repeat(max_notes)) },
+      Tune { title: "Echo", metre: :reel, notes: notes("A A A A A A A A A A B ".repeat(300)) },
+    ])
+
+    write_file("book", file)
+    expect run_command("find book {fragment} --list").stdout
+      == report.listing(search.find(index_file.decode(file), notes(fragment), 1))
+  })
+}
+
 test "build's check notices other tunes, and a bad file" {
   tunes = composer.collection(1, 2)
   file = file_of(tunes)
@@ -149,7 +165,8 @@ test "build's check notices other tunes, and a bad file" {
 }
 
 test "a damaged index is refused" with scenarios {
-  command = each("show book 1", "find book D E", "hum book", "export book")
+  command =
+    each("show book 1", "find book D E", "find book D E F G A B c d e f", "hum book", "export book")
   with_book(() => {
     var file = read_file_bytes("book") else panic("it was just written")
     file[file.size / 2] ^= 1

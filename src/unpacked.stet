@@ -19,10 +19,8 @@ pub fn Index.unpack(self, memory: Memory) -> Unpacked {
   var steps = List.filled(blocks * block.rows, u16(0))
   var targets = List.filled(blocks, [Target { row: 0, code: 0 }; block.step_slots + 1])
   parallel.each_index(blocks, number => {
-    here = Block {
-      bytes: memory.bytes[@block_starts[number]..@block_starts[number + 1] + block.slack],
-    }
-
+    (at, size) = @piece_of(number)
+    here = Block { bytes: memory.bytes[at..at + size] }
     edit slots = targets[number]
     here.unpack(edit steps.chunk(number, block.rows), (slot, code, base) => {
       slots[slot] = Target { row: @group_row(number, code) + base, code }

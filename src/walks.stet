@@ -18,9 +18,20 @@ pub fn Index.reader<S: Source>(self, source: read S) -> Reader<S> {
   Reader { index: self, source, buffer: Buffer {} }
 }
 
-inline fn Reader.block(edit self, number: Int) -> Block {
-  (start, end) = (@index.block_starts[number], @index.block_starts[number + 1])
-  Block { bytes: @source.piece(start, end - start + block.slack, edit @buffer) }
+inline fn Reader.fetch(edit self, number: Int) {
+  (at, size) = @index.piece_of(number)
+  @source.fetch(at, size, edit @buffer)
+}
+
+// It has to be the block that was last fetched.
+inline fn Reader.block(self, number: Int) -> Block {
+  (at, size) = @index.piece_of(number)
+  Block { bytes: @source.piece(at, size, @buffer) }
+}
+
+inline fn Index.piece_of(self, block_number: Int) -> (Int, Int) {
+  at = @block_starts[block_number]
+  (at, @block_starts[block_number + 1] - at + block.slack)
 }
 
 // Returns the row that a code's first occurrence in a block's group leads to.
@@ -45,8 +56,13 @@ pub fn Reader.longer_phrase(edit self, rows: Rows, symbol: u8) -> Rows {
 
   (first, last) = (rows.from / block.rows, (rows.to - 1) / block.rows)
   (from, to) = (rows.from - first * block.rows, rows.to - last * block.rows)
+  @fetch(first)
   var ranks = @block(first).ranks(code, from, if first == last { to } else { from })
-  if first != last { ranks.1 = @block(last).ranks(code, to, to).1 }
+  if first != last {
+    @fetch(last)
+    ranks.1 = @block(last).ranks(code, to, to).1
+  }
+
   @index.checked(
     @index.group_row(first, code) + ranks.0,
     @index.group_row(last, code) + ranks.1,
@@ -69,6 +85,7 @@ pub fn Reader.add_longer_phrases(edit self, rows: Rows, edit longer: List<Branch
   (first, last) = (rows.from / block.rows, (rows.to - 1) / block.rows)
   (from, to) = (rows.from - first * block.rows, rows.to - last * block.rows)
   var left = rows.size()
+  @fetch(first)
   if first == last {
     return @block(first).each_between(from, to, (code, before, after) => {
       start = index.group_row(first, code)
@@ -78,6 +95,7 @@ pub fn Reader.add_longer_phrases(edit self, rows: Rows, edit longer: List<Branch
 
   var ranks = [(0, 0); 256]
   @block(first).each_rank(from, (code, rank) => ranks[code].0 = rank)
+  @fetch(last)
   @block(last).each_rank(to, (code, rank) => ranks[code].1 = rank)
   for number in 1..index.alphabet.size {
     code = u8(number)
@@ -117,6 +135,7 @@ pub simd fn Reader.locate(edit self, take start: List<Walker>, found: fn(u32, Pl
       end = row + walker.size
       while row < end {
         (number, in_block) = (row / block.rows, row % block.rows)
+        @fetch(number)
         here = @block(number)
         mark = here.next_mark(in_block)
         if mark.row == in_block {
@@ -153,6 +172,7 @@ inline fn Index.place_of(self, sample: u64, steps: Int) -> Place fails Damage {
 // Fails unless the row is sampled, as this place.
 fn Reader.check_sample(edit self, row: Int, place: Place) {
   index = @index
+  @fetch(row / block.rows)
   here = @block(row / block.rows)
   mark = here.next_mark(row % block.rows)
   if mark.row != row % block.rows { fail Damage.inconsistent }
@@ -162,6 +182,7 @@ fn Reader.check_sample(edit self, row: Int, place: Place) {
 // Returns the code before a row's suffix, and the row that begins with it. If that's a separator's,
 // the suffix was a whole string, and the row means nothing.
 inline fn Reader.step_back(edit self, row: Int) -> (u8, Int) {
+  @fetch(row / block.rows)
   run = @block(row / block.rows).run_at(row % block.rows, 1)
   to = @index.group_row(row / block.rows, run.code) + run.rank
   (run.code, @index.checked(to, to + 1, 1).from)

@@ -11,6 +11,12 @@ test $((2 * $(wc -c < tunes.fm))) -lt "$notes"
 
 "$PROGRAM" show tunes.fm 20000 | grep -q '(tune 20000, '
 
+# An index can come from a pipe, which can't be read in place.
+mkfifo pipe
+cat tunes.fm > pipe &
+"$PROGRAM" show pipe 20000 | grep -q '(tune 20000, '
+wait
+
 # Damage deep in the file is refused, and nothing is printed.
 cp tunes.fm damaged.fm
 printf 'moth' | dd of=damaged.fm bs=1 seek=2000000 conv=notrunc 2> /dev/null
