@@ -44,8 +44,8 @@ const counts_at = 32
 const counts_size = 5
 const count_bits = 13
 
-// The first level alone takes this much.
-pub const min_size = rows / 4
+// Every block has a header and a whole first level.
+pub const min_size = lines_at + rows / digits_per_line * line_size
 
 // A slot's base is how often its code occurs in the group's earlier blocks, less how often its
 // digit occurs in the earlier levels, plus this.
@@ -162,23 +162,23 @@ inline fn write_lines(take digits: List<u8>, edit out: List<u8>) {
   // The position after the last digit has ranks too, so it needs a place in a line.
   pairs = 2 * (digits.size / 128 + 1)
   digits.grow_to(64 * pairs, escape)
-  var counts = u64(0)
+  var counts = 0
   for pair in 0..pairs {
     part = digits[64 * pair..64 * pair + 64]
     low = masks.bitmask_x64(lane => part[lane] & 1 != 0)
     high = masks.bitmask_x64(lane => part[lane] & 2 != 0)
     out.put_le64(low)
     out.put_le64(high)
-    counts += counts_of(low, high)
-    if pair % 4 == 1 { out.extend(counts.le_bytes()[..counts_size]) }
+    counts += counts_of(low, high, ~u64(0))
+    if pair % 4 == 1 { out.extend(u64(counts).le_bytes()[..counts_size]) }
   }
 }
 
-// Returns the counts of 0s, 1s and 2s in a pair of words, as a line has them.
-inline fn counts_of(low: u64, high: u64) -> u64 {
-  u64((~low & ~high).count_ones())
-    | (u64((low & ~high).count_ones()) << count_bits)
-    | (u64((~low & high).count_ones()) << (2 * count_bits))
+// Returns the counts of 0s, 1s and 2s among some of a pair's digits, as a line has them.
+inline fn counts_of(low: u64, high: u64, among: u64) -> Int {
+  (~low & ~high & among).count_ones()
+    + ((low & ~high & among).count_ones() << count_bits)
+    + ((~low & high & among).count_ones() << (2 * count_bits))
 }
 
 // The bytes start with the block, and may run on past it.
@@ -195,7 +195,7 @@ data Window {
   other_between: u64,
   direction: Int,
   middle: Int,
-  counts: u64,
+  counts: Int,
 }
 
 inline fn Block.window(self, position: Int) -> Window fails Damage {
@@ -213,8 +213,12 @@ inline fn Block.window(self, position: Int) -> Window fails Damage {
     other_between: u64((pair ^ (pair >> 1)) & 1) -% 1,
     direction: (pair & 2) - 1,
     middle: (position & -digits_per_line) + digits_per_line / 2,
-    counts: line.load_le64(counts_at),
+    counts: counts_in(line, 0),
   }
+}
+
+inline fn counts_in(bytes: [u8], line_at: Int) -> Int {
+  Int(bytes.load_le64(line_at + counts_at) & ((1 << (8 * counts_size)) - 1))
 }
 
 inline fn pair_at(pair: Int) -> Int { 16 * pair + counts_size * (pair >> 1) }
@@ -231,19 +235,49 @@ inline fn matches(low: u64, high: u64, digit: Digit) -> u64 {
 
 // Returns how often a digit occurs before the position.
 inline fn Window.rank(self, digit: Digit) -> Int {
-  at_middle = if digit == escape {
-    @middle - count_of(@counts, 0) - count_of(@counts, 1) - count_of(@counts, 2)
-  } else {
-    count_of(@counts, digit)
-  }
-
+  at_middle = if digit == escape { escapes_in(@counts, @middle) } else { count_of(@counts, digit) }
   own = matches(@low, @high, digit) & @between
   other = matches(@other_low, @other_high, digit) & @other_between
   at_middle + @direction * (own.count_ones() + other.count_ones())
 }
 
-inline fn count_of(counts: u64, digit: Digit) -> Int {
-  Int((counts >> (count_bits * digit)) & ((1 << count_bits) - 1))
+// Returns the counts of the 0s, 1s and 2s before the position, all at once.
+inline fn Window.all_counts(self) -> Int {
+  @counts + @direction * (
+    counts_of(@low, @high, @between) + counts_of(@other_low, @other_high, @other_between)
+  )
+}
+
+inline fn count_of(counts: Int, digit: Digit) -> Int {
+  (counts >> (count_bits * digit)) & ((1 << count_bits) - 1)
+}
+
+inline fn escapes_in(counts: Int, digits: Int) -> Int {
+  digits - count_of(counts, 0) - count_of(counts, 1) - count_of(counts, 2)
+}
+
+// A block is seldom in the cache, so a walk asks for the parts that it'll need for a row ahead of
+// time. Where the header and the row's first digit are is known from the start.
+pub inline fn prefetch_first(bytes: [u8], block_at: Int, row: Int) {
+  half_at = block_at + half_line_at(row)
+  bytes.prefetch(block_at + mark_lists_at + 2 * (row >> 8))
+  bytes.prefetch(half_at)
+  bytes.prefetch(half_at + counts_at + counts_size - 1)
+}
+
+// Once those have come, they say where the rest is, and roughly where the row's next digit is.
+pub inline fn Block.prefetch_rest(self, row: Int) {
+  require 0 <= row < rows
+
+  start = @bytes.slice(0, min_size) else return
+  @bytes.prefetch(Int(start.load_le16(0)) + 24)
+  @bytes.prefetch(Int(start.load_le16(mark_lists_at + 2 * (row >> 8))))
+  counts = counts_in(start, lines_at + line_size * (row >> 8))
+  @bytes.prefetch(half_line_at(rows + escapes_in(counts, (row | 0xff) - 127)) + 18)
+}
+
+inline fn half_line_at(position: Int) -> Int {
+  lines_at + line_size * (position >> 8) + counts_at * ((position >> 7) & 1)
 }
 
 // The codes of a block's slots, and their bases.
@@ -257,6 +291,16 @@ inline fn Block.slots(self) -> Slots fails Damage {
 }
 
 inline fn Slots.base(self, slot: Int) -> Int { Int(@bases.load_le16(2 * slot)) - base_bias }
+
+inline fn Block.slot_of(self, code: u8, slots: Slots) -> Int? {
+  start = Int(@bytes.load_le16(0))
+  if @bytes.slice(start, start + 32) is some(codes) {
+    slot = masks.bitmask_x32(lane => codes[lane] == code).trailing_zeros()
+    if slot < min(slots.codes.size, 32) { return slot }
+  }
+
+  slots.codes.find(code)
+}
 
 // Some rows in a row that have the same code, and how often it occurs in the group before them.
 pub data Run { code: u8, rank: Int, size: Int }
@@ -285,7 +329,7 @@ pub inline fn Block.run_at(self, row: Int, limit: Int) -> Run fails Damage {
 // Returns how often the code occurs in the group before each of two rows.
 pub inline fn Block.ranks(self, code: u8, from: Int, to: Int) -> (Int, Int) fails Damage {
   slots = @slots()
-  slot = slots.codes.find(code) else return (0, 0)
+  slot = @slot_of(code, slots) else return (0, 0)
   var first = from, second = to
   for _ in 0..slot / slots_per_level {
     (first, second) = (rows + @window(first).rank(escape), rows + @window(second).rank(escape))
@@ -302,9 +346,9 @@ pub inline fn Block.each_between(self, from: Int, to: Int, add: fn(u8, Int, Int)
   slots = @slots()
   var first = from, second = to
   for first_slot in 0..slots.codes.size by slots_per_level {
-    (low, high) = (@window(first), @window(second))
+    (low, high) = (@window(first).all_counts(), @window(second).all_counts())
     for digit in 0..slots_per_level {
-      (before, after) = (low.rank(digit), high.rank(digit))
+      (before, after) = (count_of(low, digit), count_of(high, digit))
       if before < after {
         code = slots.codes.get(first_slot + digit) else fail :inconsistent
         base = slots.base(first_slot + digit)
@@ -312,7 +356,7 @@ pub inline fn Block.each_between(self, from: Int, to: Int, add: fn(u8, Int, Int)
       }
     }
 
-    (first, second) = (rows + low.rank(escape), rows + high.rank(escape))
+    (first, second) = (rows + escapes_in(low, first), rows + escapes_in(high, second))
     if first == second { return }
   }
 }
@@ -322,12 +366,12 @@ pub inline fn Block.each_rank(self, row: Int, add: fn(u8, Int)) fails Damage {
   slots = @slots()
   var position = row
   for first_slot in 0..slots.codes.size by slots_per_level {
-    window = @window(position)
+    counts = @window(position).all_counts()
     for digit, code in slots.codes[first_slot..].first_items(slots_per_level) {
-      add(code, slots.base(first_slot + digit) + window.rank(digit))
+      add(code, slots.base(first_slot + digit) + count_of(counts, digit))
     }
 
-    position = rows + window.rank(escape)
+    position = rows + escapes_in(counts, position)
   }
 }
 
@@ -346,7 +390,7 @@ pub inline fn Block.next_mark(self, row: Int) -> NextMark fails Damage {
     at += passed
     if passed < 16 or at >= end {
       is_found = at < end
-      ahead = [rows_per_mark_list, Int(some_marks[passed])][Int(is_found)]
+      ahead = rows_per_mark_list + (-Int(is_found) & (Int(some_marks[passed]) - rows_per_mark_list))
       return NextMark { row: (row & -rows_per_mark_list) + ahead, at, is_found }
     }
   }

@@ -31,5 +31,5 @@ pub Disk is Source {
   }
 
   fn piece(self, _at: Int, size: Int, buffer: Buffer) -> [u8] { buffer.bytes[..size] }
-  fn in_memory(self) -> Memory? { none }
+  inline fn in_memory(self) -> Memory? { none }
 }

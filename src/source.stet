@@ -26,5 +26,5 @@ pub data Memory { bytes: [u8] }
 pub Memory is Source {
   inline fn fetch(self, _at: Int, _size: Int, edit _buffer: Buffer) {}
   inline fn piece(self, at: Int, size: Int, _buffer: Buffer) -> [u8] { @bytes[at..at + size] }
-  fn in_memory(self) -> Memory? { self }
+  inline fn in_memory(self) -> Memory? { self }
 }

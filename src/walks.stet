@@ -34,6 +34,22 @@ inline fn Index.piece_of(self, block_number: Int) -> (Int, Int) {
   (at, @block_starts[block_number + 1] - at + block.slack)
 }
 
+// Says that a step will be taken from this row, in a while.
+pub inline fn Reader.expect_row(self, row: u32) {
+  if @source.in_memory() is some(memory) {
+    block.prefetch_first(memory.bytes, @index.block_starts[row / block.rows], row % block.rows)
+  }
+}
+
+// Says so again, a few steps before it's taken.
+pub inline fn Reader.expect_row_soon(self, row: u32) {
+  if @source.in_memory() is some(memory) {
+    Block { bytes: memory.bytes[@index.block_starts[row / block.rows]..] }.prefetch_rest(
+      row % block.rows
+    )
+  }
+}
+
 // Returns the row that a code's first occurrence in a block's group leads to.
 inline fn Index.group_row(self, block_number: Int, code: u8) -> Int fails Damage {
   if code >= @alphabet.size { fail :inconsistent }
@@ -48,7 +64,7 @@ inline fn Index.checked(self, from: Int, to: Int, most: Int) -> Rows fails Damag
 }
 
 // One step of backward search. Returns the rows of this phrase with the symbol before it.
-pub fn Reader.longer_phrase(edit self, rows: Rows, symbol: u8) -> Rows {
+pub simd fn Reader.longer_phrase(edit self, rows: Rows, symbol: u8) -> Rows {
   require 0 <= rows.from < rows.to <= @index.rows, symbol != separator
 
   code = @index.alphabet.code(symbol) else return Rows { from: 0, to: 0 }
@@ -78,7 +94,7 @@ fn Index.rows_starting_with(self, code: u8) -> Rows {
 // One step of backward search, for all symbols at once. It adds a branch for each symbol that comes
 // before this phrase somewhere. The separator isn't one of them, so no search leads into the string
 // before.
-pub fn Reader.add_longer_phrases(edit self, rows: Rows, edit longer: List<Branch>) {
+pub simd fn Reader.add_longer_phrases(edit self, rows: Rows, edit longer: List<Branch>) {
   require 0 <= rows.from < rows.to <= @index.rows
 
   index = @index
@@ -93,10 +109,10 @@ pub fn Reader.add_longer_phrases(edit self, rows: Rows, edit longer: List<Branch
     })
   }
 
-  var ranks = [(0, 0); 256]
-  @block(first).each_rank(from, (code, rank) => ranks[code].0 = rank)
+  var ranks = [(i32(0), i32(0)); 256]
+  @block(first).each_rank(from, (code, rank) => ranks[code].0 = i32(rank))
   @fetch(last)
-  @block(last).each_rank(to, (code, rank) => ranks[code].1 = rank)
+  @block(last).each_rank(to, (code, rank) => ranks[code].1 = i32(rank))
   for number in 1..index.alphabet.size {
     code = u8(number)
     (start, end) = (index.group_row(first, code), index.group_row(last, code))
@@ -130,7 +146,9 @@ pub simd fn Reader.locate(edit self, take start: List<Walker>, found: fn(u32, Pl
   var walkers = start, next = List<Walker>()
   for steps in 0..index.longest {
     if walkers.is_empty() { return }
-    for walker in walkers {
+    for at, walker in walkers {
+      if walkers.get(at + 12) is some(later) { @expect_row(later.row) }
+      if walkers.get(at + 5) is some(later) { @expect_row_soon(later.row) }
       var row = Int(walker.row)
       end = row + walker.size
       while row < end {
