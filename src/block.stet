@@ -13,8 +13,8 @@
 //   …          the digits, in lines. The last line stops early if its second half isn't needed.
 //   …          each slot's code, in a byte
 //   …          each slot's base, in two bytes
-//   …          the marks: the low byte of each sampled row
-//   …          each sample's value, in as many bits as the index says
+//   …          the marks: the low byte of each marked row
+//   …          each mark's value, in as many bits as the index says
 //
 // A line has 256 digits. Each 64 are a word of low bits and a word of high bits, and in the middle
 // are five bytes that count the 0s, 1s and 2s before that point, in 13 bits each.
@@ -32,7 +32,10 @@ pub const per_group = 16
 // A block's bytes have to be followed by this many more, since reads may go past its end.
 pub const slack = 32
 
-const rows_per_mark_list = 256
+// A value is read with one load, from any bit of a byte.
+pub const most_value_bits = 56
+
+pub const rows_per_mark_list = 256
 const mark_lists_at = 4
 const lines_at = mark_lists_at + 2 * (rows / rows_per_mark_list + 1)
 
@@ -95,7 +98,11 @@ pub simd fn write(
 
   for mark in marks { out.push(u8(mark.row % rows_per_mark_list)) }
   var values = low_bits.Writer.append_to(out.take())
-  for mark in marks { values.put(Int(mark.value), value_bits) }
+  for mark in marks {
+    values.put(u32.wrap(mark.value), min(value_bits, 32))
+    values.put(Int(mark.value >> 32), max(value_bits - 32, 0))
+  }
+
   out = values.finish()
 }
 
@@ -375,7 +382,7 @@ pub inline fn Block.each_rank(self, row: Int, add: fn(u8, Int)) fails Damage {
   }
 }
 
-// The first sampled row from some row on, and where its mark is. If there's none before the next
+// The first marked row from some row on, and where its mark is. If there's none before the next
 // multiple of 256, `row` is that multiple.
 pub data NextMark { row: Int, at: Int, is_found: Bool }
 
@@ -396,8 +403,8 @@ pub inline fn Block.next_mark(self, row: Int) -> NextMark fails Damage {
   }
 }
 
-pub inline fn Block.sample(self, mark: NextMark, value_bits: Int) -> u64 fails Damage {
-  require mark.is_found, 0 <= value_bits <= 56
+pub inline fn Block.value_of(self, mark: NextMark, value_bits: Int) -> u64 fails Damage {
+  require mark.is_found, 0 <= value_bits <= most_value_bits
 
   header = @bytes.slice(0, lines_at) else fail :inconsistent
   bit = (mark.at - Int(header.load_le16(mark_lists_at))) * value_bits

@@ -75,7 +75,7 @@ test "each row finds the next mark, whether they're few or every row has one" {
     next = block.next_mark(row)
     end = (row + 1).round_up(256)
     if marks.get(marks.partition_point(mark => mark.row < row)) is some(mark) and mark.row < end {
-      expect next.row == mark.row and block.sample(next, 20) == mark.value
+      expect next.row == mark.row and block.value_of(next, 20) == mark.value
     } else {
       expect next.row == end and not next.is_found
     }

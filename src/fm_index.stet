@@ -14,19 +14,19 @@
 // - for each group of blocks and each code, the row that its first occurrence leads to, in 4 bytes
 // - each block's size
 //
-// Numbers are varints unless that says otherwise. A sample's value is its string, and below that,
-// its offset in periods.
+// Numbers are varints unless that says otherwise.
 part walks, unpacked
 
 import cursor { Cursor }
 import leb128
 import parallel
 import cursor/low_bits
-import ./block { Block, Mark }
+import ./block { Block }
 import ./damage { Damage }
+import ./marks { MarkLayout }
 import ./source { Buffer, Memory, Source }
 import ./strings { Alphabet, Length, Place, Shape, separator }
-import ./suffixes { Sample, Sorted }
+import ./suffixes { Sorted }
 
 const rows_per_group = block.rows * block.per_group
 
@@ -41,16 +41,9 @@ pub type Index {
   shapes: List<Shape>,
   shape_numbers: List<u8>,
   shape_bits: Int,
-  value: ValueLayout,
+  marks: MarkLayout,
   group_rows: List<u32>,
   block_starts: List<Int>,  // In the source, and then where the last block ends.
-}
-
-data ValueLayout { offset_bits: Int, bits: Int }
-
-fn ValueLayout.of(strings: Size, shapes: [Shape]) -> ValueLayout {
-  offset_bits = u64(shapes.map(shape => (shape.size - 1) / shape.period).max() else 0).bit_width()
-  ValueLayout { offset_bits, bits: offset_bits + u64(strings).bit_width() }
 }
 
 // Some blocks as they're saved, and how often each code occurs in them.
@@ -63,9 +56,9 @@ pub fn write(shapes: [Shape], sorted: Sorted, edit directory: List<u8>) -> List<
     leb128.put(edit directory, u64(number))
   }
 
-  value = ValueLayout.of(shapes.size, write_shapes(shapes, edit directory))
+  layout = MarkLayout.of(shapes.size, write_shapes(shapes, edit directory))
   var groups = parallel.filled_by(sorted.column.size.ceil_div(rows_per_group), group => {
-    write_group(group * rows_per_group, shapes, sorted, value)
+    write_group(group * rows_per_group, shapes, sorted, layout)
   })
 
   var next_rows = List<Int>(), rows = 0
@@ -114,25 +107,23 @@ fn write_shapes(shapes: [Shape], edit directory: List<u8>) -> List<Shape> {
   distinct
 }
 
-fn write_group(first_row: Int, shapes: [Shape], sorted: Sorted, value: ValueLayout) -> Group {
+fn write_group(first_row: Int, shapes: [Shape], sorted: Sorted, layout: MarkLayout) -> Group {
   var group = Group { bytes: [], block_sizes: [], counts: List.filled(sorted.alphabet.size, 0) }
-  var next = sorted.samples.partition_point(sample => sample.row < first_row), marks = List<Mark>()
+  var samples = sorted.samples[sorted.samples.partition_point(sample => sample.row < first_row)..]
   for start in first_row..min(first_row + rows_per_group, sorted.column.size) by block.rows {
-    marks.clear()
-    while sorted.samples.get(next) is some(sample) and sample.row < start + block.rows {
-      Place { string, offset } = sample.place
-      marks.push(Mark {
-        row: u16(sample.row - start),
-        value: (u64(string) << value.offset_bits) | u64(offset / shapes[string].period),
-      })
-
-      next += 1
-    }
-
+    inside =
+      samples.first_items(block.rows).partition_point(sample => sample.row < start + block.rows)
     before = group.bytes.size
-    codes = sorted.column[start..].first_items(block.rows)
-    block.write(codes, marks, value.bits, edit group.counts, edit group.bytes)
+    block.write(
+      sorted.column[start..].first_items(block.rows),
+      layout.marks_for(samples[..inside], shapes),
+      layout.bits,
+      edit group.counts,
+      edit group.bytes,
+    )
+
     group.block_sizes.push(group.bytes.size - before)
+    samples = samples[inside..]
   }
 
   group
@@ -178,7 +169,7 @@ pub fn Index.read(
     longest: shapes.map(shape => shape.size).max() else panic("there's at least one shape"),
     rows,
     alphabet: Alphabet { shift: u8(shift), size: codes },
-    value: ValueLayout.of(strings, shapes),
+    marks: MarkLayout.of(strings, shapes),
     shapes,
     shape_numbers,
     shape_bits,

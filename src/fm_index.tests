@@ -1,7 +1,7 @@
 import random
 import ./source { Memory }
 import ./strings { Strings }
-import ./suffixes
+import ./suffixes { Sample }
 
 type Letter = u8 where 1 <= it <= 3
 

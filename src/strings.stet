@@ -4,7 +4,8 @@ import parallel
 pub const separator: u8 = 0
 
 // `size` counts the separator. The index samples the offsets that are multiples of `period`. It's
-// quickest if the string often says the same thing twice, in an even period and the one after it.
+// smallest if the string often says the same thing at those offsets, and quickest to build if it
+// often plays two periods and then repeats them.
 pub data Shape { size: Length, period: Length }
 
 pub type Length = u16 where it >= 1

@@ -5,7 +5,7 @@
 // keys tell nothing. A key holds about a dozen intervals, and takes one multiplication to work out
 // from the next suffix's.
 //
-// A tune plays each part twice, so a suffix often has a *twin* one period later, with the same key
+// A tune plays each part twice, so a suffix often has a *twin* two periods later, with the same key
 // and the same symbol before it. One item then stands for both.
 import parallel
 import ./strings { Alphabet, Length, Place, Strings }
@@ -15,6 +15,8 @@ import ./strings { Alphabet, Length, Place, Strings }
 pub const twin_flag: u64 = 1
 pub const sample_flag: u64 = 2
 const code_shift = 2
+
+pub const periods_to_twin = 2
 
 type Shift = Int where 0 <= it < 64
 
@@ -106,6 +108,7 @@ simd fn deal_batch(
   for string in from..to {
     symbols = strings.text[strings.starts[string]..strings.starts[string + 1]]
     fill_keys(symbols, shares, layout, edit keys[..symbols.size])
+    for offset in 0..symbols.size by strings.shapes[string].period { keys[offset] |= sample_flag }
     count += fill_items(
       keys[..symbols.size],
       strings.shapes[string].period,
@@ -144,29 +147,27 @@ inline fn fill_items(
   edit items: [u64],
   edit buckets: [u16],
 ) -> Size {
+  distance = periods_to_twin * Int(period)
   var count = 0
-  for first in 0..keys.size by 2 * period {
-    once = keys[first..].first_items(period)
-    again = keys[first + once.size..].first_items(period)
+  for first in 0..keys.size by 2 * distance {
+    once = keys[first..].first_items(distance)
+    again = keys[first + once.size..].first_items(distance)
     start = count
     for at, key in once {
       items[start + at] = layout.item(key, string_field, first + at)
       buckets[start + at] = layout.bucket(key)
     }
 
-    items[start] |= sample_flag
     count += once.size
 
     // Every item is written, but one that's a twin is written over.
     for at, key in again {
-      is_twin = (key == once[at]) & (at > 0)
+      is_twin = key == once[at]
       items[start + at] |= u64(Int(is_twin)) * twin_flag
       items[count] = layout.item(key, string_field, first + once.size + at)
       buckets[count] = layout.bucket(key)
       count += Int(not is_twin)
     }
-
-    if not again.is_empty() { items[start + once.size] |= sample_flag }
   }
 
   count

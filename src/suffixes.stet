@@ -8,7 +8,7 @@ import masks
 import parallel
 import sorted/numbers
 import ./strings { Alphabet, Place, Strings, padding, separator }
-import ./suffix_keys { Batch, Layout, sample_flag, twin_flag }
+import ./suffix_keys { Batch, Layout, periods_to_twin, sample_flag, twin_flag }
 
 pub data Sample { row: u32, place: Place }
 
@@ -134,10 +134,11 @@ simd fn Sorter.list_tie(edit self, doubt: Doubt) -> Size {
   while at < @items.size and @layout.key_of(@items[at]) == key {
     item = @items[at]
     (place, code) = (@layout.place_of(item), @layout.code_of(item))
-    @add_tied(place, code, is_sampled: item & sample_flag != 0)
+    is_sampled = item & sample_flag != 0
+    @add_tied(place, code, is_sampled)
     if item & twin_flag != 0 {
-      offset = place.offset + @strings.shapes[place.string].period
-      @add_tied(Place { ..place, offset }, code, is_sampled: false)
+      offset = place.offset + periods_to_twin * @strings.shapes[place.string].period
+      @add_tied(Place { ..place, offset }, code, is_sampled)
     }
 
     at += 1

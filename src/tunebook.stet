@@ -18,9 +18,9 @@ import ./tune { Tune, max_notes, max_tunes }
 // string has one symbol for each note, so an offset in the string is also the position of a note.
 pub data Contents { entries: List<Entry>, shapes: List<Shape>, sorted: Sorted }
 
-// A part is this long, and is played twice. With that as the period, a passage and its repeat are
-// sorted as one, and reach their samples in the same step.
-const bars_per_period = 8
+// A part is two phrases of this length that start alike, and is played twice. With that as the
+// period, its four samples share a mark, and a passage and its repeats reach them in the same step.
+const bars_per_period = 4
 
 pub fn Contents.of(tunes: [Tune]) -> Contents {
   require tunes.size <= max_tunes

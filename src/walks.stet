@@ -155,12 +155,16 @@ pub simd fn Reader.locate(edit self, take start: List<Walker>, found: fn(u32, Pl
         (number, in_block) = (row / block.rows, row % block.rows)
         @fetch(number)
         here = @block(number)
-        mark = here.next_mark(in_block)
-        if mark.row == in_block {
-          found(walker.tag, index.place_of(here.sample(mark, index.value.bits), steps))
-          row += 1
+        ahead = index.samples_ahead(here, in_block, end - row)
+        if ahead.unsampled == 0 {
+          sampled = min(end - row, ahead.to_mark + 1)
+          for passed in 0..sampled {
+            found(walker.tag, index.place_of(ahead.value, ahead.to_mark - passed, steps))
+          }
+
+          row += sampled
         } else {
-          run = here.run_at(in_block, min(end - row, mark.row - in_block))
+          run = here.run_at(in_block, ahead.unsampled)
           if run.code == 0 or run.size < 1 { fail Damage.inconsistent }
           to = index.group_row(number, run.code) + run.rank
           rows = index.checked(to, to + run.size, run.size)
@@ -177,12 +181,29 @@ pub simd fn Reader.locate(edit self, take start: List<Walker>, found: fn(u32, Pl
   if not walkers.is_empty() { fail Damage.inconsistent }
 }
 
-// Returns the place that's some steps after a sample.
-inline fn Index.place_of(self, sample: u64, steps: Int) -> Place fails Damage {
-  string = Int(sample >> @value.offset_bits)
+// How many rows from some row on aren't sampled. If that's none, `value` is from the mark that's
+// for this row, and `to_mark` rows on.
+data SamplesAhead { unsampled: Int, to_mark: Int, value: u64 }
+
+// It looks at no more than `limit` rows, and may stop sooner.
+inline fn Index.samples_ahead(self, here: Block, row: Int, limit: Int) -> SamplesAhead
+    fails Damage {
+  mark = here.next_mark(row)
+  to_mark = mark.row - row
+  if not mark.is_found or to_mark >= limit + marks.most_per_mark - 1 {
+    return SamplesAhead { unsampled: min(limit, to_mark), to_mark, value: 0 }
+  }
+
+  value = here.value_of(mark, @marks.bits)
+  SamplesAhead { unsampled: (to_mark + 1 - marks.rows_of(value)).clamp(0, limit), to_mark, value }
+}
+
+// Returns the place that's some steps after a sample, which is some rows before its mark.
+inline fn Index.place_of(self, value: u64, to_mark: Int, steps: Int) -> Place fails Damage {
+  string = @marks.string_of(value)
   if string >= @strings { fail :inconsistent }
   shape = @shape(string)
-  offset = Int(sample & ((u64(1) << @value.offset_bits) - 1)) * shape.period + steps
+  offset = @marks.periods_of(value, to_mark) * shape.period + steps
   if steps >= shape.period or offset >= shape.size { fail :inconsistent }
   Place { string: u32(string), offset: u16(offset) }
 }
@@ -191,10 +212,10 @@ inline fn Index.place_of(self, sample: u64, steps: Int) -> Place fails Damage {
 fn Reader.check_sample(edit self, row: Int, place: Place) {
   index = @index
   @fetch(row / block.rows)
-  here = @block(row / block.rows)
-  mark = here.next_mark(row % block.rows)
-  if mark.row != row % block.rows { fail Damage.inconsistent }
-  if index.place_of(here.sample(mark, index.value.bits), 0) != place { fail Damage.inconsistent }
+  ahead = index.samples_ahead(@block(row / block.rows), row % block.rows, 1)
+  if ahead.unsampled != 0 or index.place_of(ahead.value, ahead.to_mark, 0) != place {
+    fail Damage.inconsistent
+  }
 }
 
 // Returns the code before a row's suffix, and the row that begins with it. If that's a separator's,
