@@ -1,8 +1,7 @@
 import system { FakeDisk }
 import ./composer
 import ./first_writer
-import ./samples { file_of, notes }
-import ./search
+import ./samples { file_of, matches_in, notes }
 import ./tune { Metre, Tune }
 import ./tunebook { OpenBook }
 import ./pitch { Pitch }
@@ -126,7 +125,7 @@ test "a forged file can't cause a panic, a hang or a match outside its tune" (
   {
     file = upgrade(sealed(contents))
     book = decode(file)
-    for found in search.find(book, notes("D E F#"), 1) {
+    for found in matches_in(book, notes("D E F#"), 1) {
       expect Int(found.start) + 3 <= book.index.shape(found.tune).size
     }
 
@@ -153,13 +152,13 @@ test "a file that's read in place gives the tunes and the matches that one in me
   for number in [0, 17, 39] {
     expect book.tune(number) == tunes[number]
     fragment = tunes[number].notes[60..72]
-    expect search.find(book, fragment, 1) == search.find(decode(contents), fragment, 1)
+    expect matches_in(book, fragment, 1) == matches_in(decode(contents), fragment, 1)
   }
 }
 
 test "reading in place stops once it would be quicker to read the whole file" {
   file = on_disk(file_of(composer.collection(2, 40)))
-  expect search.find(open(file), notes("D E F#"), 1) fails disk.TooManyReads {}
+  expect matches_in(open(file), notes("D E F#"), 1) fails disk.TooManyReads {}
 }
 
 test "damage to any byte is noticed before anything is read in place" {

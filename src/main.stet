@@ -137,10 +137,13 @@ fn answer<S: Source>(book: Tunebook<S>, question: Question) -> Answer {
 }
 
 fn find<S: Source>(book: Tunebook<S>, fragment: [Pitch], options: Find) -> Answer {
-  matches = search.find(book, fragment, options.wrong)
-  if matches.is_empty() { return :no_match(options.wrong) }
-  if options.list { return :text(report.listing(matches)) }
-  :text(report.likeliest(book, fragment, matches, options.top))
+  batches = search.find(book, fragment, options.wrong)
+  if batches.all(batch => batch.is_empty()) { return :no_match(options.wrong) }
+  if options.list {
+    return :text(report.listing(search.in_order(batches.flatten())))
+  }
+
+  :text(report.likeliest(book, fragment, batches, options.top))
 }
 
 // The notes may be separate arguments, or share one.

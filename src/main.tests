@@ -3,7 +3,7 @@ import server/scenarios {
   CommandResult, check_all_or_nothing, check_concurrent, read_file_bytes, run_command, write_file,
 }
 import ./first_writer
-import ./samples { file_of, notes }
+import ./samples { file_of, matches_in, notes }
 
 // Runs a test's commands on a machine where the file "book" is an index of three short tunes.
 fn with_book(scene: fn()) {
@@ -78,8 +78,10 @@ test "a tune's closest matches come first, and those in the same bars are shown 
   file = file_of([Tune { title: "Round", metre: :polka, notes: melody }])
   book = index_file.decode(file)
   fragment = notes("D E F# A")
-  matches = search.find(book, fragment, 1).filter(found => found.start % 4 == 0)
-  expect report.likeliest(book, fragment, matches, 1).lines().filter(line => line.contains("From"))
+  matches = matches_in(book, fragment, 1).filter(found => found.start % 4 == 0)
+  expect report.likeliest(book, fragment, [matches], 1)
+      .lines()
+      .filter(line => line.contains("From"))
     == [
       "   From bar 4 (again from 6), in your key.",
       "   From bar 2, in your key. Your note 3 is 1 semitone flat.",
@@ -152,7 +154,7 @@ test "a search in place prints what one in memory does, even if it gives up" wit
 
     write_file("book", file)
     expect run_command("find book {fragment} --list").stdout
-      == report.listing(search.find(index_file.decode(file), notes(fragment), 1))
+      == report.listing(matches_in(index_file.decode(file), notes(fragment), 1))
   })
 }
 

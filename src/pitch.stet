@@ -51,9 +51,11 @@ table semitones_above_c(letter: u8) -> Int? {
 // The index keeps no keys, so a tune is spelled by the key signature that fits most of its notes.
 // Of those that fit equally well, the simplest wins.
 pub fn spelling_for(notes: [Pitch]) -> Spelling {
-  var best = 0, best_count = 0
+  var counts = [0; 12], best = 0, best_count = 0
+  for note in notes { counts[note % 12] += 1 }
   for sharps in [0, 1, -1, 2, -2, 3, -3, 4, -4, 5, -5] {
-    count = notes.count(note => is_in_signature(note, sharps))
+    var count = 0
+    for note, times in counts { count += times * Int(is_in_signature(Pitch(note), sharps)) }
     if count > best_count { (best, best_count) = (sharps, count) }
   }
 

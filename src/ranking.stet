@@ -36,3 +36,68 @@ fn candidate(matches: [Match]) -> Candidate {
   times_heard = matches.count(found => closeness(found) == closeness(best))
   Candidate { best, times_heard, matches }
 }
+
+// The counts of a search's matches and of their tunes, and the matches in its likeliest tunes, in
+// order of tune and position.
+pub data Shortlist { match_count: Size, tune_count: Size, matches: List<Match> }
+
+// A vague search has far more matches than are worth sorting and ranking. This keeps those of the
+// `top` tunes that `rank` would put first, or all if they're few. The matches are from a book with
+// this many tunes, in any order.
+pub fn shortlist(batches: [List<Match>], tunes: Size, top: Size) -> Shortlist {
+  require top >= 1
+
+  match_count = batches.sum(batch => batch.size)
+  if match_count <= tunes / 32 {
+    matches = search.in_order(batches.flatten())
+    return Shortlist {
+      match_count,
+      tune_count: matches.chunks_by(found => found.tune).size,
+      matches,
+    }
+  }
+
+  var scores = List.filled(tunes, Score(0))
+  for batch in batches {
+    for found in batch {
+      (heard, earlier) = (score_of(found), scores[found.tune])
+      scores[found.tune] =
+        max(heard, earlier + u64(Int(heard >> times_bits == earlier >> times_bits)))
+    }
+  }
+
+  tune_count = scores.count(score => score > 0)
+  keep_highest(edit scores, top)
+  var matches = List<Match>()
+  for batch in batches {
+    for found in batch {
+      if scores[found.tune] > 0 { matches.push(found) }
+    }
+  }
+
+  Shortlist { match_count, tune_count, matches: search.in_order(matches) }
+}
+
+// A likelier tune has a higher score, and one with no match has 0. From the top, it has the closest
+// match's wrong notes and its distance, both inverted, and how many matches are as close.
+type Score = u64
+
+const times_bits = 16
+
+fn score_of(found: Match) -> Score {
+  (u64(~found.wrong) << 48) | (u64(~found.distance) << times_bits) | 1
+}
+
+// Sets all but this many of the scores to 0. Of those that tie, it keeps the earlier.
+fn keep_highest(edit scores: [Score], count: Size) {
+  var kept = Heap<(Score, Int)>(), least = Score(0)
+  for tune in 0..scores.size {
+    if scores[tune] <= least { continue }
+    kept.push((scores[tune], -tune), (a, b) => a < b)
+    if kept.size > count { _ = kept.pop((a, b) => a < b) }
+    if kept.size == count and kept.peek() is some(lowest) { least = lowest.0 }
+  }
+
+  scores.fill(0)
+  for (score, negated) in kept.unordered() { scores[-negated] = score }
+}

@@ -38,3 +38,20 @@ test "each tune is ranked once, by its closest match, and keeps all of its match
     })
   }
 }
+
+test "a shortlist has the tunes that ranking every match puts first" (
+  drawn: List<List<Match>>,
+  top: u8,
+) {
+  // A tune has one match at each place, and there are few kinds of match, so that many tie.
+  var start = u16(0)
+  batches = drawn.map(batch => batch.map(found => {
+    start +%= 1
+    Match { tune: found.tune % 9, start, wrong: found.wrong % 2, distance: found.distance % 2 }
+  }))
+
+  (count, everything) = (top % 10 + 1, search.in_order(batches.flatten()))
+  short = shortlist(batches, each(9, 1000), count)
+  expect (short.match_count, short.tune_count) == (everything.size, rank(everything).size)
+  expect rank(short.matches).first_items(count) == rank(everything).first_items(count)
+}

@@ -3,7 +3,7 @@ import printf
 import ./excerpts { Excerpt }
 import ./humming { Hum }
 import ./pitch { Pitch }
-import ./ranking
+import ./ranking { Shortlist }
 import ./search { Match }
 import ./sheet
 import ./source { Source }
@@ -43,13 +43,14 @@ pub fn hum_source(number: Size, tune: Tune, hum: Hum) -> Text {
 pub fn likeliest<S: Source>(
   book: Tunebook<S>,
   fragment: [Pitch],
-  matches: [Match],
+  batches: [List<Match>],
   top: Size,
 ) -> Text {
+  Shortlist { match_count, tune_count, matches } = ranking.shortlist(batches, book.size(), top)
   candidates = ranking.rank(matches)
-  var text = "{counted(matches.size, "match", "matches")} in "
-    + counted(candidates.size, "tune", "tunes")
-    + if candidates.size > top { ", showing the likeliest {top.with_commas()}.\n" } else { ".\n" }
+  var text = "{counted(match_count, "match", "matches")} in "
+    + counted(tune_count, "tune", "tunes")
+    + if tune_count > top { ", showing the likeliest {top.with_commas()}.\n" } else { ".\n" }
 
   for place, candidate in candidates.first_items(top) {
     tune = book.tune(candidate.best.tune)

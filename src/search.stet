@@ -20,15 +20,24 @@ import ./tunebook { Tunebook }
 // `start` is the position of the first note. `wrong` and `distance` are as in a Fit.
 pub data Match { tune: u32, start: u16, wrong: u16, distance: u32 }
 
-// Returns every match with at most `allowance` wrong notes, in order of tune and position.
-pub fn find<S: Source>(book: Tunebook<S>, fragment: [Pitch], allowance: Size) -> List<Match> {
+// Puts matches in order of tune and position.
+pub fn in_order(take matches: List<Match>) -> List<Match> {
+  var sorted = matches
+  sorted.sort_by_int(each => (Int(each.tune) << 16) + each.start)
+  sorted
+}
+
+// Returns every match with at most `allowance` wrong notes, in batches and in no particular order.
+pub fn find<S: Source>(book: Tunebook<S>, fragment: [Pitch], allowance: Size) -> List<List<Match>> {
   require not fragment.is_empty()
 
   // No match runs past the end of its tune.
   tested claim if succeeds {
-    every found in result {
-      found.tune < book.index.strings
-        and found.start + fragment.size <= book.index.shape(found.tune).size
+    every batch in result {
+      every found in batch {
+        found.tune < book.index.strings
+          and found.start + fragment.size <= book.index.shape(found.tune).size
+      }
     }
   }
 
@@ -37,18 +46,15 @@ pub fn find<S: Source>(book: Tunebook<S>, fragment: [Pitch], allowance: Size) ->
 
   hits = find_hits(book.index, book.source, fragment, allowance)
   batches = in_batches(hits)
-  var matches = if batches.size > 1 and book.source.in_memory() is some(memory) {
-    parallel.map(batches, batch => locate(book.index, memory, hits, batch, fragment.size)).flatten()
-  } else {
-    batches.flat_map(batch => locate(book.index, book.source, hits, batch, fragment.size))
+  if batches.size > 2 and book.source.in_memory() is some(memory) {
+    return parallel.map(batches, batch => locate(book.index, memory, hits, batch, fragment.size))
   }
 
-  matches.sort_by_int(each => (Int(each.tune) << 16) + each.start)
-  matches
+  batches.map(batch => locate(book.index, book.source, hits, batch, fragment.size))
 }
 
-// Fewer rows than this are located in less time than it takes to start the other cores.
-const rows_per_batch = 1024
+// A couple of batches are located in less time than it takes to start the other cores.
+const rows_per_batch = 512
 
 // Each walker's tag is the position of its hit.
 fn in_batches(hits: [Hit]) -> List<List<Walker>> {
@@ -78,6 +84,7 @@ fn locate<S: Source>(
   notes: Size,
 ) -> List<Match> {
   var matches = List<Match>(), reader = index.reader(source)
+  matches.reserve_exact(batch.sum(walker => Int(walker.size)))
   reader.locate(copy batch, (tag, place) => {
     // Only a forged index can place a match where its tune has no room for it.
     if Int(place.offset) + notes > index.shape(place.string).size { fail Damage.inconsistent }

@@ -1,7 +1,7 @@
 import random
 import ./composer
 import ./index_file
-import ./samples { file_of, notes }
+import ./samples { file_of, matches_in, notes }
 import ./tune { Tune, max_notes }
 
 // The plain version: lays the fragment over every passage of every tune, in each key that would
@@ -41,7 +41,7 @@ fn untitled(notes: [Pitch]) -> Tune { Tune { title: "", metre: :jig, notes } }
 
 fn find_in(tunes: [Tune], fragment: [Pitch], allowance: Size) -> List<Match> {
   file = file_of(tunes)
-  find(index_file.decode(file), fragment, allowance)
+  matches_in(index_file.decode(file), fragment, allowance)
 }
 
 // Returns each match's tune, start and count of wrong notes.
