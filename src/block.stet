@@ -430,10 +430,8 @@ pub simd fn Block.unpack(self, edit steps: [u16], add: fn(Int, u8, Int) fails Da
     level_end = owners.size
     while position < level_end {
       window = @window(position)
-      if position % 64 == 0
-          and (any digit in 0..slots_per_level { window.rank(digit) != ranks[digit] }) {
-        fail :inconsistent
-      }
+      counts = ranks[0] + (ranks[1] << count_bits) + (ranks[2] << (2 * count_bits))
+      if position % 128 == 0 and window.all_counts() != counts { fail :inconsistent }
 
       (start, end) = (position & -64, min((position | 63) + 1, level_end))
       in_level = (~u64(0) <<% (position - start)) & (~u64(0) >> (start + 64 - end))
@@ -459,4 +457,18 @@ pub simd fn Block.unpack(self, edit steps: [u16], add: fn(Int, u8, Int) fails Da
   }
 
   for row in owners[position..] { steps[row] = step_slots * rows }
+}
+
+// Passes on each marked row, with its value.
+pub inline fn Block.each_mark(self, value_bits: Int, add: fn(Int, u64) fails Damage) fails Damage {
+  header = @bytes.slice(0, lines_at) else fail :inconsistent
+  for list in 0..rows / rows_per_mark_list {
+    start = Int(header.load_le16(mark_lists_at + 2 * list))
+    low_bytes =
+      @bytes.slice(start, header.load_le16(mark_lists_at + 2 * list + 2)) else fail :inconsistent
+    for at, low_byte in low_bytes {
+      row = list * rows_per_mark_list + low_byte
+      add(row, @value_of(NextMark { row, at: start + at, is_found: true }, value_bits))
+    }
+  }
 }

@@ -7,8 +7,9 @@
 //
 // A tune plays each part twice, so a suffix often has a *twin* two periods later, with the same key
 // and the same symbol before it. One item then stands for both.
+import masks
 import parallel
-import ./strings { Alphabet, Length, Place, Strings }
+import ./strings { Alphabet, Place, Shape, Strings }
 
 // An item has these fields, from the top: the key without the bits that choose its bucket, the
 // string, the offset, the code of the symbol before, and these two flags.
@@ -23,10 +24,11 @@ type Shift = Int where 0 <= it < 64
 const suffixes_per_bucket = 4096
 const most_bucket_bits = 10
 
+type OffsetShift = Int where code_shift <= it <= code_shift + 8
 type BucketBits = Int where 1 <= it <= most_bucket_bits
 
 // Where an item's fields start.
-pub type Layout { bucket_bits: BucketBits, key: Shift, string: Shift, offset: Shift }
+pub type Layout { bucket_bits: BucketBits, key: Shift, string: Shift, offset: OffsetShift }
 
 pub fn Layout.of(strings: Strings, alphabet: Alphabet) -> Layout {
   offset = code_shift + u64(alphabet.size - 1).bit_width()
@@ -42,7 +44,15 @@ pub fn Layout.buckets(self) -> Size { 1 << @bucket_bits }
 
 pub inline fn Layout.key_of(self, item: u64) -> u64 { item >> @key }
 
-pub inline fn Layout.code_of(self, item: u64) -> u8 { u8(below(item, @offset) >> code_shift) }
+pub inline fn Layout.code_of(self, item: u64) -> u8 {
+  u8((below(item, @offset) >> code_shift) & 0xff)
+}
+
+// Whether two items have the same key and different codes.
+pub inline fn Layout.clash(self, first: u64, second: u64) -> Bool {
+  differences = first ^ second
+  (@key_of(differences) == 0) & (below(differences, @offset) >> code_shift != 0)
+}
 
 pub inline fn Layout.place_of(self, item: u64) -> Place {
   Place { string: u32(below(item, @key) >> @string), offset: u16(below(item, @string) >> @offset) }
@@ -50,8 +60,9 @@ pub inline fn Layout.place_of(self, item: u64) -> Place {
 
 inline fn below(item: u64, bit: Shift) -> u64 { item & ((u64(1) << bit) - 1) }
 
-// The part of the keys' range that's for suffixes which start with one symbol, in 65,536ths.
-data Share { start: u16, size: u16, code: u8 }
+// The part of the keys' range that's for suffixes which start with one symbol. Its size is in
+// 65,536ths of the range.
+data Share { start: u64, size: u16, code_field: u16 }
 
 // This much text gives a good enough mix. A poor one would only make more keys equal.
 const mix_sample_size = 1 << 15
@@ -62,11 +73,16 @@ fn shares_of(strings: Strings, alphabet: Alphabet) -> [Share; 256] {
   var counts = [0; 256]
   for symbol in sample { counts[symbol] += 1 }
 
-  var shares = [Share { start: 0, size: 0, code: 0 }; 256], start = 0
+  var shares = [Share { start: 0, size: 0, code_field: 0 }; 256], start = 0
   for code in 1..alphabet.size {
     symbol = alphabet.symbol(u8(code))
     size = 1 + counts[symbol] * (0xffff - 256) / sample.size
-    shares[symbol] = Share { start: u16(start), size: u16(size), code: u8(code) }
+    shares[symbol] = Share {
+      start: u64(start) << 48,
+      size: u16(size),
+      code_field: u16(code << code_shift),
+    }
+
     start += size
   }
 
@@ -84,42 +100,61 @@ pub inline fn Batch.items_in(self, bucket: Int) -> [u64] {
   @items[Int(@starts[bucket])..Int(@starts[bucket + 1])]
 }
 
-// A batch is dealt inside a core's own cache.
+// A batch is dealt inside a core's own cache, and a job has several, which share its scratch space.
 const strings_per_batch = 256
+const batches_per_job = 5
 
 pub fn deal(strings: Strings, alphabet: Alphabet, layout: Layout) -> List<Batch> {
   shares = shares_of(strings, alphabet)
-  parallel.filled_by(strings.shapes.size.ceil_div(strings_per_batch), batch => {
-    from = batch * strings_per_batch
-    deal_batch(strings, from, min(from + strings_per_batch, strings.shapes.size), shares, layout)
+  firsts =
+    List.filled_by(strings.shapes.size.ceil_div(strings_per_batch), at => at * strings_per_batch)
+  jobs = parallel.map(firsts.chunks(batches_per_job).list(), job => {
+    var dealer = Dealer { strings, shares, layout }
+    job.map(from => dealer.deal(from, min(from + strings_per_batch, strings.shapes.size)))
   })
+
+  var batches = List<Batch>()
+  for job in take jobs { batches.append(job) }
+  batches
 }
 
-simd fn deal_batch(
-  strings: Strings,
-  from: Int,
-  to: Int,
+// Twice an item's bucket, plus one if it has a twin.
+type Tag = u16 where it < 2 << most_bucket_bits
+
+type Dealer {
+  strings: read Strings,
   shares: [Share; 256],
   layout: Layout,
-) -> Batch {
-  size = strings.starts[to] - strings.starts[from]
-  var keys = List.filled(strings.shapes[from..to].map(shape => shape.size).max() else 0, u64(0))
-  var items = List.filled(size, u64(0)), buckets = List.filled(size, u16(0)), count = 0
+  keys: List<u64> = [],  // One string's.
+  items: List<u64> = [],
+  tags: List<Tag> = [],
+}
+
+// Twins are looked for this many at a time, which may read past a string's last key.
+const lanes = 32
+
+simd fn Dealer.deal(edit self, from: Int, to: Int) -> Batch {
+  (strings, layout) = (@strings, @layout)
+  @items.grow_to(strings.starts[to] - strings.starts[from], 0)
+  @tags.grow_to(@items.size, 0)
+  var count = 0
   for string in from..to {
-    symbols = strings.text[strings.starts[string]..strings.starts[string + 1]]
-    fill_keys(symbols, shares, layout, edit keys[..symbols.size])
-    for offset in 0..symbols.size by strings.shapes[string].period { keys[offset] |= sample_flag }
+    shape = strings.shapes[string]
+    @keys.grow_to(Int(shape.size) + lanes, 0)
+    edit keys = @keys[..shape.size]
+    fill_keys(strings.text[strings.starts[string]..][..shape.size], @shares, layout, edit keys)
+    for offset in 0..keys.size by shape.period { keys[offset] |= sample_flag }
     count += fill_items(
-      keys[..symbols.size],
-      strings.shapes[string].period,
+      @keys,
+      shape,
       u64(string) << layout.string,
       layout,
-      edit items[count..],
-      edit buckets[count..],
+      edit @items[count..],
+      edit @tags[count..],
     )
   }
 
-  in_order_of_bucket(items[..count], buckets[..count], layout.buckets())
+  in_order_of_bucket(@items[..count], @tags[..count], layout.buckets())
 }
 
 // Sets each suffix's whole key, cut to the bits that its item and its bucket can hold, with the
@@ -131,75 +166,90 @@ inline fn fill_keys(symbols: [u8], shares: [Share; 256], layout: Layout, edit ke
   var key = u64(0)
   for at in reverse 1..symbols.size {
     share = shares[symbols[at - 1]]
-    keys[at] = (key & kept) | (u64(share.code) << code_shift)
-    key = (u64(share.start) << 48) + (key >> 16) * u64(share.size)
+    keys[at] = (key & kept) | share.code_field
+    key = share.start + (key >> 16) * u64(share.size)
   }
 
   keys[0] = key & kept
 }
 
-// Adds a string's items and their buckets, from the start of each list. Returns how many there are.
+// Adds a string's items and their tags, from the start of each list. Returns how many there are.
 inline fn fill_items(
   keys: [u64],
-  period: Length,
+  shape: Shape,
   string_field: u64,
   layout: Layout,
   edit items: [u64],
-  edit buckets: [u16],
+  edit tags: [Tag],
 ) -> Size {
-  distance = periods_to_twin * Int(period)
+  distance = periods_to_twin * Int(shape.period)
   var count = 0
-  for first in 0..keys.size by 2 * distance {
-    once = keys[first..].first_items(distance)
-    again = keys[first + once.size..].first_items(distance)
-    start = count
-    for at, key in once {
-      items[start + at] = layout.item(key, string_field, first + at)
-      buckets[start + at] = layout.bucket(key)
+  for first in 0..Int(shape.size) by 2 * distance {
+    once = keys[first..min(first + distance, shape.size)]
+    again = keys[first + once.size..min(first + 2 * distance, shape.size)]
+    edit new_items = items[count..count + once.size]
+    edit new_tags = tags[count..count + once.size]
+    first_place = string_field | (u64(first) << layout.offset)
+    for at in 0..again.size {
+      twins = u64(Int(once[at] == again[at]))
+      new_items[at] = layout.item(once[at] | twins, first_place, u32(at))
+      new_tags[at] = layout.tag(once[at], twins)
+    }
+
+    for at in again.size..once.size {
+      (new_items[at], new_tags[at]) =
+        (layout.item(once[at], first_place, u32(at)), layout.tag(once[at], 0))
     }
 
     count += once.size
-
-    // Every item is written, but one that's a twin is written over.
-    for at, key in again {
-      is_twin = key == once[at]
-      items[start + at] |= u64(Int(is_twin)) * twin_flag
-      items[count] = layout.item(key, string_field, first + once.size + at)
-      buckets[count] = layout.bucket(key)
-      count += Int(not is_twin)
+    for start in 0..again.size by lanes {
+      (ours, theirs) = (keys[first + distance + start..][..lanes], keys[first + start..][..lanes])
+      var singles = u64(masks.bitmask_x32(lane => ours[lane] != theirs[lane]))
+      singles &= (u64(1) << min(again.size - start, lanes)) - 1
+      while singles != 0 {
+        at = start + masks.first_set_bit(singles)
+        items[count] = layout.item(again[at], first_place, u32(distance + at))
+        tags[count] = layout.tag(again[at], 0)
+        (count, singles) = (count + 1, masks.clear_first_set_bit(singles))
+      }
     }
   }
 
   count
 }
 
-inline fn Layout.item(self, key: u64, string_field: u64, offset: Int) -> u64 {
-  code_field = below(key, @offset)
-  ((key ^ code_field) <<% @bucket_bits) | string_field | (u64(offset) << @offset) | code_field
+// `place` has the string's field and an offset, and the item is `later` symbols on from there.
+inline fn Layout.item(self, key: u64, place: u64, later: u32) -> u64 {
+  low_fields = below(key, @offset)
+  ((key ^ low_fields) <<% @bucket_bits) | (place + (u64(later) << @offset)) | low_fields
 }
 
-inline fn Layout.bucket(self, key: u64) -> u16 { u16(key >> (64 - @bucket_bits)) }
+inline fn Layout.tag(self, key: u64, twins: u64) -> Tag {
+  Tag(((key >> (64 - most_bucket_bits) >> (most_bucket_bits - @bucket_bits)) << 1) | (twins & 1))
+}
 
-simd fn in_order_of_bucket(items: [u64], buckets: [u16], count: Size) -> Batch {
-  require buckets.size == items.size
+simd fn in_order_of_bucket(items: [u64], tags: [Tag], buckets: Size) -> Batch {
+  require tags.size == items.size
 
-  // A tally has the count of items in its low half, and of twins in its high half.
-  var tallies = List.filled(count, u64(0))
-  for at, bucket in buckets { tallies[bucket] += 1 | ((items[at] & twin_flag) << 32) }
+  var counts = [u32(0); 2 << most_bucket_bits]
+  for tag in tags { counts[tag] += 1 }
 
-  var starts: List<u32> = [0]
-  for bucket, tally in tallies { starts.push(starts[bucket] + u32.wrap(tally)) }
-
-  var ordered = List.filled(items.size, u64(0)), next = copy starts
-  for at, bucket in buckets {
-    edit slot = next[bucket]
-    ordered[slot] = items[at]
-    slot += 1
+  var next = [u32(0); (1 << most_bucket_bits) + 1]
+  for bucket in 0..buckets {
+    next[bucket + 1] = next[bucket] + counts[2 * bucket] + counts[2 * bucket + 1]
   }
 
-  Batch {
-    items: ordered,
-    starts,
-    suffixes: tallies.map(tally => u32.wrap(tally) + u32(tally >> 32)),
+  var batch = Batch {
+    items: List.filled(items.size, u64(0)),
+    starts: copy next[..=buckets],
+    suffixes: List.filled_by(buckets, bucket => counts[2 * bucket] + 2 * counts[2 * bucket + 1]),
   }
+
+  edit ordered = batch.items[..]
+  for at, tag in tags {
+    slot = next[tag / 2]
+    (ordered[slot], next[tag / 2]) = (items[at], slot + 1)
+  }
+
+  batch
 }

@@ -63,6 +63,7 @@ type Sorter {
   strings: read Strings,
   layout: Layout,
   items: List<u64> = [],
+  codes: List<u8> = [],
   doubts: List<Doubt> = [],
   ties: List<Tie> = [],
   tied: List<Tied> = [],  // The suffixes of each tie in turn.
@@ -71,19 +72,25 @@ type Sorter {
 
 fn Sorter.gather(edit self, batches: [Batch], bucket: Int) {
   @items.clear()
-  for batch in batches { @items.extend(batch.items_in(bucket)) }
+  for at, batch in batches {
+    if batches.get(at + 2) is some(later) {
+      coming = later.items_in(bucket)
+      for line in 0..8 { coming.prefetch(8 * line) }
+    }
+
+    @items.extend(batch.items_in(bucket))
+  }
 }
 
 fn Sorter.sort_bucket(edit self, first_row: Int, edit column: [u8]) {
   numbers.sort_u64s(edit @items)
-  @doubts.grow_to(@items.size, Doubt { item: 0, row: 0 })
-  doubts = write_codes(@items, @layout, edit column, edit @doubts)
+  @write_codes(edit column)
 
   // All the ties are listed first, so that their text has reached the cache when it's compared.
   @ties.clear()
   @tied.clear()
   var listed = 0
-  for at in 0..doubts {
+  for at in 0..@doubts.size {
     if @doubts[at].item >= listed { listed = @list_tie(@doubts[at]) }
   }
 
@@ -102,23 +109,45 @@ fn Sorter.sort_bucket(edit self, first_row: Int, edit column: [u8]) {
   }
 }
 
-// Writes the column as the keys alone would have it. Returns how many doubts it listed.
-simd fn write_codes(items: [u64], layout: Layout, edit column: [u8], edit doubts: [Doubt]) -> Size {
-  var row = 0, count = 0, earlier = items.first() else 0
-  for at, item in items {
-    doubts[count] = Doubt { item: u32(at), row: u32(row) }
-    differences = item ^ earlier
-    is_mixed = (layout.key_of(differences) == 0) & (layout.code_of(differences) != 0)
-    count += Int(is_mixed | (item & sample_flag != 0))
-    earlier = item
+// Writes the column as the keys alone would have it, and lists the doubts.
+simd fn Sorter.write_codes(edit self, edit column: [u8]) {
+  // The items are taken 64 at a time, and each is compared with the next, so more are added for
+  // now. At worst that makes a needless doubt of the last.
+  (size, layout) = (@items.size, @layout)
+  @items.grow_by(64, 0)
+  @codes.grow_to(column.size + 65, 0)
+  @doubts.clear()
+  var row = 0
+  for start in 0..size by 64 {
+    part = @items[start..start + 65]
+    twins = masks.bitmask_x64(lane => part[lane] & twin_flag != 0)
+    var doubtful = masks.bitmask_x64(lane => {
+      layout.clash(part[lane], part[lane + 1]) | (part[lane] & sample_flag != 0)
+    })
 
-    twins = Int(item & twin_flag)
-    column[row] = layout.code_of(item)
-    column[row + twins] = layout.code_of(item)
-    row += 1 + twins
+    if size - start < 64 { doubtful &= (u64(1) << (size - start)) - 1 }
+    while doubtful != 0 {
+      lane = masks.first_set_bit(doubtful)
+      twins_before = (twins & ((doubtful - 1) & ~doubtful)).count_ones()
+      @doubts.push(Doubt { item: u32(start + lane), row: u32(row + lane + twins_before) })
+      doubtful = masks.clear_first_set_bit(doubtful)
+    }
+
+    // Each code is written twice, and the second is written over unless it's a twin's.
+    var pairs = [u16(0); 64], widths = [u8(0); 64]
+    for lane in 0..64 {
+      pairs[lane] = 0x0101 * u16(layout.code_of(part[lane]))
+      widths[lane] = 1 + u8(part[lane] & twin_flag)
+    }
+
+    for lane in 0..64 {
+      @codes.store_le16(row, pairs[lane])
+      row += widths[lane]
+    }
   }
 
-  count
+  @items.truncate(size)
+  column.copy_from(@codes[..column.size])
 }
 
 // Lists the suffixes whose keys equal a doubtful item's. Returns the item after the last of them.

@@ -4,33 +4,77 @@
 // strings are walked side by side, and wait for memory together.
 part of fm_index
 
-// Where a slot's ranks lead, and its code.
-data Target { row: Int, code: u8 }
-
 pub type Unpacked {
   index: read Index,
   memory: Memory,
   steps: List<u16>,                               // For each row, as Block.unpack gives them.
   targets: List<[Target; block.step_slots + 1]>,  // For each block.
+  sampled_rows: List<u32>,                        // In order of string and offset.
+  first_samples: List<Int>,                       // Where each string's start in those.
 }
+
+// Where a slot's ranks lead, times 256, plus its symbol.
+type Target = Int
+
+const no_row = u32.max_value()
 
 pub fn Index.unpack(self, memory: Memory) -> Unpacked {
   blocks = @block_starts.size - 1
   var steps = List.filled(blocks * block.rows, u16(0))
-  var targets = List.filled(blocks, [Target { row: 0, code: 0 }; block.step_slots + 1])
+  var targets = List.filled(blocks, [Target(0); block.step_slots + 1])
+  var samples = List.filled(blocks, List<(u32, Place)>())
   parallel.each_index(blocks, number => {
     (at, size) = @piece_of(number)
     here = Block { bytes: memory.bytes[at..at + size] }
     edit slots = targets[number]
     here.unpack(edit steps.chunk(number, block.rows), (slot, code, base) => {
-      slots[slot] = Target { row: @group_row(number, code) + base, code }
+      slots[slot] = 256 * (@group_row(number, code) + base) + @alphabet.symbol(code)
     })
+
+    samples[number] = @samples_in(here, number * block.rows)
   })
 
-  Unpacked { index: self, memory, steps, targets }
+  var first_samples: List<Int> = [0]
+  for string in 0..@strings {
+    shape = @shape(string)
+    first_samples.push(first_samples[string] + Int(shape.size).ceil_div(shape.period))
+  }
+
+  // With as many samples as there should be, one that's there twice leaves another missing.
+  if samples.sum(in_block => in_block.size) != first_samples[@strings] { fail Damage.inconsistent }
+  var sampled_rows = List.filled(first_samples[@strings], no_row)
+  for in_block in samples {
+    for (row, place) in in_block {
+      sampled_rows[first_samples[place.string] + place.offset] = row
+    }
+  }
+
+  Unpacked { index: self, memory, steps, targets, sampled_rows, first_samples }
 }
 
-const side_by_side = 32
+// Returns each sampled row of a block, with its string and its offset in periods.
+fn Index.samples_in(self, here: Block, first_row: Int) -> List<(u32, Place)> {
+  var samples = List<(u32, Place)>()
+  here.each_mark(@marks.bits, (row, value) => {
+    string = @marks.string_of(value)
+    if string >= @strings or marks.rows_of(value) > row % block.rows_per_mark_list + 1 {
+      fail Damage.inconsistent
+    }
+
+    shape = @shape(string)
+    for before in 0..marks.rows_of(value) {
+      periods = @marks.periods_of(value, before)
+      if periods * shape.period >= shape.size { fail Damage.inconsistent }
+      samples.push(
+        (u32(first_row + row - before), Place { string: u32(string), offset: u16(periods) })
+      )
+    }
+  })
+
+  samples
+}
+
+const side_by_side = 64
 
 // Returns some strings as Reader.extract would, and makes the same checks.
 pub fn Unpacked.extract(self, from: Size, to: Size) -> List<List<u8>> {
@@ -39,10 +83,14 @@ pub fn Unpacked.extract(self, from: Size, to: Size) -> List<List<u8>> {
   var strings = List.filled_by(to - from, _ => List<u8>())
   numbers = List.filled_by(to - from, at => from + at)
   for shape, alike in numbers.group_by(number => @index.shape(number)) {
-    for some_numbers in alike.chunks(alike.size.ceil_div(alike.size.ceil_div(side_by_side))) {
+    for some_numbers in alike.chunks(
+      side_by_side.ceil_div(Int(shape.size).ceil_div(shape.period))
+    ) {
       symbols = @walk(some_numbers, shape)
-      for lane, number in some_numbers {
-        strings[number - from] = copy symbols.chunk(lane, shape.size)[1..]
+      for at, number in some_numbers {
+        string = symbols.chunk(at, shape.size)
+        if string.find_last(separator) != 0 { fail Damage.inconsistent }
+        strings[number - from] = copy string[1..]
       }
     }
   }
@@ -50,41 +98,70 @@ pub fn Unpacked.extract(self, from: Size, to: Size) -> List<List<u8>> {
   strings
 }
 
+// A walk over one period. `at` is where the period's symbols start in the output.
+data Lane { row: Int, at: Size }
+
 // Returns the symbol before each offset, for each of these strings in turn.
-simd fn Unpacked.walk(self, strings: [Int], shape: Shape) -> List<u8> {
-  require strings.size <= side_by_side
-
-  (steps, targets, size) = (@steps[..@index.rows], @targets[..], Int(shape.size))
-  var reader = @index.reader(@memory), rows = copy strings
-  var codes = List.filled(strings.size * size, u8(0))
-  for offset in reverse 0..size {
-    if offset % shape.period == 0 {
-      for lane, row in rows {
-        if row < 0 or row >= steps.size { fail Damage.inconsistent }
-        reader.check_sample(row, Place { string: u32(strings[lane]), offset: u16(offset) })
-      }
+//
+// Each period is walked separately, from the next one's sample or the string's end, and has to
+// arrive at its own sample. A passage and its repeats then wait for the same part of memory.
+fn Unpacked.walk(self, strings: [Int], shape: Shape) -> List<u8> {
+  (size, period) = (Int(shape.size), Int(shape.period))
+  last = (size - 1) / period
+  var symbols = List.filled(strings.size * size, separator)
+  var lanes = List<Lane>(), ends = List<Lane>(), arrivals = List<u32>()
+  for at, string in strings {
+    samples = @sampled_rows[@first_samples[string]..@first_samples[string + 1]]
+    for number in 0..last {
+      lanes.push(Lane { row: samples[number + 1], at: at * size + number * period })
     }
 
-    var at = offset
-    for edit row in rows {
-      step = steps.get(row) else fail Damage.inconsistent
-      slot = step / block.rows
-      if slot < block.step_slots {
-        target = targets[row / block.rows][slot]
-        (codes[at], row) = (target.code, target.row + step % block.rows)
-      } else {
-        (codes[at], row) = reader.step_back(row)
-      }
-
-      steps.prefetch(row)
-      at += size
-    }
+    ends.push(Lane { row: string, at: at * size + last * period })
+    arrivals.extend(samples[..last])
   }
 
-  // Each string has a separator before it, and none inside.
-  if codes.count(code => code == 0) != strings.size { fail Damage.inconsistent }
-  if any lane in 0..strings.size { codes[lane * size] != 0 } { fail Damage.inconsistent }
-  alphabet = @index.alphabet
-  for edit code in codes { code = alphabet.symbol(code) }
-  codes
+  for string in strings { arrivals.push(@sampled_rows[@first_samples[string] + last]) }
+
+  // A string's last period may be short, so its lane joins in late, at the last offset.
+  last_offset = size - 1 - last * period
+  if last > 0 { @step_lanes(edit lanes, period, last_offset, edit symbols) }
+  lanes.append(ends)
+  @step_lanes(edit lanes, last_offset, 0, edit symbols)
+  if any at in 0..lanes.size { lanes[at].row != arrivals[at] } { fail Damage.inconsistent }
+
+  // One more step from each string's start gives the separator that should be before it.
+  var starts = List.filled_by(strings.size, at => {
+    Lane { row: @sampled_rows[@first_samples[strings[at]]], at: at * size }
+  })
+
+  @step_lanes(edit starts, 0, -1, edit symbols)
+  symbols
+}
+
+// Takes the lanes from one offset in their periods back to another.
+simd fn Unpacked.step_lanes(self, edit lanes: [Lane], from: Int, to: Int, edit symbols: [u8]) {
+  (steps, targets) = (@steps[..@index.rows], @targets[..])
+  for offset in reverse to + 1..=from {
+    edit written = symbols[offset..]
+    for edit lane in lanes {
+      step = steps.get(lane.row) else fail Damage.inconsistent
+      slot = step / block.rows
+      target = if slot < block.step_slots {
+        targets[lane.row / block.rows][slot]
+      } else {
+        @look_up(lane.row)
+      }
+
+      lane.row = (target >> 8) + step % block.rows
+      written[lane.at] = u8(target & 0xff)
+      steps.prefetch(lane.row)
+    }
+  }
+}
+
+// Returns the target for a row whose slot has none.
+fn Unpacked.look_up(self, row: Int) -> Target {
+  var reader = @index.reader(@memory)
+  (code, longer) = reader.step_back(row)
+  256 * longer + @index.alphabet.symbol(code)
 }
