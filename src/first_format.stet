@@ -53,7 +53,7 @@ fn read_contents(edit input: Cursor) -> Contents {
     for edit symbol in part { symbol = max(symbol, alphabet.shift) - alphabet.shift }
   })
 
-  Contents { entries, shapes, sorted: Sorted { alphabet, column, samples } }
+  Contents { entries, shapes, sorted: Sorted { alphabet, column, samples: [samples] } }
 }
 
 fn read_entries(edit input: Cursor) -> List<Entry> {

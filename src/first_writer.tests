@@ -6,7 +6,7 @@ import cursor/low_bits
 import ./catalogue { Entry }
 import ./intervals
 import ./strings { Length, Shape, Strings }
-import ./suffixes
+import ./suffixes { Sorted }
 import ./tune { Tune }
 import ./tunebook { Contents }
 
@@ -18,6 +18,7 @@ pub fn file(tunes: [Tune]) -> List<u8> {
 
 pub fn contents_of(tunes: [Tune]) -> Contents {
   shapes = tunes.map(tune => Shape { size: Length(tune.notes.size), period: 32 })
+  sorted = suffixes.sort(Strings.of(shapes, number => intervals.of(tunes[number].notes)))
   Contents {
     entries: tunes.map(tune => Entry {
       title: tune.title,
@@ -25,7 +26,7 @@ pub fn contents_of(tunes: [Tune]) -> Contents {
       opening: tune.notes[0],
     }),
     shapes,
-    sorted: suffixes.sort(Strings.of(shapes, number => intervals.of(tunes[number].notes))),
+    sorted: Sorted { ..sorted, samples: [sorted.samples.flatten()] },
   }
 }
 
@@ -34,7 +35,8 @@ pub fn written(contents: Contents) -> List<u8> {
   for shape in contents.shapes { leb128.put(edit out, shape.size) }
 
   sorted = contents.sorted
-  for sample in sorted.samples.sorted_by(sample => (sample.place.string, sample.place.offset)) {
+  for sample in sorted.samples.flatten()
+      .sorted_by(sample => (sample.place.string, sample.place.offset)) {
     rows.put(sample.row, u64(sorted.column.size).bit_width())
   }
 

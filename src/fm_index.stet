@@ -109,7 +109,8 @@ fn write_shapes(shapes: [Shape], edit directory: List<u8>) -> List<Shape> {
 
 fn write_group(first_row: Int, shapes: [Shape], sorted: Sorted, layout: MarkLayout) -> Group {
   var group = Group { bytes: [], block_sizes: [], counts: List.filled(sorted.alphabet.size, 0) }
-  var samples = sorted.samples[sorted.samples.partition_point(sample => sample.row < first_row)..]
+  in_group = sorted.samples_in(first_row, first_row + rows_per_group)
+  var samples = in_group[..]
   for start in first_row..min(first_row + rows_per_group, sorted.column.size) by block.rows {
     inside =
       samples.first_items(block.rows).partition_point(sample => sample.row < start + block.rows)

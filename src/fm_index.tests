@@ -133,7 +133,7 @@ fn two_strings(
   saved(sizes.map(size => Shape { size, period: 32 }), Sorted {
     alphabet: Alphabet { shift: 'a' - 1, size: 2 },
     column,
-    samples: samples.sorted_by(sample => sample.row),
+    samples: [samples.sorted_by(sample => sample.row)],
   })
 }
 

@@ -102,7 +102,7 @@ pub inline fn Batch.items_in(self, bucket: Int) -> [u64] {
 
 // A batch is dealt inside a core's own cache, and a job has several, which share its scratch space.
 const strings_per_batch = 256
-const batches_per_job = 5
+const batches_per_job = 2
 
 pub fn deal(strings: Strings, alphabet: Alphabet, layout: Layout) -> List<Batch> {
   shares = shares_of(strings, alphabet)

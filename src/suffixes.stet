@@ -13,8 +13,20 @@ import ./suffix_keys { Batch, Layout, periods_to_twin, sample_flag, twin_flag }
 pub data Sample { row: u32, place: Place }
 
 // `column` has the code of the symbol before each row's suffix. A string's first symbol counts as
-// coming after a separator. The samples are in order of row.
-pub data Sorted { alphabet: Alphabet, column: List<u8>, samples: List<Sample> }
+// coming after a separator. The samples are in order of row, in the pieces that they were found in.
+pub data Sorted { alphabet: Alphabet, column: List<u8>, samples: List<List<Sample>> }
+
+pub fn Sorted.samples_in(self, from: Int, to: Int) -> List<Sample> {
+  var found = List<Sample>()
+  for piece in @samples {
+    if piece.last() is some(last) and last.row >= from and piece[0].row < to {
+      start = piece.partition_point(sample => sample.row < from)
+      found.extend(piece[start..piece.partition_point(sample => sample.row < to)])
+    }
+  }
+
+  found
+}
 
 // A job has several buckets, which share its scratch space.
 const buckets_per_job = 8
@@ -47,7 +59,7 @@ pub fn sort(strings: Strings) -> Sorted {
     take sorter.samples
   })
 
-  Sorted { alphabet, column, samples: samples.flatten() }
+  Sorted { alphabet, column, samples }
 }
 
 // An item whose order among equal keys may show, and its row within the bucket.

@@ -28,13 +28,14 @@ fn plain_sort(lists: [List<u8>], period: Length) -> (List<u8>, List<Sample>) {
 
 fn expect_agreement(lists: [List<u8>], period: Length) {
   Sorted { alphabet, column, samples } = sort(strings_of(lists, period))
-  expect (column.map(code => alphabet.symbol(code)), samples) == plain_sort(lists, period)
+  expect (column.map(code => alphabet.symbol(code)), samples.flatten()) == plain_sort(lists, period)
 }
 
 test "the order, worked by hand" {
   sorted = sort(strings_of([[2, 1], [1]], 1))
   expect sorted.column == [1, 1, 2, 0, 0]
-  expect sorted.samples.map(sample => (Int(sample.place.string), Int(sample.place.offset)))
+  expect sorted.samples.flatten()
+      .map(sample => (Int(sample.place.string), Int(sample.place.offset)))
     == [(0, 2), (1, 1), (0, 1), (1, 0), (0, 0)]
   expect sort(strings_of([], 1)).column == []
 }

@@ -5,6 +5,7 @@
 // index's. The body has the catalogue's rows and the index's blocks.
 import cursor
 import leb128
+import parallel
 import ./catalogue { Catalogue, Entry }
 import ./damage { Damage }
 import ./fm_index { Index, Unpacked }
@@ -25,10 +26,6 @@ const bars_per_period = 4
 pub fn Contents.of(tunes: [Tune]) -> Contents {
   require tunes.size <= max_tunes
 
-  entries = tunes.map(tune => {
-    Entry { title: tune.title, metre: tune.metre, opening: tune.notes[0] }
-  })
-
   shapes = tunes.map(tune => {
     Shape {
       size: Length(tune.notes.size),
@@ -37,16 +34,25 @@ pub fn Contents.of(tunes: [Tune]) -> Contents {
   })
 
   sorted = suffixes.sort(Strings.of(shapes, number => intervals.of(tunes[number].notes)))
+  entries = parallel.map(tunes, tune => {
+    Entry { title: tune.title, metre: tune.metre, opening: tune.notes[0] }
+  })
+
   Contents { entries, shapes, sorted }
 }
 
 // Returns the directory, and the body in pieces.
 pub fn Contents.write(self) -> (List<u8>, List<List<u8>>) {
-  var directory = List<u8>()
+  var directory = List<u8>(), index_directory = List<u8>()
   leb128.put(edit directory, u64(@entries.size))
-  var body: List<List<u8>> = [catalogue.write(@entries, edit directory)]
-  body.append(fm_index.write(@shapes, @sorted, edit directory))
-  (directory, body)
+  (rows, blocks) = parallel.both_complete(
+    () => catalogue.write(@entries, edit directory),
+    () => fm_index.write(@shapes, @sorted, edit index_directory),
+  )
+
+  var body: List<List<u8>> = [rows]
+  body.append(blocks)
+  (directory + index_directory, body)
 }
 
 pub type Tunebook<S: Source> {

@@ -7,71 +7,72 @@ part of fm_index
 pub type Unpacked {
   index: read Index,
   memory: Memory,
-  steps: List<u16>,                               // For each row, as Block.unpack gives them.
-  targets: List<[Target; block.step_slots + 1]>,  // For each block.
-  sampled_rows: List<u32>,                        // In order of string and offset.
-  first_samples: List<Int>,                       // Where each string's start in those.
+  steps: List<u16>,          // For each row, as Block.unpack gives them.
+  targets: List<Targets>,    // For each block.
+  sampled_rows: List<u32>,   // In order of string and offset.
+  first_samples: List<Int>,  // Where each string's start in those.
 }
 
 // Where a slot's ranks lead, times 256, plus its symbol.
 type Target = Int
+type Targets = [Target; block.step_slots + 1]
 
 const no_row = u32.max_value()
 
 pub fn Index.unpack(self, memory: Memory) -> Unpacked {
+  ((sampled_rows, first_samples), (steps, targets)) =
+    parallel.both_complete(() => @unpack_samples(memory), () => @unpack_steps(memory))
+
+  Unpacked { index: self, memory, steps, targets, sampled_rows, first_samples }
+}
+
+fn Index.block_in(self, memory: Memory, number: Int) -> Block {
+  (at, size) = @piece_of(number)
+  Block { bytes: memory.bytes[at..at + size] }
+}
+
+fn Index.unpack_steps(self, memory: Memory) -> (List<u16>, List<Targets>) {
   blocks = @block_starts.size - 1
   var steps = List.filled(blocks * block.rows, u16(0))
   var targets = List.filled(blocks, [Target(0); block.step_slots + 1])
-  var samples = List.filled(blocks, List<(u32, Place)>())
   parallel.each_index(blocks, number => {
-    (at, size) = @piece_of(number)
-    here = Block { bytes: memory.bytes[at..at + size] }
     edit slots = targets[number]
-    here.unpack(edit steps.chunk(number, block.rows), (slot, code, base) => {
+    @block_in(memory, number).unpack(edit steps.chunk(number, block.rows), (slot, code, base) => {
       slots[slot] = 256 * (@group_row(number, code) + base) + @alphabet.symbol(code)
     })
-
-    samples[number] = @samples_in(here, number * block.rows)
   })
 
+  (steps, targets)
+}
+
+// Each place that should be sampled has to be, just once.
+fn Index.unpack_samples(self, memory: Memory) -> (List<u32>, List<Int>) {
   var first_samples: List<Int> = [0]
   for string in 0..@strings {
     shape = @shape(string)
     first_samples.push(first_samples[string] + Int(shape.size).ceil_div(shape.period))
   }
 
-  // With as many samples as there should be, one that's there twice leaves another missing.
-  if samples.sum(in_block => in_block.size) != first_samples[@strings] { fail Damage.inconsistent }
+  if first_samples[@strings] > @rows { fail Damage.inconsistent }
   var sampled_rows = List.filled(first_samples[@strings], no_row)
-  for in_block in samples {
-    for (row, place) in in_block {
-      sampled_rows[first_samples[place.string] + place.offset] = row
-    }
+  for number in 0..@block_starts.size - 1 {
+    @block_in(memory, number).each_mark(@marks.bits, (row, value) => {
+      string = @marks.string_of(value)
+      if string >= @strings or marks.rows_of(value) > row % block.rows_per_mark_list + 1 {
+        fail Damage.inconsistent
+      }
+
+      edit rows = sampled_rows[first_samples[string]..first_samples[string + 1]]
+      for before in 0..marks.rows_of(value) {
+        edit sampled = rows.get(@marks.periods_of(value, before)) else fail Damage.inconsistent
+        if sampled != no_row { fail Damage.inconsistent }
+        sampled = u32(number * block.rows + row - before)
+      }
+    })
   }
 
-  Unpacked { index: self, memory, steps, targets, sampled_rows, first_samples }
-}
-
-// Returns each sampled row of a block, with its string and its offset in periods.
-fn Index.samples_in(self, here: Block, first_row: Int) -> List<(u32, Place)> {
-  var samples = List<(u32, Place)>()
-  here.each_mark(@marks.bits, (row, value) => {
-    string = @marks.string_of(value)
-    if string >= @strings or marks.rows_of(value) > row % block.rows_per_mark_list + 1 {
-      fail Damage.inconsistent
-    }
-
-    shape = @shape(string)
-    for before in 0..marks.rows_of(value) {
-      periods = @marks.periods_of(value, before)
-      if periods * shape.period >= shape.size { fail Damage.inconsistent }
-      samples.push(
-        (u32(first_row + row - before), Place { string: u32(string), offset: u16(periods) })
-      )
-    }
-  })
-
-  samples
+  if sampled_rows.has(no_row) { fail Damage.inconsistent }
+  (sampled_rows, first_samples)
 }
 
 const side_by_side = 64
