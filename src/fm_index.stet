@@ -26,6 +26,7 @@ import ./damage { Damage }
 import ./marks { MarkLayout }
 import ./source { Buffer, Memory, Source }
 import ./strings { Alphabet, Length, Place, Shape, separator }
+import ./suffix_keys { periods_to_twin }
 import ./suffixes { Sorted }
 
 const rows_per_group = block.rows * block.per_group

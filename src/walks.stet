@@ -6,6 +6,8 @@ pub data Rows { from: Int, to: Int }
 
 pub fn Rows.size(self) -> Int { @to - @from }
 
+fn Rows.has(self, row: Int) -> Bool { @from <= row < @to }
+
 // The rows of the empty phrase.
 pub fn Index.all_rows(self) -> Rows { Rows { from: 0, to: @rows } }
 
@@ -218,31 +220,55 @@ fn Reader.check_sample(edit self, row: Int, place: Place) {
   }
 }
 
-// Returns the code before a row's suffix, and the row that begins with it. If that's a separator's,
-// the suffix was a whole string, and the row means nothing.
-inline fn Reader.step_back(edit self, row: Int) -> (u8, Int) {
+// Some neighboring rows that come after the same code, and where the first steps back to. If the
+// code is a separator's, the suffixes were whole strings, and that row means nothing.
+data Step { rows: Rows, code: u8, to: Int }
+
+// Returns the step of as many as `limit` rows, from this one on.
+inline fn Reader.step_back(edit self, row: Int, limit: Int) -> Step {
   @fetch(row / block.rows)
-  run = @block(row / block.rows).run_at(row % block.rows, 1)
+  run = @block(row / block.rows).run_at(row % block.rows, min(limit, @index.rows - row))
   to = @index.group_row(row / block.rows, run.code) + run.rank
-  (run.code, @index.checked(to, to + 1, 1).from)
+  _ = @index.checked(to, to + run.size, run.size)
+  Step { rows: Rows { from: row, to: row + run.size }, code: run.code, to }
+}
+
+// Returns a step that's for this row, and if it can be, for those on each side.
+inline fn Reader.step_around(edit self, row: Int) -> Step {
+  if row % block.rows > 0 {
+    step = @step_back(row - 1, 3)
+    if step.rows.has(row) { return step }
+  }
+
+  @step_back(row, 2)
 }
 
 // Returns a string without its separator, by stepping back from its end. It checks the string's
 // samples as it passes them.
+//
+// A passage is mostly in the rows next to its repeat's, so the steps that were taken there save
+// fetching its blocks again.
 pub simd fn Reader.extract(edit self, string: Size) -> List<u8> {
   require string < @index.strings
 
   shape = @index.shape(string)
   var symbols = List.filled(Int(shape.size) - 1, separator), row: Int = string
+  var steps = List.filled(periods_to_twin * Int(shape.period), Step {
+    rows: Rows { from: 0, to: 0 },
+    code: 0,
+    to: 0,
+  })
+
   for offset in reverse 0..Int(shape.size) {
     if offset % shape.period == 0 {
       @check_sample(row, Place { string: u32(string), offset: u16(offset) })
     }
 
-    (code, longer) = @step_back(row)
-    if (code == 0) != (offset == 0) { fail Damage.inconsistent }
-    if offset > 0 { symbols[offset - 1] = @index.alphabet.symbol(code) }
-    row = longer
+    edit step = steps[offset % steps.size]
+    if not step.rows.has(row) { step = @step_around(row) }
+    if (step.code == 0) != (offset == 0) { fail Damage.inconsistent }
+    if offset > 0 { symbols[offset - 1] = @index.alphabet.symbol(step.code) }
+    row = step.to + (row - step.rows.from)
   }
 
   symbols
