@@ -1,4 +1,4 @@
-// Reads an index from its file a piece at a time.
+// Reads an index from its file, a piece at a time or whole.
 //
 // A search for a dozen notes needs a few hundred pieces. Reading each as it's needed is quicker
 // than filling fresh memory with the whole file, and takes hardly any.
@@ -32,4 +32,32 @@ pub Disk is Source {
 
   fn piece(self, _at: Int, size: Int, buffer: Buffer) -> [u8] { buffer.bytes[..size] }
   inline fn in_memory(self) -> Memory? { none }
+}
+
+// A whole file, in memory.
+pub type Loaded { bytes: List<u8>, start: Size, end: Size }
+
+pub fn Loaded.of(take bytes: List<u8>) -> Loaded { Loaded { start: 0, end: bytes.size, bytes } }
+
+pub fn Loaded.contents(self) -> [u8] { @bytes[@start..@end] }
+
+// Memory comes several times faster in huge pages. A long list gets those after its first, and its
+// pages cost nothing until they're used, so a large file is read into the middle of a longer list.
+// Unlike cores.use_huge_pages, that doesn't give each core a huge page for its few small lists.
+const huge_page = 2 << 20
+
+pub fn load(file: io.File) -> Loaded {
+  size = file.size() catch io.Error(_) { 0 }
+  if size < huge_page / 4 { return Loaded.of(file.read_all()) }
+
+  var bytes = List.filled((size + 2 * huge_page).round_up(huge_page), u8(0))
+  count = file.fail_if_changed(
+    () => file.read_at(0, edit bytes[huge_page..=huge_page + size])
+  ) catch io.Error { reason: :changed, .. } {
+    -1
+  }
+
+  // This reads it again for as long as it keeps changing.
+  if count != size { return Loaded.of(file.read_all()) }
+  Loaded { bytes, start: huge_page, end: huge_page + size }
 }

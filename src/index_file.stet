@@ -36,12 +36,15 @@ spec fn is_sealed(file: [u8]) -> Bool {
   file.size >= 8 and file.load_le64(file.size - 8) == crc.crc64(0, file[..file.size - 8])
 }
 
-// Returns a file of the first version in this one. Any other is returned as it is.
-pub fn upgrade(take file: List<u8>) -> List<u8> fails Damage {
-  // A damaged file is never given a new checksum.
-  claim if succeeds { result == file or is_sealed(file) }
+pub fn is_first_version(file: [u8]) -> Bool { file.get(magic.size) == first_version }
 
-  if file.get(magic.size) != first_version { return file }
+// Returns a file of the first version in this one.
+pub fn upgrade(file: [u8]) -> List<u8> fails Damage {
+  require is_first_version(file)
+
+  // A damaged file is never given a new checksum.
+  claim if succeeds { is_sealed(file) }
+
   encode(first_format.read(unseal(file)))
 }
 

@@ -20,14 +20,18 @@ fn small_file() -> List<u8> {
   if each(true, false) { file_of(small_tunes()) } else { first_writer.file(small_tunes()) }
 }
 
+fn current(file: [u8]) -> List<u8> {
+  if is_first_version(file) { upgrade(file) } else { copy file }
+}
+
 fn tunes_in(file: [u8]) -> List<Tune> {
-  upgraded = upgrade(copy file)
+  upgraded = current(file)
   book = decode(upgraded)
   List.filled_by(book.size(), number => book.tune(number))
 }
 
 fn size_of(file: [u8]) -> Size {
-  upgraded = upgrade(copy file)
+  upgraded = current(file)
   decode(upgraded).size()
 }
 
@@ -123,7 +127,7 @@ test "a forged file can't cause a panic, a hang or a match outside its tune" (
   var contents = unsealed_small_file()
   for (position, byte) in changes.first_items(3) { contents[position % contents.size] = byte }
   {
-    file = upgrade(sealed(contents))
+    file = current(sealed(contents))
     book = decode(file)
     for found in matches_in(book, notes("D E F#"), 1) {
       expect Int(found.start) + 3 <= book.index.shape(found.tune).size
@@ -133,7 +137,7 @@ test "a forged file can't cause a panic, a hang or a match outside its tune" (
   } catch Damage(_) {}
 
   {
-    file = upgrade(sealed(contents))
+    file = current(sealed(contents))
     book = decode(file)
     _ = OpenBook.of(book).batch(0)
   } catch Damage(_) {}

@@ -7,7 +7,7 @@ import random
 import system
 import ./composer
 import ./damage { Damage }
-import ./disk { TooManyReads }
+import ./disk { Loaded, TooManyReads }
 import ./humming
 import ./index_file
 import ./pitch { Pitch }
@@ -119,13 +119,15 @@ fn is_narrow(words: [Text], options: Find) -> Bool {
 }
 
 fn answer_in_memory(file: io.File, question: Question) -> Answer {
-  bytes = load(file)
-  answer(index_file.decode(bytes), question)
+  loaded = load(file)
+  answer(index_file.decode(loaded.contents()), question)
 }
 
-fn load(file: io.File) -> List<u8> {
+fn load(file: io.File) -> Loaded {
+  loaded = disk.load(file)
+  if not index_file.is_first_version(loaded.contents()) { return loaded }
   cores.use_huge_pages()
-  index_file.upgrade(file.read_all())
+  Loaded.of(index_file.upgrade(loaded.contents()))
 }
 
 fn answer<S: Source>(book: Tunebook<S>, question: Question) -> Answer {
@@ -176,8 +178,9 @@ fn show<S: Source>(book: Tunebook<S>, number: Count) -> Answer {
 }
 
 fn export(path: Path) {
-  bytes = load(io.open(path))
-  book = index_file.decode(bytes)
+  cores.use_huge_pages()
+  loaded = load(io.open(path))
+  book = index_file.decode(loaded.contents())
 
   // A round keeps every core busy, without holding all the output at once.
   round_size = 8 * batch_size
