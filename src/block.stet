@@ -220,12 +220,8 @@ inline fn Block.window(self, position: Int) -> Window fails Damage {
     other_between: u64((pair ^ (pair >> 1)) & 1) -% 1,
     direction: (pair & 2) - 1,
     middle: (position & -digits_per_line) + digits_per_line / 2,
-    counts: counts_in(line, 0),
+    counts: Int(line.load_le64(counts_at) & ((1 << (8 * counts_size)) - 1)),
   }
-}
-
-inline fn counts_in(bytes: [u8], line_at: Int) -> Int {
-  Int(bytes.load_le64(line_at + counts_at) & ((1 << (8 * counts_size)) - 1))
 }
 
 inline fn pair_at(pair: Int) -> Int { 16 * pair + counts_size * (pair >> 1) }
@@ -263,28 +259,12 @@ inline fn escapes_in(counts: Int, digits: Int) -> Int {
   digits - count_of(counts, 0) - count_of(counts, 1) - count_of(counts, 2)
 }
 
-// A block is seldom in the cache, so a walk asks for the parts that it'll need for a row ahead of
-// time. Where the header and the row's first digit are is known from the start.
-pub inline fn prefetch_first(bytes: [u8], block_at: Int, row: Int) {
-  half_at = block_at + half_line_at(row)
+// A block is seldom in the cache, so a walk asks ahead of time for a row's marks and first digit.
+pub inline fn prefetch(bytes: [u8], block_at: Int, row: Int) {
+  half_line_at = block_at + lines_at + line_size * (row >> 8) + counts_at * ((row >> 7) & 1)
   bytes.prefetch(block_at + mark_lists_at + 2 * (row >> 8))
-  bytes.prefetch(half_at)
-  bytes.prefetch(half_at + counts_at + counts_size - 1)
-}
-
-// Once those have come, they say where the rest is, and roughly where the row's next digit is.
-pub inline fn Block.prefetch_rest(self, row: Int) {
-  require 0 <= row < rows
-
-  start = @bytes.slice(0, min_size) else return
-  @bytes.prefetch(Int(start.load_le16(0)) + 24)
-  @bytes.prefetch(Int(start.load_le16(mark_lists_at + 2 * (row >> 8))))
-  counts = counts_in(start, lines_at + line_size * (row >> 8))
-  @bytes.prefetch(half_line_at(rows + escapes_in(counts, (row | 0xff) - 127)) + 18)
-}
-
-inline fn half_line_at(position: Int) -> Int {
-  lines_at + line_size * (position >> 8) + counts_at * ((position >> 7) & 1)
+  bytes.prefetch(half_line_at)
+  bytes.prefetch(half_line_at + counts_at + counts_size - 1)
 }
 
 // The codes of a block's slots, and their bases.
@@ -333,18 +313,41 @@ pub inline fn Block.run_at(self, row: Int, limit: Int) -> Run fails Damage {
   fail :inconsistent
 }
 
-// Returns how often the code occurs in the group before each of two rows.
-pub inline fn Block.ranks(self, code: u8, from: Int, to: Int) -> (Int, Int) fails Damage {
+// Returns how often the code occurs in the group before a row.
+pub inline fn Block.rank(self, code: u8, row: Int) -> Int fails Damage {
   slots = @slots()
-  slot = @slot_of(code, slots) else return (0, 0)
-  var first = from, second = to
+  slot = @slot_of(code, slots) else return 0
+  var position = row
+  for _ in 0..slot / slots_per_level { position = rows + @window(position).rank(escape) }
+  slots.base(slot) + @window(position).rank(slot % slots_per_level)
+}
+
+// Returns the code's ranks at two rows, or none if it doesn't occur between them.
+pub inline fn Block.ranks(self, code: u8, from: Int, to: Int) -> (Int, Int)? fails Damage {
+  slots = @slots()
+  slot = try @slot_of(code, slots)
+  var range = (from, to)
   for _ in 0..slot / slots_per_level {
-    (first, second) = (rows + @window(first).rank(escape), rows + @window(second).rank(escape))
+    (before, after) = try @digit_ranks(escape, range.0, range.1)
+    range = (rows + before, rows + after)
   }
 
-  digit = slot % slots_per_level
-  base = slots.base(slot)
-  (base + @window(first).rank(digit), base + @window(second).rank(digit))
+  (before, after) = try @digit_ranks(slot % slots_per_level, range.0, range.1)
+  (slots.base(slot) + before, slots.base(slot) + after)
+}
+
+// Most ranges that a search tries are a few rows long, and don't have the digit.
+inline fn Block.digit_ranks(self, digit: Digit, from: Int, to: Int) -> (Int, Int)? fails Damage {
+  window = @window(from)
+  if 0 < to - from < 64 - (from & 63) {
+    found = (matches(window.low, window.high, digit) >> (from & 63)) & ((u64(1) << (to - from)) - 1)
+    if found == 0 { return none }
+    before = window.rank(digit)
+    return (before, before + found.count_ones())
+  }
+
+  (before, after) = (window.rank(digit), @window(to).rank(digit))
+  if before == after { none } else { (before, after) }
 }
 
 // Passes on each code that occurs between two rows, with its ranks at both.
@@ -471,4 +474,21 @@ pub inline fn Block.each_mark(self, value_bits: Int, add: fn(Int, u64) fails Dam
       add(row, @value_of(NextMark { row, at: start + at, is_found: true }, value_bits))
     }
   }
+}
+
+// Returns the run that starts at this row, if it has all these rows and none can be sampled, which
+// is the usual step in locating. No mark is for a row that's more than `reach` before it.
+pub inline fn Block.whole_run(self, row: Int, size: u32, reach: u8) -> Run? fails Damage {
+  require 0 <= row < rows
+
+  start = Block { bytes: try @bytes.slice(0, min_size) }
+  bounds = start.bytes.load_le32(mark_lists_at + 2 * (row >> 8))
+  (first, end) = (Int(bounds & 0xffff), Int(bounds >> 16))
+  some_marks = try @bytes.slice(first, first + 16)
+  (low_byte, span) = (u8(row & 0xff), u8(min(size, 64)) + min(reach, 64))
+  near = masks.bitmask_x16(lane => some_marks[lane] -% low_byte < span)
+  if near.trailing_zeros() < end - first { return none }
+
+  run = @run_at(row, size)
+  if run.size == size { run } else { none }
 }

@@ -18,16 +18,18 @@ fn expect_agreement(codes: [u8], before: [Int] = [0; 256]) {
     expect codes[row..row + run.size].all(each => each == code)
 
     other = codes[row * 7 % codes.size]
-    expect block.ranks(other, 0, row) == (before[other], counts[other])
+    expect block.rank(other, row) == counts[other]
+    from = row - row % 70
+    earlier = counts[other] - codes[from..row].count(each => each == other)
+    expect block.ranks(other, from, row)
+      == if earlier == counts[other] { none } else { (earlier, counts[other]) }
     counts[code] += 1
   }
 
   var ranks = List.filled(256, 0)
   block.each_rank(codes.size, (code, rank) => ranks[code] = rank)
   expect ranks == counts
-  for code, count in counts {
-    expect block.ranks(u8(code), codes.size, codes.size).1 == count
-  }
+  for code, count in counts { expect block.rank(u8(code), codes.size) == count }
 }
 
 test "ranks agree with counting" (codes: List<u8>) {

@@ -21,7 +21,7 @@ import cursor { Cursor }
 import leb128
 import parallel
 import cursor/low_bits
-import ./block { Block }
+import ./block { Block, Run }
 import ./damage { Damage }
 import ./marks { MarkLayout }
 import ./source { Buffer, Memory, Source }

@@ -36,22 +36,6 @@ inline fn Index.piece_of(self, block_number: Int) -> (Int, Int) {
   (at, @block_starts[block_number + 1] - at + block.slack)
 }
 
-// Says that a step will be taken from this row, in a while.
-pub inline fn Reader.expect_row(self, row: u32) {
-  if @source.in_memory() is some(memory) {
-    block.prefetch_first(memory.bytes, @index.block_starts[row / block.rows], row % block.rows)
-  }
-}
-
-// Says so again, a few steps before it's taken.
-pub inline fn Reader.expect_row_soon(self, row: u32) {
-  if @source.in_memory() is some(memory) {
-    Block { bytes: memory.bytes[@index.block_starts[row / block.rows]..] }.prefetch_rest(
-      row % block.rows
-    )
-  }
-}
-
 // Returns the row that a code's first occurrence in a block's group leads to.
 inline fn Index.group_row(self, block_number: Int, code: u8) -> Int fails Damage {
   if code >= @alphabet.size { fail :inconsistent }
@@ -75,17 +59,15 @@ pub simd fn Reader.longer_phrase(edit self, rows: Rows, symbol: u8) -> Rows {
   (first, last) = (rows.from / block.rows, (rows.to - 1) / block.rows)
   (from, to) = (rows.from - first * block.rows, rows.to - last * block.rows)
   @fetch(first)
-  var ranks = @block(first).ranks(code, from, if first == last { to } else { from })
-  if first != last {
-    @fetch(last)
-    ranks.1 = @block(last).ranks(code, to, to).1
+  if first == last {
+    (before, after) = @block(first).ranks(code, from, to) else return Rows { from: 0, to: 0 }
+    start = @index.group_row(first, code)
+    return @index.checked(start + before, start + after, rows.size())
   }
 
-  @index.checked(
-    @index.group_row(first, code) + ranks.0,
-    @index.group_row(last, code) + ranks.1,
-    rows.size(),
-  )
+  start = @index.group_row(first, code) + @block(first).rank(code, from)
+  @fetch(last)
+  @index.checked(start, @index.group_row(last, code) + @block(last).rank(code, to), rows.size())
 }
 
 fn Index.rows_starting_with(self, code: u8) -> Rows {
@@ -148,9 +130,8 @@ pub simd fn Reader.locate(edit self, take start: List<Walker>, found: fn(u32, Pl
   var walkers = start, next = List<Walker>()
   for steps in 0..index.longest {
     if walkers.is_empty() { return }
-    for at, walker in walkers {
-      if walkers.get(at + 12) is some(later) { @expect_row(later.row) }
-      if walkers.get(at + 5) is some(later) { @expect_row_soon(later.row) }
+    if @source.in_memory() is some(memory) { index.step_whole(memory, edit walkers, edit next) }
+    for walker in walkers {
       var row = Int(walker.row)
       end = row + walker.size
       while row < end {
@@ -167,10 +148,7 @@ pub simd fn Reader.locate(edit self, take start: List<Walker>, found: fn(u32, Pl
           row += sampled
         } else {
           run = here.run_at(in_block, ahead.unsampled)
-          if run.code == 0 or run.size < 1 { fail Damage.inconsistent }
-          to = index.group_row(number, run.code) + run.rank
-          rows = index.checked(to, to + run.size, run.size)
-          next.push(Walker { row: u32(rows.from), size: u32(run.size), tag: walker.tag })
+          next.push(index.stepped(number, run, walker.tag))
           row += run.size
         }
       }
@@ -181,6 +159,41 @@ pub simd fn Reader.locate(edit self, take start: List<Walker>, found: fn(u32, Pl
   }
 
   if not walkers.is_empty() { fail Damage.inconsistent }
+}
+
+// Moves to `next` the walkers whose rows all take the same step, which is most of them.
+simd fn Index.step_whole(
+  self,
+  memory: Memory,
+  edit walkers: List<Walker>,
+  edit next: List<Walker>,
+) {
+  (bytes, starts) = (memory.bytes, @block_starts[..])
+  var left = 0
+  for at in 0..walkers.size {
+    if walkers.get(at + 10) is some(later) {
+      block.prefetch(bytes, starts[later.row / block.rows], later.row % block.rows)
+    }
+
+    walker = walkers[at]
+    number = walker.row / block.rows
+    here = Block { bytes: bytes[starts[number]..] }
+    if here.whole_run(walker.row % block.rows, walker.size, marks.most_per_mark - 1) is some(run) {
+      next.push(@stepped(number, run, walker.tag))
+    } else {
+      walkers[left] = walker
+      left += 1
+    }
+  }
+
+  walkers.truncate(left)
+}
+
+// A string's first row is sampled, so no walk steps back over a separator.
+inline fn Index.stepped(self, block_number: Int, run: Run, tag: u32) -> Walker fails Damage {
+  if run.code == 0 or run.size < 1 { fail :inconsistent }
+  to = @group_row(block_number, run.code) + run.rank
+  Walker { row: u32(@checked(to, to + run.size, run.size).from), size: u32(run.size), tag }
 }
 
 // How many rows from some row on aren't sampled. If that's none, `value` is from the mark that's
