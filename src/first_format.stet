@@ -11,6 +11,7 @@
 // Counts, lengths and numbers are varints. In a tree, a leaf is its tag and its symbol. A branch is
 // its tag, a bit for each symbol that reaches it, and then the children for its zeros and its ones.
 import cursor { Cursor }
+import parallel
 import cursor/low_bits
 import ./catalogue { Entry }
 import ./damage { Damage }
@@ -44,16 +45,25 @@ fn read_contents(edit input: Cursor) -> Contents {
   })
 
   rows = shapes.sum(shape => Int(shape.size))
-  samples = read_samples(edit input, shapes, rows)
-  var column = read_column(edit input, rows)
-  if column.count(symbol => symbol == separator) != shapes.size { fail Damage.inconsistent }
+  count = shapes.sum(shape => Int(shape.size).ceil_div(sample_spacing))
+  packed = input.bytes((count * u64(rows).bit_width()).ceil_div(8))
+  (samples, (alphabet, column)) = parallel.both_complete(
+    () => unpack_samples(packed, count, shapes, rows),
+    () => into_codes(read_column(edit input, rows), shapes.size),
+  )
 
-  alphabet = Alphabet.of(column)
+  Contents { entries, shapes, sorted: Sorted { alphabet, column, samples: [samples] } }
+}
+
+fn into_codes(take symbols: List<u8>, tunes: Size) -> (Alphabet, List<u8>) {
+  alphabet = Alphabet.of(symbols)
+  var column = symbols
   column.parallel_chunks(1 << 18, (_, edit part) => {
     for edit symbol in part { symbol = max(symbol, alphabet.shift) - alphabet.shift }
   })
 
-  Contents { entries, shapes, sorted: Sorted { alphabet, column, samples: [samples] } }
+  if column.count(code => code == 0) != tunes { fail Damage.inconsistent }
+  (alphabet, column)
 }
 
 fn read_entries(edit input: Cursor) -> List<Entry> {
@@ -84,10 +94,10 @@ fn read_entry(edit input: Cursor, words: [Str]) -> Entry {
   Entry { title, metre, opening }
 }
 
-fn read_samples(edit input: Cursor, shapes: [Shape], rows: Size) -> List<Sample> {
-  count = shapes.sum(shape => Int(shape.size).ceil_div(sample_spacing))
+fn unpack_samples(bytes: [u8], count: Size, shapes: [Shape], rows: Size) -> List<Sample> {
   width = u64(rows).bit_width()
-  var packed = low_bits.reader(input.bytes((count * width).ceil_div(8))), samples = List<Sample>()
+  var packed = low_bits.reader(bytes), samples = List<Sample>()
+  samples.reserve_exact(count)
   for string, shape in shapes {
     for offset in 0..Int(shape.size) by sample_spacing {
       row = packed.unsigned(width)

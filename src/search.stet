@@ -60,14 +60,14 @@ const rows_per_batch = 512
 fn in_batches(hits: [Hit]) -> List<List<Walker>> {
   var batches = List<List<Walker>>(), room = 0
   for tag, hit in hits {
-    var row = hit.rows.from
-    while row < hit.rows.to {
+    var row = Int(hit.from)
+    while row < hit.to {
       if room == 0 {
         batches.push([])
         room = rows_per_batch
       }
 
-      size = min(hit.rows.to - row, room)
+      size = min(hit.to - row, room)
       batches[batches.size - 1].push(Walker { row: u32(row), size: u32(size), tag: u32(tag) })
       (row, room) = (row + size, room - size)
     }
@@ -98,8 +98,8 @@ fn locate<S: Source>(
 // A gap is the difference of two intervals, one in the tune and one in the fragment.
 const widest_gap = 2 * pitch.highest
 
-// The matches of one phrase, before they're located.
-data Hit { rows: Rows, wrong: u16, distance: u32 }
+// The rows of one phrase's matches, before they're located.
+data Hit { from: u32, to: u32, wrong: u16, distance: u32 }
 
 // The most notes of a branch that have the same gap, and that gap, unless there's a tie.
 data Lead { notes: Int, gap: Int? }
@@ -116,7 +116,7 @@ type Search<S: Source> {
 
 fn find_hits<S: Source>(index: Index, source: S, fragment: [Pitch], allowance: Size) -> List<Hit> {
   if fragment.size == 1 {
-    return [Hit { rows: index.all_rows(), wrong: 0, distance: 0 }]
+    return [Hit { from: 0, to: u32(index.all_rows().to), wrong: 0, distance: 0 }]
   }
 
   var reader = index.reader(source), last_intervals = List<Branch>()
@@ -212,5 +212,10 @@ fn Lead.after(self, gap: Int, notes: Int) -> Lead {
 
 fn Search.record(edit self, rows: Rows) {
   Fit { wrong, distance, .. } = fit.best(@gaps)
-  @hits.push(Hit { rows, wrong: u16(wrong), distance: u32(distance) })
+  @hits.push(Hit {
+    from: u32(rows.from),
+    to: u32(rows.to),
+    wrong: u16(wrong),
+    distance: u32(distance),
+  })
 }
