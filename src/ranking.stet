@@ -1,4 +1,5 @@
 // Puts the tunes that a search found in order, likeliest first.
+import ./damage { Damage }
 import ./search { Match }
 
 pub data Candidate {
@@ -61,8 +62,11 @@ pub fn shortlist(batches: [List<Match>], tunes: Size, top: Size) -> Shortlist {
   for batch in batches {
     for found in batch {
       (heard, earlier) = (score_of(found), scores[found.tune])
-      scores[found.tune] =
-        max(heard, earlier + u64(Int(heard >> times_bits == earlier >> times_bits)))
+      is_as_close = heard >> times_bits == earlier >> times_bits
+
+      // No tune has room for that many matches, but a forged index could give one many times.
+      if u16.wrap(earlier) == u16.max_value() { fail Damage.inconsistent }
+      scores[found.tune] = max(heard, earlier + u64(Int(is_as_close)))
     }
   }
 

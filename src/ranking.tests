@@ -55,3 +55,7 @@ test "a shortlist has the tunes that ranking every match puts first" (
   expect (short.match_count, short.tune_count) == (everything.size, rank(everything).size)
   expect rank(short.matches).first_items(count) == rank(everything).first_items(count)
 }
+
+test "more matches than a tune has room for are refused" {
+  expect shortlist([List.filled(1 << 16, in_tune(0, 0, 0))], 1, 1) fails Damage.inconsistent
+}

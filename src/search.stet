@@ -32,7 +32,7 @@ pub fn find<S: Source>(book: Tunebook<S>, fragment: [Pitch], allowance: Size) ->
   require not fragment.is_empty()
 
   // No match runs past the end of its tune.
-  tested claim if succeeds {
+  claim if succeeds {
     every batch in result {
       every found in batch {
         found.tune < book.index.strings
@@ -83,16 +83,24 @@ fn locate<S: Source>(
   batch: [Walker],
   notes: Size,
 ) -> List<Match> {
+  claim if succeeds {
+    every found in result { lies_within(index, found, notes) }
+  }
+
   var matches = List<Match>(), reader = index.reader(source)
   matches.reserve_exact(batch.sum(walker => Int(walker.size)))
   reader.locate(copy batch, (tag, place) => {
-    // Only a forged index can place a match where its tune has no room for it.
-    if Int(place.offset) + notes > index.shape(place.string).size { fail Damage.inconsistent }
     Hit { wrong, distance, .. } = hits[tag]
     matches.push(Match { tune: place.string, start: place.offset, wrong, distance })
   })
 
+  if not matches.all(found => lies_within(index, found, notes)) { fail Damage.inconsistent }
   matches
+}
+
+// Only a forged index can place a match where its tune has no room for it.
+fn lies_within(index: Index, found: Match, notes: Size) -> Bool {
+  found.tune < index.strings and Int(found.start) + notes <= index.shape(found.tune).size
 }
 
 // A gap is the difference of two intervals, one in the tune and one in the fragment.
