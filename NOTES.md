@@ -25,4 +25,7 @@
 - The index keeps no keys, so a tune is spelled with sharps or flats by the signature that fits most
   of its notes.
 - The format holds up to 1,000,000 tunes, each of up to 4,096 notes and with a title of up to 255
-  bytes. An index from another version of the format is refused, with exit code 3.
+  bytes. `build` writes version 2. An index in version 1 gives the same answers, and its file is left
+  as it is. Any other version is refused, with exit code 3.
+- A file that's forged with a right checksum is refused only if a command comes to the part that
+  doesn't fit, so `export` may print some tunes before it exits with 3.

@@ -7,7 +7,7 @@ FM-index of their pitch intervals, with a catalogue of titles, metres and openin
 Build it with `stet build -o tmp/folktune`, and put that on your PATH. Then:
 
     $ folktune build tunes.fm
-    Indexed 20,000 tunes (6,188,816 notes) in 2,976,020 bytes: 3.85 bits a note, with the titles.
+    Indexed 20,000 tunes (6,188,816 notes) in 3,035,337 bytes: 3.92 bits a note, with the titles.
 
     $ folktune find tunes.fm F4 F4 Ab4 Bb4 A4 C5 Bb4 C5 Db5 Eb5 F5 Db5
     1 match in 1 tune.
@@ -43,27 +43,37 @@ The exit code is 1 if nothing matches, 2 for a bad argument or a file that can't
 and 3 for a damaged index.
 
 ## How it works
-- **Building.** The suffixes of all the tunes' intervals are radix sorted. The column of the symbols
-  before them is cut into blocks, each a Huffman-shaped wavelet tree. Every 32nd note is sampled.
+- **Building.** Each suffix of the tunes' intervals gets a key that holds about a dozen of them, and
+  a repeat shares the key of its first playing. The keys are sorted, and ties are compared only where
+  their order shows. The column of the symbols before the suffixes is cut into blocks of 4,096 rows,
+  whose ranks are read straight from the saved bytes. The first note of every fourth bar is sampled.
+- **Opening.** Every byte of the file goes through its checksum first. `show`, `hum` and a search for
+  enough notes then read just the blocks that they come to. Anything else loads the whole file.
 - **Searching.** Backward search tries each interval that occurs, and follows how far the tune is from
-  the fragment at each note. So a wrong note costs one, though it disturbs two intervals.
+  the fragment at each note. So a wrong note costs one, though it disturbs two intervals. A piece of
+  the fragment that's in no tune must have a wrong note, so that much of the allowance is kept back.
 - **Printing.** Stepping back from a tune's end recovers its intervals, and its opening pitch turns
   those into notes.
 
-On four cores, building takes half a second. A search for a dozen notes takes 20 ms with one wrong,
-including loading the index, and 0.2 s with six. A vague one takes longer, since every match is
-located: three notes have over two million matches, and take 1.4 s. The most that an index can hold
-is a million tunes, which take about 40 s and 3 GB to build.
+On four cores, building takes 55 ms and 80 MB. A search for a dozen notes takes 1.5 ms and 3 MB with
+one wrong, including opening the index, and 60 ms with six. A vague one takes longer, since every
+match is located: three notes have over two million matches, and take 0.2 s. The most that an index
+can hold is a million tunes, which take about 6 s and 3 GB to build.
+
+An index in version 1 of the format still opens, but it's converted on every run, which takes about
+15 ms and 30 MB. Build it again with the same seed to get the same tunes in version 2.
 
 ## What's proved
 - A melody's intervals and opening pitch give that melody back, and no interval can be taken for the
   end of a tune.
-- A file is only accepted if it ends with the CRC-64 of all its other bytes.
+- A file that's loaded whole, in either version, is only accepted if it ends with the CRC-64 of all
+  its other bytes. The same check on a file that's read in place, as most are, is only tested.
 - A passage's count of wrong notes is the fewest that any key leaves. When it's laid over a tune, a
   note is marked right exactly when it's the tune's own note in that key, and the range of bars that's
   chosen holds the whole passage. Drawing them is only tested.
-- A tune is ranked by a match with its fewest wrong notes, and is never above a tune whose ranked
-  match is closer. That every tune is ranked, and how ties are broken, is only tested.
+- Among the tunes that are shown, each is ranked by a match with its fewest wrong notes, and is never
+  above one whose ranked match is closer. That they're the likeliest of all, that each keeps all of
+  its matches, and how ties are broken, is only tested.
 
 ## What's checked on every run
 - `build` recovers every tune from the new file's bytes, and saves nothing unless they all agree with
@@ -73,7 +83,9 @@ is a million tunes, which take about 40 s and 3 GB to build.
 ## What's only tested
 - That a search finds exactly what a scan does. It's compared with a plain scan on generated tunes
   and fragments, and with another on the full collection.
-- The suffix sort, the rank structures and the file format, against plain versions and examples.
+- The composer's tables, the suffix sort, the blocks' ranks and both versions of the file format,
+  against plain versions and examples.
+- That a file gives the same answers whether it's read in place or loaded whole.
 - That a file is refused if any one bit is flipped, or it's cut short or added to. A file that's forged
   with a right checksum may hold other music, but in tests it never causes a crash or a hang.
 - That a crash or a failing disk during `build` leaves the old index or the new one.
