@@ -32,8 +32,24 @@ pub fn encode(contents: Contents) -> List<u8> {
   out
 }
 
-spec fn is_sealed(file: [u8]) -> Bool {
-  file.size >= 8 and file.load_le64(file.size - 8) == crc.crc64(0, file[..file.size - 8])
+pub spec fn is_sealed(file: [u8]) -> Bool {
+  file.size >= 8 and file.load_le64(file.size - 8) == crc.crc64_of(0, file[..file.size - 8])
+}
+
+// Damage to any one byte, even of the checksum, breaks the seal.
+pub proof fn damage_shows(file: [u8], at: Int, byte: u8) {
+  require is_sealed(file), 0 <= at < file.size, byte != file[at]
+
+  claim not is_sealed(file.with_item_at(at, byte))
+
+  end = file.size - 8
+  damaged = file.with_item_at(at, byte)
+  if at < end {
+    crc.crc64_shows_change(0, file[..end], at, byte)
+    prove damaged[..end] == file[..end].with_item_at(at, byte)
+  } else {
+    prove damaged[..end] == file[..end]
+  }
 }
 
 pub fn is_first_version(file: [u8]) -> Bool { file.get(magic.size) == first_version }
@@ -62,6 +78,13 @@ const piece_size = 1 << 15
 
 // Opens a file of this version without keeping it in memory. Every byte is still checked first.
 pub fn open(file: read io.File) -> Tunebook<Disk> {
+  // Unless the file changes while it's read, it's only accepted with the right checksum.
+  claim every contents: List<u8> {
+    if succeeds and io.holds(file.name, contents) { is_sealed(contents) }
+  }
+
+  claim never uses files except [files.read]
+
   size = file.size()
   end = size - checksum_size
   if end < directory_at { fail Damage.not_an_index }
@@ -69,19 +92,60 @@ pub fn open(file: read io.File) -> Tunebook<Disk> {
   if not header.starts_with(magic) { fail Damage.not_an_index }
   body_at = find_body(header, end)
 
-  var piece = List.filled(piece_size, u8(0)), sum = u64(0)
-  for at in 0..end by piece_size {
-    edit part = piece.first_items(end - at)
-    if file.read_at(at, edit part) < part.size { fail file.error(:changed) }
-    sum = crc.crc64(sum, part)
-  }
-
+  var piece = List.filled(piece_size, u8(0))
+  sum = checksum_of(file, end, edit piece)
   if read_piece(file, end, checksum_size).load_le64(0) != sum { fail Damage.bad_checksum }
 
   piece.grow_to(body_at - directory_at, 0)
   edit directory = piece[..body_at - directory_at]
   if file.read_at(directory_at, edit directory) < directory.size { fail file.error(:changed) }
   tunebook.open(Disk.of(file, size), directory, body_at, end)
+}
+
+// Returns the checksum of the file's first bytes, which it reads into `piece` in turn.
+fn checksum_of(file: io.File, size: Size, edit piece: [u8]) -> u64 {
+  require piece.size > 0
+
+  claim every contents: List<u8> {
+    if succeeds and io.holds(file.name, contents) {
+      size <= contents.size and result == crc.crc64_of(0, contents[..size])
+    }
+  }
+
+  var sum = u64(0), at = 0
+  while at < size {
+    invariant 0 <= at <= size
+    invariant every contents: List<u8> {
+      if io.holds(file.name, contents) {
+        at <= contents.size and sum == crc.crc64_of(0, contents[..at])
+      }
+    }
+
+    edit part = piece.first_items(size - at)
+    if file.read_at(at, edit part) < part.size { fail file.error(:changed) }
+    prove every contents: List<u8> {
+      if io.holds(file.name, contents) {
+        crc.crc64_of(sum, part) == crc.crc64_of(0, contents[..at + part.size])
+      }
+    } by {
+      prove contents[..at + part.size] == contents[..at] + part
+      checksum_continues(contents[..at], part)
+    }
+
+    (sum, at) = (crc.crc64(sum, part), at + part.size)
+  }
+
+  sum
+}
+
+proof fn checksum_continues(first: [u8], second: [u8]) {
+  claim crc.crc64_of(crc.crc64_of(0, first), second) == crc.crc64_of(0, first + second)
+
+  if second.size > 0 {
+    shorter = second[..second.size - 1]
+    checksum_continues(first, shorter)
+    prove (first + second)[..first.size + shorter.size] == first + shorter
+  }
 }
 
 fn read_piece(file: io.File, at: Size, size: Size) -> List<u8> {
@@ -91,6 +155,9 @@ fn read_piece(file: io.File, at: Size, size: Size) -> List<u8> {
 // Returns what's between the header and the checksum.
 fn unseal(file: [u8]) -> [u8] fails Damage {
   claim never panics
+
+  // A sound file is never called damaged.
+  claim succeeds == (file.starts_with(magic) and file.size >= 17 and is_sealed(file))
 
   if not file.starts_with(magic) { fail :not_an_index }
   end = file.size - checksum_size

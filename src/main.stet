@@ -8,6 +8,7 @@ import system
 import ./composer
 import ./damage { Damage }
 import ./disk { Loaded, TooManyReads }
+import ./first_format
 import ./humming
 import ./index_file
 import ./pitch { Pitch }
@@ -48,6 +49,13 @@ Command is cli.Cli
 Build is cli.Cli
 Find is cli.Cli
 Hum is cli.Cli
+
+// No command gets at an index except by the functions that are proved to check its checksum.
+claim never uses tunebook.open except [index_file.open, index_file.decode]
+claim never uses first_format.read except [index_file.upgrade]
+
+// A file is read again after that check, so it's only opened in place while it's being watched.
+claim before index_file.open(_) inside io.File.fail_if_changed { true }
 
 // A request that can't be met, with the message for the user.
 data Mistake { message: Text }
@@ -104,6 +112,9 @@ fn ask(path: Path, question: Question) {
 // Returns none if the file should be read whole instead. That's also what's done if it's damaged,
 // old, changing or a pipe, so only that way has to deal with them.
 fn answer_in_place(file: io.File, question: Question) -> Answer? {
+  // An answer only counts if the file still has the size and the time that it had before its check.
+  claim if succeeds and result is not none { io.File.fail_if_changed returned _ }
+
   if question is :find(words, options) and not is_narrow(words, options) { return none }
   file.fail_if_changed(() => answer(index_file.open(file), question)) catch e {
     match e {
