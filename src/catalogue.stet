@@ -19,11 +19,14 @@ const opening_bits = 7
 const most_places = max_title_size + 1
 
 pub type Catalogue {
+  pub readonly size: Size,
   words: List<List<Text>>,
   row_bits: Size,
   rows_at: Size,
   pub readonly end: Size,
 }
+  // The source has a whole row for each entry, and no room for another.
+  claim @row_bits >= 8 and @end == @rows_at + (@size * @row_bits).ceil_div(8)
 
 // Adds to `directory` the count of places, and for each, its count of words and each word with its
 // length, all as varints. Returns the rows.
@@ -73,7 +76,8 @@ pub fn Catalogue.read(edit directory: Cursor, entries: Size, rows_at: Size) -> C
   if places > most_places { fail Damage.inconsistent }
   words = List.filled_by(places, _ => read_words(edit directory))
   row_bits = metre_bits + opening_bits + words.sum(list => number_bits(list.size))
-  Catalogue { words, row_bits, rows_at, end: rows_at + (entries * row_bits).ceil_div(8) }
+  end = rows_at + (entries * row_bits).ceil_div(8)
+  Catalogue { size: entries, words, row_bits, rows_at, end }
 }
 
 fn read_words(edit directory: Cursor) -> List<Text> {
@@ -88,6 +92,8 @@ fn read_words(edit directory: Cursor) -> List<Text> {
 }
 
 pub fn Catalogue.entry<S: Source>(self, source: S, number: Size) -> Entry {
+  require number < @size
+
   (from, to) = (number * @row_bits, (number + 1) * @row_bits)
   (at, size) = (@rows_at + from / 8, to.ceil_div(8) - from / 8)
   var buffer = Buffer {}

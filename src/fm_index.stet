@@ -46,6 +46,16 @@ pub type Index {
   group_rows: List<u32>,
   block_starts: List<Int>,  // In the source, and then where the last block ends.
 }
+  // Every string has a shape, and none is longer than the longest.
+  claim 0 <= @shape_bits <= most_shape_bits and @shapes.size == 1 << @shape_bits
+  claim @shape_numbers.size == (@strings * @shape_bits).ceil_div(8)
+  claim every shape in @shapes { shape.size <= @longest }
+  // Every row has a block, with room for its first level, and a base for each code.
+  claim @block_starts.size == @rows.ceil_div(block.rows) + 1
+  claim every at in 1..@block_starts.size {
+    @block_starts[at - 1] + block.min_size <= @block_starts[at]
+  }
+  claim @group_rows.size == @alphabet.size * @rows.ceil_div(rows_per_group)
 
 // Some blocks as they're saved, and how often each code occurs in them.
 data Group { bytes: List<u8>, block_sizes: List<Int>, counts: List<Int> }

@@ -60,6 +60,8 @@ pub type Tunebook<S: Source> {
   pub readonly index: Index,
   catalogue: Catalogue,
 }
+  // The catalogue has one entry for each string of the index.
+  claim @catalogue.size == @index.strings
 
 // The body has to be just the part of the source from `body_at` to `end`.
 pub fn open<S: Source>(take source: S, directory: [u8], body_at: Size, end: Size) -> Tunebook<S>
