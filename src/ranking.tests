@@ -51,11 +51,25 @@ test "a shortlist has the tunes that ranking every match puts first" (
   }))
 
   (count, everything) = (top % 10 + 1, search.in_order(batches.flatten()))
-  short = shortlist(batches, each(9, 1000), count)
+  short = likeliest(batches, each(9, 1000), count)
   expect (short.match_count, short.tune_count) == (everything.size, rank(everything).size)
-  expect rank(short.matches).first_items(count) == rank(everything).first_items(count)
+  expect short.candidates == rank(everything).first_items(count)
 }
 
 test "more matches than a tune has room for are refused" {
-  expect shortlist([List.filled(1 << 16, in_tune(0, 0, 0))], 1, 1) fails Damage.inconsistent
+  expect likeliest([List.filled(1 << 16, in_tune(0, 0, 0))], 1, 1) fails Damage.inconsistent
+}
+
+test "the closest tune is kept, wherever it comes among many that are worse" {
+  closest = u32(each(0, 20, 39))
+  matches = List.filled_by(40, tune => in_tune(u32(tune), 1, if tune == closest { 1 } else { 2 }))
+  expect likeliest([matches], 40, 1).candidates.map(each => each.best.tune) == [closest]
+}
+
+test "a score keeps the order of the widest counts and distances" {
+  (most_wrong, farthest) = (u16.max_value(), u32.max_value())
+  matches = [in_tune(0, most_wrong, farthest), in_tune(1, 1, 0), in_tune(2, 0, farthest)]
+  top = each(1..=3)
+  expect likeliest([matches], 3, top).candidates.map(each => Int(each.best.tune))
+    == [2, 1, 0].first_items(top)
 }

@@ -3,7 +3,7 @@ import printf
 import ./excerpts { Excerpt }
 import ./humming { Hum }
 import ./pitch { Pitch }
-import ./ranking { Shortlist }
+import ./ranking { Ranking }
 import ./search { Match }
 import ./sheet
 import ./source { Source }
@@ -46,13 +46,12 @@ pub fn likeliest<S: Source>(
   batches: [List<Match>],
   top: Size,
 ) -> Text {
-  Shortlist { match_count, tune_count, matches } = ranking.shortlist(batches, book.size(), top)
-  candidates = ranking.rank(matches)
+  Ranking { match_count, tune_count, candidates } = ranking.likeliest(batches, book.size(), top)
   var text = "{counted(match_count, "match", "matches")} in "
     + counted(tune_count, "tune", "tunes")
     + if tune_count > top { ", showing the likeliest {top.with_commas()}.\n" } else { ".\n" }
 
-  for place, candidate in candidates.first_items(top) {
+  for place, candidate in candidates {
     tune = book.tune(candidate.best.tune)
     text.add("\n{place + 1}. {heading(candidate.best.tune, tune)}\n")
     closest_first = candidate.matches.sorted_by(found => ranking.closeness(found))

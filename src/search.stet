@@ -20,8 +20,14 @@ import ./tunebook { Tunebook }
 // `start` is the position of the first note. `wrong` and `distance` are as in a Fit.
 pub data Match { tune: u32, start: u16, wrong: u16, distance: u32 }
 
+pub spec fn is_by_tune(matches: [Match]) -> Bool {
+  matches.sorted((one, other) => one.tune < other.tune)
+}
+
 // Puts matches in order of tune and position.
 pub fn in_order(take matches: List<Match>) -> List<Match> {
+  claim is_permutation(result, old matches) and is_by_tune(result)
+
   var sorted = matches
   sorted.sort_by_int(each => (Int(each.tune) << 16) + each.start)
   sorted
