@@ -1,9 +1,42 @@
 // How well a fragment fits a passage of the same length, in the key that suits it best.
+import ./intervals
+import ./pitch { Pitch }
 
 pub data Fit {
   shift: Int,     // How many semitones the passage is above the fragment.
   wrong: Int,     // How many notes still differ after that shift.
   distance: Int,  // How many semitones they're off, in all.
+}
+
+// The fewest notes that any key leaves wrong, in a passage with these gaps.
+pub spec fn fewest_wrong(gaps: [Int]) -> Int {
+  claim 0 <= result <= gaps.size
+  claim gaps.size == 0 or any shift in gaps { result == wrong_in(gaps, shift) }
+  claim every shift in gaps { result <= wrong_in(gaps, shift) }
+
+  if gaps.size == 0 { return 0 }
+  min(fewest_wrong(gaps[1..]) + 1, wrong_in(gaps, gaps[0]))
+}
+
+pub spec fn wrong_in(gaps: [Int], shift: Int) -> Int { gaps.count(gap => gap != shift) }
+
+pub proof fn no_key_is_better(gaps: [Int], shift: Int) {
+  claim fewest_wrong(gaps) <= wrong_in(gaps, shift)
+}
+
+// How far a passage with these intervals is above the fragment at each note, if their last notes
+// are the same.
+pub spec fn gaps_of(fragment: [Pitch], symbols: [u8]) -> [Int] {
+  require fragment.size == symbols.size + 1
+
+  claim result.size == fragment.size and result[symbols.size] == 0
+  claim every at, symbol in symbols {
+    result[at] + fragment[at] + intervals.semitones(symbol) == result[at + 1] + fragment[at + 1]
+  }
+
+  if symbols.size == 0 { return [0] }
+  later = gaps_of(fragment[1..], symbols[1..])
+  [later[0] + fragment[1] - intervals.semitones(symbols[0]) - fragment[0]] + later
 }
 
 // `gaps` has how far each note of the passage is above the fragment's. Of the shifts that leave
@@ -15,6 +48,7 @@ pub fn best(gaps: [Int]) -> Fit {
 
   // No other key would make more of the notes right.
   claim every shift: Int { result.wrong <= gaps.count(gap => gap != shift) }
+  claim result.wrong == fewest_wrong(gaps)
 
   var found = shifted(gaps, gaps[0])
   for at, shift in gaps {

@@ -134,9 +134,7 @@ fn find_hits<S: Source>(index: Index, source: S, fragment: [Pitch], allowance: S
   }
 
   var reader = index.reader(source), last_intervals = List<Branch>()
-  symbols = intervals.of(fragment)
-  bounds = lower_bounds.of(fragment.size, (from, to) => occurs(edit reader, symbols[from..to - 1]))
-  allowances = bounds.map(bound => allowance - bound)
+  allowances = lower_bounds.of(edit reader, fragment).map(bound => allowance - bound)
   reader.add_longer_phrases(index.all_rows(), edit last_intervals)
 
   // Each choice of the last interval can be searched separately, to share out the cores.
@@ -169,16 +167,6 @@ fn search_from<S: Source>(
   }
 
   take search.hits
-}
-
-fn occurs<S: Source>(edit reader: Reader<S>, phrase: [u8]) -> Bool {
-  var rows = reader.index.all_rows()
-  for symbol in reverse phrase {
-    rows = reader.longer_phrase(rows, symbol)
-    if rows.size() == 0 { return false }
-  }
-
-  true
 }
 
 // The branch's passages line up with the fragment from `note` to its end, and begin with the

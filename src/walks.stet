@@ -6,13 +6,36 @@ pub data Rows { from: Int, to: Int }
 
 pub fn Rows.size(self) -> Int { @to - @from }
 
-fn Rows.has(self, row: Int) -> Bool { @from <= row < @to }
+pub fn Rows.has(self, row: Int) -> Bool { @from <= row < @to }
 
 // The rows of the empty phrase.
 pub fn Index.all_rows(self) -> Rows { Rows { from: 0, to: @rows } }
 
 // A phrase's first symbol, and its rows.
 pub data Branch { symbol: u8, rows: Rows }
+
+// Some symbols of the text, and the rows of the suffixes that start at each one and after the last.
+pub spec data Trail { symbols: List<u8>, rows: List<u32> }
+
+pub spec fn Index.has_trail(self, trail: Trail, symbols: Int) -> Bool {
+  trail.symbols.size == symbols
+    and trail.rows.size == symbols + 1
+    and every row in trail.rows { row < @rows }
+}
+
+// What the proofs of a search assume of the index, and fm_index.tests checks: each step so far has
+// led to a row of the trail just if it came from the next row, by the symbol between them.
+pub spec fn steps_follow(trail: Trail) -> Bool {
+  every Reader.longer_phrase(_, rows, symbol) returned longer {
+    is_step(trail, rows, symbol, longer)
+  }
+}
+
+pub spec fn is_step(trail: Trail, rows: Rows, symbol: u8, longer: Rows) -> Bool {
+  every at in 0..min(trail.symbols.size, trail.rows.size - 1) {
+    longer.has(trail.rows[at]) == (rows.has(trail.rows[at + 1]) and trail.symbols[at] == symbol)
+  }
+}
 
 pub type Reader<S: Source> { pub readonly index: read Index, source: read S, buffer: Buffer }
 
