@@ -20,6 +20,8 @@ pub spec fn fewest_wrong(gaps: [Int]) -> Int {
 
 pub spec fn wrong_in(gaps: [Int], shift: Int) -> Int { gaps.count(gap => gap != shift) }
 
+spec fn distance_in(gaps: [Int], shift: Int) -> Int { gaps.sum(gap => (gap - shift).abs()) }
+
 pub proof fn no_key_is_better(gaps: [Int], shift: Int) {
   claim fewest_wrong(gaps) <= wrong_in(gaps, shift)
 }
@@ -39,6 +41,30 @@ pub spec fn gaps_of(fragment: [Pitch], symbols: [u8]) -> [Int] {
   [later[0] + fragment[1] - intervals.semitones(symbols[0]) - fragment[0]] + later
 }
 
+// So a count of wrong gaps is a count of wrong notes, in some key.
+pub proof fn gaps_are_in_one_key(fragment: [Pitch], symbols: [u8], notes: [Pitch]) {
+  require fragment.size == notes.size, intervals.are_steps_of(symbols, notes)
+
+  claim every at in 0..notes.size {
+    gaps_of(fragment, symbols)[at] + notes[symbols.size] - fragment[symbols.size]
+      == notes[at] - fragment[at]
+  }
+
+  gaps = gaps_of(fragment, symbols)
+  last = symbols.size
+  prove every back in 0..notes.size {
+    gaps[last - back] + notes[last] - fragment[last] == notes[last - back] - fragment[last - back]
+  }
+
+  prove every at in 0..notes.size {
+    gaps[at] + notes[last] - fragment[last] == notes[at] - fragment[at]
+  } by {
+    back = last - at
+    prove gaps[last - back] + notes[last] - fragment[last]
+      == notes[last - back] - fragment[last - back]
+  }
+}
+
 // `gaps` has how far each note of the passage is above the fragment's. Of the shifts that leave
 // equally few notes wrong, this takes the one that leaves them nearest.
 pub fn best(gaps: [Int]) -> Fit {
@@ -50,9 +76,19 @@ pub fn best(gaps: [Int]) -> Fit {
   claim every shift: Int { result.wrong <= gaps.count(gap => gap != shift) }
   claim result.wrong == fewest_wrong(gaps)
 
+  // Nor would one that's as good leave the wrong ones nearer.
+  claim result.distance == distance_in(gaps, result.shift)
+  claim every shift in gaps {
+    result.wrong < wrong_in(gaps, shift) or result.distance <= distance_in(gaps, shift)
+  }
+
   var found = shifted(gaps, gaps[0])
   for at, shift in gaps {
     invariant every tried in gaps[..at] { found.wrong <= gaps.count(gap => gap != tried) }
+    invariant found.distance == distance_in(gaps, found.shift)
+    invariant every tried in gaps[..at] {
+      found.wrong < wrong_in(gaps, tried) or found.distance <= distance_in(gaps, tried)
+    }
 
     if gaps[..at].has(shift) { continue }
     fit = shifted(gaps, shift)

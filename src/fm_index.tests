@@ -52,7 +52,7 @@ fn Saved.places_of(self, phrase: [u8]) -> List<(Int, Int)> {
   for symbol in reverse phrase {
     if rows.size() == 0 { break }
     var longer = List<Branch>()
-    reader.add_longer_phrases(rows, edit longer)
+    _ = reader.add_longer_phrases(rows, edit longer)
     for branch in longer {
       expect reader.longer_phrase(rows, branch.symbol) == branch.rows
     }
@@ -97,6 +97,52 @@ test "strings come back, and phrases are where a scan finds them" (
     strings.map(string => string.map(letter => u8(letter))),
     phrase.map(letter => u8(letter)),
   )
+}
+
+// This is what the proofs of a search suppose, in `steps_follow`. The rows come from a plain sort.
+fn expect_steps_follow(strings: [List<u8>], ranges: [(Size, Size)]) {
+  var places = List<(Int, Int)>()
+  for number, string in strings {
+    for offset in 0..=string.size { places.push((number, offset)) }
+  }
+
+  if places.is_empty() { return }
+  places.sort_by(place => strings[place.0][place.1..])
+  row_of = Map.of_pairs(List.filled_by(places.size, row => (places[row], row)))
+  saved_index = index_of(strings)
+  (index, memory) = (saved_index.open(), Memory { bytes: saved_index.blocks })
+  var reader = index.reader(memory)
+  for (start, size) in ranges + [(0, places.size - 1)] {
+    from = start % places.size
+    rows = Rows { from, to: from + 1 + size % (places.size - from) }
+    var branches = List<Branch>()
+    expect reader.add_longer_phrases(rows, edit branches) == branches.size
+    for symbol in u8(1)..=5 {
+      expected = places[rows.from..rows.to]
+        .filter(((number, offset)) => strings[number].get(offset - 1) == symbol)
+        .map(((number, offset)) => row_of[(number, offset - 1)])
+      longer = reader.longer_phrase(rows, symbol)
+      expect List.filled_by(longer.size(), at => longer.from + at) == expected
+      expect branches.filter(branch => branch.symbol == symbol)
+        == if expected.is_empty() { [] } else { [Branch { symbol, rows: longer }] }
+    }
+
+    expect branches.all(branch => 1 <= branch.symbol <= 5)
+  }
+}
+
+test "a step from any rows leads to just the suffixes that are one symbol longer" (
+  strings: List<List<Letter>>,
+  ranges: List<(Size, Size)>,
+) {
+  expect_steps_follow(strings.map(string => string.map(letter => u8(letter))), ranges)
+}
+
+test "so does one from rows that start or end at the edge of a block" {
+  var rng = random.new(1)
+  strings = List.filled_by(40, _ => List.filled_by(220, _ => u8(rng.between(1, 5))))
+  (from, size) = (each(0, 4095, 4096), each(0, 1, 4095, 4096))
+  expect_steps_follow(strings, [(from, size)])
 }
 
 test "every row of a long run of one symbol is located" {

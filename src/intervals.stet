@@ -13,7 +13,7 @@ pub inline fn symbol(semitones: Int) -> u8? {
 }
 
 // Whether the symbols are the steps between these notes.
-spec fn are_steps_of(symbols: [u8], notes: [Pitch]) -> Bool {
+pub spec fn are_steps_of(symbols: [u8], notes: [Pitch]) -> Bool {
   notes.size == symbols.size + 1
     and every at in 0..symbols.size { notes[at] + semitones(symbols[at]) == notes[at + 1] }
 }

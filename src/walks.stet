@@ -26,15 +26,26 @@ pub spec fn Index.has_trail(self, trail: Trail, symbols: Int) -> Bool {
 // What the proofs of a search assume of the index, and fm_index.tests checks: each step so far has
 // led to a row of the trail just if it came from the next row, by the symbol between them.
 pub spec fn steps_follow(trail: Trail) -> Bool {
-  every Reader.longer_phrase(_, rows, symbol) returned longer {
+  (every Reader.longer_phrase(_, rows, symbol) returned longer {
     is_step(trail, rows, symbol, longer)
-  }
+  })
+    and every Reader.add_longer_phrases(_, rows, longer) returned added {
+      are_steps(trail, rows, longer[max(longer.size - added, 0)..])
+    }
 }
 
 pub spec fn is_step(trail: Trail, rows: Rows, symbol: u8, longer: Rows) -> Bool {
   every at in 0..min(trail.symbols.size, trail.rows.size - 1) {
     longer.has(trail.rows[at]) == (rows.has(trail.rows[at + 1]) and trail.symbols[at] == symbol)
   }
+}
+
+pub spec fn are_steps(trail: Trail, rows: Rows, branches: [Branch]) -> Bool {
+  (every branch in branches { is_step(trail, rows, branch.symbol, branch.rows) })
+    and every at in 0..min(trail.symbols.size, trail.rows.size - 1) {
+      branches.count(branch => branch.rows.has(trail.rows[at]))
+        == Int(rows.has(trail.rows[at + 1]) and trail.symbols[at] != separator)
+    }
 }
 
 pub type Reader<S: Source> { pub readonly index: read Index, source: read S, buffer: Buffer }
@@ -100,20 +111,26 @@ fn Index.rows_starting_with(self, code: u8) -> Rows {
 
 // One step of backward search, for all symbols at once. It adds a branch for each symbol that comes
 // before this phrase somewhere. The separator isn't one of them, so no search leads into the string
-// before.
-pub simd fn Reader.add_longer_phrases(edit self, rows: Rows, edit longer: List<Branch>) {
+// before. Returns how many it added.
+pub simd fn Reader.add_longer_phrases(edit self, rows: Rows, edit longer: List<Branch>) -> Size {
   require 0 <= rows.from < rows.to <= @index.rows
 
-  index = @index
+  claim if succeeds {
+    longer.size == old longer.size + result and (old longer).is_prefix_of(longer)
+  }
+
+  (index, earlier) = (@index, longer.size)
   (first, last) = (rows.from / block.rows, (rows.to - 1) / block.rows)
   (from, to) = (rows.from - first * block.rows, rows.to - last * block.rows)
   var left = rows.size()
   @fetch(first)
   if first == last {
-    return @block(first).each_between(from, to, (code, before, after) => {
+    @block(first).each_between(from, to, (code, before, after) => {
       start = index.group_row(first, code)
       index.add_branch(code, start + before, start + after, edit left, edit longer)
     })
+
+    return longer.size - earlier
   }
 
   var ranks = [(i32(0), i32(0)); 256]
@@ -125,6 +142,8 @@ pub simd fn Reader.add_longer_phrases(edit self, rows: Rows, edit longer: List<B
     (start, end) = (index.group_row(first, code), index.group_row(last, code))
     index.add_branch(code, start + ranks[code].0, end + ranks[code].1, edit left, edit longer)
   }
+
+  longer.size - earlier
 }
 
 // `left` is how many of the shorter phrase's rows no branch has accounted for.
