@@ -20,6 +20,8 @@
 // are five bytes that count the 0s, 1s and 2s before that point, in 13 bits each.
 //
 // Nothing here trusts the bytes to be in range, but a forged block can give any rank.
+part block_model, proofs/block
+
 import masks
 import cursor/low_bits
 import ./damage { Damage }
@@ -206,6 +208,8 @@ data Window {
 }
 
 inline fn Block.window(self, position: Int) -> Window fails Damage {
+  claim if succeeds { @has_window(result, position) }
+
   start = lines_at + line_size * (position >> 8)
   line = @bytes.slice(start, start + line_size) else fail :inconsistent
   pair = (position >> 6) & 3
@@ -230,6 +234,11 @@ type Digit = Int where 0 <= it <= escape
 
 inline fn Window.digit(self, position: Int) -> Digit {
   Int((@low >> (position & 63)) & 1) + 2 * Int((@high >> (position & 63)) & 1)
+}
+
+// Returns how many of the pair's digits in a row are this one, from the position on.
+inline fn Window.run_size(self, position: Int, digit: Digit) -> Int {
+  (~(matches(@low, @high, digit) >> (position & 63))).trailing_zeros()
 }
 
 inline fn matches(low: u64, high: u64, digit: Digit) -> u64 {
@@ -271,6 +280,16 @@ pub inline fn prefetch(bytes: [u8], block_at: Int, row: Int) {
 data Slots { codes: [u8], bases: [u8] }
 
 inline fn Block.slots(self) -> Slots fails Damage {
+  claim if succeeds {
+    result.codes.size == @slot_count() and result.bases.size == 2 * @slot_count()
+  }
+
+  claim if succeeds {
+    every slot, code in result.codes {
+      code == @slot_code(slot) and result.base(slot) == @slot_base(slot)
+    }
+  }
+
   header = @bytes.le32(0) else fail :inconsistent
   (start, count) = (Int(header & 0xffff), Int(header >> 16))
   both = @bytes.slice(start, start + 3 * count) else fail :inconsistent
@@ -295,13 +314,26 @@ pub data Run { code: u8, rank: Int, size: Int }
 // Returns the run that starts at this row. It has at most `limit` rows, and may stop sooner than it
 // has to.
 pub inline fn Block.run_at(self, row: Int, limit: Int) -> Run fails Damage {
+  // Each row of a run has the code and the rank that it would have alone.
+  claim if succeeds {
+    min(limit, 1) <= result.size <= limit and every at in 0..result.size {
+      @code_at(row + at) == result.code and @rank_at(row + at) == result.rank + at
+    }
+  }
+
   slots = @slots()
   var position = row, size = limit
   for first_slot in 0..slots.codes.size by slots_per_level {
+    invariant min(limit, 1) <= size <= limit
+    invariant every at in 0..size {
+      @cell_from(row + at, 0) == @cell_from(position + at, first_slot)
+    }
+
     window = @window(position)
     digit = window.digit(position)
-    size =
-      min(size, (~(matches(window.low, window.high, digit) >> (position & 63))).trailing_zeros())
+    proof @window_ranks(window, position, digit)
+    proof @window_run(window, position)
+    size = min(size, window.run_size(position, digit))
     if digit != escape {
       code = slots.codes.get(first_slot + digit) else break
       return Run { code, rank: slots.base(first_slot + digit) + window.rank(digit), size }
