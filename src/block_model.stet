@@ -60,7 +60,7 @@ spec fn Block.digit_rank(self, digit: Int, position: Int) -> Int {
   @digits_before(digit, position) + @miscount(digit, position / digits_per_line)
 }
 
-spec fn Block.slot_count(self) -> Int { @half_word(2) }
+pub spec fn Block.slot_count(self) -> Int { @half_word(2) }
 
 // A digit that isn't an escape: the slot that it names, and its rank.
 spec data Cell { slot: Int, rank: Int }

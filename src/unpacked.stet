@@ -37,9 +37,12 @@ fn Index.unpack_steps(self, memory: Memory) -> (List<u16>, List<Targets>) {
   var targets = List.filled(blocks, [Target(0); block.step_slots + 1])
   parallel.each_index(blocks, number => {
     edit slots = targets[number]
-    @block_in(memory, number).unpack(edit steps.chunk(number, block.rows), (slot, code, base) => {
+    here = @block_in(memory, number)
+    here.each_step_slot((slot, code, base) => {
       slots[slot] = 256 * (@group_row(number, code) + base) + @alphabet.symbol(code)
     })
+
+    here.unpack(edit steps.chunk(number, block.rows))
   })
 
   (steps, targets)

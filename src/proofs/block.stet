@@ -41,6 +41,12 @@ proof fn ones_are_counted(word: u64, bit: Int) {
   }
 }
 
+proof fn all_ones_are_counted(word: u64) {
+  claim word.count_ones() == ones_below(word, 64)
+
+  ones_are_counted(word, 64)
+}
+
 // The mask has a bit for each of these positions that has the digit, counting from `start`.
 spec fn Block.is_mask(self, mask: u64, digit: Int, start: Int, from: Int, to: Int) -> Bool {
   0 <= start <= from <= to <= start + 64 and every bit in 0..64 {
@@ -89,7 +95,7 @@ proof fn Block.word_counts(self, digit: Digit, start: Int, bit: Int) {
   @mask_counts(mask, digit, start, start, start + 64, bit)
   @mask_counts(mask, digit, start, start, start + 64, 64)
   ones_are_counted(mask, bit)
-  ones_are_counted(mask, 64)
+  all_ones_are_counted(mask)
   ones_split(mask, bit)
 }
 
