@@ -314,6 +314,8 @@ pub data Run { code: u8, rank: Int, size: Int }
 // Returns the run that starts at this row. It has at most `limit` rows, and may stop sooner than it
 // has to.
 pub inline fn Block.run_at(self, row: Int, limit: Int) -> Run fails Damage {
+  claim if succeeds { result.size <= 64 - row % 64 }
+
   // Each row of a run has the code and the rank that it would have alone.
   claim if succeeds {
     min(limit, 1) <= result.size <= limit and every at in 0..result.size {
@@ -325,6 +327,7 @@ pub inline fn Block.run_at(self, row: Int, limit: Int) -> Run fails Damage {
   var position = row, size = limit
   for first_slot in 0..slots.codes.size by slots_per_level {
     invariant min(limit, 1) <= size <= limit
+    invariant if first_slot == 0 { position == row } else { size <= 64 - row % 64 }
     invariant every at in 0..size {
       @cell_from(row + at, 0) == @cell_from(position + at, first_slot)
     }

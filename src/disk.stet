@@ -3,7 +3,7 @@
 // A search for a dozen notes needs a few hundred pieces. Reading each as it's needed is quicker
 // than filling fresh memory with the whole file, and takes hardly any.
 import io
-import ./source { Buffer, Memory, Source }
+import ./source { Buffer, Memory, Source, holds }
 
 pub type Disk { file: read io.File, most_reads: Size }
 
@@ -21,7 +21,14 @@ pub fn Disk.of(file: read io.File, size: Size) -> Disk {
 }
 
 pub Disk is Source {
+  spec fn file_name(self) -> Str { @file.name }
+
   fn fetch(self, at: Int, size: Int, edit buffer: Buffer) fails io.Error | TooManyReads {
+    claim if succeeds { buffer.at == at and buffer.size == size }
+    claim every file: Memory {
+      if succeeds and holds(self, file) and (old buffer).is_from(file) { buffer.is_from(file) }
+    }
+
     if (at, size) == (buffer.at, buffer.size) { return }
     if buffer.reads == @most_reads { fail TooManyReads {} }
     buffer.bytes.grow_to(size, 0)

@@ -15,7 +15,7 @@
 // - each block's size
 //
 // Numbers are varints unless that says otherwise.
-part walks, unpacked
+part walks, unpacked, index_model
 
 import cursor { Cursor }
 import leb128
@@ -24,7 +24,7 @@ import cursor/low_bits
 import ./block { Block, Run }
 import ./damage { Damage }
 import ./marks { MarkLayout }
-import ./source { Buffer, Memory, Source }
+import ./source { Buffer, Memory, Source, holds }
 import ./strings { Alphabet, Length, Place, Shape, separator }
 import ./suffix_keys { periods_to_twin }
 import ./suffixes { Sorted }
@@ -50,6 +50,8 @@ pub type Index {
   claim 0 <= @shape_bits <= most_shape_bits and @shapes.size == 1 << @shape_bits
   claim @shape_numbers.size == (@strings * @shape_bits).ceil_div(8)
   claim every shape in @shapes { shape.size <= @longest }
+  // Each string has at least its separator's row.
+  claim @strings <= @rows
   // Every row has a block, with room for its first level, and a base for each code.
   claim @block_starts.size == @rows.ceil_div(block.rows) + 1
   claim every at in 1..@block_starts.size {

@@ -164,7 +164,7 @@ simd fn Unpacked.step_lanes(self, edit lanes: [Lane], from: Int, to: Int, edit s
 }
 
 // Returns the target for a row whose slot has none.
-fn Unpacked.look_up(self, row: Int) -> Target {
+fn Unpacked.look_up(self, row: Size) -> Target {
   var reader = @index.reader(@memory)
   step = reader.step_back(row, 1)
   256 * step.to + @index.alphabet.symbol(step.code)

@@ -54,6 +54,9 @@ pub fn Index.reader<S: Source>(self, source: read S) -> Reader<S> {
   Reader { index: self, source, buffer: Buffer {} }
 }
 
+// All that it has fetched was from this file.
+pub spec fn Reader.is_on(self, file: Memory) -> Bool { @buffer.is_from(file) }
+
 inline fn Reader.fetch(edit self, number: Int) {
   (at, size) = @index.piece_of(number)
   @source.fetch(at, size, edit @buffer)
@@ -72,6 +75,10 @@ inline fn Index.piece_of(self, block_number: Int) -> (Int, Int) {
 
 // Returns the row that a code's first occurrence in a block's group leads to.
 inline fn Index.group_row(self, block_number: Int, code: u8) -> Int fails Damage {
+  claim if succeeds {
+    code < @alphabet.size and result == @first_row(block_number, code)
+  }
+
   if code >= @alphabet.size { fail :inconsistent }
   @group_rows[block_number / block.per_group * @alphabet.size + code]
 }
@@ -279,8 +286,31 @@ fn Reader.check_sample(edit self, row: Int, place: Place) {
 // code is a separator's, the suffixes were whole strings, and that row means nothing.
 data Step { rows: Rows, code: u8, to: Int }
 
+spec fn Index.is_inside(self, step: Step) -> Bool {
+  0 <= step.to and step.to + step.rows.to - step.rows.from <= @rows
+}
+
+spec fn Index.has_step(self, file: Memory, step: Step) -> Bool {
+  every row in step.rows.from..step.rows.to {
+    @code_before(file, row) == step.code
+      and @row_before(file, row) == step.to + row - step.rows.from
+  }
+}
+
 // Returns the step of as many as `limit` rows, from this one on.
 inline fn Reader.step_back(edit self, row: Int, limit: Int) -> Step {
+  proved require row >= 0 and limit >= 1
+  claim identical(@index, old @index) and identical(@source, old @source)
+  claim every file: Memory {
+    if succeeds and holds(@source, file) and (old self).is_on(file) {
+      @is_on(file) and @index.has_step(file, result)
+    }
+  }
+
+  claim if succeeds {
+    @index.is_inside(result) and (row >= @index.rows or result.rows.has(row))
+  }
+
   @fetch(row / block.rows)
   run = @block(row / block.rows).run_at(row % block.rows, min(limit, @index.rows - row))
   to = @index.group_row(row / block.rows, run.code) + run.rank
@@ -290,6 +320,18 @@ inline fn Reader.step_back(edit self, row: Int, limit: Int) -> Step {
 
 // Returns a step that's for this row, and if it can be, for those on each side.
 inline fn Reader.step_around(edit self, row: Int) -> Step {
+  proved require row >= 0
+  claim identical(@index, old @index) and identical(@source, old @source)
+  claim every file: Memory {
+    if succeeds and holds(@source, file) and (old self).is_on(file) {
+      @is_on(file) and @index.has_step(file, result)
+    }
+  }
+
+  claim if succeeds {
+    @index.is_inside(result) and (row >= @index.rows or result.rows.has(row))
+  }
+
   if row % block.rows > 0 {
     step = @step_back(row - 1, 3)
     if step.rows.has(row) { return step }
@@ -306,6 +348,12 @@ inline fn Reader.step_around(edit self, row: Int) -> Step {
 pub simd fn Reader.extract(edit self, string: Size) -> List<u8> {
   require string < @index.strings
 
+  claim every file: Memory {
+    if succeeds and holds(@source, file) and (old self).is_on(file) {
+      (old @index).spells(file, string, result)
+    }
+  }
+
   shape = @index.shape(string)
   var symbols = List.filled(Int(shape.size) - 1, separator), row: Int = string
   var steps = List.filled(periods_to_twin * Int(shape.period), Step {
@@ -315,6 +363,21 @@ pub simd fn Reader.extract(edit self, string: Size) -> List<u8> {
   })
 
   for offset in reverse 0..Int(shape.size) {
+    invariant identical(@index, old @index) and identical(@source, old @source)
+    invariant 0 <= row < @index.rows and symbols.size == shape.size - 1
+    invariant every step in steps { @index.is_inside(step) }
+    invariant every file: Memory {
+      if holds(@source, file) and (old self).is_on(file) {
+        @is_on(file)
+          and row == @index.row_back(file, string, shape.size - offset)
+          and (every step in steps { @index.has_step(file, step) })
+          and every at in max(offset - 1, 0)..symbols.size {
+            symbols[at]
+              == @index.symbol_before(file, @index.row_back(file, string, symbols.size - 1 - at))
+          }
+      }
+    }
+
     if offset % shape.period == 0 {
       @check_sample(row, Place { string: u32(string), offset: u16(offset) })
     }

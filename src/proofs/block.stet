@@ -155,13 +155,14 @@ proof fn run_of_ones(word: u64, from: Int, at: Int) {
   require 0 <= from < 64, 0 <= at < 64
 
   claim (at < (~(word >> from)).trailing_zeros()) == false or is_set(word, from + at) by bits
+  claim (~(word >> from)).trailing_zeros() <= 64 - from by bits
   claim (~(word >> from)).trailing_zeros() >= 1 or not is_set(word, from) by bits
 }
 
 proof fn Block.window_run(self, window: Window, position: Int) {
   require @has_window(window, position)
 
-  claim window.run_size(position, window.digit(position)) >= 1
+  claim 1 <= window.run_size(position, window.digit(position)) <= 64 - position % 64
   claim every at in 0..window.run_size(position, window.digit(position)) {
     @digit_at(position + at) == window.digit(position)
       and @digit_rank(window.digit(position), position + at)
