@@ -464,10 +464,15 @@ pub spec fn Block.has_step(self, row: Int, step: Int) -> Bool {
       and @rank_at(row) == @slot_base(slot) + step % rows)
 }
 
-// Passes on each slot that a step can name, with its code and its base.
-pub inline fn Block.each_step_slot(self, add: fn(Int, u8, Int) fails Damage) fails Damage {
+// Returns the code and the base of each slot that a step can name.
+pub fn Block.named_slots(self) -> List<(u8, Int)> fails Damage {
+  claim if succeeds { result.size == min(step_slots, @slot_count()) }
+  claim if succeeds {
+    every slot, (code, base) in result { code == @slot_code(slot) and base == @slot_base(slot) }
+  }
+
   slots = @slots()
-  for slot, code in slots.codes.first_items(step_slots) { add(slot, code, slots.base(slot)) }
+  List.filled_by(min(step_slots, slots.codes.size), slot => (slots.codes[slot], slots.base(slot)))
 }
 
 // Sets each row's step. It checks the counts in each line that it passes, so a search would find

@@ -15,7 +15,7 @@
 // - each block's size
 //
 // Numbers are varints unless that says otherwise.
-part walks, unpacked, index_model
+part walks, unpacked, index_model, proofs/unpacked
 
 import cursor { Cursor }
 import leb128

@@ -34,8 +34,10 @@ spec fn Index.row_back(self, file: Memory, row: Int, steps: Int) -> Int {
 }
 
 // These are the symbols that stepping back from the string's end spells, one row at a time.
-pub spec fn Index.spells(self, file: Memory, string: Size, symbols: [u8]) -> Bool {
-  string < @strings and symbols.size == @shape(string).size - 1 and every at, symbol in symbols {
-    symbol == @symbol_before(file, @row_back(file, string, symbols.size - 1 - at))
-  }
+pub spec fn Index.spells(self, file: Memory, string: Int, symbols: [u8]) -> Bool {
+  0 <= string < @strings
+    and symbols.size == @shape(string).size - 1
+    and every at, symbol in symbols {
+      symbol == @symbol_before(file, @row_back(file, string, symbols.size - 1 - at))
+    }
 }

@@ -5,13 +5,15 @@
 part of fm_index
 
 pub type Unpacked {
-  index: read Index,
-  memory: Memory,
+  pub readonly index: read Index,
+  pub readonly memory: Memory,
   steps: List<u16>,          // For each row, as Block.unpack gives them.
   targets: List<Targets>,    // For each block.
   sampled_rows: List<u32>,   // In order of string and offset.
   first_samples: List<Int>,  // Where each string's start in those.
 }
+  // The tables give each row the step that its block does.
+  claim @index.are_unpacked(@memory, @steps, @targets, @index.block_starts.size - 1)
 
 // Where a slot's ranks lead, times 256, plus its symbol.
 type Target = Int
@@ -20,6 +22,8 @@ type Targets = [Target; block.step_slots + 1]
 const no_row = u32.max_value()
 
 pub fn Index.unpack(self, memory: Memory) -> Unpacked {
+  claim if succeeds { identical(result.index, self) and result.memory == memory }
+
   ((sampled_rows, first_samples), (steps, targets)) =
     parallel.both_complete(() => @unpack_samples(memory), () => @unpack_steps(memory))
 
@@ -32,20 +36,54 @@ fn Index.block_in(self, memory: Memory, number: Int) -> Block {
 }
 
 fn Index.unpack_steps(self, memory: Memory) -> (List<u16>, List<Targets>) {
+  claim if succeeds {
+    @are_unpacked(memory, result.0, result.1, @block_starts.size - 1)
+  }
+
   blocks = @block_starts.size - 1
   var steps = List.filled(blocks * block.rows, u16(0))
   var targets = List.filled(blocks, [Target(0); block.step_slots + 1])
-  parallel.each_index(blocks, number => {
-    edit slots = targets[number]
-    here = @block_in(memory, number)
-    here.each_step_slot((slot, code, base) => {
-      slots[slot] = 256 * (@group_row(number, code) + base) + @alphabet.symbol(code)
-    })
 
-    here.unpack(edit steps.chunk(number, block.rows))
+  // A pass notes its failure, since a proof can't follow passes that fail.
+  var is_sound = List.filled(blocks, true)
+  parallel.each_index(blocks, number => {
+    invariant steps.size == blocks * block.rows
+      and targets.size == blocks
+      and is_sound.size == blocks
+    invariant every row in 0..number * block.rows {
+      not is_sound[row / block.rows]
+        or @is_unpacked(memory, row, steps[row], targets[row / block.rows])
+    }
+
+    {
+      targets[number] = @unpack_block(memory, number, edit steps.chunk(number, block.rows))
+    } catch Damage(_) {
+      is_sound[number] = false
+    }
   })
 
+  if is_sound.has(false) { fail Damage.inconsistent }
   (steps, targets)
+}
+
+fn Index.unpack_block(self, memory: Memory, number: Size, edit steps: [u16]) -> Targets {
+  claim if succeeds {
+    every row, step in steps {
+      @is_unpacked(memory, number * block.rows + row, step, result)
+    }
+  }
+
+  here = @block_in(memory, number)
+  var targets = [Target(0); block.step_slots + 1]
+  for slot, (code, base) in here.named_slots() {
+    invariant every done in 0..slot { targets[done] == @target_of(here, number, done) }
+
+    targets[slot] = 256 * (@group_row(number, code) + base) + @alphabet.symbol(code)
+  }
+
+  here.unpack(edit steps)
+  prove here == @block_of(memory, number)
+  targets
 }
 
 // Each place that should be sampled has to be, just once.
@@ -84,70 +122,166 @@ const side_by_side = 64
 pub fn Unpacked.extract(self, from: Size, to: Size) -> List<List<u8>> {
   require from <= to <= @index.strings
 
+  claim if succeeds { result.size == to - from }
+  claim if succeeds {
+    every at, symbols in result { @index.spells(@memory, from + at, symbols) }
+  }
+
   var strings = List.filled_by(to - from, _ => List<u8>())
   numbers = List.filled_by(to - from, at => from + at)
-  for shape, alike in numbers.group_by(number => @index.shape(number)) {
-    for some_numbers in alike.chunks(
-      side_by_side.ceil_div(Int(shape.size).ceil_div(shape.period))
-    ) {
-      symbols = @walk(some_numbers, shape)
-      for at, number in some_numbers {
-        string = symbols.chunk(at, shape.size)
-        if string.find_last(separator) != 0 { fail Damage.inconsistent }
-        strings[number - from] = copy string[1..]
-      }
+  by_shape = numbers.group_by(number => @index.shape(number))
+  for shape, alike in by_shape {
+    invariant strings.size == to - from
+    invariant every at, symbols in strings {
+      _rest.has(@index.shape(from + at)) or @index.spells(@memory, from + at, symbols)
     }
+
+    prove every number in alike { from <= number < to and @index.shape(number) == shape }
+    prove every at in 0..to - from { @index.shape(from + at) != shape or alike.has(from + at) } by {
+      prove numbers[at] == from + at
+    }
+
+    @extract_alike(alike, shape, from, edit strings)
   }
 
   strings
 }
 
-// A walk over one period. `at` is where the period's symbols start in the output.
-data Lane { row: Int, at: Size }
+// Recovers some strings that have one shape. The first of `strings` is number `from`.
+fn Unpacked.extract_alike(
+  self,
+  numbers: [Int],
+  shape: Shape,
+  from: Size,
+  edit strings: [List<u8>],
+) {
+  proved require every number in numbers {
+    0 <= number < @index.strings and @index.shape(number) == shape
+  }
+
+  claim if succeeds { @are_recovered(strings, old strings, from, numbers) }
+
+  together = side_by_side.ceil_div(Int(shape.size).ceil_div(shape.period))
+  var done = 0
+  while done < numbers.size {
+    invariant 0 <= done <= numbers.size
+      and @are_recovered(strings, old strings, from, numbers[..done])
+
+    some_numbers = numbers[done..].first_items(together)
+    symbols = @walk(some_numbers, shape)
+    for at, number in some_numbers {
+      invariant @are_recovered(strings, old strings, from, numbers[..done + at])
+
+      string = symbols.chunk(at, shape.size)
+      if string.find_last(separator) != 0 { fail Damage.inconsistent }
+      proof @walk_spells(symbols, some_numbers, shape.size, at)
+      strings[number - from] = copy string[1..]
+    }
+
+    done += some_numbers.size
+  }
+}
+
+// A walk over one period, which has to end at the row `goal`. `at` is where the period's symbols
+// start in the output.
+data Lane { row: Int, at: u32, goal: u32 }
 
 // Returns the symbol before each offset, for each of these strings in turn.
 //
 // Each period is walked separately, from the next one's sample or the string's end, and has to
 // arrive at its own sample. A passage and its repeats then wait for the same part of memory.
 fn Unpacked.walk(self, strings: [Int], shape: Shape) -> List<u8> {
+  claim if succeeds { @is_walk(result, strings, shape.size) }
+
   (size, period) = (Int(shape.size), Int(shape.period))
   last = (size - 1) / period
   var symbols = List.filled(strings.size * size, separator)
-  var lanes = List<Lane>(), ends = List<Lane>(), arrivals = List<u32>()
-  for at, string in strings {
-    samples = @sampled_rows[@first_samples[string]..@first_samples[string + 1]]
-    for number in 0..last {
-      lanes.push(Lane { row: samples[number + 1], at: at * size + number * period })
-    }
-
-    ends.push(Lane { row: string, at: at * size + last * period })
-    arrivals.extend(samples[..last])
-  }
-
-  for string in strings { arrivals.push(@sampled_rows[@first_samples[string] + last]) }
+  var lanes = @whole_periods(strings, shape, last)
+  ends = List.filled_by(strings.size, at => {
+    Lane { row: strings[at], at: u32(at * size + last * period), goal: @sample(strings[at], last) }
+  })
 
   // A string's last period may be short, so its lane joins in late, at the last offset.
   last_offset = size - 1 - last * period
+  spec (blank, whole) = (symbols, lanes)
   if last > 0 { @step_lanes(edit lanes, period, last_offset, edit symbols) }
-  lanes.append(ends)
+  prove last > 0 or whole.size == 0 by {
+    if whole.size > 0 { prove whole.has(whole[0]) }
+  }
+
+  spec (begun, halfway) = (symbols, lanes)
+  lanes.extend(ends)
   @step_lanes(edit lanes, last_offset, 0, edit symbols)
-  if any at in 0..lanes.size { lanes[at].row != arrivals[at] } { fail Damage.inconsistent }
+  if lanes.any(lane => lane.row != lane.goal) { fail Damage.inconsistent }
+  proof @lanes_join_up(strings, shape, last, whole, halfway, ends, lanes)
+  proof @writes_are_right(begun, blank, whole, strings, size, period, last_offset)
+  proof @writes_are_right(symbols, begun, halfway + ends, strings, size, last_offset, 0)
 
   // One more step from each string's start gives the separator that should be before it.
   var starts = List.filled_by(strings.size, at => {
-    Lane { row: @sampled_rows[@first_samples[strings[at]]], at: at * size }
+    Lane { row: @sample(strings[at], 0), at: u32(at * size), goal: no_row }
   })
 
+  spec (walked, firsts) = (symbols, starts)
+  prove every at, lane in firsts { @is_on_track(lane, strings, size, 0, -1) } by {
+    @lane_is_on_track(lane, strings, size, at, 0, 0, -1)
+  }
+
   @step_lanes(edit starts, 0, -1, edit symbols)
+  proof @writes_are_right(symbols, walked, firsts, strings, size, 0, -1)
   symbols
+}
+
+// Returns a lane for each of the strings' first periods.
+fn Unpacked.whole_periods(self, strings: [Int], shape: Shape, periods: Size) -> List<Lane> {
+  claim @are_periods(result, strings, shape, periods, strings.size, 0)
+
+  var lanes = List<Lane>()
+  for at, string in strings {
+    invariant @are_periods(lanes, strings, shape, periods, at, 0)
+
+    for number in 0..periods {
+      invariant @are_periods(lanes, strings, shape, periods, at, number)
+
+      lanes.push(Lane {
+        row: @sample(string, number + 1),
+        at: u32(at * shape.size + number * shape.period),
+        goal: @sample(string, number),
+      })
+
+      prove @is_period(lanes[lanes.size - 1], strings, shape, at, number)
+    }
+  }
+
+  lanes
+}
+
+// Returns the row that's marked as the start of one of a string's periods.
+inline fn Unpacked.sample(self, string: Int, period: Int) -> u32 {
+  claim result == @marked_row(string, period)
+
+  @sampled_rows[@first_samples[string] + period]
 }
 
 // Takes the lanes from one offset in their periods back to another.
 simd fn Unpacked.step_lanes(self, edit lanes: [Lane], from: Int, to: Int, edit symbols: [u8]) {
+  proved require from >= to
+  claim if succeeds { @have_moved(lanes, old lanes, from - to) }
+  claim if succeeds { @have_written(symbols, old symbols, old lanes, from, to) }
+
   (steps, targets) = (@steps[..@index.rows], @targets[..])
-  for offset in reverse to + 1..=from {
-    edit written = symbols[offset..]
-    for edit lane in lanes {
+  for offset in reverse to + 1..from + 1 {
+    invariant @have_moved(lanes, old lanes, from + 1 - offset)
+    invariant @have_written(symbols, old symbols, old lanes, from, to)
+
+    spec earlier = lanes
+    for at, edit lane in lanes {
+      invariant lanes.size == earlier.size and every each in 0..lanes.size {
+        @has_moved(lanes[each], (old lanes)[each], from - offset + Int(each < at))
+      }
+
+      invariant @have_written(symbols, old symbols, old lanes, from, to)
+
       step = steps.get(lane.row) else fail Damage.inconsistent
       slot = step / block.rows
       target = if slot < block.step_slots {
@@ -156,8 +290,10 @@ simd fn Unpacked.step_lanes(self, edit lanes: [Lane], from: Int, to: Int, edit s
         @look_up(lane.row)
       }
 
+      prove @index.leads_to(@memory, lane.row, target, step % block.rows)
       lane.row = (target >> 8) + step % block.rows
-      written[lane.at] = u8(target & 0xff)
+      symbols[offset + lane.at] = u8(target & 0xff)
+      prove @is_written(symbols[offset + lane.at], offset + lane.at, (old lanes)[at], from, to)
       steps.prefetch(lane.row)
     }
   }
@@ -165,6 +301,8 @@ simd fn Unpacked.step_lanes(self, edit lanes: [Lane], from: Int, to: Int, edit s
 
 // Returns the target for a row whose slot has none.
 fn Unpacked.look_up(self, row: Size) -> Target {
+  claim if succeeds and row < @index.rows { @index.leads_to(@memory, row, result, 0) }
+
   var reader = @index.reader(@memory)
   step = reader.step_back(row, 1)
   256 * step.to + @index.alphabet.symbol(step.code)
