@@ -9,7 +9,7 @@ import leb128
 import cursor/low_bits
 import ./damage { Damage }
 import ./pitch { Pitch }
-import ./source { Buffer, Source }
+import ./source { Buffer, Memory, Source, holds }
 import ./tune { Metre, Title, max_title_size, max_tunes }
 
 pub data Entry { title: Title, metre: Metre, opening: Pitch }
@@ -91,15 +91,33 @@ fn read_words(edit directory: Cursor) -> List<Text> {
   words
 }
 
+// It's what that entry's bytes in the file are read as.
+pub spec fn Catalogue.has_entry(self, file: Memory, number: Size, entry: Entry) -> Bool {
+  (at, end) = (@rows_at + number * @row_bits / 8, @rows_at + ((number + 1) * @row_bits).ceil_div(8))
+  0 <= at <= end <= file.bytes.size
+    and @entry_in(file.bytes[at..end], number) returns found
+    and found == entry
+}
+
 pub fn Catalogue.entry<S: Source>(self, source: S, number: Size) -> Entry {
   require number < @size
+
+  claim every file: Memory {
+    if succeeds and holds(source, file) { @has_entry(file, number, result) }
+  }
 
   (from, to) = (number * @row_bits, (number + 1) * @row_bits)
   (at, size) = (@rows_at + from / 8, to.ceil_div(8) - from / 8)
   var buffer = Buffer {}
   source.fetch(at, size, edit buffer)
-  var row = low_bits.reader(source.piece(at, size, buffer))
-  @read_row(edit row, from % 8) catch cursor.Error(_) { panic("the piece has the whole row") }
+  @entry_in(source.piece(at, size, buffer), number)
+}
+
+fn Catalogue.entry_in(self, piece: [u8], number: Size) -> Entry {
+  var row = low_bits.reader(piece)
+  @read_row(edit row, number * @row_bits % 8) catch cursor.Error(_) {
+    panic("the piece has the whole row")
+  }
 }
 
 fn Catalogue.read_row(self, edit row: low_bits.Reader, bits_before: Int) -> Entry {

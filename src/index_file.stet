@@ -12,7 +12,7 @@ import io
 import ./damage { Damage }
 import ./disk { Disk }
 import ./first_format
-import ./source { Memory }
+import ./source { Memory, Source }
 import ./tunebook { Contents, Tunebook }
 
 const magic = "FOLKTUNE"
@@ -52,6 +52,14 @@ pub proof fn damage_shows(file: [u8], at: Int, byte: u8) {
   }
 }
 
+// The book was opened with this file's directory.
+pub spec fn is_book_of<S: Source>(book: Tunebook<S>, file: Memory) -> Bool {
+  end = file.bytes.size - checksum_size
+  if end < directory_at { return false }
+  body_at = directory_at + file.bytes.load_le64(header_size)
+  body_at <= end and book.has_directory(file.bytes[directory_at..body_at], body_at, end)
+}
+
 pub fn is_first_version(file: [u8]) -> Bool { file.get(magic.size) == first_version }
 
 // Returns a file of the first version in this one.
@@ -67,6 +75,9 @@ pub fn upgrade(file: [u8]) -> List<u8> fails Damage {
 pub fn decode(file: [u8]) -> Tunebook<Memory> fails Damage {
   // Only a file that ends with the checksum of all its other bytes is accepted.
   claim if succeeds { is_sealed(file) }
+  claim if succeeds {
+    result.source.bytes == file and is_book_of(result, result.source)
+  }
 
   end = header_size + unseal(file).size
   body_at = find_body(file, end)
@@ -81,6 +92,12 @@ pub fn open(file: read io.File) -> Tunebook<Disk> {
   // Unless the file changes while it's read, it's only accepted with the right checksum.
   claim every contents: List<u8> {
     if succeeds and io.holds(file.name, contents) { is_sealed(contents) }
+  }
+
+  claim every contents: Memory {
+    if succeeds and io.holds(file.name, contents.bytes) {
+      source.holds(result.source, contents) and is_book_of(result, contents)
+    }
   }
 
   claim never uses files except [files.read]

@@ -7,14 +7,14 @@ import random
 import system
 import ./composer
 import ./damage { Damage }
-import ./disk { Loaded, TooManyReads }
+import ./disk { Disk, Loaded, TooManyReads }
 import ./first_format
 import ./humming
 import ./index_file
 import ./pitch { Pitch }
 import ./report
 import ./search
-import ./source { Source }
+import ./source { Memory, Source }
 import ./tune { Tune, max_notes, max_tunes }
 import ./tunebook { Contents, OpenBook, Tunebook, batch_size }
 
@@ -75,17 +75,80 @@ fn build(path: Path, options: Build) {
 }
 
 fn gives_back(file: [u8], tunes: [Tune]) -> Bool {
+  claim if result {
+    index_file.decode(file) returns book
+      and book.size() == tunes.size
+      and every number, tune in tunes { book.has_tune(book.source, number, tune) }
+  }
+
   {
     book = index_file.decode(file)
     if book.size() != tunes.size { return false }
     open = OpenBook.of(book)
     agreements = parallel.filled_by(book.size().ceil_div(batch_size), batch => {
-      open.batch(batch * batch_size) == tunes.chunk_up_to(batch, batch_size)
+      gives_back_batch(open, tunes, batch)
     })
+
+    prove every number, tune in tunes {
+      not agreements[number / batch_size] or book.has_tune(book.source, number, tune)
+    } by {
+      prove agreements[number / batch_size] == gives_back_batch(open, tunes, number / batch_size)
+    }
 
     not agreements.has(false)
   } catch _ {
     false
+  }
+}
+
+fn gives_back_batch(open: OpenBook, tunes: [Tune], batch: Size) -> Bool {
+  claim every number, tune in tunes {
+    if result and number / batch_size == batch {
+      open.book.has_tune(open.book.source, number, tune)
+    }
+  }
+
+  found = open.batch(batch * batch_size) catch Damage(_) { return false }
+  found == tunes.chunk_up_to(batch, batch_size)
+}
+
+// That check takes the way that `export` does, which is several times quicker for a whole book, but
+// it holds for `show`, `find` and `hum` too. Each way of opening a file claims `is_book_of`, and
+// each way of recovering a tune claims `has_tune`.
+pub proof fn every_way_gives_back(file: Memory, tunes: [Tune], number: Size, tune: Tune) {
+  require gives_back(file.bytes, tunes)
+
+  claim every book: Tunebook<Memory> {
+    if index_file.is_book_of(book, file) and book.has_tune(file, number, tune) {
+      tunes.get(number) == tune
+    }
+  } by {
+    gives_back_to(book, file, tunes, number, tune)
+  }
+
+  claim every book: Tunebook<Disk> {
+    if index_file.is_book_of(book, file) and book.has_tune(file, number, tune) {
+      tunes.get(number) == tune
+    }
+  } by {
+    gives_back_to(book, file, tunes, number, tune)
+  }
+}
+
+proof fn gives_back_to<S: Source>(
+  book: Tunebook<S>,
+  file: Memory,
+  tunes: [Tune],
+  number: Size,
+  tune: Tune,
+) {
+  require gives_back(file.bytes, tunes)
+  require index_file.is_book_of(book, file), book.has_tune(file, number, tune)
+
+  claim tunes.get(number) == tune
+
+  if index_file.decode(file.bytes) returns checked {
+    tunebook.has_one_tune(book, checked, file, number, tune, tunes[number])
   }
 }
 

@@ -23,3 +23,9 @@ test "so do the shortest tune, the longest, and the widest leaps" {
     Tune { title: "Leaps", metre: :polka, notes: [0, pitch.highest, 0] },
   ])
 }
+
+// The proofs allow Tunebook.tune to refuse a file that build's check has passed. It mustn't.
+test "every tune comes back alone, from several batches and groups of blocks" {
+  set_time_limit(120s)
+  expect_recovered(composer.collection(4, 2 * batch_size + 1))
+}

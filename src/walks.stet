@@ -48,7 +48,11 @@ pub spec fn are_steps(trail: Trail, rows: Rows, branches: [Branch]) -> Bool {
     }
 }
 
-pub type Reader<S: Source> { pub readonly index: read Index, source: read S, buffer: Buffer }
+pub type Reader<S: Source> {
+  pub readonly index: read Index,
+  pub readonly source: read S,
+  buffer: Buffer,
+}
 
 pub fn Index.reader<S: Source>(self, source: read S) -> Reader<S> {
   Reader { index: self, source, buffer: Buffer {} }
@@ -340,6 +344,23 @@ inline fn Reader.step_around(edit self, row: Int) -> Step {
   @step_back(row, 2)
 }
 
+// A walk from the string's end has the symbols from this offset on, and its saved steps are right.
+spec fn Index.has_walked(
+  self,
+  file: Memory,
+  string: Int,
+  offset: Int,
+  row: Int,
+  steps: [Step],
+  symbols: [u8],
+) -> Bool {
+  row == @row_back(file, string, symbols.size + 1 - offset)
+    and (every step in steps { @has_step(file, step) })
+    and every at in max(offset - 1, 0)..symbols.size {
+      symbols[at] == @symbol_before(file, @row_back(file, string, symbols.size - 1 - at))
+    }
+}
+
 // Returns a string without its separator, by stepping back from its end. It checks the string's
 // samples as it passes them.
 //
@@ -348,9 +369,13 @@ inline fn Reader.step_around(edit self, row: Int) -> Step {
 pub simd fn Reader.extract(edit self, string: Size) -> List<u8> {
   require string < @index.strings
 
+  claim if succeeds {
+    identical(@index, old @index) and identical(@source, old @source)
+  }
+
   claim every file: Memory {
     if succeeds and holds(@source, file) and (old self).is_on(file) {
-      (old @index).spells(file, string, result)
+      @index.spells(file, string, result)
     }
   }
 
@@ -368,14 +393,14 @@ pub simd fn Reader.extract(edit self, string: Size) -> List<u8> {
     invariant every step in steps { @index.is_inside(step) }
     invariant every file: Memory {
       if holds(@source, file) and (old self).is_on(file) {
-        @is_on(file)
-          and row == @index.row_back(file, string, shape.size - offset)
-          and (every step in steps { @index.has_step(file, step) })
-          and every at in max(offset - 1, 0)..symbols.size {
-            symbols[at]
-              == @index.symbol_before(file, @index.row_back(file, string, symbols.size - 1 - at))
-          }
+        @is_on(file) and @index.has_walked(file, string, offset, row, steps, symbols)
       }
+    }
+
+    // This follows from that, but callers in memory can only use a proof that doesn't ask about
+    // reads.
+    invariant if @source.in_memory() is some(memory) and (old self).is_on(memory) {
+      @is_on(memory) and @index.has_walked(memory, string, offset, row, steps, symbols)
     }
 
     if offset % shape.period == 0 {
