@@ -200,6 +200,13 @@ inline fn Sorter.add_tied(edit self, place: Place, code: u8, is_sampled: Bool) {
 const small_tie = 8
 
 simd fn sort_tied(text: [u8], edit group: [Tied]) {
+  claim is_permutation(group, old group)
+
+  // A larger tie is left to std's sort, by the same comparison.
+  claim if group.size <= small_tie {
+    every at in 1..group.size { not sorts_before(text, group[at].start, group[at - 1].start) }
+  }
+
   if group.size > small_tie {
     if every at in 1..group.size { is_before(text, group[at - 1].start, group[at].start) } {
       return
@@ -209,9 +216,23 @@ simd fn sort_tied(text: [u8], edit group: [Tied]) {
   }
 
   for next in 1..group.size {
+    invariant is_permutation(group, old group)
+    invariant every at in 1..next { not sorts_before(text, group[at].start, group[at - 1].start) }
+
     suffix = group[next]
     var at = next
     while at > 0 and is_before(text, suffix.start, group[at - 1].start) {
+      invariant 0 <= at <= next and is_permutation(group.with_item_at(at, suffix), old group)
+      invariant at == next or sorts_before(text, suffix.start, group[at + 1].start)
+      invariant at == next
+        or at == 0
+        or not sorts_before(text, group[at + 1].start, group[at - 1].start)
+      invariant every other in 1..next + 1 {
+        other == at
+          or other == at + 1
+          or not sorts_before(text, group[other].start, group[other - 1].start)
+      }
+
       group[at] = group[at - 1]
       at -= 1
     }
@@ -220,12 +241,42 @@ simd fn sort_tied(text: [u8], edit group: [Tied]) {
   }
 }
 
+// A suffix stops at its separator, and equal ones stay in the text's order.
+spec fn sorts_before(text: [u8], first: Int, second: Int) -> Bool {
+  decreases max(text.size - first, 0)
+
+  (ours, theirs) = (text.get(first) else separator, text.get(second) else separator)
+  if ours != theirs { return ours < theirs }
+  if ours == separator { first < second } else { sorts_before(text, first + 1, second + 1) }
+}
+
+proof fn order_is_strict(text: [u8], first: Int, second: Int) {
+  about sorts_before(text, first, second)
+
+  decreases max(text.size - first, 0)
+
+  claim sorts_before(text, first, second)
+    == (first != second and not sorts_before(text, second, first))
+
+  if (text.get(first) else separator) != separator { order_is_strict(text, first + 1, second + 1) }
+}
+
 inline fn is_before(text: [u8], first: Int, second: Int) -> Bool {
+  claim result == sorts_before(text, first, second)
+
   var depth = 0
   loop {
+    invariant sorts_before(text, first + depth, second + depth) == sorts_before(text, first, second)
+
     ours = text[first + depth..first + depth + padding]
     theirs = text[second + depth..second + depth + padding]
     stops = masks.bitmask_x32(at => (ours[at] != theirs[at]) | (ours[at] == separator))
+    prove every at in 0..stops.trailing_zeros() { ours[at] == theirs[at] and ours[at] != separator }
+    prove every at in 0..stops.trailing_zeros() + 1 {
+      sorts_before(text, first + depth + at, second + depth + at)
+        == sorts_before(text, first, second)
+    }
+
     if stops != 0 {
       at = stops.trailing_zeros()
       return (ours[at] < theirs[at]) | ((ours[at] == theirs[at]) & (first < second))

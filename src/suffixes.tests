@@ -61,3 +61,10 @@ test "composed tunes sort as they do plainly, in several batches and jobs" {
   lists = composer.collection(1, 300).map(tune => intervals.of(tune.notes))
   expect_agreement(lists, 48)
 }
+
+// The small ties are proved, and the large ones go another way.
+test "a tie of any size is put in order, even if it differs only past the first vector" {
+  size = each(small_tie, small_tie + 1, 40)
+  lists = List.filled_by(size, at => List.filled(70, u8(1)) + [u8(1 + at * 7 % 5)])
+  expect_agreement(lists, 1)
+}
