@@ -195,9 +195,21 @@ proof fn Block.steps_count_up(self, span: Span, digit: Digit, first_slot: Int, o
           + ones_below(span.mask(digit), bit),
       )
     }
+  } by {
+    @span_counts(span, digit)
+    at = span.start() + bit
+    prove span.from <= at < span.to and @digit_at(at) == digit
+    prove span.mask(digit) != 0 and @owns(owners[at], at, first_slot)
+    @step_is_cell(owners[at], at, first_slot, @digit_rank(digit, at))
   }
+}
 
-  @span_counts(span, digit)
+proof fn Block.step_is_cell(self, row: Int, position: Int, first_slot: Int, rank: Int) {
+  require @owns(row, position, first_slot), @digit_at(position) < escape
+  require 0 <= first_slot, first_slot + @digit_at(position) < min(step_slots, @slot_count())
+  require rank == @digit_rank(@digit_at(position), position), 0 <= rank < rows
+
+  claim @has_step(row, (first_slot + @digit_at(position)) * rows + rank)
 }
 
 // `left` is the mask without its lowest `done` bits.
