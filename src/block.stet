@@ -489,15 +489,18 @@ pub simd fn Block.unpack(self, edit steps: [u16]) fails Damage {
   // This has the row of each digit that's been reached, so an escape adds its own to the end.
   var owners = List.filled_by(rows, row => u16(row)), ranks = [0; slots_per_level], position = 0
   for level in 0..step_slots / slots_per_level {
+    // Between levels, all the digits that are still to come are in the next.
     invariant @has_counted(ranks, position, owners.size)
-    invariant @are_owners(owners, position, owners.size, slots_per_level * level)
-    invariant @are_pending(steps, owners, position)
+      and @are_owners(owners, position, owners.size, slots_per_level * level)
+      and @are_pending(steps, owners, position)
 
     (first_slot, level_end) = (slots_per_level * level, owners.size)
     while position < level_end {
-      invariant position <= level_end <= owners.size and @has_counted(ranks, position, owners.size)
-      invariant @are_owners(owners, position, level_end, first_slot)
-      invariant @are_pending(steps, owners, position)
+      // The ranks so far are true counts, and following a row's escapes leads to the digit it owns.
+      invariant position <= level_end <= owners.size
+        and @has_counted(ranks, position, owners.size)
+        and @are_owners(owners, position, level_end, first_slot)
+        and @are_pending(steps, owners, position)
 
       window = @window(position)
       counts = ranks[0] + (ranks[1] << count_bits) + (ranks[2] << (2 * count_bits))
@@ -508,7 +511,6 @@ pub simd fn Block.unpack(self, edit steps: [u16]) fails Damage {
       proof @line_is_counted(window, position, ranks, owners.size)
       proof @digits_add_up(position)
       proof @digits_add_up(end)
-      prove @has_span(span)
       proof @span_counts(span, escape)
       spec earlier = owners
       span.set_steps(proof_only(self), first_slot, slot_count, owners, edit ranks, edit steps)
@@ -518,13 +520,7 @@ pub simd fn Block.unpack(self, edit steps: [u16]) fails Damage {
     }
   }
 
-  spec earlier = steps
-  for at, row in owners[position..] {
-    invariant every other, step in steps { step == earlier[other] or step == step_slots * rows }
-    invariant every done in position..position + at { steps[owners[done]] == step_slots * rows }
-
-    steps[row] = step_slots * rows
-  }
+  for row in owners[position..] { steps[row] = step_slots * rows }
 }
 
 // Some digits of one level, which are all in one pair of words.
@@ -625,8 +621,6 @@ inline fn add_owners(mask: u64, start: Int, edit owners: List<u16>) {
     left = masks.clear_first_set_bit(left)
     spec done = bit + 1
   }
-
-  proof no_ones_between(mask, done, 64)
 }
 
 // Passes on each marked row, with its value.

@@ -43,13 +43,7 @@ pub proof fn damage_shows(file: [u8], at: Int, byte: u8) {
   claim not is_sealed(file.with_item_at(at, byte))
 
   end = file.size - 8
-  damaged = file.with_item_at(at, byte)
-  if at < end {
-    crc.crc64_shows_change(0, file[..end], at, byte)
-    prove damaged[..end] == file[..end].with_item_at(at, byte)
-  } else {
-    prove damaged[..end] == file[..end]
-  }
+  if at < end { crc.crc64_shows_change(0, file[..end], at, byte) }
 }
 
 // The book was opened with this file's directory.
@@ -131,38 +125,19 @@ fn checksum_of(file: io.File, size: Size, edit piece: [u8]) -> u64 {
 
   var sum = u64(0), at = 0
   while at < size {
-    invariant 0 <= at <= size
+    // A checksum that's continued over a piece is that of all the bytes so far.
     invariant every contents: List<u8> {
       if io.holds(file.name, contents) {
-        at <= contents.size and sum == crc.crc64_of(0, contents[..at])
+        0 <= at <= contents.size and sum == crc.crc64_of(0, contents[..at])
       }
     }
 
     edit part = piece.first_items(size - at)
     if file.read_at(at, edit part) < part.size { fail file.error(:changed) }
-    prove every contents: List<u8> {
-      if io.holds(file.name, contents) {
-        crc.crc64_of(sum, part) == crc.crc64_of(0, contents[..at + part.size])
-      }
-    } by {
-      prove contents[..at + part.size] == contents[..at] + part
-      checksum_continues(contents[..at], part)
-    }
-
     (sum, at) = (crc.crc64(sum, part), at + part.size)
   }
 
   sum
-}
-
-proof fn checksum_continues(first: [u8], second: [u8]) {
-  claim crc.crc64_of(crc.crc64_of(0, first), second) == crc.crc64_of(0, first + second)
-
-  if second.size > 0 {
-    shorter = second[..second.size - 1]
-    checksum_continues(first, shorter)
-    prove (first + second)[..first.size + shorter.size] == first + shorter
-  }
 }
 
 fn read_piece(file: io.File, at: Size, size: Size) -> List<u8> {

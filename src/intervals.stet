@@ -42,8 +42,6 @@ pub fn melody(opening: Pitch, symbols: [u8]) -> List<Pitch>? {
   var notes = List.filled(symbols.size + 1, opening), note = opening
   for at, symbol in symbols {
     invariant notes.size == symbols.size + 1 and note == notes[at]
-    invariant notes[0] == opening
-    invariant every done in 0..at { notes[done] + semitones(symbols[done]) == notes[done + 1] }
     invariant every original: [Pitch] {
       if are_steps_of(symbols, original) and original[0] == opening {
         every earlier in 0..=at { notes[earlier] == original[earlier] }

@@ -33,12 +33,6 @@ pub fn of<S: Source>(edit reader: Reader<S>, fragment: [Pitch]) -> List<Int> {
   var bounds: List<Int> = [0]
   loop {
     invariant identical(reader.index, old reader.index)
-    invariant 1 <= bounds.size <= fragment.size + 1 and bounds[0] == 0
-    invariant every trail: Trail {
-      if reader.index.has_trail(trail, symbols.size) and steps_follow(trail) {
-        are_bounds_of(bounds, gaps_of(fragment, trail.symbols))
-      }
-    }
 
     start = bounds.size - 1
     spec earlier = bounds
@@ -57,14 +51,7 @@ pub fn of<S: Source>(edit reader: Reader<S>, fragment: [Pitch]) -> List<Int> {
         wrong_notes_add_up(gaps, start, note)
       }
 
-      if missing is some(end) {
-        prove every at in start..end - 1 {
-          (gaps[at] == gaps[at + 1]) == (trail.symbols[at] == symbols[at])
-        }
-
-        prove any at in start..end - 1 { gaps[at] != gaps[at + 1] }
-        wrong_notes_add_up(gaps, start, end)
-      }
+      if missing is some(end) { wrong_notes_add_up(gaps, start, end) }
     }
 
     if missing is none { return bounds }
@@ -80,19 +67,14 @@ proof fn wrong_notes_add_up(gaps: [Int], from: Int, to: Int) {
     fewest_wrong(gaps[to..]) < fewest_wrong(gaps[from..])
   }
 
-  prove gaps[from..] == gaps[from..to] + gaps[to..]
   prove every shift in gaps[from..] {
     wrong_in(gaps[from..], shift) >= wrong_in(gaps[from..to], shift) + fewest_wrong(gaps[to..])
-  } by {
-    fit.no_key_is_better(gaps[to..], shift)
   }
 
   prove every shift in gaps[from..] {
     if wrong_in(gaps[from..to], shift) == 0 {
       every at in from..to { gaps[at] == shift }
     }
-  } by {
-    count_range(gaps[from..to], gap => gap != shift)
   }
 }
 
@@ -113,7 +95,7 @@ fn missing_piece<S: Source>(edit reader: Reader<S>, symbols: [u8], start: Size) 
   // as far each time until it has passed the end, and then halves the range.
   var found = start + 1, missing = notes
   while missing - found > 1 {
-    invariant identical(reader.index, old reader.index) and start < found < missing <= notes
+    // Only a piece that was looked for, and not found, is ever returned.
     invariant every trail: Trail {
       if reader.index.has_trail(trail, symbols.size) and steps_follow(trail) {
         differs(trail, symbols, start, missing)
@@ -144,7 +126,6 @@ fn occurs<S: Source>(edit reader: Reader<S>, symbols: [u8], from: Size, to: Size
 
   var rows = reader.index.all_rows()
   for at in reverse from..to - 1 {
-    invariant identical(reader.index, old reader.index)
     invariant every trail: Trail {
       if reader.index.has_trail(trail, symbols.size) and steps_follow(trail) {
         rows.has(trail.rows[at]) or differs(trail, symbols, from, to)

@@ -91,8 +91,6 @@ fn gives_back(file: [u8], tunes: [Tune]) -> Bool {
 
     prove every number, tune in tunes {
       not agreements[number / batch_size] or book.has_tune(book.source, number, tune)
-    } by {
-      prove agreements[number / batch_size] == gives_back_batch(open, tunes, number / batch_size)
     }
 
     not agreements.has(false)

@@ -97,11 +97,7 @@ spec fn ranks_all(candidates: [Candidate], matches: [Match]) -> Bool {
 fn rank_all(take matches: List<Match>) -> List<Candidate> {
   claim ranks_all(result, old matches)
 
-  spec unsorted = matches
-  sorted = search.in_order(matches)
-  candidates = rank(sorted)
-  proof order_is_ignored(candidates, sorted, unsorted)
-  candidates
+  rank(search.in_order(matches))
 }
 
 // A tune ranks by its closest match. After that, a phrase that comes round more often is likelier
@@ -161,16 +157,10 @@ fn scores_of(batches: [List<Match>], tunes: Size) -> List<Score> {
 
   var scores = List.filled(tunes, Score(0))
   for done, batch in batches {
-    invariant scores.size == tunes and are_scores_of(scores, joined(batches[..done]))
-
     for at, found in batch {
-      invariant scores.size == tunes
       invariant are_scores_of(scores, joined(batches[..done]) + batch[..at])
 
-      spec (earlier, seen) = (scores, joined(batches[..done]) + batch[..at])
       scores[found.tune] = score_after(scores[found.tune], found)
-      proof one_more_score(earlier, seen, found, scores[found.tune])
-      prove seen + [found] == joined(batches[..done]) + batch[..at + 1]
     }
   }
 
@@ -214,15 +204,12 @@ fn shortlist(scores: [Score], count: Size) -> List<Int> {
     invariant are_contenders(kept.items(), scores, tune, count, least)
 
     if score <= least { continue }
-    spec before = kept.items()
     kept.push(Contender { score, tune }, (a, b) => is_weaker(a, b))
     spec more = kept.items()
     prove more.all_distinct(each => each.tune)
-    prove every each in before { more.has(each) }
     if kept.size > count {
       dropped = kept.pop((a, b) => is_weaker(a, b)) else panic("one was just added")
       prove (kept.items() + [dropped]).all_distinct(each => each.tune)
-      prove every each in more { each == dropped or kept.items().has(each) }
       prove every each in kept.items() { each.score >= dropped.score }
     }
 

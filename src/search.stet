@@ -232,31 +232,8 @@ fn search_from<S: Source>(
 
   var search = Search { reader, fragment, allowances, gaps: List.filled(fragment.size, 0) }
   search.gap_counts[widest_gap] = 1  // The last note's gap.
-  spec start = search
   (note, lead) = (fragment.size - 2, Lead { notes: 1, gap: 0 })
-  prove search.gaps[note + 1..] == [0]
-  for at, branch in last_intervals {
-    invariant search.keeps(start, note + 1)
-    invariant every trail: Trail {
-      if can_start(trail, start.reader.index, last_intervals, fragment, allowances)
-          and steps_follow(trail) {
-        reports(search.hits, trail.rows[0])
-          == owed_by(last_intervals[..at], trail, fragment, allowances, note)
-      }
-    }
-
-    search.follow(branch, note, lead)
-    prove every trail: Trail {
-      if can_start(trail, start.reader.index, last_intervals, fragment, allowances)
-          and steps_follow(trail) {
-        reports(search.hits, trail.rows[0])
-          == owed_by(last_intervals[..at + 1], trail, fragment, allowances, note)
-      }
-    } by {
-      prove start.agrees(trail, note + 1)
-      prove last_intervals[..at + 1] == last_intervals[..at] + [branch]
-    }
-  }
+  for branch in last_intervals { search.follow(branch, note, lead) }
 
   take search.hits
 }
@@ -281,7 +258,6 @@ fn Search.follow(edit self, branch: Branch, note: Int, earlier: Lead) {
   lead = earlier.after(gap, @gap_counts[widest_gap + gap] + 1)
   wrong = @fragment.size - note - lead.notes
   spec gaps = [gap] + @gaps[note + 1..]
-  proof lead_goes_on(earlier, @gaps[note + 1..], gap)
   prove is_lead(lead, gaps)
   prove every trail: Trail {
     if @can_follow(trail, branch, note) and branch.rows.has(trail.rows[note]) {
@@ -324,23 +300,11 @@ inline fn Search.follow_right_note(edit self, rows: Rows, note: Int, lead: Lead,
     }
   } by {
     gaps = gaps_of(@fragment, trail.symbols)
-    prove gaps[note..] == [gaps[note]] + @gaps[note + 1..]
     lead_goes_on(lead, @gaps[note + 1..], gaps[note])
-    prove fewest_wrong(gaps[note..]) <= @allowances[note]
   }
 
   symbol = intervals.symbol(semitones) else return
   longer = @reader.longer_phrase(rows, symbol)
-  prove every trail: Trail {
-    if @can_lengthen(trail, rows, note) and steps_follow(trail) {
-      @can_follow(trail, Branch { symbol, rows: longer }, note)
-        and owed_by([Branch { symbol, rows: longer }], trail, @fragment, @allowances, note)
-          == @owed(trail, rows, note)
-    }
-  } by {
-    prove is_step(trail, rows, symbol, longer)
-  }
-
   if longer.size() > 0 { @follow(Branch { symbol, rows: longer }, note, lead) }
 }
 
@@ -372,7 +336,6 @@ inline fn Search.follow_any_note(edit self, rows: Rows, note: Int, lead: Lead) {
     }
 
     longer = @branches.pop() else panic("a branch leaves the stack as it found it")
-    prove added[left..] == [longer] + added[left + 1..]
     prove every trail: Trail {
       if start.can_lengthen(trail, rows, note) and steps_follow(trail) {
         @can_follow(trail, longer, note)

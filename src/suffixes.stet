@@ -216,7 +216,6 @@ simd fn sort_tied(text: [u8], edit group: [Tied]) {
   }
 
   for next in 1..group.size {
-    invariant is_permutation(group, old group)
     invariant every at in 1..next { not sorts_before(text, group[at].start, group[at - 1].start) }
 
     suffix = group[next]
@@ -227,11 +226,6 @@ simd fn sort_tied(text: [u8], edit group: [Tied]) {
       invariant at == next
         or at == 0
         or not sorts_before(text, group[at + 1].start, group[at - 1].start)
-      invariant every other in 1..next + 1 {
-        other == at
-          or other == at + 1
-          or not sorts_before(text, group[other].start, group[other - 1].start)
-      }
 
       group[at] = group[at - 1]
       at -= 1

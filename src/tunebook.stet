@@ -126,8 +126,6 @@ pub proof fn has_one_tune<S: Source>(
   prove every at in 1..tune.notes.size {
     tune.notes[at] - tune.notes[at - 1] == other_tune.notes[at] - other_tune.notes[at - 1]
   }
-
-  prove every at in 0..tune.notes.size { tune.notes[at] == other_tune.notes[at] }
 }
 
 // Tunes are numbered from 0 here, and from 1 for the user.

@@ -47,9 +47,6 @@ fn Index.unpack_steps(self, memory: Memory) -> (List<u16>, List<Targets>) {
   // A pass notes its failure, since a proof can't follow passes that fail.
   var is_sound = List.filled(blocks, true)
   parallel.each_index(blocks, number => {
-    invariant steps.size == blocks * block.rows
-      and targets.size == blocks
-      and is_sound.size == blocks
     invariant every row in 0..number * block.rows {
       not is_sound[row / block.rows]
         or @is_unpacked(memory, row, steps[row], targets[row / block.rows])
@@ -76,13 +73,10 @@ fn Index.unpack_block(self, memory: Memory, number: Size, edit steps: [u16]) -> 
   here = @block_in(memory, number)
   var targets = [Target(0); block.step_slots + 1]
   for slot, (code, base) in here.named_slots() {
-    invariant every done in 0..slot { targets[done] == @target_of(here, number, done) }
-
     targets[slot] = 256 * (@group_row(number, code) + base) + @alphabet.symbol(code)
   }
 
   here.unpack(edit steps)
-  prove here == @block_of(memory, number)
   targets
 }
 
@@ -131,7 +125,6 @@ pub fn Unpacked.extract(self, from: Size, to: Size) -> List<List<u8>> {
   numbers = List.filled_by(to - from, at => from + at)
   by_shape = numbers.group_by(number => @index.shape(number))
   for shape, alike in by_shape {
-    invariant strings.size == to - from
     invariant every at, symbols in strings {
       _rest.has(@index.shape(from + at)) or @index.spells(@memory, from + at, symbols)
     }
@@ -164,9 +157,6 @@ fn Unpacked.extract_alike(
   together = side_by_side.ceil_div(Int(shape.size).ceil_div(shape.period))
   var done = 0
   while done < numbers.size {
-    invariant 0 <= done <= numbers.size
-      and @are_recovered(strings, old strings, from, numbers[..done])
-
     some_numbers = numbers[done..].first_items(together)
     symbols = @walk(some_numbers, shape)
     for at, number in some_numbers {
@@ -203,18 +193,14 @@ fn Unpacked.walk(self, strings: [Int], shape: Shape) -> List<u8> {
 
   // A string's last period may be short, so its lane joins in late, at the last offset.
   last_offset = size - 1 - last * period
-  spec (blank, whole) = (symbols, lanes)
+  spec whole = lanes
   if last > 0 { @step_lanes(edit lanes, period, last_offset, edit symbols) }
-  prove last > 0 or whole.size == 0 by {
-    if whole.size > 0 { prove whole.has(whole[0]) }
-  }
 
   spec (begun, halfway) = (symbols, lanes)
   lanes.extend(ends)
   @step_lanes(edit lanes, last_offset, 0, edit symbols)
   if lanes.any(lane => lane.row != lane.goal) { fail Damage.inconsistent }
   proof @lanes_join_up(strings, shape, last, whole, halfway, ends, lanes)
-  proof @writes_are_right(begun, blank, whole, strings, size, period, last_offset)
   proof @writes_are_right(symbols, begun, halfway + ends, strings, size, last_offset, 0)
 
   // One more step from each string's start gives the separator that should be before it.
@@ -222,13 +208,11 @@ fn Unpacked.walk(self, strings: [Int], shape: Shape) -> List<u8> {
     Lane { row: @sample(strings[at], 0), at: u32(at * size), goal: no_row }
   })
 
-  spec (walked, firsts) = (symbols, starts)
-  prove every at, lane in firsts { @is_on_track(lane, strings, size, 0, -1) } by {
+  prove every at, lane in starts { @is_on_track(lane, strings, size, 0, -1) } by {
     @lane_is_on_track(lane, strings, size, at, 0, 0, -1)
   }
 
   @step_lanes(edit starts, 0, -1, edit symbols)
-  proof @writes_are_right(symbols, walked, firsts, strings, size, 0, -1)
   symbols
 }
 
@@ -238,8 +222,6 @@ fn Unpacked.whole_periods(self, strings: [Int], shape: Shape, periods: Size) -> 
 
   var lanes = List<Lane>()
   for at, string in strings {
-    invariant @are_periods(lanes, strings, shape, periods, at, 0)
-
     for number in 0..periods {
       invariant @are_periods(lanes, strings, shape, periods, at, number)
 
@@ -248,8 +230,6 @@ fn Unpacked.whole_periods(self, strings: [Int], shape: Shape, periods: Size) -> 
         at: u32(at * shape.size + number * shape.period),
         goal: @sample(string, number),
       })
-
-      prove @is_period(lanes[lanes.size - 1], strings, shape, at, number)
     }
   }
 
@@ -271,15 +251,13 @@ simd fn Unpacked.step_lanes(self, edit lanes: [Lane], from: Int, to: Int, edit s
 
   (steps, targets) = (@steps[..@index.rows], @targets[..])
   for offset in reverse to + 1..from + 1 {
-    invariant @have_moved(lanes, old lanes, from + 1 - offset)
-    invariant @have_written(symbols, old symbols, old lanes, from, to)
-
     spec earlier = lanes
     for at, edit lane in lanes {
       invariant lanes.size == earlier.size and every each in 0..lanes.size {
         @has_moved(lanes[each], (old lanes)[each], from - offset + Int(each < at))
       }
 
+      // Lanes needn't be kept apart: it's enough that each symbol came from one of them.
       invariant @have_written(symbols, old symbols, old lanes, from, to)
 
       step = steps.get(lane.row) else fail Damage.inconsistent
@@ -290,10 +268,8 @@ simd fn Unpacked.step_lanes(self, edit lanes: [Lane], from: Int, to: Int, edit s
         @look_up(lane.row)
       }
 
-      prove @index.leads_to(@memory, lane.row, target, step % block.rows)
       lane.row = (target >> 8) + step % block.rows
       symbols[offset + lane.at] = u8(target & 0xff)
-      prove @is_written(symbols[offset + lane.at], offset + lane.at, (old lanes)[at], from, to)
       steps.prefetch(lane.row)
     }
   }

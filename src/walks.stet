@@ -388,7 +388,6 @@ pub simd fn Reader.extract(edit self, string: Size) -> List<u8> {
   })
 
   for offset in reverse 0..Int(shape.size) {
-    invariant identical(@index, old @index) and identical(@source, old @source)
     invariant 0 <= row < @index.rows and symbols.size == shape.size - 1
     invariant every step in steps { @index.is_inside(step) }
     invariant every file: Memory {

@@ -16,18 +16,7 @@ proof fn one_more_bit(word: u64, bit: Int) {
   require 0 <= bit < 64
 
   claim (word & low_mask(bit + 1)).count_ones()
-      == (word & low_mask(bit)).count_ones() + Int(is_set(word, bit)) by {
-    cases bit
-  }
-}
-
-proof fn ones_split(word: u64, bit: Int) {
-  require 0 <= bit < 64
-
-  claim (word & low_mask(bit)).count_ones() + (word & ~low_mask(bit)).count_ones()
-      == word.count_ones() by {
-    cases bit
-  }
+    == (word & low_mask(bit)).count_ones() + Int(is_set(word, bit))
 }
 
 proof fn ones_are_counted(word: u64, bit: Int) {
@@ -41,11 +30,7 @@ proof fn ones_are_counted(word: u64, bit: Int) {
   }
 }
 
-proof fn all_ones_are_counted(word: u64) {
-  claim word.count_ones() == ones_below(word, 64)
-
-  ones_are_counted(word, 64)
-}
+proof fn all_ones_are_counted(word: u64) { claim word.count_ones() == ones_below(word, 64) }
 
 // The mask has a bit for each of these positions that has the digit, counting from `start`.
 spec fn Block.is_mask(self, mask: u64, digit: Int, start: Int, from: Int, to: Int) -> Bool {
@@ -96,7 +81,6 @@ proof fn Block.word_counts(self, digit: Digit, start: Int, bit: Int) {
   @mask_counts(mask, digit, start, start, start + 64, 64)
   ones_are_counted(mask, bit)
   all_ones_are_counted(mask)
-  ones_split(mask, bit)
 }
 
 // The window was read from this block, at this position.
@@ -141,16 +125,6 @@ proof fn Block.window_ranks(self, window: Window, position: Int, digit: Digit) {
   prove window.rank(digit) == @digit_rank(digit, position) by { cases pair }
 }
 
-// Digits that are alike and in one word have ranks that follow on.
-proof fn Block.ranks_follow(self, digit: Int, position: Int, later: Int) {
-  require position >= 0, 0 <= later, position % 64 + later < 64
-  require every at in 0..later { @digit_at(position + at) == digit }
-
-  claim @digit_rank(digit, position + later) == @digit_rank(digit, position) + later
-
-  if later > 0 { @ranks_follow(digit, position, later - 1) }
-}
-
 proof fn run_of_ones(word: u64, from: Int, at: Int) {
   require 0 <= from < 64, 0 <= at < 64
 
@@ -179,11 +153,5 @@ proof fn Block.window_run(self, window: Window, position: Int) {
     position % 64 + at < 64 and @digit_at(position + at) == digit
   } by {
     run_of_ones(mask, position % 64, at)
-  }
-
-  prove every at in 0..size {
-    @digit_rank(digit, position + at) == @digit_rank(digit, position) + at
-  } by {
-    @ranks_follow(digit, position, at)
   }
 }

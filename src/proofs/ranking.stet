@@ -32,29 +32,6 @@ proof fn chunks_are_tunes(matches: [Match]) {
   }
 }
 
-proof fn order_is_ignored(candidates: [Candidate], sorted: [Match], matches: [Match]) {
-  require ranks_all(candidates, sorted), is_permutation(sorted, matches)
-
-  claim ranks_all(candidates, matches)
-
-  permutation_has_same_items(sorted, matches)
-  prove every each in candidates { is_fair(each, matches) } by {
-    permutation_filter(sorted, matches, found => found.tune == each.best.tune)
-    permutation_transitive(
-      each.matches,
-      of_tune(sorted, each.best.tune),
-      of_tune(matches, each.best.tune),
-    )
-  }
-}
-
-proof fn one_more_score(scores: [Score], seen: [Match], found: Match, score: Score) {
-  require are_scores_of(scores, seen), found.tune < scores.size, score > 0
-  require score >> times_bits == max(scores[found.tune] >> times_bits, grade_of(found))
-
-  claim are_scores_of(scores.with_item_at(found.tune, score), seen + [found])
-}
-
 // The best of the tunes before `next`. Any others with a score have no more than the `least`.
 spec fn are_contenders(
   kept: [Contender],
@@ -93,15 +70,6 @@ proof fn shortlist_is_enough(
       or (candidates.size == top and every each in candidates { not is_closer(found, each.best) })
   }
 
-  kept = matches.filter(found => chosen.has(found.tune))
-  filter_is(matches, found => chosen.has(found.tune))
-  prove every each in candidates { chosen.has(each.best.tune) }
-  prove every tune in chosen { has_tune(candidates, tune) }
   pigeonhole(candidates, each => Int(each.best.tune), chosen)
   pigeonhole(chosen, tune => tune, candidates.map(each => Int(each.best.tune)))
-  prove every each in candidates { is_fair(each, matches) } by {
-    prove of_tune(kept, each.best.tune) == of_tune(matches, each.best.tune)
-  }
-
-  prove every each in candidates { scores[each.best.tune] >> times_bits <= grade_of(each.best) }
 }

@@ -122,9 +122,6 @@ proof fn lead_goes_on(lead: Lead, gaps: [Int], gap: Int) {
   claim if lead.gap is some(right_gap) {
     gap == right_gap or fewest_wrong([gap] + gaps) > fewest_wrong(gaps)
   }
-
-  fit.no_key_is_better(gaps, gap)
-  prove ([gap] + gaps)[1..] == gaps
 }
 
 spec fn Search.keeps_path(self, earlier: Search<S>, note: Int) -> Bool {

@@ -1,12 +1,6 @@
 // Why walking many periods side by side spells what stepping back from each string's end does.
 part of fm_index
 
-spec fn Index.target_of(self, here: Block, number: Int, slot: Int) -> Int {
-  code = here.slot_code(slot)
-  256 * (@first_row(number, code) + here.slot_base(slot))
-    + if code == 0 { separator } else { code + @alphabet.shift }
-}
-
 spec fn Index.leads_to(self, file: Memory, row: Int, target: Int, rank: Int) -> Bool {
   (target >> 8) + rank == @row_before(file, row) and target & 0xff == @symbol_before(file, row)
 }
@@ -79,14 +73,6 @@ spec fn Unpacked.row_for(self, strings: [Int], size: Int, place: Int) -> Int {
   @back(strings.get(place / size) else 0, size - 1 - place % size)
 }
 
-proof fn Unpacked.row_in_string(self, strings: [Int], size: Int, at: Int, offset: Int) {
-  require 0 <= at < strings.size, 0 <= offset < size
-
-  claim @row_for(strings, size, at * size + offset) == @back(strings[at], size - 1 - offset)
-
-  prove (at * size + offset) / size == at and (at * size + offset) % size == offset
-}
-
 // Each symbol is right, unless it's still a separator.
 spec fn Unpacked.is_walk(self, symbols: [u8], strings: [Int], size: Int) -> Bool {
   every place, symbol in symbols {
@@ -128,7 +114,6 @@ proof fn Unpacked.lane_is_on_track(
   prove every place in lane.at + to + 1..lane.at + from + 1 {
     @back(lane.row, from + lane.at - place) == @row_for(strings, size, place)
   } by {
-    @row_in_string(strings, size, at, place - at * size)
     @steps_add_up(strings[at], size - 1 - start - from, from + lane.at - place)
   }
 }
@@ -205,7 +190,6 @@ proof fn Unpacked.sample_is_right(self, string: Int, shape: Shape, last: Int, nu
   claim 0 <= number * shape.period <= last * shape.period
   claim @marked_row(string, number) == @back(string, shape.size - 1 - number * shape.period)
 
-  scaling_keeps_order(number, last, shape.period)
   if number < last {
     @sample_is_right(string, shape, last, number + 1)
     @steps_add_up(string, shape.size - 1 - (number + 1) * shape.period, shape.period)
@@ -256,14 +240,6 @@ proof fn Unpacked.lanes_join_up(
     prove @has_moved(arrived[halfway.size + at], ends[at], last_offset)
   }
 
-  prove every at in 0..strings.size {
-    every number in 0..last {
-      @back(@marked_row(strings[at], number + 1), period) == @marked_row(strings[at], number)
-    }
-  } by {
-    prove any lane in whole { @is_period(lane, strings, shape, at, number) }
-  }
-
   prove every string in strings { @marked_row(string, 0) == @back(string, size - 1) } by {
     @sample_is_right(string, shape, last, 0)
   }
@@ -283,15 +259,6 @@ proof fn Unpacked.lanes_join_up(
     @steps_add_up(strings[at], size - 1 - (number + 1) * period, period - last_offset)
     @lane_is_on_track(halfway[each], strings, size, at, number * period, last_offset, 0)
   }
-
-  prove every each, lane in whole {
-    @is_on_track(lane, strings, size, period, last_offset)
-      and @is_on_track(halfway[each], strings, size, last_offset, 0)
-  }
-
-  prove every at, lane in ends { @is_on_track(lane, strings, size, last_offset, 0) } by {
-    @lane_is_on_track(lane, strings, size, at, last * period, last_offset, 0)
-  }
 }
 
 // No separator is left in a string that's accepted, so all its symbols are right.
@@ -305,8 +272,6 @@ proof fn Unpacked.walk_spells(self, symbols: [u8], strings: [Int], size: Int, at
 
   claim every offset, symbol in symbols[at * size + 1..at * size + size] {
     symbol == @index.symbol_before(@memory, @back(strings[at], size - 2 - offset))
-  } by {
-    @row_in_string(strings, size, at, offset + 1)
   }
 }
 

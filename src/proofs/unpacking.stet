@@ -70,10 +70,6 @@ proof fn counts_are_matches(low: u64, high: u64, among: u64) {
     == (matches(low, high, 0) & among).count_ones()
       + 0x2000 * (matches(low, high, 1) & among).count_ones()
       + 0x400_0000 * (matches(low, high, 2) & among).count_ones()
-
-  prove matches(low, high, 0) == ~low & ~high
-  prove matches(low, high, 1) == low & ~high
-  prove matches(low, high, 2) == ~low & high
 }
 
 // The three counts are compared as one number, and no error in one can hide in another.
@@ -130,13 +126,6 @@ spec fn Block.has_span(self, span: Span) -> Bool {
     and @is_counted(span.from / digits_per_line)
 }
 
-proof fn bits_between(word: u64, from: Int, to: Int, bit: Int) {
-  require 0 <= from < to <= 64, 0 <= bit < 64
-
-  claim is_set(word & (~u64(0) <<% from) & (~u64(0) >> (64 - to)), bit)
-    == (from <= bit < to and is_set(word, bit)) by bits
-}
-
 proof fn Block.span_counts(self, span: Span, digit: Digit) {
   require @has_span(span)
 
@@ -153,21 +142,10 @@ proof fn Block.span_counts(self, span: Span, digit: Digit) {
   }
 
   (start, mask) = (span.start(), span.mask(digit))
-  prove start == span.from - span.from % 64 and words_at(start) == words_at(span.from)
   @word_counts(digit, start, 0)
-  (from, to) = (span.from - start, span.to - start)
-  prove 0 <= from < to <= 64 and start + 64 - span.to == 64 - to
-  prove mask == @mask_of(digit, start) & (~u64(0) <<% from) & (~u64(0) >> (64 - to))
-  prove every bit in 0..64 {
-    is_set(mask, bit)
-      == (span.from <= start + bit < span.to and is_set(@mask_of(digit, start), bit))
-  } by {
-    bits_between(@mask_of(digit, start), from, to, bit)
-  }
 
   @mask_counts(mask, digit, start, span.from, span.to, 64)
   all_ones_are_counted(mask)
-  prove ones_below(mask, 64) == @digits_before(digit, span.to) - @digits_before(digit, span.from)
   prove every bit in 0..64 {
     if is_set(mask, bit) {
       @digit_rank(digit, start + bit) == @digits_before(digit, span.from) + ones_below(mask, bit)
@@ -176,7 +154,6 @@ proof fn Block.span_counts(self, span: Span, digit: Digit) {
   } by {
     @mask_counts(mask, digit, start, span.from, span.to, bit)
     @counts_grow(digit, start + bit + 1, span.to)
-    prove (start + bit) / digits_per_line == span.from / digits_per_line
   }
 }
 
@@ -198,8 +175,6 @@ proof fn Block.steps_count_up(self, span: Span, digit: Digit, first_slot: Int, o
   } by {
     @span_counts(span, digit)
     at = span.start() + bit
-    prove span.from <= at < span.to and @digit_at(at) == digit
-    prove span.mask(digit) != 0 and @owns(owners[at], at, first_slot)
     @step_is_cell(owners[at], at, first_slot, @digit_rank(digit, at))
   }
 }
@@ -270,7 +245,6 @@ proof fn one_more_owner(owners: [u16], earlier: [u16], mask: u64, done: Int, bit
   claim are_added(owners + [earlier[start + bit]], earlier, mask, bit + 1, start)
 
   no_ones_between(mask, done, bit)
-  prove ones_below(mask, bit + 1) == ones_below(mask, bit) + 1
 }
 
 // Each escape's row owns the digit that it leads to.
@@ -310,9 +284,6 @@ proof fn Block.owners_go_on(
   prove every at in span.from..span.to {
     @digit_at(at) != escape or any later in span.to..owners.size { owners[later] == earlier[at] }
   } by {
-    if @digit_at(at) == escape {
-      prove is_set(mask, at - start)
-      prove owners[earlier.size + ones_below(mask, at - start)] == earlier[at]
-    }
+    if @digit_at(at) == escape { prove is_set(mask, at - start) }
   }
 }
