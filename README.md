@@ -64,16 +64,48 @@ An index in version 1 of the format still opens, but it's converted on every run
 15 ms and 30 MB. Build it again with the same seed to get the same tunes in version 2.
 
 ## What's proved
+These proofs say that no answer is wrong. That a sound file gets an answer, and not a refusal or a
+panic, is only tested.
+
+**Tunes come back.**
 - A melody's intervals and opening pitch give that melody back, and no interval can be taken for the
   end of a tune.
-- A file that's loaded whole, in either version, is only accepted if it ends with the CRC-64 of all
-  its other bytes. The same check on a file that's read in place, as most are, is only tested.
-- A passage's count of wrong notes is the fewest that any key leaves. When it's laid over a tune, a
-  note is marked right exactly when it's the tune's own note in that key, and the range of bars that's
-  chosen holds the whole passage. Drawing them is only tested.
-- Among the tunes that are shown, each is ranked by a match with its fewest wrong notes, and is never
-  above one whose ranked match is closer. That they're the likeliest of all, that each keeps all of
-  its matches, and how ties are broken, is only tested.
+- `build` only saves a file that has passed its check. Any tune that's recovered from such a file is
+  the one that was checked, with the same notes, title and metre. That holds for `export`'s way, and
+  for the way that `show`, `find` and `hum` take, whether the file is read in place or loaded whole.
+  Converting a version 1 file, and printing a tune, are only tested.
+- The catalogue has one entry for each tune in the index, and every row of the index has a block.
+- The suffix sort's comparison gives the order of comparing one symbol at a time, and it sorts a tie
+  of up to eight by that. The rest of the sort, and the writing of a file, aren't proved. `build`'s
+  check stands in for that.
+
+**Damage is refused.**
+- Every command only accepts a file, in either version, that ends with the CRC-64 of all its other
+  bytes. Damage to any one byte always breaks that.
+- For a file that's read in place, this and the proof about its tunes suppose that it doesn't change
+  meanwhile. An answer from there is only used if the file has kept its size and modification time.
+
+**A search finds what a scan would,** if each single step back through the index is right.
+- No lower bound is too high for any passage in the index.
+- The branching then reports each passage within the allowance just once, with its count of wrong
+  notes. It reports no other, and none that runs over the end of a tune. That count is the fewest
+  that any key leaves.
+- The proof stops at the index's rows. These are only tested: the single steps (`steps_follow` says
+  what's supposed of them), turning rows into tunes and positions, the semitones of error that a
+  match is given, and `find_hits`, which joins the parts, shares them among the cores and answers a
+  fragment of one note.
+
+**The closest tunes come first.** This covers every match that the search returns.
+- No tune is ranked twice, or above one that has a closer match. Each keeps all of its own matches
+  and no others, and is ranked by the closest: the fewest wrong notes, and then the fewest semitones.
+- A tune is only left out if all of the `--top` places are taken, by tunes with a match that's at
+  least as close. How ties are broken, the count of tunes, and printing the ranking are only tested.
+- When a passage is laid over a tune, a note is marked right exactly when it's the tune's own note in
+  the key that's reported, and the range of bars that's chosen holds the whole passage. Drawing them
+  is only tested.
+
+src/block_model.stet and src/index_model.stet say what the saved bytes mean, and src/proofs/ has the
+longer arguments.
 
 ## What's checked on every run
 - `build` recovers every tune from the new file's bytes, and saves nothing unless they all agree with
@@ -81,11 +113,12 @@ An index in version 1 of the format still opens, but it's converted on every run
 - Each match is checked to lie inside one tune, and a search fails if one doesn't.
 
 ## What's only tested
-- That a search finds exactly what a scan does. It's compared with a plain scan on generated tunes
-  and fragments, and with another on the full collection.
-- The composer's tables, the suffix sort, the blocks' ranks and both versions of the file format,
-  against plain versions and examples.
-- That a file gives the same answers whether it's read in place or loaded whole.
-- That a file is refused if any one bit is flipped, or it's cut short or added to. A file that's forged
-  with a right checksum may hold other music, but in tests it never causes a crash or a hang.
+- That a whole search finds exactly what a scan does. It's compared with a plain scan on generated
+  tunes and fragments, and with another on the full collection, where every note is also located.
+  The single steps are compared with a plain sort.
+- The composer's tables, the suffix sort, the ranks that a search asks a block for, and writing both
+  versions of the file format, against plain versions and examples.
+- That a file gives the same matches whether it's read in place or loaded whole.
+- That a file is refused if it's cut short or added to. A file that's forged with a right checksum
+  may hold other music, but in tests it never causes a crash or a hang.
 - That a crash or a failing disk during `build` leaves the old index or the new one.
