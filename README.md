@@ -64,7 +64,7 @@ An index in version 1 of the format still opens, but it's converted on every run
 15 ms and 30 MB. Build it again with the same seed to get the same tunes in version 2.
 
 ## What's proved
-These proofs say that no answer is wrong. That a sound file gets an answer, and not a refusal or a
+These proofs cover the runs that give an answer. That a sound file gets one, and not a refusal or a
 panic, is only tested.
 
 **Tunes come back.**
