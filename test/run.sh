@@ -17,6 +17,9 @@ cat tunes.fm > pipe &
 "$PROGRAM" show pipe 20000 | grep -q '(tune 20000, '
 wait
 
+# One that's built into a pipe arrives sound.
+"$PROGRAM" build /dev/stdout | "$PROGRAM" show /dev/stdin 20000 | grep -q '(tune 20000, '
+
 # Damage deep in the file is refused, and nothing is printed.
 cp tunes.fm damaged.fm
 printf 'moth' | dd of=damaged.fm bs=1 seek=2000000 conv=notrunc 2> /dev/null
