@@ -21,6 +21,7 @@
 - An excerpt has the bars that the match touches, and one more on each side. A tune's closest
   matches are printed first.
 - Tunes that rank equally are listed by number. Tunes, bars and notes are numbered from 1.
+- If `build`'s index goes to standard output, as with `/dev/stdout`, no summary is printed.
 - Two tunes may have the same title.
 - The index keeps no keys, so a tune is spelled with sharps or flats by the signature that fits most
   of its notes.

@@ -70,8 +70,11 @@ fn build(path: Path, options: Build) {
   tunes = composer.collection(options.seed, options.tunes)
   file = index_file.encode(Contents.of(tunes))
   if not gives_back(file, tunes) { panic("the new index doesn't give its tunes back") }
+
+  // If the index goes to standard output, anything else that's printed would become part of it.
+  is_printed = io.is_same_file(path, "/dev/stdout")
   io.save(path, file)
-  io.write_stdout(report.built(tunes, file.size))
+  if not is_printed { io.write_stdout(report.built(tunes, file.size)) }
 }
 
 fn gives_back(file: [u8], tunes: [Tune]) -> Bool {
