@@ -28,3 +28,10 @@ code=0
 test "$code" = 3
 test ! -s out
 grep -q 'damaged' err
+
+# A stream that isn't an index is refused without waiting for its end, since it may have none.
+code=0
+{ head -c 50000000 /dev/zero 2> /dev/null && touch swallowed; } |
+  "$PROGRAM" show /dev/stdin 1 2> err || code=$?
+test "$code" = 3
+test ! -e swallowed
