@@ -119,6 +119,7 @@ longer arguments.
 - The composer's tables, the suffix sort, the ranks that a search asks a block for, and writing both
   versions of the file format, against plain versions and examples.
 - That a file gives the same matches whether it's read in place or loaded whole.
+- That a file or a pipe which doesn't start as an index does is refused without reading the rest.
 - That a file is refused if it's cut short or added to. A file that's forged with a right checksum
   may hold other music, but in tests it never causes a crash or a hang.
 - That a crash or a failing disk during `build` leaves the old index or the new one.

@@ -48,13 +48,24 @@ pub fn Loaded.of(take bytes: List<u8>) -> Loaded { Loaded { start: 0, end: bytes
 
 pub fn Loaded.contents(self) -> [u8] { @bytes[@start..@end] }
 
+// Returns none, and reads no further, unless the file begins with `start`.
+pub fn load(file: io.File, start: [u8]) -> Loaded? {
+  var bytes = try file.read_exact(0, start.size)
+  if bytes != start { return none }
+  if file.stat().kind is :file { return load_regular(file) }
+
+  // A pipe won't give its start again.
+  while file.read_more(bytes.size, edit bytes) {}
+  Loaded.of(bytes)
+}
+
 // Memory comes several times faster in huge pages. A long list gets those after its first, and its
 // pages cost nothing until they're used, so a large file is read into the middle of a longer list.
 // Unlike cores.use_huge_pages, that doesn't give each core a huge page for its few small lists.
 const huge_page = 2 << 20
 
-pub fn load(file: io.File) -> Loaded {
-  size = file.size() catch io.Error(_) { 0 }
+fn load_regular(file: io.File) -> Loaded {
+  size = file.size()
   if size < huge_page / 4 { return Loaded.of(file.read_all()) }
 
   var bytes = List.filled((size + 2 * huge_page).round_up(huge_page), u8(0))

@@ -15,7 +15,7 @@ import ./first_format
 import ./source { Memory, Source }
 import ./tunebook { Contents, Tunebook }
 
-const magic = "FOLKTUNE"
+pub const magic = "FOLKTUNE"
 const version: u8 = 2
 const first_version: u8 = 1
 const header_size = magic.size + 1

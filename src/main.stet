@@ -199,7 +199,7 @@ fn answer_in_memory(file: io.File, question: Question) -> Answer {
 }
 
 fn load(file: io.File) -> Loaded {
-  loaded = disk.load(file)
+  loaded = disk.load(file, index_file.magic) else fail Damage.not_an_index
   if not index_file.is_first_version(loaded.contents()) { return loaded }
   cores.use_huge_pages()
   Loaded.of(index_file.upgrade(loaded.contents()))
