@@ -194,3 +194,12 @@ test "a file that shrinks after it's opened gives no music" {
   io.open_to_write("book").resize(100)
   expect book.tune(0) fails io.Error { reason: :changed, .. }
 }
+
+test "a file whose opening pitch is damaged after it's opened gives no music" {
+  contents = file_of(small_tunes())
+  file = on_disk(contents)
+  book = open(file)
+  first_entry = find_body(contents, contents.size - checksum_size)
+  Fs.files["book"][first_entry] ^= 1 << 3
+  expect book.tune(0) fails io.Error { reason: :changed, .. }
+}
