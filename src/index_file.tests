@@ -203,3 +203,29 @@ test "a file whose opening pitch is damaged after it's opened gives no music" {
   Fs.files["book"][first_entry] ^= 1 << 3
   expect book.tune(0) fails io.Error { reason: :changed, .. }
 }
+
+test "whatever is written to an open file, an answer is from the bytes that were checked" (
+  changes: List<(u16, u8)>,
+  drawn: u8,
+) {
+  tunes = composer.collection(2, 30)
+  contents = file_of(tunes)
+  file = on_disk(contents)
+  book = open(file)
+  for (position, byte) in changes { Fs.files["book"][position % contents.size] = byte }
+
+  number = drawn % tunes.size
+  fragment = tunes[number].notes[60..72]
+  matches = matches_in(decode(contents), fragment, 1)
+  {
+    if each(true, false) {
+      tune = book.tune(number)
+      expect tune == tunes[number]
+    } else {
+      found = matches_in(book, fragment, 1)
+      expect found == matches
+    }
+  } catch e {
+    expect e is io.Error { reason: :changed, .. } and Fs.files["book"] != contents
+  }
+}
