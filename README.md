@@ -48,7 +48,8 @@ and 3 for a damaged index.
   their order shows. The column of the symbols before the suffixes is cut into blocks of 4,096 rows,
   whose ranks are read straight from the saved bytes. The first note of every fourth bar is sampled.
 - **Opening.** Every byte of the file goes through its checksum first. `show`, `hum` and a search for
-  enough notes then read just the blocks that they come to. Anything else loads the whole file.
+  enough notes then read just the blocks that they come to, and check those against that first pass.
+  Anything else loads the whole file.
 - **Searching.** Backward search tries each interval that occurs, and follows how far the tune is from
   the fragment at each note. So a wrong note costs one, though it disturbs two intervals. A piece of
   the fragment that's in no tune must have a wrong note, so that much of the allowance is kept back.
@@ -84,6 +85,7 @@ panic, is only tested.
   bytes. Damage to any one byte always breaks that.
 - For a file that's read in place, this and the proof about its tunes suppose that it doesn't change
   meanwhile. An answer from there is only used if the file has kept its size and modification time.
+  A change that keeps both is left to the check on each piece, below.
 
 **A search finds what a scan would,** if each single step back through the index is right.
 - No lower bound is too high for any passage in the index.
@@ -110,6 +112,8 @@ longer arguments.
 ## What's checked on every run
 - `build` recovers every tune from the new file's bytes, and saves nothing unless they all agree with
   what it composed.
+- Each piece that's read in place has to have the checksum that it had when the file was opened. If
+  one doesn't, the file is loaded whole and checked afresh.
 - Each match is checked to lie inside one tune, and a search fails if one doesn't.
 
 ## What's only tested

@@ -2,10 +2,20 @@
 //
 // A search for a dozen notes needs a few hundred pieces. Reading each as it's needed is quicker
 // than filling fresh memory with the whole file, and takes hardly any.
+import crc
 import io
 import ./source { Buffer, Memory, Source, holds }
 
-pub type Disk { file: read io.File, most_reads: Size }
+// The first `size` bytes of a file, as they were when their checksum was worked out. A file can
+// change and keep its size and its time, so whatever is read again is checked again.
+pub type Disk {
+  file: read io.File,
+  size: Size,
+  sums: List<u64>,  // The checksum of all that's before each page, and then of everything.
+}
+  claim @sums.size > 0
+
+const page_size = 2048
 
 // It would now be quicker to read the whole file.
 pub data TooManyReads {}
@@ -16,9 +26,55 @@ const bytes_per_read = 2048
 // Reads are too quick for fewer than this to matter.
 const free_reads = 512
 
+// The checksum is worked out over chunks of this size, which stay in the cache.
+const chunk_size = 16 * page_size
+
 pub fn Disk.of(file: read io.File, size: Size) -> Disk {
-  Disk { file, most_reads: free_reads + size / bytes_per_read }
+  claim if succeeds { result.file_name() == file.name }
+  claim every contents: List<u8> {
+    if succeeds and io.holds(file.name, contents) {
+      size <= contents.size and result.checksum() == crc.crc64_of(0, contents[..size])
+    }
+  }
+
+  var sums: List<u64> = [0], space = List.filled(chunk_size, u8(0)), at = 0
+  sums.reserve_exact(size.ceil_div(page_size))
+  while at < size {
+    // A checksum that's continued over a chunk is that of all the bytes so far.
+    invariant sums.size > 0
+    invariant every contents: List<u8> {
+      if io.holds(file.name, contents) {
+        0 <= at <= contents.size and sums[sums.size - 1] == crc.crc64_of(0, contents[..at])
+      }
+    }
+
+    edit chunk = space.first_items(size - at)
+    if file.read_at(at, edit chunk) < chunk.size { fail file.error(:changed) }
+    add_sums(chunk, edit sums)
+    at += chunk.size
+  }
+
+  Disk { file, size, sums }
 }
+
+// Continues the last checksum over each page in turn.
+fn add_sums(pages: [u8], edit sums: List<u64>) {
+  require sums.size > 0
+
+  claim sums.size > 0 and sums[sums.size - 1] == crc.crc64_of(old sums[sums.size - 1], pages)
+
+  var at = 0
+  while at < pages.size {
+    invariant 0 <= at <= pages.size and sums.size > 0
+    invariant sums[sums.size - 1] == crc.crc64_of(old sums[sums.size - 1], pages[..at])
+
+    page = pages[at..].first_items(page_size)
+    sums.push(crc.crc64(sums[sums.size - 1], page))
+    at += page.size
+  }
+}
+
+pub fn Disk.checksum(self) -> u64 { @sums[@sums.size - 1] }
 
 pub Disk is Source {
   spec fn file_name(self) -> Str { @file.name }
@@ -30,10 +86,19 @@ pub Disk is Source {
     }
 
     if (at, size) == (buffer.at, buffer.size) { return }
-    if buffer.reads == @most_reads { fail TooManyReads {} }
-    buffer.bytes.grow_to(size, 0)
+    if buffer.reads == free_reads + @size / bytes_per_read { fail TooManyReads {} }
     (buffer.size, buffer.reads) = (0, buffer.reads + 1)
-    if @file.read_at(at, edit buffer.bytes[..size]) < size { fail @file.error(:changed) }
+
+    (first_page, end_page) = (at / page_size, (at + size).ceil_div(page_size))
+    (from, to) = (first_page * page_size, min(end_page * page_size, @size))
+    buffer.bytes.grow_to(to - from, 0)
+    edit pages = buffer.bytes[..to - from]
+    if @file.read_at(from, edit pages) < pages.size
+        or crc.crc64(@sums[first_page], pages) != @sums[end_page] {
+      fail @file.error(:changed)
+    }
+
+    pages.copy_items(at - from, 0, size)
     (buffer.at, buffer.size) = (at, size)
   }
 

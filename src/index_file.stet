@@ -12,7 +12,7 @@ import io
 import ./damage { Damage }
 import ./disk { Disk }
 import ./first_format
-import ./source { Memory, Source }
+import ./source { Buffer, Memory, Source }
 import ./tunebook { Contents, Tunebook }
 
 pub const magic = "FOLKTUNE"
@@ -78,9 +78,6 @@ pub fn decode(file: [u8]) -> Tunebook<Memory> fails Damage {
   tunebook.open(Memory { bytes: file }, file[directory_at..body_at], body_at, end)
 }
 
-// The checksum is worked out over pieces of this size, which stay in the cache.
-const piece_size = 1 << 15
-
 // Opens a file of this version without keeping it in memory. Every byte is still checked first.
 pub fn open(file: read io.File) -> Tunebook<Disk> {
   // Unless the file changes while it's read, it's only accepted with the right checksum.
@@ -103,41 +100,16 @@ pub fn open(file: read io.File) -> Tunebook<Disk> {
   if not header.starts_with(magic) { fail Damage.not_an_index }
   body_at = find_body(header, end)
 
-  var piece = List.filled(piece_size, u8(0))
-  sum = checksum_of(file, end, edit piece)
-  if read_piece(file, end, checksum_size).load_le64(0) != sum { fail Damage.bad_checksum }
+  checked = Disk.of(file, end)
+  seal = read_piece(file, end, checksum_size).load_le64(0)
+  if seal != checked.checksum() { fail Damage.bad_checksum }
 
-  piece.grow_to(body_at - directory_at, 0)
-  edit directory = piece[..body_at - directory_at]
-  if file.read_at(directory_at, edit directory) < directory.size { fail file.error(:changed) }
-  tunebook.open(Disk.of(file, size), directory, body_at, end)
-}
-
-// Returns the checksum of the file's first bytes, which it reads into `piece` in turn.
-fn checksum_of(file: io.File, size: Size, edit piece: [u8]) -> u64 {
-  require piece.size > 0
-
-  claim every contents: List<u8> {
-    if succeeds and io.holds(file.name, contents) {
-      size <= contents.size and result == crc.crc64_of(0, contents[..size])
-    }
-  }
-
-  var sum = u64(0), at = 0
-  while at < size {
-    // A checksum that's continued over a piece is that of all the bytes so far.
-    invariant every contents: List<u8> {
-      if io.holds(file.name, contents) {
-        0 <= at <= contents.size and sum == crc.crc64_of(0, contents[..at])
-      }
-    }
-
-    edit part = piece.first_items(size - at)
-    if file.read_at(at, edit part) < part.size { fail file.error(:changed) }
-    (sum, at) = (crc.crc64(sum, part), at + part.size)
-  }
-
-  sum
+  // The header was read before the check, so it may not be the one that passed.
+  var buffer = Buffer {}
+  checked.fetch(0, body_at, edit buffer)
+  start = checked.piece(0, body_at, buffer)
+  if not start.starts_with(header) { fail file.error(:changed) }
+  tunebook.open(checked, start[directory_at..], body_at, end)
 }
 
 fn read_piece(file: io.File, at: Size, size: Size) -> List<u8> {

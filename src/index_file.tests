@@ -181,13 +181,6 @@ test "damage to any byte is noticed before anything is read in place" {
   expect open(longer) fails Damage.bad_checksum
 }
 
-test "a checksum is worked out over every piece, whether or not the last is whole" {
-  contents = List.filled_by(20, at => u8(at * 37 % 256))
-  var piece = List.filled(4, u8(0))
-  size = each(0, 3, 4, 5, 20)
-  expect checksum_of(on_disk(contents), size, edit piece) == crc.crc64(0, contents[..size])
-}
-
 test "a file that shrinks after it's opened gives no music" {
   file = on_disk(file_of(small_tunes()))
   book = open(file)
