@@ -102,9 +102,10 @@ panic, is only tested.
   and no others, and is ranked by the closest: the fewest wrong notes, and then the fewest semitones.
 - A tune is only left out if all of the `--top` places are taken, by tunes with a match that's at
   least as close. How ties are broken, the count of tunes, and printing the ranking are only tested.
-- When a passage is laid over a tune, a note is marked right exactly when it's the tune's own note in
-  the key that's reported, and the range of bars that's chosen holds the whole passage. Drawing them
-  is only tested.
+- A fragment is laid over a tune in a key that leaves the fewest notes wrong. A note is marked right
+  exactly when it's the tune's own note in that key, and otherwise has its true error in semitones.
+  The range of bars that's chosen holds the whole passage. Drawing and wording all that, the order
+  of one tune's matches, and which of them count as repeats are only tested.
 
 src/block_model.stet and src/index_model.stet say what the saved bytes mean, and src/proofs/ has the
 longer arguments.

@@ -37,9 +37,22 @@ fn lay_over(tune: Tune, fragment: [Pitch], start: Size) -> Excerpt {
     (result.passage.marks[at] == :right) == (fragment[at] + result.shift == tune.notes[start + at])
   }
 
+  // No other key would leave fewer wrong, and putting each error right gives the tune's own note.
+  claim every other: Int {
+    fit.wrong_in(result.errors, 0) <= fit.wrong_in(result.errors, other)
+  }
+
+  claim result.errors.size == fragment.size and every at, error in result.errors {
+    fragment[at] + result.shift - error == tune.notes[start + at]
+  }
+
   gaps = List.filled_by(fragment.size, at => Int(tune.notes[start + at]) - Int(fragment[at]))
   shift = fit.best(gaps).shift
   errors = gaps.map(gap => shift - gap)
+  prove every other: Int {
+    fit.wrong_in(errors, other) == fit.wrong_in(gaps, shift - other)
+  }
+
   marks = errors.map(error => if error == 0 { Mark.right } else { Mark.wrong })
   Excerpt { passage: Passage { start, marks }, shift, errors, repeats: [] }
 }

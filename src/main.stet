@@ -65,6 +65,7 @@ data NoMatch { allowance: Allowance }
 fn build(path: Path, options: Build) {
   // A file is only saved once it has given every tune back.
   claim before io.save(_, saved, _) { gives_back(file: saved) returned true }
+  claim never uses files except [io.save, io.is_same_file]
 
   cores.use_huge_pages()
   tunes = composer.collection(options.seed, options.tunes)
