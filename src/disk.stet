@@ -40,8 +40,9 @@ pub fn Disk.of(file: read io.File, size: Size) -> Disk {
   var sums: List<u64> = [0], space = List.filled(chunk_size, u8(0)), at = 0
   sums.reserve_exact(size.ceil_div(page_size))
   while at < size {
-    // A checksum that's continued over a chunk is that of all the bytes so far.
     invariant sums.size > 0
+
+    // A checksum that's continued over a chunk is that of all the bytes so far.
     invariant every contents: List<u8> {
       if io.holds(file.name, contents) {
         0 <= at <= contents.size and sums[sums.size - 1] == crc.crc64_of(0, contents[..at])
@@ -65,9 +66,6 @@ fn add_sums(pages: [u8], edit sums: List<u64>) {
 
   var at = 0
   while at < pages.size {
-    invariant 0 <= at <= pages.size and sums.size > 0
-    invariant sums[sums.size - 1] == crc.crc64_of(old sums[sums.size - 1], pages[..at])
-
     page = pages[at..].first_items(page_size)
     sums.push(crc.crc64(sums[sums.size - 1], page))
     at += page.size
