@@ -3,7 +3,15 @@
 ## Open questions
 - The spec doesn't say what a mismatch allowance counts. Here it counts wrong *notes*, in whichever
   key leaves the fewest, so a wrong note costs one though it disturbs two intervals. A note that's
-  missing or extra isn't forgiven, and nor is a change of key partway through a fragment.
+  missing or extra isn't forgiven, and nor is a change of key partway through a fragment. Should a
+  missing note be? With a middle note dropped, 1 hum in 200 has its tune among the five shown.
+- Does "damaged" include a file that's altered and then given a right checksum? Here it doesn't, so
+  `find --list` can list wrong places from a file that `export` refuses. Ruling that out would mean
+  walking the whole index on every run.
+- Should `build` replace a file that isn't an index? Here it does, without asking.
+- Do very loose searches have to be quick? Here they always use the index, which can take half a
+  minute where a scan would take a few seconds (README.md has times). Switching to a scan would be a
+  second search to keep right.
 
 ## Rules that must always hold
 1. Every tune comes back from the index note for note, with its own title and metre.

@@ -59,7 +59,9 @@ and 3 for a damaged index.
 On four cores, building takes 55 ms and 80 MB. A search for a dozen notes takes 1.5 ms and 3 MB with
 one wrong, including opening the index, and 60 ms with six. A vague one takes longer, since every
 match is located: three notes have over two million matches, and take 0.2 s. The most that an index
-can hold is a million tunes, which take about 6 s and 3 GB to build.
+can hold is a million tunes, which take about 6 s and 3 GB to build. Three notes then take half a
+minute. A long fragment with a large allowance is slow even among 20,000 tunes: 190 notes take 2 s
+with 20 wrong, 13 s with 100, and 30 s with no limit.
 
 An index in version 1 of the format still opens, but it's converted on every run, which takes about
 15 ms and 30 MB. Build it again with the same seed to get the same tunes in version 2.
@@ -82,7 +84,8 @@ panic, is only tested.
 
 **Damage is refused.**
 - Every command only accepts a file, in either version, that ends with the CRC-64 of all its other
-  bytes. Damage to any one byte always breaks that.
+  bytes. Damage to any one byte always breaks that. Reading a whole file into memory for that check
+  is only tested.
 - For a file that's read in place, this and the proof about its tunes suppose that it doesn't change
   meanwhile. An answer from there is only used if the file has kept its size and modification time.
   A change that keeps both is left to the check on each piece, below.
