@@ -1,6 +1,7 @@
 // These tests run the real main on a simulated machine.
 import server/scenarios {
-  CommandResult, check_all_or_nothing, check_concurrent, read_file_bytes, run_command, write_file,
+  CommandResult, check_all_or_nothing, check_concurrent, read_file, read_file_bytes, run_command,
+  write_file,
 }
 import ./first_writer
 import ./samples { file_of, matches_in, notes }
@@ -24,6 +25,11 @@ fn with_book(scene: fn()) {
 
 fn refusal(exit_code: u8, message: Str) -> CommandResult {
   CommandResult { exit_code, stderr: "folktune: {message}\n" }
+}
+
+fn not_replaced(name: Str) -> CommandResult {
+  advice = "choose another name, or remove it first"
+  refusal(2, "\"{name}\" isn't a tune index, so it wasn't replaced: {advice}")
 }
 
 test "show prints a whole tune" with scenarios {
@@ -128,6 +134,36 @@ test "build saves the tunes that its seed composes" with scenarios {
     }
 
     expect run_command("build new --tunes 0").exit_code == 2
+  })
+}
+
+test "build leaves a file that isn't an index as it was" with scenarios {
+  (name, options, text) = each(
+    ("tunes.txt", "", "1\tThe Kesh\t6/8\tG4 G4 G4 G4 A4 B4 A4 A4 A4 A4 B4 D5\n"),
+    ("short.fm", "--tunes 1", "FOLKTUN"),
+    ("sets/list.txt", "--tunes 1000000", "FOLK TUNES to learn\nFOLKTUNE\n"),
+  )
+
+  with_book(() => {
+    write_file(name, text)
+    expect run_command("build {name} {options}") == not_replaced(name)
+    expect read_file(name) == text
+    expect run_command("show {name} 1")
+      == refusal(3, "this isn't a tune index, or its start is damaged")
+  })
+}
+
+test "build replaces an empty file, an index, and one that's cut short" with scenarios {
+  three = "Indexed 3 tunes (704 notes) in 1,661 bytes: 18.88 bits a note, with the titles.\n"
+  one = "Indexed 1 tune (432 notes) in 1,524 bytes: 28.22 bits a note, with the titles.\n"
+  with_book(() => {
+    write_file("new.fm", "")
+    expect run_command("build new.fm --tunes 3 --seed 9") == CommandResult { stdout: three }
+    expect run_command("build new.fm --tunes 1") == CommandResult { stdout: one }
+    expect run_command("show new.fm 2") == refusal(2, "there's no tune 2: the last is 1")
+
+    write_file("cut.fm", "FOLKTUNE")
+    expect run_command("build cut.fm --tunes 1") == CommandResult { stdout: one }
   })
 }
 
