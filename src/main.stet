@@ -57,6 +57,21 @@ claim never uses first_format.read except [index_file.upgrade]
 // A file is read again after that check, so it's only opened in place while it's being watched.
 claim before index_file.open(_) inside io.File.fail_if_changed { true }
 
+// No command writes a file except by saving it, and only where its latest look found nothing of the
+// user's: no ordinary file, an empty one, or one that begins as an index does.
+claim never uses files except [files.read, io.save]
+claim before io.save(path, _, _) { was_seen_replaceable(path.display()) }
+
+spec fn was_seen_replaceable(name: Str) -> Bool {
+  last io.stat(path) returned found
+    and path.display() == name
+    and if found is some(stat) and stat.kind is :file and stat.size != 0 {
+      last io.File.read_exact(file, 0, _) returned some(start)
+        and file.name == name
+        and start == "FOLKTUNE".bytes
+    }
+}
+
 // A request that can't be met, with the message for the user.
 data Mistake { message: Text }
 
@@ -66,6 +81,11 @@ fn build(path: Path, options: Build) {
   // A file is only saved once it has given every tune back.
   claim before io.save(_, saved, _) { gives_back(file: saved) returned true }
   claim never uses files except [io.save, io.is_same_file]
+
+  // A file of the user's may appear while the index is being made, so a look before that won't do.
+  claim before io.save(_, _, _) {
+    after gives_back(_, _) returned _ { was_seen_replaceable(path.display()) }
+  }
 
   cores.use_huge_pages()
   tunes = composer.collection(options.seed, options.tunes)

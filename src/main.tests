@@ -1,7 +1,9 @@
 // These tests run the real main on a simulated machine.
+import file_details
+import sim
 import server/scenarios {
-  CommandResult, check_all_or_nothing, check_concurrent, read_file, read_file_bytes, run_command,
-  write_file,
+  CommandResult, check_all_or_nothing, check_concurrent, main_host, read_file, read_file_bytes,
+  run_command, write_file,
 }
 import ./first_writer
 import ./samples { file_of, matches_in, notes }
@@ -164,6 +166,59 @@ test "build replaces an empty file, an index, and one that's cut short" with sce
 
     write_file("cut.fm", "FOLKTUNE")
     expect run_command("build cut.fm --tunes 1") == CommandResult { stdout: one }
+  })
+}
+
+// How much of "FOLKTUNE" a file begins with.
+type Likeness = Int where 0 <= it <= 8
+
+test "build keeps any file of mine, and gives any other the index that a new name gets" (
+  likeness: Likeness,
+  rest: List<u8>,
+  is_linked: Bool,
+) with scenarios {
+  contents = concat(["FOLKTUNE"[..likeness], rest])
+  name = if is_linked { "link" } else { "old" }
+  with_book(() => {
+    write_file("old", contents)
+    main_host().run_function(() => file_details.make_symlink("old", "link"))
+    before = listing()
+    outcome = run_command("build {name} --tunes 1")
+
+    if contents.is_empty() or contents.starts_with("FOLKTUNE") {
+      expect outcome.exit_code == 0 and outcome == run_command("build new --tunes 1")
+      expect read_file_bytes("old") == read_file_bytes("new")
+    } else {
+      expect outcome == not_replaced(name)
+      expect read_file_bytes("old") == contents and listing() == before
+    }
+  })
+}
+
+// The name, size, time and identity of everything in the working folder.
+fn listing() -> List<io.Entry> { main_host().run_function(() => io.list(".")) }
+
+test "build leaves a file that it may write but can't read" with scenarios {
+  text = each("my notes", "FOLKTUNE")
+  with_book(() => {
+    write_file("old", text)
+    main_host().run_function(() => file_details.chmod("old", 0o200))
+    before = listing()
+    expect run_command("build old --tunes 1") == refusal(2, "\"old\": access is denied")
+    expect listing() == before
+  })
+}
+
+test "build keeps a file that appears after it has found the name free" with scenarios {
+  with_book(() => {
+    (outcome, _) = sim.pause_at_file_operation(
+      2,
+      1m,
+      () => run_command("build new --tunes 1"),
+      _ => write_file("new", "my notes"),
+    )
+
+    expect outcome == not_replaced("new") and read_file("new") == "my notes"
   })
 }
 
