@@ -8,7 +8,10 @@
 - Does "damaged" include a file that's altered and then given a right checksum? Here it doesn't, so
   `find --list` can list wrong places from a file that `export` refuses. Ruling that out would mean
   walking the whole index on every run.
-- Should `build` replace a file that isn't an index? Here it does, without asking.
+- Should `build /dev/stdout >> tunes.fm` be refused if tunes.fm is an index? Here it adds to the
+  file, as `>>` asks, and that leaves a damaged index.
+- Should `build` replace an empty file that it may write but not read? Here it does, as it does any
+  empty file. The index keeps that mode, so rule 7 only holds for it once it's made readable.
 - Do very loose searches have to be quick? Here they always use the index, which can take half a
   minute where a scan would take a few seconds (README.md has times). Switching to a scan would be a
   second search to keep right.
@@ -21,6 +24,9 @@
 4. A damaged index file is refused, and never gives me wrong music.
 5. A closer match is never ranked below a worse one, and the notes marked for me are the ones that
    matched.
+6. `build` never changes a file of mine that has something in it and doesn't begin as an index does.
+7. I can always build again over a file that `build` wrote, and I get the same index as under a new
+   name.
 
 ## Other rules
 - A wrong note may be off by any amount, and a note in the wrong octave is wrong.
@@ -30,6 +36,7 @@
   matches are printed first.
 - Tunes that rank equally are listed by number. Tunes, bars and notes are numbered from 1.
 - If `build`'s index goes to standard output, as with `/dev/stdout`, no summary is printed.
+- To `build`, a name such as `/dev/stdout` is a link, so `build /dev/stdout >> notes.txt` is refused.
 - Two tunes may have the same title.
 - The index keeps no keys, so a tune is spelled with sharps or flats by the signature that fits most
   of its notes.

@@ -26,7 +26,7 @@ The tunes are new, so nobody remembers them yet. Let the program misremember one
 
 | Command | What it does |
 |-|-|
-| `build INDEX [--tunes N] [--seed N]` | Composes the tunes and saves their index, replacing any file of that name |
+| `build INDEX [--tunes N] [--seed N]` | Composes the tunes and saves their index, replacing any index of that name |
 | `find INDEX NOTES... [--wrong N] [--top N]` | Shows the matches in the 5 likeliest tunes, allowing 1 wrong note, unless you say otherwise |
 | `find INDEX NOTES... --list` | Lists every match: its tune, the note that it starts at, and how many notes are wrong |
 | `hum INDEX [--seed N]` | Prints a half-remembered fragment, and says on standard error where it's from |
@@ -39,8 +39,14 @@ octave, `C` to `B` are in octave 4 and `c` to `b` in octave 5. Every note is an 
 A tune ranks by its closest match: the fewest wrong notes, then the fewest semitones of error, and
 then how many matches it has that are as close.
 
-The exit code is 1 if nothing matches, 2 for a bad argument or a file that can't be read or written,
-and 3 for a damaged index.
+`build` only replaces a file that's empty or begins with the eight bytes `FOLKTUNE`, so building again
+mends a damaged index. It refuses any other ordinary file, and one whose start it can't read, and
+there's no option to force it. A link is judged by the file that it leads to. Those eight bytes are
+the whole rule: an index that's damaged in them has to be removed by hand, and any other file that
+happens to begin with them is replaced.
+
+The exit code is 1 if nothing matches, 2 for a bad argument or a file that can't be read, written or
+replaced, and 3 for a damaged index.
 
 ## How it works
 - **Building.** Each suffix of the tunes' intervals gets a key that holds about a dozen of them, and
@@ -90,6 +96,12 @@ panic, is only tested.
   meanwhile. An answer from there is only used if the file has kept its size and modification time.
   A change that keeps both is left to the check on each piece, below.
 
+**Your other files are kept.**
+- A file is only saved where the latest look found no ordinary file, an empty one, or one that begins
+  with `FOLKTUNE`, and no command changes a file that it's given in any other way.
+- `build` takes that look after it has made the index. Looking and saving are two steps, so what
+  another program writes to that name during the save itself can still be lost.
+
 **A search finds what a scan would,** if each single step back through the index is right.
 - No lower bound is too high for any passage in the index.
 - The branching then reports each passage within the allowance just once, with its count of wrong
@@ -130,4 +142,7 @@ longer arguments.
 - That a file or a pipe which doesn't start as an index does is refused without reading the rest.
 - That a file is refused if it's cut short or added to. A file that's forged with a right checksum
   may hold other music, but in tests it never causes a crash or a hang.
+- That `build` does replace an index or an empty file, and gives it what a new name would get.
+- That `build`'s refusal comes at once and names the file, that it follows links, and that it reads
+  nothing from a pipe or a device.
 - That a crash or a failing disk during `build` leaves the old index or the new one.

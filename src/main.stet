@@ -80,13 +80,14 @@ data NoMatch { allowance: Allowance }
 fn build(path: Path, options: Build) {
   // A file is only saved once it has given every tune back.
   claim before io.save(_, saved, _) { gives_back(file: saved) returned true }
-  claim never uses files except [io.save, io.is_same_file]
+  claim never uses files except [io.save, io.is_same_file, check_replaceable]
 
   // A file of the user's may appear while the index is being made, so a look before that won't do.
   claim before io.save(_, _, _) {
     after gives_back(_, _) returned _ { was_seen_replaceable(path.display()) }
   }
 
+  check_replaceable(path)  // So that a refusal comes at once.
   cores.use_huge_pages()
   tunes = composer.collection(options.seed, options.tunes)
   file = index_file.encode(Contents.of(tunes))
@@ -94,8 +95,24 @@ fn build(path: Path, options: Build) {
 
   // If the index goes to standard output, anything else that's printed would become part of it.
   is_printed = io.is_same_file(path, "/dev/stdout")
+  check_replaceable(path)
   io.save(path, file)
   if not is_printed { io.write_stdout(report.built(tunes, file.size)) }
+}
+
+// Fails if `path` leads to an ordinary file that has something in it, and that doesn't begin as an
+// index does or can't be read. Pipes and devices aren't opened.
+fn check_replaceable(path: Path) {
+  claim if succeeds { was_seen_replaceable(path.display()) }
+
+  stat = io.stat(path) else return
+  if stat.kind is not :file or stat.size == 0 { return }
+  if io.open(path).read_exact(0, index_file.magic.size) != index_file.magic.bytes {
+    fail Mistake {
+      message: "\"{path.display()}\" isn't a tune index, so it wasn't replaced: "
+        + "choose another name, or remove it first",
+    }
+  }
 }
 
 fn gives_back(file: [u8], tunes: [Tune]) -> Bool {

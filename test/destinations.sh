@@ -33,7 +33,7 @@ build got.fm > got.fm; check "FILE > FILE"
 # Where it can't get into the index, the summary is printed.
 ln -s got.fm link.fm
 for name in got.fm link.fm; do
-  echo older > got.fm
+  echo FOLKTUNE older > got.fm
   build $name | cmp - summary; check "$name"
 done
 
