@@ -1,20 +1,10 @@
 # Notes
 
 ## Open questions
-- The spec doesn't say what a mismatch allowance counts. Here it counts wrong *notes*, in whichever
-  key leaves the fewest, so a wrong note costs one though it disturbs two intervals. A note that's
-  missing or extra isn't forgiven, and nor is a change of key partway through a fragment. Should a
-  missing note be? With a middle note dropped, 1 hum in 200 has its tune among the five shown.
-- Does "damaged" include a file that's altered and then given a right checksum? Here it doesn't, so
-  `find --list` can list wrong places from a file that `export` refuses. Ruling that out would mean
-  walking the whole index on every run.
 - Should `build /dev/stdout >> tunes.fm` be refused if tunes.fm is an index? Here it adds to the
   file, as `>>` asks, and that leaves a damaged index.
 - Should `build` replace an empty file that it may write but not read? Here it does, as it does any
   empty file. The index keeps that mode, so rule 7 only holds for it once it's made readable.
-- Do very loose searches have to be quick? Here they always use the index, which can take half a
-  minute where a scan would take a few seconds (README.md has times). Switching to a scan would be a
-  second search to keep right.
 
 ## Rules that must always hold
 1. Every tune comes back from the index note for note, with its own title and metre.
@@ -29,7 +19,10 @@
    name.
 
 ## Other rules
+- The allowance counts wrong notes, in whichever key leaves the fewest. A missing or extra note isn't
+  a wrong note, and `--wrong` doesn't forgive it. One key holds for the whole fragment.
 - A wrong note may be off by any amount, and a note in the wrong octave is wrong.
+- Very loose searches needn't be quick. They use the index too, and README.md has their times.
 - Repeats are written out, so a fragment usually matches a tune more than once. Each match counts,
   but those whose surrounding bars are the same are printed once, with "again from" and their bars.
 - An excerpt has the bars that the match touches, and one more on each side. A tune's closest
@@ -43,5 +36,6 @@
 - The format holds up to 1,000,000 tunes, each of up to 4,096 notes and with a title of up to 255
   bytes. `build` writes version 2. An index in version 1 gives the same answers, and its file is left
   as it is. Any other version is refused, with exit code 3.
-- A file that's forged with a right checksum is refused only if a command comes to the part that
-  doesn't fit, so `export` may print some tunes before it exits with 3.
+- A file that's altered and then given a right checksum is forged, not damaged. The whole index isn't
+  walked on every run, so such a file is refused only if a command comes to the part that doesn't
+  fit. A search may list wrong places, and `export` may print some tunes before it exits with 3.

@@ -46,7 +46,8 @@ the whole rule: an index that's damaged in them has to be removed by hand, and a
 happens to begin with them is replaced.
 
 The exit code is 1 if nothing matches, 2 for a bad argument or a file that can't be read, written or
-replaced, and 3 for a damaged index.
+replaced, and 3 for a damaged index. A file that's altered and then given a right checksum is forged,
+not damaged: it may not be refused, and a search of it may list wrong places.
 
 ## How it works
 - **Building.** Each suffix of the tunes' intervals gets a key that holds about a dozen of them, and
