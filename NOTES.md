@@ -1,10 +1,12 @@
 # Notes
 
 ## Open questions
-- Should `build /dev/stdout >> tunes.fm` be refused if tunes.fm is an index? Here it adds to the
-  file, as `>>` asks, and that leaves a damaged index.
-- Should `build` replace an empty file that it may write but not read? Here it does, as it does any
-  empty file. The index keeps that mode, so rule 7 only holds for it once it's made readable.
+- Should a repeat with no `|:` go back to a `[|`? The ticket lists only `||` and `|]`, so here `[|` is
+  a plain bar line.
+- Should a second ending that closes with `:|` or `::` be played twice? Here it is, since that sign
+  has no `|:` and goes back to the latest repeat's end: `|:A|1B:|2c:|` is A B A c c.
+- Should fields inside a line of music, such as `[K:D]`, be read? The ticket speaks of lines, so here
+  such a tune is skipped.
 
 ## Rules that must always hold
 1. Every tune comes back from the index note for note, with its own title and metre.
@@ -17,6 +19,10 @@
 6. `build` never changes a file of mine that has something in it and doesn't begin as an index does.
 7. I can always build again over a file that `build` wrote, and I get the same index as under a new
    name.
+8. `add` never changes, loses or renumbers a tune that's in the index, even if it fails, crashes or
+   runs beside another `add`.
+9. Each of my tunes is in the index just as the rules for ABC read it, or I'm told that it isn't.
+10. Adding the same files again changes nothing.
 
 ## Other rules
 - The allowance counts wrong notes, in whichever key leaves the fewest. A missing or extra note isn't
@@ -30,12 +36,32 @@
 - Tunes that rank equally are listed by number. Tunes, bars and notes are numbered from 1.
 - If `build`'s index goes to standard output, as with `/dev/stdout`, no summary is printed.
 - To `build`, a name such as `/dev/stdout` is a link, so `build /dev/stdout >> notes.txt` is refused.
+- `build /dev/stdout >> tunes.fm` adds to the file, as `>>` asks, and that leaves a damaged index.
+- `build` replaces an empty file that it may write but not read. The index keeps that mode, so rule 7
+  only holds for it once it's made readable.
+- `build` waits for an `add` that's at work on the same index, and then replaces it.
 - Two tunes may have the same title.
 - The index keeps no keys, so a tune is spelled with sharps or flats by the signature that fits most
   of its notes.
 - The format holds up to 1,000,000 tunes, each of up to 4,096 notes and with a title of up to 255
-  bytes. `build` writes version 2. An index in version 1 gives the same answers, and its file is left
-  as it is. Any other version is refused, with exit code 3.
+  bytes. `build` and `add` write version 2. An index in version 1 gives the same answers, and its
+  file is left as it is until a tune is added. Any other version is refused, with exit code 3.
 - A file that's altered and then given a right checksum is forged, not damaged. The whole index isn't
   walked on every run, so such a file is refused only if a command comes to the part that doesn't
   fit. A search may list wrong places, and `export` may print some tunes before it exits with 3.
+- `add` checks every FILE before INDEX. If nothing is new, a missing INDEX isn't made. It refuses an
+  INDEX that's also its standard output, with exit code 2.
+- If the index has the same tune twice, `Already have` names the first.
+- In ABC, a line of spaces is blank, and a byte order mark is ignored. `\%` in a title is a percent
+  sign. An empty first `T:` counts as missing. `M:` and `K:` have to come before the music.
+- Once there's a key, a line that starts as `G:|` or `G::` does is music, and not a field.
+- A mode is `m` or a word, which is known by its first three letters in either case. A `K:` with
+  anything more, such as a clef, skips the tune.
+- The ornaments are `~ . H J L M O P R S T u v`, `!name!` and `+name+`. So a sign such as `!D.C.!` is
+  ignored too. An old-style chord, such as `+CEG+`, skips the tune.
+- A note takes its key and its `L:` from where it's written, and ties follow the order of playing, so
+  one can lead into both endings. A tie between different notes is ignored, as a slur is.
+- A `|:` that's never closed is played once. A tune is skipped if a first ending has no `:|`, if a
+  second ending doesn't follow one, or if a triplet is unfinished or inside another.
+- A note outside C0 to B9 skips its tune, even if it's too quick to be kept.
+- Lengths are added exactly. A tune is skipped if that takes more than 2^50 parts to an eighth.
