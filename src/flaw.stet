@@ -1,0 +1,3 @@
+// Why one of the user's tunes has to be skipped.
+
+pub data Flaw { reason: Text }
