@@ -9,6 +9,8 @@ import ./tune { Melody, Metre, max_notes }
 
 pub type Positive = Int where it >= 1
 
+pub fn parse_positive(digits: [u8]) -> Positive? { Positive.of(try digits.parse_digits(10)) }
+
 // A fraction, in its lowest terms. A note's length is a fraction of an eighth.
 pub type Fraction { pub readonly over: Positive, pub readonly under: Positive }
 
