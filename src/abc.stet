@@ -1,0 +1,135 @@
+// Finds the tunes in a file of ABC notation, and reads each one's fields and music.
+import unicode
+import ./flaw { Flaw }
+import ./key_signature { Signature }
+import ./notation { Staff }
+import ./score
+import ./timing { Fraction }
+import ./tune { Metre, Title, Tune, max_title_size }
+
+// `line` is the number of its X: line.
+pub data Found { line: Int, reading: Reading }
+
+pub type Reading = tune(Tune) | skipped(Flaw)
+
+pub fn read(file: [u8]) -> List<Found> {
+  // No tune is passed over in silence.
+  claim every at, line in lines_of(file) {
+    if line.starts_with("X:") {
+      any found in result { found.line == at + 1 }
+    }
+  }
+
+  lines = lines_of(file)
+  var found = List<Found>()
+  for at, line in lines {
+    if line.starts_with("X:") {
+      found.push(Found { line: at + 1, reading: reading_at(lines, at) })
+    }
+  }
+
+  found
+}
+
+// Files that were joined together may have a byte order mark on any line.
+fn lines_of(file: [u8]) -> List<[u8]> {
+  file.lines().map(line => line.strip_prefix("\u{feff}") else line)
+}
+
+// Reads the tune whose X: line is at `start`.
+fn reading_at(lines: [[u8]], start: Size) -> Reading {
+  var draft = Draft {}
+  for at in start + 1..lines.size {
+    if lines[at].trim().is_empty() or lines[at].starts_with("X:") { break }
+    draft.add_line(lines[at]) catch flaw {
+      return :skipped(Flaw { reason: "{flaw.reason} (line {at + 1})" })
+    }
+  }
+
+  Reading.tune(draft.finish()) catch flaw { :skipped(flaw) }
+}
+
+// What a tune's lines have said so far.
+type Draft {
+  title: Title? = none,
+  metre: Metre? = none,
+  key: Signature? = none,
+  unit: Fraction? = none,
+  staff: Staff = Staff.new(),
+}
+
+fn Draft.add_line(edit self, line: [u8]) {
+  if line.trim_start().starts_with("%") { return }
+  if @is_field(line) { return @set(line[0], without_comment(line[2..]).trim()) }
+  key = @key else fail Flaw { reason: "there's no K: before the music" }
+  metre = @metre else fail Flaw { reason: "there's no M: before the music" }
+  @staff.add_line(line, key, @unit else Fraction(1, if metre is :polka { 2 } else { 1 }))
+}
+
+// A line of music can start with a note or a rest that ends a repeat, and so look like a field.
+fn Draft.is_field(self, line: [u8]) -> Bool {
+  match line {
+    ['A'..='G' | 'a'..='g' | 'x' | 'z' | 'Z', ':', '|' | ':', ..] => @key is none
+    [name, ':', ..] => name.is_letter() or name == '+'
+    else => false
+  }
+}
+
+// A percent sign starts a comment, unless it has a backslash before it.
+fn without_comment(value: [u8]) -> List<u8> {
+  var kept = List<u8>()
+  for byte in value {
+    if byte == '%' {
+      if not kept.ends_with("\\") { break }
+      _ = kept.pop()
+    }
+
+    kept.push(byte)
+  }
+
+  kept
+}
+
+fn Draft.set(edit self, name: u8, value: [u8]) {
+  match name {
+    'T' => if @title is none { @title = parse_title(value) }
+    'M' => {
+      metre = parse_metre(value) else fail unknown("metre", value)
+      if @metre is some(earlier) and earlier != metre { fail Flaw { reason: "its metre changes" } }
+      @metre = metre
+    }
+    'K' => @key = key_signature.parse(value) else fail unknown("key", value)
+    'L' => @unit = parse_unit(value) else fail unknown("note length", value)
+    'V' => fail Flaw { reason: "it has voices" }
+    else => {}
+  }
+}
+
+fn unknown(what: Str, value: [u8]) -> Flaw {
+  Flaw { reason: "can't use the {what} \"{value.utf8_lossy()}\"" }
+}
+
+fn parse_title(value: [u8]) -> Title {
+  title = unicode.trim(value.utf8() else fail Flaw { reason: "its title isn't UTF-8" })
+  if title.is_empty() { fail Flaw { reason: "its title is empty" } }
+  Title.of(title) else fail Flaw { reason: "its title is longer than {max_title_size} bytes" }
+}
+
+fn parse_metre(value: [u8]) -> Metre? {
+  if value is ['C'] | ['C', '|'] { return :reel }
+  Metre.all.first_where(metre => metre.signature.bytes == value)
+}
+
+// An L: field is a fraction of a whole note, which is eight eighths.
+fn parse_unit(value: [u8]) -> Fraction? {
+  (over, under) = value.cut('/')
+  of_whole = Fraction(try timing.parse_positive(over), try timing.parse_positive(under else "1"))
+  of_whole.times(Fraction(8, 1))
+}
+
+fn Draft.finish(take self) -> Tune {
+  title = @title else fail Flaw { reason: "it has no T:" }
+  metre = @metre else fail Flaw { reason: "it has no M:" }
+  if @key is none { fail Flaw { reason: "it has no K:" } }
+  Tune { title, metre, notes: timing.melody(score.play(@staff.finish()), metre) }
+}

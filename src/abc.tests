@@ -1,0 +1,86 @@
+import ./samples { notes }
+
+fn tune(title: Str, metre: Metre, names: Str) -> Reading {
+  :tune(Tune { title, metre, notes: notes(names) })
+}
+
+// Reads one tune, from the lines after its X:.
+fn reading(lines: [u8]) -> Reading {
+  [found] = read(concat(["X:1\n", lines])) else panic("there's just one tune")
+  found.reading
+}
+
+fn skipped(reason: Str) -> Reading { :skipped(Flaw { reason }) }
+
+test "a tune runs from its X: line to a blank line, another X: or the file's end" {
+  lines = [
+    "My tunes [2027]", "L:1/4", "X:1", "T:One", "M:6/8", "K:C", "A", "% more", "B", " \t",
+    "c [CEG]", "X: 9", "T:Two", "M:C", "K:C", "d", "X:", "X:2", "K:C", "M:C|", "e", "T:Four",
+  ]
+
+  expect read(lines.join(each("\n", "\r\n")) + each("", "\n", "\r\n")) == [
+    Found { line: 3, reading: tune("One", :jig, "A B") },
+    Found { line: 12, reading: tune("Two", :reel, "d") },
+    Found { line: 17, reading: skipped("it has no T:") },
+    Found { line: 18, reading: tune("Four", :reel, "e") },
+  ]
+
+  expect read("T:Nothing\n X:1\n").is_empty() and read("").is_empty()
+}
+
+test "a byte order mark doesn't hide a tune" {
+  expect read("\u{feff}X:1\nT:A\nM:C\nK:C\nA\n\n".repeat(2)).map(found => found.line) == [1, 7]
+}
+
+test "the first T:, trimmed and without its comment, is the title" {
+  (field, title) = each(
+    ("T: \tSí  Bheag \u{a0}", "Sí  Bheag"),
+    ("T:Kesh % from Pat", "Kesh"),
+    (`T:100\% Irish`, "100% Irish"),
+    ("T:{"é".repeat(127)}a ", "{"é".repeat(127)}a"),
+  )
+
+  expect reading(concat([field, "\nT:", [0xff], "\nM:3/4\nK:C\nA"])) == tune(title, :waltz, "A")
+}
+
+test "the unit is an eighth, or a sixteenth in 2/4, unless L: gives another" {
+  metre = each(Metre.all)
+  expect reading("T:t\nM: {metre.signature} % c\nK:C\nA2B2")
+    == tune("t", metre, if metre is :polka { "A B" } else { "A A B B" })
+  expect reading("T:t\nL:1/8\nM:{metre.signature}\nK:C\nAB") == tune("t", metre, "A B")
+}
+
+test "a later K: or L: applies from there, and a repeat keeps what it was written with" {
+  expect reading("T:t\nM:C\nK:G\nF8|:F\nK:F\nL:1/4\nM:4/4\nF:|^F\nK:Bb\nL:1\nF/8B/8")
+    == tune("t", :reel, "F# ".repeat(8) + "F# F F F# F F F# F# F# Bb")
+}
+
+test "other fields are ignored, but not music that looks like one" {
+  fields = concat(["R:jig\nC:|", [0xff], "\nQ:1/4=120\nK:C\nP:A\nw:| la\nB:Ryan's\n+:more\n"])
+  expect reading(concat(["T:t\nM:2/4\nL:1/8\n", fields, "A4|\nB:|\nc::"]))
+    == tune("t", :polka, "A A A A B A A A A B c c")
+}
+
+test "a tune is skipped, with the reason" {
+  (lines, reason) = each(
+    ("M:C\nK:C\nA", "it has no T:"),
+    ("T:t\nK:C", "it has no M:"),
+    ("T:t\nM:C", "it has no K:"),
+    ("T:t\nM:C\nK:C\n|z4|", "it has no notes"),
+    ("T:t\nK:C\nA", "there's no M: before the music (line 4)"),
+    ("T:t\nM:C\nA\nK:C", "there's no K: before the music (line 4)"),
+    ("T: % none", "its title is empty (line 2)"),
+    ("T:{"é".repeat(128)}", "its title is longer than 255 bytes (line 2)"),
+    ("M:2/2", "can't use the metre \"2/2\" (line 2)"),
+    ("K:D clef=bass", "can't use the key \"D clef=bass\" (line 2)"),
+    ("L:1/0", "can't use the note length \"1/0\" (line 2)"),
+    ("T:t\nV:1", "it has voices (line 3)"),
+    ("T:t\nM:6/8\nK:C\nA\nM:9/8", "its metre changes (line 6)"),
+    ("T:t\nM:C\nK:C\nA[CEG] B", "can't read \"[CEG]\" (line 5)"),
+    ("T:t\nM:C\nK:C\nC,,,,,", "it has a note outside C0 to B9"),
+    ("T:t\nM:C\nK:C\nA2049:|", "it's longer than 4,096 eighth notes"),
+  )
+
+  expect reading(lines) == skipped(reason)
+  expect reading(concat(["T:S", [0xed]])) == skipped("its title isn't UTF-8 (line 2)")
+}
