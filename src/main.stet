@@ -5,12 +5,14 @@ import io
 import parallel
 import random
 import system
+import ./abc
 import ./composer
 import ./damage { Damage }
 import ./disk { Disk, Loaded, TooManyReads }
 import ./first_format
 import ./humming
 import ./index_file
+import ./merging { Placed }
 import ./pitch { Pitch }
 import ./report
 import ./search
@@ -18,9 +20,10 @@ import ./source { Memory, Source }
 import ./tune { Tune, max_notes, max_tunes }
 import ./tunebook { Contents, OpenBook, Tunebook, batch_size }
 
-// Finds half-remembered fragments among thousands of generated folk tunes.
+// Finds half-remembered fragments among thousands of folk tunes, generated or your own.
 type Command =
   | build(index: cli.File, Build)              // compose the tunes, and save their index
+  | add(index: cli.File, files: Files)         // add your own tunes, from ABC files
   | find(index: cli.File, notes: Words, Find)  // look for a fragment, such as D4 F#4 Bb4
   | hum(index: cli.File, Hum)                  // make up a half-remembered fragment to look for
   | show(index: cli.File, tune: Count)         // print a whole tune, by its number
@@ -41,6 +44,7 @@ data Hum {
   seed: u64?,  // the same seed gives the same fragment
 }
 
+type Files = List<cli.File> where it.size > 0
 type Words = List<Text> where it.size > 0
 type Allowance = Int where 0 <= it <= max_notes
 type Count = Int where 1 <= it <= max_tunes
@@ -57,9 +61,10 @@ claim never uses first_format.read except [index_file.upgrade]
 // A file is read again after that check, so it's only opened in place while it's being watched.
 claim before index_file.open(_) inside io.File.fail_if_changed { true }
 
-// No command writes a file except by saving it, and only where its latest look found nothing of the
-// user's: no ordinary file, an empty one, or one that begins as an index does.
-claim never uses files except [files.read, io.save]
+// Apart from adding tunes to an index, no command writes a file except by saving it, and only where
+// its latest look found nothing of the user's: no ordinary file, an empty one, or one that begins
+// as an index does.
+claim never uses files except [files.read, io.save, add_to_index]
 claim before io.save(path, _, _) { was_seen_replaceable(path.display()) }
 
 spec fn was_seen_replaceable(name: Str) -> Bool {
@@ -76,6 +81,9 @@ spec fn was_seen_replaceable(name: Str) -> Bool {
 data Mistake { message: Text }
 
 data NoMatch { allowance: Allowance }
+
+// Some tunes weren't added, and the user has been told which.
+data SomeSkipped {}
 
 fn build(path: Path, options: Build) {
   // A file is only saved once it has given every tune back.
@@ -107,12 +115,16 @@ fn check_replaceable(path: Path) {
 
   stat = io.stat(path) else return
   if stat.kind is not :file or stat.size == 0 { return }
-  if io.open(path).read_exact(0, index_file.magic.size) != index_file.magic.bytes {
+  if not begins_as_index(path) {
     fail Mistake {
       message: "\"{path.display()}\" isn't a tune index, so it wasn't replaced: "
         + "choose another name, or remove it first",
     }
   }
+}
+
+fn begins_as_index(path: Path) -> Bool {
+  io.open(path).read_exact(0, index_file.magic.size) == index_file.magic.bytes
 }
 
 fn gives_back(file: [u8], tunes: [Tune]) -> Bool {
@@ -189,6 +201,91 @@ proof fn gives_back_to<S: Source>(
   if index_file.decode(file.bytes) returns checked {
     tunebook.has_one_tune(book, checked, file, number, tune, tunes[number])
   }
+}
+
+fn add(path: Path, files: [cli.File]) {
+  var mine = List<Tune>(), complaints = List<Text>()
+  for file in files {
+    in_file = abc.read(io.read(file.path()))
+    if in_file.is_empty() {
+      fail Mistake { message: "\"{file.text()}\" has no X: line, so it has no tunes in ABC" }
+    }
+
+    for found in take in_file {
+      match take found.reading {
+        :tune(tune) => mine.push(tune)
+        :skipped(flaw) => complaints.push(report.skipped(file.text(), found.line, flaw))
+      }
+    }
+  }
+
+  check_addable(path)
+  cores.use_huge_pages()
+  places = add_to_index(path, mine)
+
+  // These come first, since standard output's reader may go away.
+  for complaint in complaints { io.print_error(complaint) }
+  io.write_stdout(report.added(mine, places))
+  if not complaints.is_empty() { fail SomeSkipped {} }
+}
+
+// Refuses what can't be added to, without opening a pipe or reading all of some other file.
+fn check_addable(path: Path) {
+  stat = io.stat(path) else return
+  if stat.kind is not :file {
+    fail Mistake { message: "\"{path.display()}\" isn't an ordinary file" }
+  }
+
+  if io.is_same_file(path, "/dev/stdout") {
+    fail Mistake { message: "\"{path.display()}\" is also standard output, which would damage it" }
+  }
+
+  if stat.size > 0 and not begins_as_index(path) { fail Damage.not_an_index }
+}
+
+data NothingToStart {}
+
+// Other adds wait from before the file is read until it has been replaced, all at once.
+fn add_to_index(path: Path, mine: [Tune]) -> List<Placed> {
+  var places = List<Placed>()
+  io.update(path, had => {
+    if had is none and mine.is_empty() { fail NothingToStart {} }
+    (file, placed) = with_tunes(had else [], mine, max_tunes)
+    places = placed
+    file  // If these are the bytes that it had, it isn't written.
+  }) catch NothingToStart(_) {}
+
+  places
+}
+
+// Returns the index that `had` becomes, and where each of `mine` is in it.
+fn with_tunes(had: [u8], mine: [Tune], most_tunes: Count) -> (List<u8>, List<Placed>) {
+  var tunes = if had.is_empty() {
+    List<Tune>()
+  } else if index_file.is_first_version(had) {
+    tunes_in(index_file.upgrade(had))
+  } else {
+    tunes_in(had)
+  }
+
+  count = tunes.size
+  places = merging.merge(edit tunes, mine)
+  if tunes.size == count { return (copy had, places) }
+  if tunes.size > most_tunes {
+    fail Mistake { message: "an index can't have more than {most_tunes.with_commas()} tunes" }
+  }
+
+  file = index_file.encode(Contents.of(tunes))
+  if not gives_back(file, tunes) { panic("the new index doesn't give its tunes back") }
+  (file, places)
+}
+
+fn tunes_in(file: [u8]) -> List<Tune> {
+  book = index_file.decode(file)
+  open = OpenBook.of(book)
+  var tunes = List<Tune>()
+  while tunes.size < book.size() { tunes.append(open.batch(tunes.size)) }
+  tunes
 }
 
 // What a command wants to know from an index.
@@ -311,6 +408,7 @@ fn export(path: Path) {
 fn run(command: Command) {
   match command {
     :build(index, options) => build(index.path(), options)
+    :add(index, files) => add(index.path(), files)
     :find(index, words, options) => ask(index.path(), :find(words, options))
     :hum(index, options) => ask(index.path(), :hum(options.seed else Random.bytes(8).load_le64(0)))
     :show(index, number) => ask(index.path(), :show(number))
@@ -323,6 +421,7 @@ fn main() -> u8 {
   run(command) catch e {
     return match e {
       NoMatch(miss) => complain(1, "no tune matches with --wrong {miss.allowance}")
+      SomeSkipped(_) => 1
       Mistake(mistake) => complain(2, mistake.message)
       io.Error(error) => if error.reason is :closed { 141 } else { complain(2, "{error}") }
       Damage(damage) => complain(3, damage.message)

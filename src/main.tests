@@ -297,3 +297,137 @@ test "two commands at once act as if one ran after the other" (
 ) with scenarios {
   with_book(() => check_concurrent(first.arguments, second.arguments))
 }
+
+fn session_abc() -> Text {
+  lines = [
+    "Tunes from the Tuesday session",
+    "",
+    "X:1",
+    "T: The Kesh",
+    "T:The Kesh Jig",
+    "R:jig",
+    "M:6/8",
+    "L:1/8",
+    "K:Gmaj",
+    `|:"G"~G3 GAB|"D"A3 ABd|edd gdd|edB dBA| % the A part`,
+    "~G3 GAB|A3 ABd|edd gdB|1 AGF G2D:|2 AGF G3||",
+    "",
+    "X:2",
+    "T:Cooley's",
+    "M:C|",
+    "K:Edor",
+    `D2|:EBBA B2 EB|(3Bcd AB dBAG|F>DAD {c}BDAD|FDFA dAFD:|`,
+  ]
+
+  lines.join("\n") + "\n"
+}
+
+fn odd_abc() -> Text {
+  tunes = [
+    "X:1\nT:Accidents\nM:3/4\nL:1/4\nK:F\n"
+      + "z B =B | B ^F f | F ^C2- | C C B,/c'/ |\nK:D Mixolydian\nc F z ||\nA3/2 B/ c :|\n",
+    "X:2\nT:Double Stops\nM:4/4\nK:D\n[DA]2 FA dAFA|\n\n",
+    "X:3\nT:Three-Two\nM:3/2\nK:G\nGABc defg|\n\n",
+    "X:4\nT:Quick Polka\nM:2/4\nK:Amix\nA2Bc d2e2|f3e c2A2::g4 f2e2|[1 a8:|[2 A8|]\n\n",
+    "X:5\nT:Accidents\nM:3/4\nK:C\n"
+      + "_B4 =B2|_B2 ^F2 f2|F2 ^C4|^C2 =C2 _B,c'|c2 ^F4|A3B c2|A3B c2|\n",
+  ]
+
+  tunes.join("").replace("\n", "\r\n")
+}
+
+test "add starts an index, and the other commands treat its tunes like any others" with scenarios {
+  is_empty_file = each(true, false)
+  with_book(() => {
+    if is_empty_file { write_file("mine.fm", "") }
+    write_file("session.abc", session_abc())
+    expect run_command("add mine.fm session.abc") == CommandResult {
+      stdout: "Added The Kesh (tune 1, jig in 6/8)\nAdded Cooley's (tune 2, reel in 4/4)\n",
+    }
+
+    expect run_command("find mine.fm D4 D4 E4 F#4 E4 E4 F4 E4 F#4 A4 B4 A4").stdout.lines() == [
+      "4 matches in 1 tune.",
+      "",
+      "1. The Kesh (tune 1, jig in 6/8)",
+      "   From bar 1, 5 semitones higher than you had it. Your note 7 is 1 semitone sharp.",
+      "     1 | G4  G4  G4  G4  A4  B4  | A4  A4  A4  A4  B4  D5  |",
+      "                 ~~  ~~  ~~  ~~    ~~  ~~  ^^  ~~  ~~  ~~",
+      "     3 | E5  D5  D5  G5  D5  D5  | E5  D5  B4  D5  B4  A4  |",
+      "         ~~  ~~",
+      "   From bar 5, 5 semitones higher than you had it. Your note 7 is 1 semitone sharp.",
+      "     4 | E5  D5  B4  D5  B4  A4  | G4  G4  G4  G4  A4  B4  |",
+      "                                           ~~  ~~  ~~  ~~",
+      "     6 | A4  A4  A4  A4  B4  D5  | E5  D5  D5  G5  D5  B4  |",
+      "         ~~  ~~  ^^  ~~  ~~  ~~    ~~  ~~",
+      "     8 | A4  G4  F#4 G4  G4  D4  |",
+      "   From bar 9, 5 semitones higher than you had it. Your note 7 is 1 semitone sharp.",
+      "     8 | A4  G4  F#4 G4  G4  D4  | G4  G4  G4  G4  A4  B4  |",
+      "                                           ~~  ~~  ~~  ~~",
+      "    10 | A4  A4  A4  A4  B4  D5  | E5  D5  D5  G5  D5  D5  |",
+      "         ~~  ~~  ^^  ~~  ~~  ~~    ~~  ~~",
+      "    12 | E5  D5  B4  D5  B4  A4  |",
+      "   From bar 13, 5 semitones higher than you had it. Your note 7 is 1 semitone sharp.",
+      "    12 | E5  D5  B4  D5  B4  A4  | G4  G4  G4  G4  A4  B4  |",
+      "                                           ~~  ~~  ~~  ~~",
+      "    14 | A4  A4  A4  A4  B4  D5  | E5  D5  D5  G5  D5  B4  |",
+      "         ~~  ~~  ^^  ~~  ~~  ~~    ~~  ~~",
+      "    16 | A4  G4  F#4 G4  G4  G4  |",
+    ]
+  })
+}
+
+test "add says which tunes it had or skipped, and adds the rest" with scenarios {
+  with_book(() => {
+    write_file("session.abc", session_abc())
+    write_file("odd.abc", odd_abc())
+    expect run_command("add mine.fm session.abc").exit_code == 0
+    outcome = run_command("add mine.fm session.abc odd.abc")
+    expect outcome.exit_code == 1
+    expect outcome.stdout.lines() == [
+      "Already have The Kesh (tune 1, jig in 6/8)",
+      "Already have Cooley's (tune 2, reel in 4/4)",
+      "Added Accidents (tune 3, waltz in 3/4)",
+      "Added Quick Polka (tune 4, polka in 2/4)",
+      "Already have Accidents (tune 3, waltz in 3/4)",
+    ]
+
+    expect outcome.stderr.lines() == [
+      `odd.abc:10: can't read "[DA]2" (line 14)`,
+      `odd.abc:16: can't use the metre "3/2" (line 18)`,
+    ]
+
+    expect run_command("export mine.fm").stdout.lines() == [
+      "1\tThe Kesh\t6/8\t"
+        + "G4 G4 G4 G4 A4 B4 A4 A4 A4 A4 B4 D5 E5 D5 D5 G5 D5 D5 E5 D5 B4 D5 B4 A4 "
+        + "G4 G4 G4 G4 A4 B4 A4 A4 A4 A4 B4 D5 E5 D5 D5 G5 D5 B4 A4 G4 F#4 G4 G4 D4 "
+        + "G4 G4 G4 G4 A4 B4 A4 A4 A4 A4 B4 D5 E5 D5 D5 G5 D5 D5 E5 D5 B4 D5 B4 A4 "
+        + "G4 G4 G4 G4 A4 B4 A4 A4 A4 A4 B4 D5 E5 D5 D5 G5 D5 B4 A4 G4 F#4 G4 G4 G4",
+      "2\tCooley's\t4/4\t"
+        + "D4 D4 D4 D4 D4 D4 D4 D4 E4 B4 B4 A4 B4 B4 E4 B4 B4 C#5 A4 B4 D5 B4 A4 G4 "
+        + "F#4 D4 A4 D4 B4 D4 A4 D4 F#4 D4 F#4 A4 D5 A4 F#4 D4 E4 B4 B4 A4 B4 B4 E4 B4 "
+        + "B4 C#5 A4 B4 D5 B4 A4 G4 F#4 D4 A4 D4 B4 D4 A4 D4 F#4 D4 F#4 A4 D5 A4 F#4 D4",
+      "3\tAccidents\t3/4\t"
+        + "Bb4 Bb4 Bb4 Bb4 B4 B4 Bb4 Bb4 Gb4 Gb4 F5 F5 F4 F4 Db4 Db4 Db4 Db4 Db4 Db4 C4 C4 Bb3 C6 "
+        + "C5 C5 Gb4 Gb4 Gb4 Gb4 A4 A4 A4 B4 C5 C5 A4 A4 A4 B4 C5 C5",
+      "4\tQuick Polka\t2/4\t"
+        + "A4 B4 D5 E5 F#5 F#5 C#5 A4 A4 B4 D5 E5 F#5 F#5 C#5 A4 G5 G5 F#5 E5 A5 A5 A5 A5 "
+        + "G5 G5 F#5 E5 A4 A4 A4 A4",
+    ]
+  })
+}
+
+test "add puts a tune after the composed ones, and keeps a file that's no index" with scenarios {
+  pedlar = "X:7\nT:The Pedlar, in D\nM:C\nK:D\nz4 DEFG|AFFG Aded|cede cBAG|\n"
+  with_book(() => {
+    write_file("pedlar.abc", pedlar)
+    expect run_command("build t.fm --tunes 3 --seed 9").exit_code == 0
+    expect run_command("add t.fm pedlar.abc")
+      == CommandResult { stdout: "Added The Pedlar, in D (tune 4, reel in 4/4)\n" }
+    expect run_command("find t.fm A4 F#4 F#4 G4 A4 D5 E5 D5 C#5 E5 D5 E5 --list").stdout
+      == "1 1 0\n1 33 0\n1 65 0\n1 97 0\n4 9 0\n"
+
+    expect run_command("add pedlar.abc pedlar.abc")
+      == refusal(3, "this isn't a tune index, or its start is damaged")
+    expect read_file("pedlar.abc") == pedlar
+  })
+}

@@ -1,7 +1,9 @@
 // Words what the commands print.
 import printf
 import ./excerpts { Excerpt }
+import ./flaw { Flaw }
 import ./humming { Hum }
+import ./merging { Placed }
 import ./pitch { Pitch }
 import ./ranking { Ranking }
 import ./search { Match }
@@ -15,6 +17,21 @@ pub fn built(tunes: [Tune], file_size: Size) -> Text {
   bits_per_note = 8.0 * F64(file_size) / F64(notes)
   "Indexed {counted(tunes.size, "tune", "tunes")} ({notes.with_commas()} notes) in "
     + "{file_size.with_commas()} bytes: {bits_per_note.to_fixed(2)} bits a note, with the titles.\n"
+}
+
+pub fn added(tunes: [Tune], places: [Placed]) -> Text {
+  var text = ""
+  for at, tune in tunes {
+    Placed { number, is_new } = places[at]
+    text.add("{if is_new { "Added" } else { "Already have" }} {heading(number, tune)}\n")
+  }
+
+  text
+}
+
+// The reason may quote the file.
+pub fn skipped(file_name: Str, line: Int, flaw: Flaw) -> Text {
+  printf.replace_control_chars("{file_name}:{line}: {flaw.reason}")
 }
 
 pub fn whole_tune(number: Size, tune: Tune) -> Text {
