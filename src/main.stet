@@ -221,7 +221,11 @@ fn add(path: Path, files: [cli.File]) {
 
   check_addable(path)
   cores.use_huge_pages()
-  places = add_to_index(path, mine)
+  places = add_to_index(path, mine) catch io.Error(error) {
+    // Taking a turn needs the right to write, though nothing may have to be written.
+    if error.reason is not :denied | :read_only { fail error }
+    places_if_all_there(path, mine) else fail error
+  }
 
   // These come first, since standard output's reader may go away.
   for complaint in complaints { io.print_error(complaint) }
@@ -256,6 +260,12 @@ fn add_to_index(path: Path, mine: [Tune]) -> List<Placed> {
   }) catch NothingToStart(_) {}
 
   places
+}
+
+fn places_if_all_there(path: Path, mine: [Tune]) -> List<Placed>? {
+  had = io.read(path) catch io.Error { reason: :missing, .. } { [] }
+  (_, places) = with_tunes(had, mine, max_tunes)
+  if places.any(placed => placed.is_new) { none } else { places }
 }
 
 // Returns the index that `had` becomes, and where each of `mine` is in it.
