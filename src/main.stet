@@ -61,10 +61,10 @@ claim never uses first_format.read except [index_file.upgrade]
 // A file is read again after that check, so it's only opened in place while it's being watched.
 claim before index_file.open(_) inside io.File.fail_if_changed { true }
 
-// Apart from adding tunes to an index, no command writes a file except by saving it, and only where
-// its latest look found nothing of the user's: no ordinary file, an empty one, or one that begins
-// as an index does.
-claim never uses files except [files.read, io.save, add_to_index]
+// No command writes a file except by saving it, and only where its latest look found nothing of the
+// user's: no ordinary file, an empty one, or one that begins as an index does. The two functions
+// that take turns with other runs claim as much of the bytes that they replace.
+claim never uses files except [files.read, io.save, save_in_turn, add_to_index]
 claim before io.save(path, _, _) { was_seen_replaceable(path.display()) }
 
 spec fn was_seen_replaceable(name: Str) -> Bool {
@@ -88,7 +88,8 @@ data SomeSkipped {}
 fn build(path: Path, options: Build) {
   // A file is only saved once it has given every tune back.
   claim before io.save(_, saved, _) { gives_back(file: saved) returned true }
-  claim never uses files except [io.save, io.is_same_file, check_replaceable]
+  claim before save_in_turn(_, saved) { gives_back(file: saved) returned true }
+  claim never uses files except [io.save, save_in_turn, io.is_same_file, check_replaceable]
 
   // A file of the user's may appear while the index is being made, so a look before that won't do.
   claim before io.save(_, _, _) {
@@ -104,8 +105,25 @@ fn build(path: Path, options: Build) {
   // If the index goes to standard output, anything else that's printed would become part of it.
   is_printed = io.is_same_file(path, "/dev/stdout")
   check_replaceable(path)
-  io.save(path, file)
+  io.save(path, file) catch io.Error { reason: :busy, .. } { save_in_turn(path, file) }
   if not is_printed { io.write_stdout(report.built(tunes, file.size)) }
+}
+
+// Waits for any `add` that's at work on the file. That takes reading it, which a save doesn't.
+fn save_in_turn(path: Path, file: [u8]) {
+  claim never uses files except [io.update]
+
+  io.update(path, had => {
+    claim if succeeds {
+      result == file and if had is some(bytes) { bytes.is_empty() or bytes.starts_with("FOLKTUNE") }
+    }
+
+    if had is some(bytes) and bytes.size > 0 and not bytes.starts_with(index_file.magic) {
+      fail not_replaceable(path)
+    }
+
+    copy file
+  })
 }
 
 // Fails if `path` leads to an ordinary file that has something in it, and that doesn't begin as an
@@ -115,11 +133,13 @@ fn check_replaceable(path: Path) {
 
   stat = io.stat(path) else return
   if stat.kind is not :file or stat.size == 0 { return }
-  if not begins_as_index(path) {
-    fail Mistake {
-      message: "\"{path.display()}\" isn't a tune index, so it wasn't replaced: "
-        + "choose another name, or remove it first",
-    }
+  if not begins_as_index(path) { fail not_replaceable(path) }
+}
+
+fn not_replaceable(path: Path) -> Mistake {
+  Mistake {
+    message: "\"{path.display()}\" isn't a tune index, so it wasn't replaced: "
+      + "choose another name, or remove it first",
   }
 }
 

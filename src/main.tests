@@ -544,3 +544,13 @@ test "two adds at once act as if one ran after the other" with scenarios {
     check_concurrent("add {name} ab.abc", "add {name} {other}.abc")
   })
 }
+
+test "a build and an add at once act as if one ran after the other" with scenarios {
+  name = each("book", "new")
+  (build, add) = ("build {name} --tunes 1", "add {name} ab.abc")
+  (first, second) = each((build, add), (add, build))
+  with_book(() => {
+    write_abc("ab")
+    check_concurrent(first, second)
+  })
+}
