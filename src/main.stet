@@ -271,8 +271,12 @@ data NothingToStart {}
 
 // Other adds wait from before the file is read until it has been replaced, all at once.
 fn add_to_index(path: Path, mine: [Tune]) -> List<Placed> {
+  claim never uses files except [io.update]
+
   var places = List<Placed>()
   io.update(path, had => {
+    claim if succeeds { is_addition(had else [], mine, result, places) }
+
     if had is none and mine.is_empty() { fail NothingToStart {} }
     (file, placed) = with_tunes(had else [], mine, max_tunes)
     places = placed
@@ -288,16 +292,44 @@ fn places_if_all_there(path: Path, mine: [Tune]) -> List<Placed>? {
   if places.any(placed => placed.is_new) { none } else { places }
 }
 
+// The file is an index, in either version, and this is one of its tunes.
+spec fn has_tune_at(file: [u8], number: Size, tune: Tune) -> Bool {
+  if index_file.is_first_version(file) {
+    index_file.upgrade(file) returns upgraded and decodes_with(upgraded, number, tune)
+  } else {
+    decodes_with(file, number, tune)
+  }
+}
+
+spec fn decodes_with(file: [u8], number: Size, tune: Tune) -> Bool {
+  index_file.decode(file) returns book
+    and number < book.size()
+    and book.has_tune(book.source, number, tune)
+}
+
+spec fn is_addition(had: [u8], mine: [Tune], file: [u8], places: [Placed]) -> Bool {
+  // Nothing is replaced but an empty file or an undamaged index.
+  (had.is_empty() or (had.starts_with("FOLKTUNE") and index_file.is_sealed(had)))
+    // Each tune that was there still is, with its number.
+    and (every number: Size, tune: Tune {
+      if has_tune_at(had, number, tune) { has_tune_at(file, number, tune) }
+    })
+    // Each of the user's is there, with the number that they're told.
+    and places.size == mine.size
+    and (every at, placed in places { has_tune_at(file, placed.number, mine[at]) })
+    // If they were all there already, nothing changes.
+    and if every tune in mine {
+      any number: Size { has_tune_at(had, number, tune) }
+    } {
+      file == had and every placed in places { not placed.is_new }
+    }
+}
+
 // Returns the index that `had` becomes, and where each of `mine` is in it.
 fn with_tunes(had: [u8], mine: [Tune], most_tunes: Count) -> (List<u8>, List<Placed>) {
-  var tunes = if had.is_empty() {
-    List<Tune>()
-  } else if index_file.is_first_version(had) {
-    tunes_in(index_file.upgrade(had))
-  } else {
-    tunes_in(had)
-  }
+  claim if succeeds { is_addition(had, mine, result.0, result.1) }
 
+  var tunes = tunes_in(had)
   count = tunes.size
   places = merging.merge(edit tunes, mine)
   if tunes.size == count { return (copy had, places) }
@@ -311,10 +343,49 @@ fn with_tunes(had: [u8], mine: [Tune], most_tunes: Count) -> (List<u8>, List<Pla
 }
 
 fn tunes_in(file: [u8]) -> List<Tune> {
+  claim if succeeds {
+    every number: Size, tune: Tune {
+      has_tune_at(file, number, tune) == (result.get(number) == tune)
+    }
+  }
+
+  claim if succeeds and file.size > 0 {
+    file.starts_with("FOLKTUNE") and index_file.is_sealed(file)
+  }
+
+  if file.is_empty() { return [] }
+  if index_file.is_first_version(file) {
+    decode_all(index_file.upgrade(file))
+  } else {
+    decode_all(file)
+  }
+}
+
+fn decode_all(file: [u8]) -> List<Tune> {
+  claim if succeeds {
+    every number: Size, tune: Tune {
+      decodes_with(file, number, tune) == (result.get(number) == tune)
+    }
+  }
+
   book = index_file.decode(file)
   open = OpenBook.of(book)
   var tunes = List<Tune>()
-  while tunes.size < book.size() { tunes.append(open.batch(tunes.size)) }
+  while tunes.size < book.size() {
+    invariant tunes.size <= book.size()
+    invariant every number, tune in tunes { book.has_tune(book.source, number, tune) }
+
+    tunes.append(open.batch(tunes.size))
+  }
+
+  prove every number: Size, tune: Tune {
+    if number < tunes.size and book.has_tune(book.source, number, tune) { tune == tunes[number] }
+  } by {
+    if number < tunes.size and book.has_tune(book.source, number, tune) {
+      tunebook.has_one_tune(book, book, book.source, number, tune, tunes[number])
+    }
+  }
+
   tunes
 }
 
