@@ -1,0 +1,141 @@
+// Compares the reader with a slow model of the rules. A tune is drawn as parts and bars, so the
+// model knows its order of playing without reading any signs, and it keeps a pitch for each 48th of
+// an eighth.
+import ./abc { Found }
+import ./pitch { Pitch }
+import ./tune { Metre, Tune }
+
+// With so few letters, accidentals and ties often meet the same one.
+table Letter | written: Str | natural: Int | in_d: Int | in_b_flat: Int {
+  low_b      | "B,"         | 47           | 0         | -1
+  c          | "C"          | 48           | 1         | 0
+  high_c     | "c"          | 60           | 1         | 0
+  top_e      | "e'"         | 76           | 0         | -1
+}
+
+table Accidental | written: Str | semitones: Int {
+  double_flat    | "__"         | -2
+  flat           | "_"          | -1
+  natural        | "="          | 0
+  sharp          | "^"          | 1
+  double_sharp   | "^^"         | 2
+}
+
+table Length | written: Str | quarters: Int {
+  plain      | ""           | 4
+  half       | "/"          | 2
+  quarter    | "//"         | 1
+  dotted     | "3/2"        | 6
+  double     | "2"          | 8
+}
+
+table Noise | written: Str {
+  nothing   | ""
+  chord     | "\"Am\" "
+  grace     | "\{^C}"
+  ornament  | "~!trill!"
+  new_line  | "\\ % :|\nw:la\n"
+}
+
+// It's a rest if it has no letter.
+data Item { noise: Noise, accidental: Accidental?, letter: Letter?, length: Length, is_tied: Bool }
+
+type Bar = one(Item) | two(Item, Item) | triplet(Item, Item, Item) | four(Item, Item, Item, Item)
+type Form = once | twice | endings(Bar, Bar)
+type Bars = List<Bar> where 1 <= it.size <= 3
+
+data Part { is_in_d: Bool, is_in_quarters: Bool, has_start_sign: Bool, bars: Bars, form: Form }
+
+type Parts = List<Part> where it.size <= 4
+
+fn Bar.items(self) -> List<Item> {
+  match self {
+    :one(a) => [a]
+    :two(a, b) => [a, b]
+    :triplet(a, b, c) => [a, b, c]
+    :four(a, b, c, d) => [a, b, c, d]
+  }
+}
+
+fn Item.written(self) -> Text {
+  letter = @letter else return "{@noise.written} z{@length.written}"
+  tie = if @is_tied { "-" } else { "" }
+  "{@noise.written} {@accidental?.written else ""}{letter.written}{@length.written}{tie}"
+}
+
+fn Bar.written(self) -> Text {
+  "{if self is :triplet(..) { "(3" } else { "" }}{@items().map(item => item.written()).join("")}"
+}
+
+fn Part.written(self) -> Text {
+  fields = "K:{if @is_in_d { "D" } else { "Gm" }}\nL:1/{if @is_in_quarters { 4 } else { 8 }}\n"
+  end = match @form {
+    :once => "||"
+    :twice => ":|"
+    :endings(first, second) => "|1{first.written()}:|[2{second.written()}|]"
+  }
+
+  start = if @has_start_sign and @form is not :once { "|:" } else { "" }
+  "{fields}{start}{@bars.map(bar => bar.written()).join("|")}{end}\n"
+}
+
+fn Part.played(self) -> List<Bar> {
+  match @form {
+    :once => @bars
+    :twice => @bars + @bars
+    :endings(first, second) => @bars + [first] + @bars + [second]
+  }
+}
+
+// Returns none if there are no notes.
+fn model(parts: [Part], metre: Metre) -> List<Pitch>? {
+  var moments = List<Int?>(), first_bar: Int? = none, tied: (Letter, Int)? = none
+  for part in parts {
+    for bar in part.played() {
+      for at, item in bar.items() {
+        sounding = item.letter.map(letter => {
+          if tied is some((from, held)) and from == letter and item.accidental is none {
+            return held
+          }
+
+          alike = bar.items()[..=at].filter(each => each.letter == letter)
+          marked = alike.filter_map(each => each.accidental).last()?.semitones
+          letter.natural + (marked else if part.is_in_d { letter.in_d } else { letter.in_b_flat })
+        })
+
+        tied = if item.is_tied and item.letter is some(letter) {
+          (letter, try sounding)
+        } else {
+          none
+        }
+
+        per_quarter = if bar is :triplet(..) { 8 } else { 12 }
+        moments.grow_by(
+          item.length.quarters * per_quarter * (1 + Int(part.is_in_quarters)),
+          sounding,
+        )
+      }
+
+      if first_bar is none { first_bar = moments.size }
+    }
+  }
+
+  var heard = try moments.filter_map(moment => moment).first(), notes = List<Pitch>()
+  filling = List<Int?>.filled(max(48 * metre.notes_per_bar - try first_bar, 0), none)
+  for at, moment in filling + moments {
+    heard = moment else heard
+    if at % 48 == 0 { notes.push(Pitch(heard)) }
+  }
+
+  notes
+}
+
+test "any tune is read as the model plays it" (parts: Parts, metre: Metre) {
+  file = "X:1\nT:Any\nM:{metre.signature}\nK:C\n" + parts.map(part => part.written()).join("")
+  [Found { reading, .. }] = abc.read(file) else panic("there's just one tune")
+  if model(parts, metre) is some(notes) {
+    expect reading == :tune(Tune { title: "Any", metre, notes })
+  } else {
+    expect reading is :skipped(flaw) and flaw.reason == "it has no notes"
+  }
+}
