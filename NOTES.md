@@ -51,6 +51,9 @@
   fit. A search may list wrong places, and `export` may print some tunes before it exits with 3.
 - `add` checks every FILE before INDEX. If nothing is new, a missing INDEX isn't made. It refuses an
   INDEX that's also its standard output, with exit code 2.
+- An index that can't be written is only refused by `add` if a tune is new.
+- If `add` has saved, and then can't print or the disk can't confirm the save, it exits with 2 though
+  the tunes may be in. Adding them again says so.
 - If the index has the same tune twice, `Already have` names the first.
 - In ABC, a line of spaces is blank, and a byte order mark is ignored. `\%` in a title is a percent
   sign. An empty first `T:` counts as missing. `M:` and `K:` have to come before the music.
@@ -62,6 +65,6 @@
 - A note takes its key and its `L:` from where it's written, and ties follow the order of playing, so
   one can lead into both endings. A tie between different notes is ignored, as a slur is.
 - A `|:` that's never closed is played once. A tune is skipped if a first ending has no `:|`, if a
-  second ending doesn't follow one, or if a triplet is unfinished or inside another.
+  second ending doesn't follow a `:|`, or if a triplet is unfinished or inside another.
 - A note outside C0 to B9 skips its tune, even if it's too quick to be kept.
 - Lengths are added exactly. A tune is skipped if that takes more than 2^50 parts to an eighth.

@@ -1,8 +1,9 @@
 # Name That Folk Tune
 
 Remember a dozen notes of a tune, in the wrong key and with one of them off, and `folktune` names it
-and prints the bars around the match. It composes 20,000 dance tunes, and keeps them only as an
-FM-index of their pitch intervals, with a catalogue of titles, metres and opening pitches.
+and prints the bars around the match. It composes 20,000 dance tunes, takes your own from ABC files,
+and keeps them only as an FM-index of their pitch intervals, with a catalogue of titles, metres and
+opening pitches.
 
 Build it with `stet build -o tmp/folktune`, and put that on your PATH. Then:
 
@@ -20,13 +21,14 @@ Build it with `stet build -o tmp/folktune`, and put that on your PATH. Then:
              ~~  ~~  ^^  ~~  ~~  ~~    ~~  ~~  ~~  ~~
         19 | B4  A4  B4  G4  F#4 E4  |
 
-The tunes are new, so nobody remembers them yet. Let the program misremember one for you:
+Those tunes are new, so nobody remembers them yet. Let the program misremember one for you:
 
     folktune find tunes.fm $(folktune hum tunes.fm)
 
 | Command | What it does |
 |-|-|
-| `build INDEX [--tunes N] [--seed N]` | Composes the tunes and saves their index, replacing any index of that name |
+| `build INDEX [--tunes N] [--seed N]` | Composes the tunes and saves their index, replacing any index of that name, **added tunes and all** |
+| `add INDEX FILE...` | Adds the tunes in some ABC files, starting an index if INDEX is missing or empty |
 | `find INDEX NOTES... [--wrong N] [--top N]` | Shows the matches in the 5 likeliest tunes, allowing 1 wrong note, unless you say otherwise |
 | `find INDEX NOTES... --list` | Lists every match: its tune, the note that it starts at, and how many notes are wrong |
 | `hum INDEX [--seed N]` | Prints a half-remembered fragment, and says on standard error where it's from |
@@ -45,15 +47,47 @@ there's no option to force it. A link is judged by the file that it leads to. Th
 the whole rule: an index that's damaged in them has to be removed by hand, and any other file that
 happens to begin with them is replaced.
 
-The exit code is 1 if nothing matches, 2 for a bad argument or a file that can't be read, written or
-replaced, and 3 for a damaged index. A file that's altered and then given a right checksum is forged,
-not damaged: it may not be refused, and a search of it may list wrong places.
+The exit code is 1 if nothing matches or a tune is skipped, 2 for a bad argument or a file that can't
+be read, written or replaced, and 3 for a damaged index. A file that's altered and then given a right
+checksum is forged, not damaged: it may not be refused, and a search of it may list wrong places.
+
+## Your own tunes
+
+    $ folktune add tunes.fm session.abc
+    session.abc:12: can't read "[DA]2" (line 16)
+    Added The Kesh (tune 20001, jig in 6/8)
+
+**Keep your ABC files.** `build` replaces an index without asking, and the tunes that you added go
+with it.
+
+Tunes are added in order, after those already there. One with the same title, metre and notes as
+another gets `Already have`, and if nothing is new the index isn't written. A tune that can't be read
+is skipped, with its file, the line of its `X:` and the reason on standard error, and the rest are
+added. Nothing is added if a file is unreadable or has no `X:` line, if INDEX isn't an ordinary file
+or is damaged, or if there would be over 1,000,000 tunes. Several runs of `add` take turns.
+
+**Every note becomes an eighth note.** Each eighth of the tune takes the pitch that's sounding as it
+starts, so quicker notes are lost: `(3ABc` is A4 B4. A long note is repeated, so `G2` is G4 G4, and
+you search for a held note by repeating it too. A rest holds the note before it. The first note fills
+any opening rests, and fills out a first bar that a bar line cuts short.
+
+- A tune runs from its `X:` line to a blank line, another `X:` or the file's end. It needs `T:`, `M:`
+  (2/4, 3/4, 4/4, 6/8, 9/8, 12/8, `C` or `C|`) and `K:`, in any mode. `L:` is 1/8 unless you say
+  otherwise, or 1/16 in 2/4. A later `K:` or `L:` line applies from there.
+- Octave marks, accidentals, lengths, ties, rests (`z`) and triplets (`(3`) are read. An accidental
+  holds in its own octave until the bar line, and beyond for a tied note.
+- Repeats are written out, with first and second endings. Without its `|:`, a repeat goes back to the
+  latest `||`, `|]` or repeat's end, or else to the start.
+- Comments, other fields, chord names, grace notes, ornaments, slurs, `\`, `>` and `<` are ignored.
+- Anything else skips the tune, such as a chord, a `V:` or a change of metre. So does a note outside
+  C0 to B9, more than 4,096 eighths, or a title that isn't UTF-8 or has more than 255 bytes.
 
 ## How it works
 - **Building.** Each suffix of the tunes' intervals gets a key that holds about a dozen of them, and
   a repeat shares the key of its first playing. The keys are sorted, and ties are compared only where
   their order shows. The column of the symbols before the suffixes is cut into blocks of 4,096 rows,
   whose ranks are read straight from the saved bytes. The first note of every fourth bar is sampled.
+- **Adding.** Every tune is recovered, the new ones go at the end, and the index is built again.
 - **Opening.** Every byte of the file goes through its checksum first. `show`, `hum` and a search for
   enough notes then read just the blocks that they come to, and check those against that first pass.
   Anything else loads the whole file.
@@ -70,8 +104,13 @@ can hold is a million tunes, which take about 6 s and 3 GB to build. Three notes
 minute. A long fragment with a large allowance is slow even among 20,000 tunes: 190 notes take 2 s
 with 20 wrong, 13 s with 100, and 30 s with no limit.
 
+Adding 5,000 tunes to 20,000 takes 0.3 s and 110 MB, or 7 s if each has the full 4,096 notes. Long
+tunes that are nearly all alike are slow to sort: with 5,000 that each hold one note for 4,096
+eighths, every `add` of a new tune takes 50 s. Adding the millionth tune takes 9 s and 3.4 GB.
+
 An index in version 1 of the format still opens, but it's converted on every run, which takes about
-15 ms and 30 MB. Build it again with the same seed to get the same tunes in version 2.
+15 ms and 30 MB. Adding a tune saves it in version 2, and so does building it again with the same
+seed.
 
 ## What's proved
 These proofs cover the runs that give an answer. That a sound file gets one, and not a refusal or a
@@ -99,9 +138,23 @@ panic, is only tested.
 
 **Your other files are kept.**
 - A file is only saved where the latest look found no ordinary file, an empty one, or one that begins
-  with `FOLKTUNE`, and no command changes a file that it's given in any other way.
+  with `FOLKTUNE`, and no command changes a file that it's given in any other way. For `add`, one
+  that begins that way also has to have the right checksum.
 - `build` takes that look after it has made the index. Looking and saving are two steps, so what
   another program writes to that name during the save itself can still be lost.
+
+**Adding keeps what you had.** The first three are about the bytes that `add` has read and those that
+it asks to have saved, and rest on `build`'s check, which `add` makes too. Saving them all at once,
+taking turns and printing the results are only tested.
+- Every tune that was in the index is still there, with its number, title, metre and notes.
+- Each tune that was read from your files is there, at the number that's given for it.
+- If they were all there already, the bytes are the same and none counts as new.
+- In the list that's indexed, a tune is new just if it wasn't there before, even from this run. Only
+  the new ones are added, in order.
+- Each `X:` line gives a tune or a reason for skipping it. Writing out repeats leaves out no note and
+  invents none. Given how long each pitch sounds, each eighth has the one that's sounding as it
+  starts. The rest of reading ABC is only tested: the fields, pitches and lengths, the order of the
+  repeats, rests and the first bar.
 
 **A search finds what a scan would,** if each single step back through the index is right.
 - No lower bound is too high for any passage in the index.
@@ -127,8 +180,8 @@ src/block_model.stet and src/index_model.stet say what the saved bytes mean, and
 longer arguments.
 
 ## What's checked on every run
-- `build` recovers every tune from the new file's bytes, and saves nothing unless they all agree with
-  what it composed.
+- `build` and `add` recover every tune from the new file's bytes, and save nothing unless they all
+  agree with what was meant to be in it.
 - Each piece that's read in place has to have the checksum that it had when the file was opened. If
   one doesn't, the file is loaded whole and checked afresh.
 - Each match is checked to lie inside one tune, and a search fails if one doesn't.
@@ -146,4 +199,7 @@ longer arguments.
 - That `build` does replace an index or an empty file, and gives it what a new name would get.
 - That `build`'s refusal comes at once and names the file, that it follows links, and that it reads
   nothing from a pipe or a device.
-- That a crash or a failing disk during `build` leaves the old index or the new one.
+- That a crash or a failing disk during `build` or `add` leaves the old index or the new one.
+- That two runs at once act as if one ran after the other, whether they build or add.
+- That ABC is read by the rules above, on examples and against a slow model on generated tunes.
+- `add`'s refusals, its limit of a million tunes, and that it doesn't write when nothing is new.
