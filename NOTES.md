@@ -1,12 +1,12 @@
 # Notes
 
 ## Open questions
-- Should a repeat with no `|:` go back to a `[|`? The ticket lists only `||` and `|]`, so here `[|` is
-  a plain bar line.
-- Should a second ending that closes with `:|` or `::` be played twice? Here it is, since that sign
-  has no `|:` and goes back to the latest repeat's end: `|:A|1B:|2c:|` is A B A c c.
-- Should fields inside a line of music, such as `[K:D]`, be read? The ticket speaks of lines, so here
-  such a tune is skipped.
+- Is it right that `--abc` also puts a sign on a note *in* the key, when an accidental earlier in its
+  bar would change it? The ticket only gives signs to notes outside the key, but F4 F#4 in G would
+  then be `=FF`, which plays as two F naturals, against rule 1. Here it's `=F^F`.
+- Should that sign also be written when the earlier accidental is in another octave? Here it isn't,
+  since by the rule for `add` an accidental holds in its own octave. A program that carries it to
+  every octave would play the second note of `=Ff` in G as F natural.
 
 ## Rules that must always hold
 1. Every tune comes back from the index note for note, with its own title and metre.
@@ -23,6 +23,7 @@
    runs beside another `add`.
 9. Each of my tunes is in the index just as the rules for ABC read it, or I'm told that it isn't.
 10. Adding the same files again changes nothing.
+11. A tune's ABC is the same from `show` as from `export`.
 
 ## Other rules
 - The allowance counts wrong notes, in whichever key leaves the fewest. A missing or extra note isn't
@@ -68,3 +69,7 @@
   second ending doesn't follow a `:|`, or if a triplet is unfinished or inside another.
 - A note outside C0 to B9 skips its tune, even if it's too quick to be kept.
 - Lengths are added exactly. A tune is skipped if that takes more than 2^50 parts to an eighth.
+- With `--abc`, a note in the key has a sign just if it would be misread without one. So F4 F#4 F#4
+  in G is `=F^FF`.
+- With `--abc`, a percent sign in a title is written `\%`, so that it doesn't start a comment. A
+  control character in one is printed as U+FFFD, as it is by every command.

@@ -82,6 +82,11 @@ any opening rests, and fills out a first bar that a bar line cuts short.
 - Anything else skips the tune, such as a chord, a `V:` or a change of metre. So does a note outside
   C0 to B9, more than 4,096 eighths, or a title that isn't UTF-8 or has more than 255 bytes.
 
+Three limits are there to stay, so that files which you've already added go on reading the same:
+- `[|` is a plain bar line, so a repeat with no `|:` doesn't go back to it.
+- A second ending that closes with `:|` or `::` is played twice: `|:A|1B:|2c:|` is A B A c c.
+- A field inside a line of music, such as `[K:D]`, skips the tune.
+
 ## How it works
 - **Building.** Each suffix of the tunes' intervals gets a key that holds about a dozen of them, and
   a repeat shares the key of its first playing. The keys are sorted, and ties are compared only where
