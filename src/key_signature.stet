@@ -1,4 +1,4 @@
-// Reads a key as ABC writes it, such as G, F#m or D Mixolydian, and says which notes it changes.
+// Keys as ABC writes them, such as G, F#m or D Mixolydian, and which notes each one changes.
 
 // Flats count as negative sharps.
 pub data Signature { sharps: Int }
@@ -36,4 +36,12 @@ fn sharps_beyond_major(mode: [u8]) -> Int? {
 pub fn Signature.change_to(self, letter: u8) -> Int {
   place = by_fifths.bytes.find(letter.upper_ascii()) else panic("it's a note's letter")
   (@sharps - place).ceil_div(7)
+}
+
+// The name of the major key that has this signature.
+pub fn Signature.major_key(self) -> Text {
+  require -7 <= @sharps <= 5
+
+  letter = Char(by_fifths[(@sharps + 1).floor_mod(7)])
+  if @sharps < -1 { "{letter}b" } else { "{letter}" }
 }

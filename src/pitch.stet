@@ -1,4 +1,5 @@
 // Pitches, and their names.
+import ./key_signature { Signature }
 
 pub const highest = 119
 
@@ -48,9 +49,15 @@ table semitones_above_c(letter: u8) -> Int? {
   else => none
 }
 
+pub fn spelling_for(notes: [Pitch]) -> Spelling { spelling_in(signature_for(notes)) }
+
+pub fn spelling_in(key: Signature) -> Spelling {
+  if key.sharps < 0 { :flats } else { :sharps }
+}
+
 // The index keeps no keys, so a tune is spelled by the key signature that fits most of its notes.
 // Of those that fit equally well, the simplest wins.
-pub fn spelling_for(notes: [Pitch]) -> Spelling {
+pub fn signature_for(notes: [Pitch]) -> Signature {
   var counts = [0; 12], best = 0, best_count = 0
   for note in notes { counts[note % 12] += 1 }
   for sharps in [0, 1, -1, 2, -2, 3, -3, 4, -4, 5, -5] {
@@ -59,7 +66,7 @@ pub fn spelling_for(notes: [Pitch]) -> Spelling {
     if count > best_count { (best, best_count) = (sharps, count) }
   }
 
-  if best < 0 { :flats } else { :sharps }
+  Signature { sharps: best }
 }
 
 // A signature's notes are seven neighbors on the circle of fifths. With no sharps they start at F,

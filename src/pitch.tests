@@ -30,3 +30,16 @@ test "a tune is spelled as its key would be" {
   expect spelling_for(notes("F G A Bb c d e f")) == :flats
   expect spelling_for(notes("G A Bb c d eb f g")) == :flats
 }
+
+test "a major scale is in its own key" {
+  key = each("C", "G", "D", "A", "E", "B", "F", "Bb", "Eb", "Ab", "Db")
+  scale = [0, 2, 4, 5, 7, 9, 11].map(step => Pitch(notes(key)[0] + step))
+  expect signature_for(scale).major_key() == key
+}
+
+test "of the signatures that fit equally well, the simplest wins, and then the one with sharps" {
+  expect signature_for(notes("C D E G A")).major_key() == "C"
+  expect signature_for(notes("Bb C D")).major_key() == "F"
+  expect signature_for(notes("F# Bb")).major_key() == "B"
+  expect signature_for(notes("F# Bb C E")).major_key() == "G"
+}
