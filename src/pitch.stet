@@ -18,6 +18,16 @@ pub fn name(pitch: Pitch, spelling: Spelling) -> Text {
   }
 }
 
+// The letter of a pitch's name, and the semitones that its sharp or flat adds to that.
+pub fn letter_and_change(pitch: Pitch, spelling: Spelling) -> (u8, Int) {
+  (spelled, change) = match spelling {
+    :sharps => (sharp_names[pitch % 12][..], 1)
+    :flats => (flat_names[pitch % 12][..], -1)
+  }
+
+  (spelled[0], if spelled.size > 1 { change } else { 0 })
+}
+
 // Reads a letter, then perhaps # or b, then perhaps an octave. With no octave, a capital is in
 // octave 4 and a small letter in octave 5, as in ABC notation.
 pub fn parse(word: [u8]) -> Pitch? {

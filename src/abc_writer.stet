@@ -1,0 +1,62 @@
+// Writes a tune in ABC notation, with a letter for each eighth note.
+import printf
+import ./key_signature { Signature }
+import ./pitch { Pitch }
+import ./tune { Tune }
+
+const bars_per_line = 4
+
+// Tunes are numbered from 0 here, and from 1 in what's written.
+pub fn write(number: Size, tune: Tune) -> Text {
+  key = pitch.signature_for(tune.notes)
+  "X:{number + 1}\nT:{title(tune)}\nM:{tune.metre.signature}\nL:1/8\nK:{key.major_key()}\n"
+    + music(tune, key)
+}
+
+// A title comes from a file, which anyone could have made. A bare percent sign starts a comment.
+fn title(tune: Tune) -> Text { printf.replace_control_chars(tune.title).replace("%", `\%`) }
+
+fn music(tune: Tune, key: Signature) -> Text {
+  var text = ""
+  for line in tune.notes.chunks(bars_per_line * tune.metre.notes_per_bar) {
+    for bar in line.chunks(tune.metre.notes_per_bar) {
+      for at, note in spell(bar, key) {
+        if at > 0 and at % tune.metre.notes_per_beat == 0 { text.push(' ') }
+        note.add_to(edit text)
+      }
+
+      if bar.size == tune.metre.notes_per_bar { text.push('|') }
+    }
+
+    text.push('\n')
+  }
+
+  text
+}
+
+// A note as it's written. Its letter is a capital, and its accidental is in semitones.
+data Written { accidental: Int?, letter: u8, octave: Int }
+
+// An accidental holds in its own octave until the bar line. So a note in the key needs one too, if
+// an earlier one would change it.
+fn spell(bar: [Pitch], key: Signature) -> List<Written> {
+  var written = List<Written>(), in_bar = Map<(u8, Int), Int>()
+  for note in bar {
+    (letter, change) = pitch.letter_and_change(note, pitch.spelling_in(key))
+    octave = Int(note) / 12
+    in_key = key.change_to(letter)
+    needs_sign = change != in_key or change != (in_bar.get((letter, octave)) else in_key)
+    if needs_sign { in_bar[(letter, octave)] = change }
+    written.push(Written { accidental: if needs_sign { change } else { none }, letter, octave })
+  }
+
+  written
+}
+
+// C is C4 and c is C5.
+fn Written.add_to(self, edit text: Text) {
+  if @accidental is some(semitones) { text.push("_=^"[semitones + 1]) }
+  text.push(if @octave <= 4 { @letter } else { @letter.lower_ascii() })
+  for _ in @octave..4 { text.push(',') }
+  for _ in 5..@octave { text.push('\'') }
+}
