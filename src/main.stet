@@ -8,6 +8,7 @@ import parallel
 import random
 import system
 import ./abc
+import ./abc_writer
 import ./composer
 import ./damage { Damage }
 import ./disk { Disk, Loaded, TooManyReads }
@@ -28,8 +29,8 @@ type Command =
   | add(index: cli.File, files: Files)         // add your own tunes, from ABC files
   | find(index: cli.File, notes: Words, Find)  // look for a fragment, such as D4 F#4 Bb4
   | hum(index: cli.File, Hum)                  // make up a half-remembered fragment to look for
-  | show(index: cli.File, tune: Count)         // print a whole tune, by its number
-  | export(index: cli.File)                    // print every tune, one to a line
+  | show(index: cli.File, tune: Count, Print)  // print a whole tune, by its number
+  | export(index: cli.File, Print)             // print every tune, one to a line
 
 data Build {
   tunes: Count = 20_000,  // how many to compose
@@ -46,6 +47,10 @@ data Hum {
   seed: u64?,  // the same seed gives the same fragment
 }
 
+data Print {
+  abc: Bool,  // print in ABC notation instead, for programs that play it or make sheet music
+}
+
 type Files = List<cli.File> where it.size > 0
 type Words = List<Text> where it.size > 0
 type Allowance = Int where 0 <= it <= max_notes
@@ -55,6 +60,7 @@ Command is cli.Cli
 Build is cli.Cli
 Find is cli.Cli
 Hum is cli.Cli
+Print is cli.Cli
 
 // No command gets at an index except by the functions that are proved to check its checksum.
 claim never uses tunebook.open except [index_file.open, index_file.decode]
@@ -223,7 +229,7 @@ proof fn gives_back_to<S: Source>(
 }
 
 // What a command wants to know from an index.
-type Question = find(Words, Find) | hum(seed: u64) | show(Count)
+type Question = find(Words, Find) | hum(seed: u64) | show(Count, Print)
 
 // Nothing is printed until the whole answer is known, so a question can be asked again.
 type Answer = no_match(Allowance) | text(Text) | hummed(source: Text, notes: Text)
@@ -278,7 +284,7 @@ fn answer<S: Source>(book: Tunebook<S>, question: Question) -> Answer {
   match question {
     :find(words, options) => find(book, parse_fragment(words), options)
     :hum(seed) => hum(book, seed)
-    :show(number) => show(book, number)
+    :show(number, options) => show(book, number, options)
   }
 }
 
@@ -313,15 +319,17 @@ fn hum<S: Source>(book: Tunebook<S>, seed: u64) -> Answer {
   :hummed(report.hum_source(number, tune, hummed), report.note_line(hummed.notes))
 }
 
-fn show<S: Source>(book: Tunebook<S>, number: Count) -> Answer {
+fn show<S: Source>(book: Tunebook<S>, number: Count, options: Print) -> Answer {
   if number > book.size() {
     fail Mistake { message: "there's no tune {number}: the last is {book.size()}" }
   }
 
-  :text(report.whole_tune(number - 1, book.tune(number - 1)))
+  tune = book.tune(number - 1)
+  if options.abc { return :text(abc_writer.write(number - 1, tune)) }
+  :text(report.whole_tune(number - 1, tune))
 }
 
-fn export(path: Path) {
+fn export(path: Path, options: Print) {
   cores.use_huge_pages()
   loaded = load(io.open(path))
   book = index_file.decode(loaded.contents())
@@ -332,7 +340,8 @@ fn export(path: Path) {
   for start in 0..book.size() by round_size {
     texts = parallel.filled_by(min(round_size, book.size() - start).ceil_div(batch_size), batch => {
       first = start + batch * batch_size
-      report.export_lines(first, open.batch(first))
+      tunes = open.batch(first)
+      if options.abc { report.export_abc(first, tunes) } else { report.export_lines(first, tunes) }
     })
 
     for text in texts { io.write_stdout(text) }
@@ -345,8 +354,8 @@ fn run(command: Command) {
     :add(index, files) => add(index.path(), files)
     :find(index, words, options) => ask(index.path(), :find(words, options))
     :hum(index, options) => ask(index.path(), :hum(options.seed else Random.bytes(8).load_le64(0)))
-    :show(index, number) => ask(index.path(), :show(number))
-    :export(index) => export(index.path())
+    :show(index, number, options) => ask(index.path(), :show(number, options))
+    :export(index, options) => export(index.path(), options)
   }
 }
 

@@ -1,5 +1,6 @@
 // Words what the commands print.
 import printf
+import ./abc_writer
 import ./excerpts { Excerpt }
 import ./flaw { Flaw }
 import ./humming { Hum }
@@ -47,6 +48,17 @@ pub fn export_lines(first: Size, tunes: [Tune]) -> Text {
   var text = ""
   for at, tune in tunes {
     text.add("{first + at + 1}\t{title(tune)}\t{tune.metre.signature}\t{note_line(tune.notes)}")
+  }
+
+  text
+}
+
+// Every tune but the book's first has a blank line before it.
+pub fn export_abc(first: Size, tunes: [Tune]) -> Text {
+  var text = ""
+  for at, tune in tunes {
+    if first + at > 0 { text.push('\n') }
+    text.add(abc_writer.write(first + at, tune))
   }
 
   text
