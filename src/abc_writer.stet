@@ -40,8 +40,28 @@ data Written { accidental: Int?, letter: u8, octave: Int }
 // An accidental holds in its own octave until the bar line. So a note in the key needs one too, if
 // an earlier one would change it.
 fn spell(bar: [Pitch], key: Signature) -> List<Written> {
+  // Whoever plays the bar plays the tune's own notes.
+  claim result.size == bar.size
+  claim every at in 0..bar.size { pitch_at(result, at, key) == bar[at] }
+
+  // A note without a sign is always the key's own, whatever came before it.
+  claim every at, note in result {
+    if note.accidental is none {
+      natural(note.letter, note.octave) + key.change_to(note.letter) == bar[at]
+    }
+  }
+
   var written = List<Written>(), in_bar = Map<(u8, Int), Int>()
-  for note in bar {
+  for at, note in bar {
+    invariant written.size == at
+    invariant every done in 0..at { pitch_at(written, done, key) == bar[done] }
+    invariant every letter: u8, octave: Int {
+      if letter is 'A'..='G' {
+        change_after(written, letter, octave, key)
+          == (in_bar.get((letter, octave)) else key.change_to(letter))
+      }
+    }
+
     (letter, change) = pitch.letter_and_change(note, pitch.spelling_in(key))
     octave = Int(note) / 12
     in_key = key.change_to(letter)
@@ -51,6 +71,34 @@ fn spell(bar: [Pitch], key: Signature) -> List<Written> {
   }
 
   written
+}
+
+spec fn pitch_at(bar: [Written], at: Int, key: Signature) -> Int {
+  Written { letter, octave, .. } = bar[at]
+  natural(letter, octave) + change_after(bar[..at + 1], letter, octave, key)
+}
+
+// A letter's pitch with no sharp or flat.
+spec fn natural(letter: u8, octave: Int) -> Int {
+  12 * octave + match letter {
+    'C' => 0
+    'D' => 2
+    'E' => 4
+    'F' => 5
+    'G' => 7
+    'A' => 9
+    else => 11
+  }
+}
+
+// What a letter is raised by after these notes of a bar: its latest accidental, or else the key's.
+spec fn change_after(notes: [Written], letter: u8, octave: Int, key: Signature) -> Int {
+  last = notes.last() else return key.change_to(letter)
+  if last.letter == letter and last.octave == octave and last.accidental is some(semitones) {
+    return semitones
+  }
+
+  change_after(notes[..notes.size - 1], letter, octave, key)
 }
 
 // C is C4 and c is C5.
