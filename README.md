@@ -34,6 +34,7 @@ Those tunes are new, so nobody remembers them yet. Let the program misremember o
 | `hum INDEX [--seed N]` | Prints a half-remembered fragment, and says on standard error where it's from |
 | `show INDEX TUNE` | Prints a whole tune, by its number |
 | `export INDEX` | Prints each tune's number, title, metre and notes on a line, with tabs between them |
+| `show INDEX TUNE --abc`, `export INDEX --abc` | Prints one tune or all of them as ABC, to play or to make sheet music from |
 
 A note is a letter, perhaps `#` or `b`, and an octave, from `C0` to `B9`. Middle C is `C4`. With no
 octave, `C` to `B` are in octave 4 and `c` to `b` in octave 5. Every note is an eighth note.
@@ -87,6 +88,31 @@ Three limits are there to stay, so that files which you've already added go on r
 - A second ending that closes with `:|` or `::` is played twice: `|:A|1B:|2c:|` is A B A c c.
 - A field inside a line of music, such as `[K:D]`, skips the tune.
 
+## Printing ABC
+
+    $ folktune show tunes.fm 20001 --abc
+    X:20001
+    T:The Kesh
+    M:6/8
+    L:1/8
+    K:G
+    GGG GAB|AAA ABd|edd gdd|edB dBA|
+    GGG GAB|AAA ABd|edd gdB|AGF GG
+
+`export --abc` prints every tune that way, in order, with a blank line between tunes. Errors and exit
+codes are as without the option.
+
+- `X:` is the tune's number. A percent sign in its title is written `\%`.
+- The index keeps no keys, so `K:` is the major key whose signature fits most of the notes, with up to
+  five sharps or flats. In a tie the simplest wins, and then the one with sharps. So a tune in G minor
+  has `K:Bb`.
+- Each eighth is one letter, the same one that `show` gives it. `C` is C4 and `c` is C5, with `,` or
+  `'` for each octave beyond. Held notes aren't joined, and repeats aren't folded up.
+- A note outside the key has `^`, `_` or `=` every time. A note in the key has one only where an
+  earlier accidental in the same bar and octave would change it, so F4 F#4 in G is `=F^F`.
+- Each full bar ends with `|`, and a line has four bars. Notes are grouped in twos in 2/4 and 3/4, in
+  fours in 4/4, and otherwise in threes.
+
 ## How it works
 - **Building.** Each suffix of the tunes' intervals gets a key that holds about a dozen of them, and
   a repeat shares the key of its first playing. The keys are sorted, and ties are compared only where
@@ -112,6 +138,8 @@ with 20 wrong, 13 s with 100, and 30 s with no limit.
 Adding 5,000 tunes to 20,000 takes 0.3 s and 110 MB, or 7 s if each has the full 4,096 notes. Long
 tunes that are nearly all alike are slow to sort: with 5,000 that each hold one note for 4,096
 eighths, every `add` of a new tune takes 50 s. Adding the millionth tune takes 9 s and 3.4 GB.
+
+Printing 20,000 tunes as ABC takes half a second, and a million take 6 s and 0.9 GB.
 
 An index in version 1 of the format still opens, but it's converted on every run, which takes about
 15 ms and 30 MB. Adding a tune saves it in version 2, and so does building it again with the same
@@ -161,6 +189,12 @@ taking turns and printing the results are only tested.
   starts. The rest of reading ABC is only tested: the fields, pitches and lengths, the order of the
   repeats, rests and the first bar.
 
+**A bar of ABC has the tune's notes.**
+- The letters, octaves and accidentals that `--abc` chooses for a bar give just that bar's pitches, if
+  an accidental holds in its own octave until the bar line. Every note outside the key gets a sign.
+- Choosing and naming the key, which letters it changes, cutting a tune into bars and turning all
+  that into text are only tested.
+
 **A search finds what a scan would,** if each single step back through the index is right.
 - No lower bound is too high for any passage in the index.
 - The branching then reports each passage within the allowance just once, with its count of wrong
@@ -208,3 +242,5 @@ longer arguments.
 - That two runs at once act as if one ran after the other, whether they build or add.
 - That ABC is read by the rules above, on examples and against a slow model on generated tunes.
 - `add`'s refusals, its limit of a million tunes, and that it doesn't write when nothing is new.
+- That `add` reads printed ABC back as the same tunes, on generated melodies and the full collection,
+  and that a tune's ABC is the same from `show` as from `export`.
