@@ -146,77 +146,79 @@ An index in version 1 of the format still opens, but it's converted on every run
 seed.
 
 ## What's proved
-These proofs cover the runs that give an answer. That a sound file gets one, and not a refusal or a
-panic, is only tested.
+Three gaps are shared by all the rules below, and are only tested:
+- That you get an answer. The proofs cover the runs that give one, so they don't rule out refusing a
+  sound index, skipping a sound tune or a panic.
+- Reading your arguments, and printing the answer.
+- Converting the tunes in a version 1 index, whether to read them or to add to them.
 
 **Tunes come back.**
 - A melody's intervals and opening pitch give that melody back, and no interval can be taken for the
   end of a tune.
-- `build` only saves a file that has passed its check. Any tune that's recovered from such a file is
-  the one that was checked, with the same notes, title and metre. That holds for `export`'s way, and
-  for the way that `show`, `find` and `hum` take, whether the file is read in place or loaded whole.
-  Converting a version 1 file, and printing a tune, are only tested.
-- The catalogue has one entry for each tune in the index, and every row of the index has a block.
-- The suffix sort's comparison gives the order of comparing one symbol at a time, and it sorts a tie
-  of up to eight by that. The rest of the sort, and the writing of a file, aren't proved. `build`'s
-  check stands in for that.
+- `build` only saves an index after checking that it gives every tune back. Any tune that `export`,
+  `show`, `find` or `hum` later recovers from that file is the one that was checked, with the same
+  notes, title and metre.
+- The catalogue has one entry for each tune in the index.
+- Making the index isn't proved, apart from small pieces of the sort. That's why `build` checks it.
 
 **Damage is refused.**
-- Every command only accepts a file, in either version, that ends with the CRC-64 of all its other
-  bytes. Damage to any one byte always breaks that. Reading a whole file into memory for that check
-  is only tested.
-- For a file that's read in place, this and the proof about its tunes suppose that it doesn't change
-  meanwhile. An answer from there is only used if the file has kept its size and modification time.
-  A change that keeps both is left to the check on each piece, below.
+- Every command only accepts an index, in either version, that ends with the checksum (CRC-64) of all
+  its other bytes. Damage to any one byte always breaks that. Reading a whole file into memory for
+  that check is only tested.
+- `show`, `hum` and most searches read pieces of the file again after that check. For them, this rule
+  and the one that tunes come back suppose that the file doesn't change meanwhile. Their answer is
+  only used if the file has kept its size and modification time. A change that keeps both is left to
+  the check on each piece, below.
 
 **Your other files are kept.**
-- A file is only saved where the latest look found no ordinary file, an empty one, or one that begins
-  with `FOLKTUNE`, and no command changes a file that it's given in any other way. For `add`, one
-  that begins that way also has to have the right checksum.
-- `build` takes that look after it has made the index. Looking and saving are two steps, so what
+- A command only changes a file that it's given by saving an index there. It only saves where it last
+  saw no ordinary file, an empty one, or one that begins with `FOLKTUNE`. For `add`, one that begins
+  that way also has to have the right checksum.
+- `build` takes its last look once the index is made. Looking and saving are two steps, so what
   another program writes to that name during the save itself can still be lost.
 
-**Adding keeps what you had.** The first three are about the bytes that `add` has read and those that
-it asks to have saved, and rest on `build`'s check, which `add` makes too. Saving them all at once,
-taking turns and printing the results are only tested.
+**Adding keeps what you had.** These are about the index that `add` asks to have saved, which it
+checks as `build` does. Saving it all at once, and taking turns with other runs, are only tested.
 - Every tune that was in the index is still there, with its number, title, metre and notes.
-- Each tune that was read from your files is there, at the number that's given for it.
-- If they were all there already, the bytes are the same and none counts as new.
-- In the list that's indexed, a tune is new just if it wasn't there before, even from this run. Only
-  the new ones are added, in order.
-- Each `X:` line gives a tune or a reason for skipping it. Writing out repeats leaves out no note and
-  invents none. Given how long each pitch sounds, each eighth has the one that's sounding as it
-  starts. The rest of reading ABC is only tested: the fields, pitches and lengths, the order of the
-  repeats, rests and the first bar.
+- Each tune that's passed on to be added is there, at the number that's given for it.
+- If they were all there already, the index is the same, byte for byte, and none counts as new.
+- Merging your tunes with the index's adds just those that weren't there, once each and in order.
+  That nothing else is put in before the index is made is only tested.
 
-**A bar of ABC has the tune's notes.**
+**Most of reading ABC is only tested.** That includes the fields, pitches, lengths, rests and first
+bar, and passing every tune on to be added or reported as skipped. Three parts are proved:
+- The reader gives a tune, or a reason for skipping it, for each `X:` line.
+- Writing out repeats brings in no new note, and keeps each different note at least once. How often
+  the notes are played, and in what order, is only tested.
+- Given how long each pitch sounds, each eighth has the one that's sounding as it starts.
+
+**A printed bar of ABC has the tune's notes.**
 - The letters, octaves and accidentals that `--abc` chooses for a bar give just that bar's pitches, if
   an accidental holds in its own octave until the bar line. Every note outside the key gets a sign.
 - Choosing and naming the key, which letters it changes, cutting a tune into bars and turning all
   that into text are only tested.
 
-**A search finds what a scan would,** if each single step back through the index is right.
-- No lower bound is too high for any passage in the index.
-- The branching then reports each passage within the allowance just once, with its count of wrong
-  notes. It reports no other, and none that runs over the end of a tune. That count is the fewest
-  that any key leaves.
-- The proof stops at the index's rows. These are only tested: the single steps (`steps_follow` says
-  what's supposed of them), turning rows into tunes and positions, the semitones of error that a
-  match is given, and `find_hits`, which joins the parts, shares them among the cores and answers a
-  fragment of one note.
+**A search finds what a scan would.** Only the middle of the search is proved, which chooses the
+passages that match. The proof supposes that each single step through the index is right.
+- Every passage within the allowance is chosen just once, whatever shortcuts the search takes. No
+  other is, and none that runs over the end of a tune.
+- Each is given its count of wrong notes, which is the fewest that any key leaves.
+- The rest is only tested: the single steps, working out each passage's tune, position and semitones
+  of error, a fragment of one note, and joining the parts into a whole search.
 
-**The closest tunes come first.** This covers every match that the search returns.
+**The closest tunes come first,** going by the wrong notes and semitones of error that the search
+gives each match.
 - No tune is ranked twice, or above one that has a closer match. Each keeps all of its own matches
   and no others, and is ranked by the closest: the fewest wrong notes, and then the fewest semitones.
 - A tune is only left out if all of the `--top` places are taken, by tunes with a match that's at
-  least as close. How ties are broken, the count of tunes, and printing the ranking are only tested.
+  least as close. How ties are broken, and the count of tunes, are only tested.
 - A fragment is laid over a tune in a key that leaves the fewest notes wrong. A note is marked right
   exactly when it's the tune's own note in that key, and otherwise has its true error in semitones.
-  The range of bars that's chosen holds the whole passage. Drawing and wording all that, the order
-  of one tune's matches, and which of them count as repeats are only tested.
+  The bars that are chosen hold the whole passage. The order of one tune's matches, and which of
+  them count as repeats, are only tested.
 
-src/block_model.stet and src/index_model.stet say what the saved bytes mean, and src/proofs/ has the
-longer arguments.
+src/block_model.stet and src/index_model.stet say what the saved bytes mean, `steps_follow` in
+src/walks.stet says what's supposed of a single step, and src/proofs/ has the longer arguments.
 
 ## What's checked on every run
 - `build` and `add` recover every tune from the new file's bytes, and save nothing unless they all
