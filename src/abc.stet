@@ -20,6 +20,15 @@ pub fn read(file: [u8]) -> List<Found> {
     }
   }
 
+  // Nor is any stretch of text that has music in it.
+  claim every at in 0..lines_of(file).size {
+    if is_stray(lines_of(file), at) {
+      any found in result {
+        found.reading is not :tune(..) and leads_to(lines_of(file), found.line - 1, at)
+      }
+    }
+  }
+
   lines = lines_of(file)
   var found = List<Found>()
   for at, line in lines {
@@ -29,6 +38,26 @@ pub fn read(file: [u8]) -> List<Found> {
   }
 
   found
+}
+
+// This line is music, and every tune that starts before it has ended.
+spec fn is_stray(lines: [[u8]], at: Int) -> Bool {
+  looks_like_music(lines[at])
+    and every start in 0..at + 1 {
+      if lines[start].starts_with("X:") {
+        any end in start..at + 1 { lines[end].trim().is_empty() }
+      }
+    }
+}
+
+// No tune starts from the first of these lines to the last.
+spec fn leads_to(lines: [[u8]], first: Int, last: Int) -> Bool {
+  0 <= first <= last and every at in first..last + 1 { not lines[at].starts_with("X:") }
+}
+
+// Outside a tune, music is known by its bar lines.
+fn looks_like_music(line: [u8]) -> Bool {
+  line.cut('%').0.has('|') and (not starts_as_field(line) or starts_as_repeat_end(line))
 }
 
 // Files that were joined together may have a byte order mark on any line.
@@ -66,13 +95,17 @@ fn Draft.add_line(edit self, line: [u8]) {
   @staff.add_line(line, key, @unit else Fraction(1, if metre is :polka { 2 } else { 1 }))
 }
 
-// A line of music can start with a note or a rest that ends a repeat, and so look like a field.
 fn Draft.is_field(self, line: [u8]) -> Bool {
-  match line {
-    ['A'..='G' | 'a'..='g' | 'x' | 'z' | 'Z', ':', '|' | ':', ..] => @key is none
-    [name, ':', ..] => name.is_letter() or name == '+'
-    else => false
-  }
+  starts_as_field(line) and (@key is none or not starts_as_repeat_end(line))
+}
+
+fn starts_as_field(line: [u8]) -> Bool {
+  line is [name, ':', ..] and (name.is_letter() or name == '+')
+}
+
+// A line of music can start with a note or a rest that ends a repeat, and so look like a field.
+fn starts_as_repeat_end(line: [u8]) -> Bool {
+  line is ['A'..='G' | 'a'..='g' | 'x' | 'z' | 'Z', ':', '|' | ':', ..]
 }
 
 // A percent sign starts a comment, unless it has a backslash before it.
