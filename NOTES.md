@@ -24,6 +24,7 @@
 9. Each of my tunes is in the index just as the rules for ABC read it, or I'm told that it isn't.
 10. Adding the same files again changes nothing.
 11. A tune's ABC is the same from `show` as from `export`.
+12. `add` never passes over a stretch with stray music in silence.
 
 ## Other rules
 - The allowance counts wrong notes, in whichever key leaves the fewest. A missing or extra note isn't
@@ -58,7 +59,9 @@
 - If the index has the same tune twice, `Already have` names the first.
 - In ABC, a line of spaces is blank, and a byte order mark is ignored. `\%` in a title is a percent
   sign. An empty first `T:` counts as missing. `M:` and `K:` have to come before the music.
-- Once there's a key, a line that starts as `G:|` or `G::` does is music, and not a field.
+- Once there's a key, or outside a tune, a line that starts as `G:|` or `G::` does is music, and not
+  a field. An indented line is never a field, so an indented `M:C|` outside a tune is stray music.
+- A tune that has a flaw of its own is reported once, for that flaw, even if stray music follows it.
 - A mode is `m` or a word, which is known by its first three letters in either case. A `K:` with
   anything more, such as a clef, skips the tune.
 - The ornaments are `~ . H J L M O P R S T u v`, `!name!` and `+name+`. So a sign such as `!D.C.!` is

@@ -48,9 +48,10 @@ there's no option to force it. A link is judged by the file that it leads to. Th
 the whole rule: an index that's damaged in them has to be removed by hand, and any other file that
 happens to begin with them is replaced.
 
-The exit code is 1 if nothing matches or a tune is skipped, 2 for a bad argument or a file that can't
-be read, written or replaced, and 3 for a damaged index. A file that's altered and then given a right
-checksum is forged, not damaged: it may not be refused, and a search of it may list wrong places.
+The exit code is 1 if nothing matches, a tune is skipped or there's stray music, 2 for a bad argument
+or a file that can't be read, written or replaced, and 3 for a damaged index. A file that's altered
+and then given a right checksum is forged, not damaged: it may not be refused, and a search of it may
+list wrong places.
 
 ## Your own tunes
 
@@ -66,6 +67,15 @@ another gets `Already have`, and if nothing is new the index isn't written. A tu
 is skipped, with its file, the line of its `X:` and the reason on standard error, and the rest are
 added. Nothing is added if a file is unreadable or has no `X:` line, if INDEX isn't an ordinary file
 or is damaged, or if there would be over 1,000,000 tunes. Several runs of `add` take turns.
+
+**Music outside a tune is reported.** A blank line ends a tune, and only an `X:` at the very start of
+a line begins one. Outside a tune, a line is *stray music* if it has `|` before any `%`, and isn't a
+field such as `M:C|`. The first such line in each stretch of text is reported. The tune just before
+that stretch is skipped too, since it may be only a first part, unless the stretch has a `T:` line,
+indented or not, before the stray music. The other tunes are added.
+
+    two.abc:1: it may go on after a blank line (line 7)
+    two.abc:7: this music is outside any tune, so it wasn't added
 
 **Every note becomes an eighth note.** Each eighth of the tune takes the pitch that's sounding as it
 starts, so quicker notes are lost: `(3ABc` is A4 B4. A long note is repeated, so `G2` is G4 G4, and
@@ -186,8 +196,10 @@ checks as `build` does. Saving it all at once, and taking turns with other runs,
   That nothing else is put in before the index is made is only tested.
 
 **Most of reading ABC is only tested.** That includes the fields, pitches, lengths, rests and first
-bar, and passing every tune on to be added or reported as skipped. Three parts are proved:
+bar, and passing everything that's found on to be added or reported. These parts are proved:
 - The reader gives a tune, or a reason for skipping it, for each `X:` line.
+- It gives a line to report in each stretch that has stray music. Telling whether one line looks like
+  music, choosing the first, and skipping the tune before it are only tested.
 - Writing out repeats brings in no new note, and keeps each different note at least once. How often
   the notes are played, and in what order, is only tested.
 - Given how long each pitch sounds, each eighth has the one that's sounding as it starts.
@@ -242,7 +254,8 @@ src/walks.stet says what's supposed of a single step, and src/proofs/ has the lo
   nothing from a pipe or a device.
 - That a crash or a failing disk during `build` or `add` leaves the old index or the new one.
 - That two runs at once act as if one ran after the other, whether they build or add.
-- That ABC is read by the rules above, on examples and against a slow model on generated tunes.
+- That ABC is read by the rules above, on examples and against slow models of generated tunes and
+  files.
 - `add`'s refusals, its limit of a million tunes, and that it doesn't write when nothing is new.
 - That `add` reads printed ABC back as the same tunes, on generated melodies and the full collection,
   and that a tune's ABC is the same from `show` as from `export`.

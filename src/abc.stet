@@ -7,34 +7,39 @@ import ./score
 import ./timing { Fraction }
 import ./tune { Metre, Title, Tune, max_title_size }
 
-// `line` is the number of its X: line.
+// `line` is the number of a tune's X: line, or of the first line of music in a stretch of text
+// that's outside any tune.
 pub data Found { line: Int, reading: Reading }
 
-pub type Reading = tune(Tune) | skipped(Flaw)
+pub type Reading = tune(Tune) | skipped(Flaw) | stray_music
 
 pub fn read(file: [u8]) -> List<Found> {
   // No tune is passed over in silence.
   claim every at, line in lines_of(file) {
     if line.starts_with("X:") {
-      any found in result { found.line == at + 1 }
+      any found in result { found.line == at + 1 and found.reading is not :stray_music }
     }
   }
 
   // Nor is any stretch of text that has music in it.
   claim every at in 0..lines_of(file).size {
-    if is_stray(lines_of(file), at) {
-      any found in result {
-        found.reading is not :tune(..) and leads_to(lines_of(file), found.line - 1, at)
-      }
-    }
+    if is_stray(lines_of(file), at) { is_reported(lines_of(file), at, result) }
   }
 
   lines = lines_of(file)
   var found = List<Found>()
+  if first_stray(lines, 0) is some(stray) {
+    found.push(Found { line: stray + 1, reading: :stray_music })
+  }
+
   for at, line in lines {
-    if line.starts_with("X:") {
-      found.push(Found { line: at + 1, reading: reading_at(lines, at) })
+    invariant every later in 0..lines.size {
+      if is_stray(lines, later) and has_no_start(lines, at, later) {
+        is_reported(lines, later, found)
+      }
     }
+
+    if line.starts_with("X:") { found.append(tune_and_stray(lines, at)) }
   }
 
   found
@@ -42,17 +47,24 @@ pub fn read(file: [u8]) -> List<Found> {
 
 // This line is music, and every tune that starts before it has ended.
 spec fn is_stray(lines: [[u8]], at: Int) -> Bool {
-  looks_like_music(lines[at])
-    and every start in 0..at + 1 {
-      if lines[start].starts_with("X:") {
-        any end in start..at + 1 { lines[end].trim().is_empty() }
-      }
+  looks_like_music(lines[at]) and every start in 0..at + 1 {
+    if lines[start].starts_with("X:") {
+      any end in start..at + 1 { lines[end].trim().is_empty() }
     }
+  }
 }
 
-// No tune starts from the first of these lines to the last.
-spec fn leads_to(lines: [[u8]], first: Int, last: Int) -> Bool {
-  0 <= first <= last and every at in first..last + 1 { not lines[at].starts_with("X:") }
+// Stray music is reported at this line, or at an earlier one in the same stretch.
+spec fn is_reported(lines: [[u8]], at: Int, all_found: [Found]) -> Bool {
+  any found in all_found {
+    found.reading is :stray_music
+      and 0 <= found.line - 1 <= at
+      and has_no_start(lines, found.line - 1, at)
+  }
+}
+
+spec fn has_no_start(lines: [[u8]], first: Int, last: Int) -> Bool {
+  every at in first..last + 1 { not lines[at].starts_with("X:") }
 }
 
 // Outside a tune, music is known by its bar lines.
@@ -65,11 +77,67 @@ fn lines_of(file: [u8]) -> List<[u8]> {
   file.lines().map(line => line.strip_prefix("\u{feff}") else line)
 }
 
-// Reads the tune whose X: line is at `start`.
-fn reading_at(lines: [[u8]], start: Size) -> Reading {
-  var draft = Draft {}
+// Reads the tune whose X: line is at `start`, and the text between it and the next.
+fn tune_and_stray(lines: [[u8]], start: Size) -> List<Found> {
+  require start < lines.size
+
+  claim result.size > 0 and result[0].line == start + 1 and result[0].reading is not :stray_music
+  claim every at in start + 1..lines.size {
+    if lines[start].starts_with("X:")
+        and is_stray(lines, at)
+        and has_no_start(lines, start + 1, at) {
+      is_reported(lines, at, result)
+    }
+  }
+
+  end = end_of_tune(lines, start)
+  prove every at in start + 1..lines.size {
+    if lines[start].starts_with("X:") and is_stray(lines, at) { start < end <= at }
+  }
+
+  var reading = reading_of(lines, start, end)
+  stray = first_stray(lines, end) else return [Found { line: start + 1, reading }]
+
+  // Music with no title of its own may be the rest of this tune.
+  has_title = lines[end..stray].any(line => line.trim_start().starts_with("T:"))
+  if reading is :tune(_) and not has_title {
+    reading = :skipped(Flaw { reason: "it may go on after a blank line (line {stray + 1})" })
+  }
+
+  [Found { line: start + 1, reading }, Found { line: stray + 1, reading: :stray_music }]
+}
+
+fn end_of_tune(lines: [[u8]], start: Size) -> Size {
+  claim every at in start + 1..lines.size {
+    if lines[at].trim().is_empty() { start < result <= at }
+  }
+
   for at in start + 1..lines.size {
-    if lines[at].trim().is_empty() or lines[at].starts_with("X:") { break }
+    if lines[at].trim().is_empty() or lines[at].starts_with("X:") { return at }
+  }
+
+  lines.size
+}
+
+// Looks for music from `start` until the next tune.
+fn first_stray(lines: [[u8]], start: Size) -> Size? {
+  claim every at in start..lines.size {
+    if looks_like_music(lines[at]) and has_no_start(lines, start, at) {
+      result is some(first) and start <= first <= at
+    }
+  }
+
+  for at in start..lines.size {
+    if lines[at].starts_with("X:") { break }
+    if looks_like_music(lines[at]) { return at }
+  }
+
+  none
+}
+
+fn reading_of(lines: [[u8]], start: Size, end: Size) -> Reading {
+  var draft = Draft {}
+  for at in start + 1..end {
     draft.add_line(lines[at]) catch flaw {
       return :skipped(Flaw { reason: "{flaw.reason} (line {at + 1})" })
     }

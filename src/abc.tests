@@ -28,6 +28,13 @@ test "a tune runs from its X: line to a blank line, another X: or the file's end
   expect read("T:Nothing\n X:1\n").is_empty() and read("").is_empty()
 }
 
+test "a tune with a flaw of its own keeps that reason, if stray music follows it" {
+  expect read("X:1\nT:t\nV:1\nA|\n\nB|\nc|") == [
+    Found { line: 1, reading: skipped("it has voices (line 3)") },
+    Found { line: 6, reading: :stray_music },
+  ]
+}
+
 test "a byte order mark doesn't hide a tune" {
   expect read("\u{feff}X:1\nT:A\nM:C\nK:C\nA\n\n".repeat(2)).map(found => found.line) == [1, 7]
 }

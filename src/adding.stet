@@ -2,14 +2,14 @@
 // it's made again with the new ones at the end.
 part of main
 
-// Some tunes weren't added, and the user has been told which.
+// Some music wasn't added, and the user has been told which.
 data SomeSkipped {}
 
 fn add(path: Path, files: [cli.File]) {
   var mine = List<Tune>(), complaints = List<Text>()
   for file in files {
     in_file = abc.read(io.read(file.path()))
-    if in_file.is_empty() {
+    if in_file.all(found => found.reading is :stray_music) {
       fail Mistake { message: "\"{file.text()}\" has no X: line, so it has no tunes in ABC" }
     }
 
@@ -17,6 +17,7 @@ fn add(path: Path, files: [cli.File]) {
       match take found.reading {
         :tune(tune) => mine.push(tune)
         :skipped(flaw) => complaints.push(report.skipped(file.text(), found.line, flaw))
+        :stray_music => complaints.push(report.stray_music(file.text(), found.line))
       }
     }
   }

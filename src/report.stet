@@ -30,9 +30,17 @@ pub fn added(tunes: [Tune], places: [Placed]) -> Text {
   text
 }
 
-// The reason may quote the file.
 pub fn skipped(file_name: Str, line: Int, flaw: Flaw) -> Text {
-  printf.replace_control_chars("{file_name}:{line}: {flaw.reason}")
+  at_line(file_name, line, flaw.reason)
+}
+
+pub fn stray_music(file_name: Str, line: Int) -> Text {
+  at_line(file_name, line, "this music is outside any tune, so it wasn't added")
+}
+
+// The message may quote the file.
+fn at_line(file_name: Str, line: Int, message: Str) -> Text {
+  printf.replace_control_chars("{file_name}:{line}: {message}")
 }
 
 pub fn whole_tune(number: Size, tune: Tune) -> Text {
