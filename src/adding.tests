@@ -51,3 +51,46 @@ test "a file with music and no X: line is refused" with scenarios {
     }
   })
 }
+
+test "a file's own L: is the default for its tunes, and for no other file's" with scenarios {
+  slow = [
+    "M:C|\nL:1/2\nL:1/4\n",
+    "X:1\nT:Slow Waltz\nM:3/4\nK:G\nG A B|c d e|\n",
+    "L:1/16\n",
+    "X:2\nT:Slow Polka\nM:2/4\nK:G\nG A|\nL:1/8\nBc de|\n",
+  ]
+
+  on_machine(() => {
+    write_file("slow.abc", slow.join("\n"))
+    write_file("plain.abc", "X:1\nT:Plain Waltz\nM:3/4\nK:G\nGA Bc de|\n")
+    expect run_command("add t.fm plain.abc").exit_code == 0
+    expect run_command("add t.fm slow.abc plain.abc") == CommandResult {
+      stdout: "Added Slow Waltz (tune 2, waltz in 3/4)\n"
+        + "Added Slow Polka (tune 3, polka in 2/4)\n"
+        + "Already have Plain Waltz (tune 1, waltz in 3/4)\n",
+    }
+
+    expect run_command("export t.fm").stdout.lines() == [
+      "1\tPlain Waltz\t3/4\tG4 A4 B4 C5 D5 E5",
+      "2\tSlow Waltz\t3/4\tG4 G4 A4 A4 B4 B4 C5 C5 D5 D5 E5 E5",
+      "3\tSlow Polka\t2/4\tG4 G4 A4 A4 B4 C5 D5 E5",
+    ]
+  })
+}
+
+test "a file's L: that can't be used skips just the tunes that need it" with scenarios {
+  length = each("1/0", "", "quick", "9223372036854775807")
+  tunes = [
+    "X:1\nT:Needs It\nM:6/8\nK:G\nz\nL:1/8\nGAB|\n",
+    "X:2\nT:Has Its Own\nM:6/8\nK:G\n|: \"G\"\nL:1/8\nGAB AGF:|\n",
+  ]
+
+  on_machine(() => {
+    write_file("a.abc", "L:1/4\nL:{length}\n" + tunes.join("\n"))
+    expect run_command("add t.fm a.abc") == CommandResult {
+      exit_code: 1,
+      stdout: "Added Has Its Own (tune 1, jig in 6/8)\n",
+      stderr: "a.abc:3: can't use the L: at the top of the file (line 7)\n",
+    }
+  })
+}
