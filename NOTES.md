@@ -61,6 +61,9 @@
   sign. An empty first `T:` counts as missing. `M:` and `K:` have to come before the music.
 - Once there's a key, or outside a tune, a line that starts as `G:|` or `G::` does is music, and not
   a field. An indented line is never a field, so an indented `M:C|` outside a tune is stray music.
+- A tune needs its file's `L:` if it has a note or a rest before any `L:` of its own. If the file's
+  last `L:` can't be used, an earlier one doesn't stand in for it.
+- An indented `L:` isn't the file's, and an indented `X:` or `T:` doesn't end the search for one.
 - A tune that has a flaw of its own is reported once, for that flaw, even if stray music follows it.
 - A mode is `m` or a word, which is known by its first three letters in either case. A `K:` with
   anything more, such as a clef, skips the tune.

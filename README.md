@@ -85,6 +85,9 @@ any opening rests, and fills out a first bar that a bar line cuts short.
 - A tune runs from its `X:` line to a blank line, another `X:` or the file's end. It needs `T:`, `M:`
   (2/4, 3/4, 4/4, 6/8, 9/8, 12/8, `C` or `C|`) and `K:`, in any mode. `L:` is 1/8 unless you say
   otherwise, or 1/16 in 2/4. A later `K:` or `L:` line applies from there.
+- An `L:` line before a file's first `X:` or `T:` line is the default for that file's tunes, in every
+  metre. Of several, the last counts. If it can't be used, just the tunes that need it are skipped.
+  Other fields outside tunes are ignored.
 - Octave marks, accidentals, lengths, ties, rests (`z`) and triplets (`(3`) are read. An accidental
   holds in its own octave until the bar line, and beyond for a tied note.
 - Repeats are written out, with first and second endings. Without its `|:`, a repeat goes back to the

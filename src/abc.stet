@@ -27,6 +27,7 @@ pub fn read(file: [u8]) -> List<Found> {
   }
 
   lines = lines_of(file)
+  unit = unit_of_file(lines)
   var found = List<Found>()
   if first_stray(lines, 0) is some(stray) {
     found.push(Found { line: stray + 1, reading: :stray_music })
@@ -39,7 +40,7 @@ pub fn read(file: [u8]) -> List<Found> {
       }
     }
 
-    if line.starts_with("X:") { found.append(tune_and_stray(lines, at)) }
+    if line.starts_with("X:") { found.append(tune_and_stray(lines, at, unit)) }
   }
 
   found
@@ -77,8 +78,27 @@ fn lines_of(file: [u8]) -> List<[u8]> {
   file.lines().map(line => line.strip_prefix("\u{feff}") else line)
 }
 
+// The length of a note that's written without one.
+type Unit = by_metre | given(Fraction) | unusable
+
+fn Unit.length_in(self, metre: Metre) -> Fraction? {
+  match self {
+    :by_metre => Fraction(1, if metre is :polka { 2 } else { 1 })
+    :given(length) => length
+    :unusable => none
+  }
+}
+
+// An L: line after a title belongs to a tune, even if that has lost its X:.
+fn unit_of_file(lines: [[u8]]) -> Unit {
+  top = lines[..lines.find_where(line => line is ['X' | 'T', ':', ..]) else lines.size]
+  field = top.last_where(line => line.starts_with("L:")) else return :by_metre
+  length = parse_unit(value_of(field)) catch Flaw(_) { none }
+  :given(length else return :unusable)
+}
+
 // Reads the tune whose X: line is at `start`, and the text between it and the next.
-fn tune_and_stray(lines: [[u8]], start: Size) -> List<Found> {
+fn tune_and_stray(lines: [[u8]], start: Size, unit: Unit) -> List<Found> {
   require start < lines.size
 
   claim result.size > 0 and result[0].line == start + 1 and result[0].reading is not :stray_music
@@ -95,7 +115,7 @@ fn tune_and_stray(lines: [[u8]], start: Size) -> List<Found> {
     if lines[start].starts_with("X:") and is_stray(lines, at) { start < end <= at }
   }
 
-  var reading = reading_of(lines, start, end)
+  var reading = reading_of(lines, start, end, unit)
   stray = first_stray(lines, end) else return [Found { line: start + 1, reading }]
 
   // Music with no title of its own may be the rest of this tune.
@@ -135,8 +155,8 @@ fn first_stray(lines: [[u8]], start: Size) -> Size? {
   none
 }
 
-fn reading_of(lines: [[u8]], start: Size, end: Size) -> Reading {
-  var draft = Draft {}
+fn reading_of(lines: [[u8]], start: Size, end: Size, unit: Unit) -> Reading {
+  var draft = Draft { unit }
   for at in start + 1..end {
     draft.add_line(lines[at]) catch flaw {
       return :skipped(Flaw { reason: "{flaw.reason} (line {at + 1})" })
@@ -151,16 +171,16 @@ type Draft {
   title: Title? = none,
   metre: Metre? = none,
   key: Signature? = none,
-  unit: Fraction? = none,
+  unit: Unit,
   staff: Staff = Staff.new(),
 }
 
 fn Draft.add_line(edit self, line: [u8]) {
   if line.trim_start().starts_with("%") { return }
-  if @is_field(line) { return @set(line[0], without_comment(line[2..]).trim()) }
+  if @is_field(line) { return @set(line[0], value_of(line)) }
   key = @key else fail Flaw { reason: "there's no K: before the music" }
   metre = @metre else fail Flaw { reason: "there's no M: before the music" }
-  @staff.add_line(line, key, @unit else Fraction(1, if metre is :polka { 2 } else { 1 }))
+  @staff.add_line(line, key, @unit.length_in(metre))
 }
 
 fn Draft.is_field(self, line: [u8]) -> Bool {
@@ -175,6 +195,8 @@ fn starts_as_field(line: [u8]) -> Bool {
 fn starts_as_repeat_end(line: [u8]) -> Bool {
   line is ['A'..='G' | 'a'..='g' | 'x' | 'z' | 'Z', ':', '|' | ':', ..]
 }
+
+fn value_of(field: [u8]) -> List<u8> { without_comment(field[2..]).trim() }
 
 // A percent sign starts a comment, unless it has a backslash before it.
 fn without_comment(value: [u8]) -> List<u8> {
@@ -200,7 +222,7 @@ fn Draft.set(edit self, name: u8, value: [u8]) {
       @metre = metre
     }
     'K' => @key = key_signature.parse(value) else fail unknown("key", value)
-    'L' => @unit = parse_unit(value) else fail unknown("note length", value)
+    'L' => @unit = :given(parse_unit(value) else fail unknown("note length", value))
     'V' => fail Flaw { reason: "it has voices" }
     else => {}
   }

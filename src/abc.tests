@@ -19,10 +19,10 @@ test "a tune runs from its X: line to a blank line, another X: or the file's end
   ]
 
   expect read(lines.join(each("\n", "\r\n")) + each("", "\n", "\r\n")) == [
-    Found { line: 3, reading: tune("One", :jig, "A B") },
-    Found { line: 12, reading: tune("Two", :reel, "d") },
+    Found { line: 3, reading: tune("One", :jig, "A A B B") },
+    Found { line: 12, reading: tune("Two", :reel, "d d") },
     Found { line: 17, reading: skipped("it has no T:") },
-    Found { line: 18, reading: tune("Four", :reel, "e") },
+    Found { line: 18, reading: tune("Four", :reel, "e e") },
   ]
 
   expect read("T:Nothing\n X:1\n").is_empty() and read("").is_empty()

@@ -10,8 +10,9 @@ pub type Staff { signs: List<Sign> = [], left_in_triplet: Size = 0 }
 
 pub fn Staff.new() -> Staff { Staff {} }
 
-// `unit` is the length of a note that's written without one.
-pub fn Staff.add_line(edit self, text: [u8], key: Signature, unit: Fraction) {
+// `unit` is the length of a note that's written without one. It's none if the file's L: can't be
+// used, which only matters at a note or a rest.
+pub fn Staff.add_line(edit self, text: [u8], key: Signature, unit: Fraction?) {
   var line = Line { rest: text, key, unit }
   while line.rest.size > 0 and line.rest[0] != '%' {
     start = text.size - line.rest.size
@@ -33,7 +34,7 @@ fn unreadable(text: [u8]) -> Flaw {
   Flaw { reason: "can't read \"{word.utf8_lossy()}\"" }
 }
 
-type Line { rest: [u8], key: Signature, unit: Fraction }
+type Line { rest: [u8], key: Signature, unit: Fraction? }
 
 // Spaces, line continuations, slurs, lilts and ornaments.
 const ignored = ascii_set(" \t\\()<>~.HJLMOPRSTuv")
@@ -146,7 +147,8 @@ fn Line.accidental(edit self) -> Int? {
 
 // Reads a length such as 2, 3/2 or /4. A slash with no number after it halves the length.
 fn Line.length(edit self) -> Fraction {
-  var length = Fraction(@number() else 1, 1).times(@unit)
+  unit = @unit else fail Flaw { reason: "can't use the L: at the top of the file" }
+  var length = Fraction(@number() else 1, 1).times(unit)
   while @eat("/") { length = length.times(Fraction(1, @number() else 2)) }
   length
 }
