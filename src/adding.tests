@@ -94,3 +94,46 @@ test "a file's L: that can't be used skips just the tunes that need it" with sce
     }
   })
 }
+
+test "a tune in sixteenths is added with a warning, just once" with scenarios {
+  warning = "quick.abc:1: 16 of 16 notes are quicker than an eighth, so some may be lost\n"
+  (added, had) =
+    ("Added Quick (tune 1, polka in 2/4)\n", "Already have Quick (tune 1, polka in 2/4)\n")
+  on_machine(() => {
+    write_file("quick.abc", "X:1\nT:Quick\nM:2/4\nK:G\nGABc defg|agfe dcBA|\n")
+    write_file("again.abc", "\nX:1\nT:Quick\nM:2/4\nK:G\nGABc defg|agfe dcBA|\n")
+    expect run_command("add t.fm quick.abc again.abc")
+      == CommandResult { stdout: added + had, stderr: warning }
+    expect run_command("add t.fm quick.abc") == CommandResult { stdout: had }
+    expect run_command("export t.fm").stdout == "1\tQuick\t2/4\tG4 B4 D5 F#5 A5 F#5 D5 B4\n"
+  })
+}
+
+test "the warning begins at a quarter of the notes, as they're written" with scenarios {
+  (music, count) = each(
+    ("(3ABc def gab gfe", "3 of 12"),
+    ("(3ABc def gab gfed", ""),
+    ("|:A/z/ B \{gab}c d:|", "1 of 4"),
+    ("|:A/z/:| B c d-d", ""),
+    ("(3A2B2c2 A>B A<B", ""),
+  )
+
+  warning = "a.abc:6: {count} notes are quicker than an eighth, so some may be lost\n"
+  on_machine(() => {
+    write_file("a.abc", "X:1\nT:Skipped\nM:2/4\nK:G\nGABc [CE]\nX:2\nT:t\nM:C\nK:G\n{music}\n")
+    expect run_command("add t.fm a.abc") == CommandResult {
+      exit_code: 1,
+      stdout: "Added t (tune 1, reel in 4/4)\n",
+      stderr: "a.abc:1: can't read \"[CE]\" (line 5)\n{if count == "" { "" } else { warning }}",
+    }
+  })
+}
+
+test "a tune in sixteenths keeps every note, if it's rewritten as README.md shows" with scenarios {
+  on_machine(() => {
+    write_file("a.abc", "X:1\nT:Quick\nM:4/4\nL:1/8\nK:G\nGABc defg|agfe dcBA|\n")
+    expect run_command("add t.fm a.abc")
+      == CommandResult { stdout: "Added Quick (tune 1, reel in 4/4)\n" }
+    expect run_command("find t.fm G A B c d e f# g a g f# e d c B A --list").stdout == "1 1 0\n"
+  })
+}
