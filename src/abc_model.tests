@@ -1,7 +1,9 @@
 // Compares the reader with a slow model of the rules. A tune is drawn as parts and bars, so the
 // model knows its order of playing without reading any signs, and it keeps a pitch for each 48th of
 // an eighth.
+import server/scenarios { run_command, write_file }
 import ./abc { Found }
+import ./main
 import ./pitch { Pitch }
 import ./tune { Metre, Tune }
 
@@ -87,6 +89,12 @@ fn Part.played(self) -> List<Bar> {
   }
 }
 
+// How many 48ths of an eighth it lasts.
+fn Item.moments(self, bar: Bar, part: Part) -> Int {
+  per_quarter = if bar is :triplet(..) { 8 } else { 12 }
+  @length.quarters * per_quarter * (1 + Int(part.is_in_quarters))
+}
+
 // Returns none if there are no notes.
 fn model(parts: [Part], metre: Metre) -> List<Pitch>? {
   var moments = List<Int?>(), first_bar: Int? = none, tied: (Letter, Int)? = none
@@ -109,11 +117,7 @@ fn model(parts: [Part], metre: Metre) -> List<Pitch>? {
           none
         }
 
-        per_quarter = if bar is :triplet(..) { 8 } else { 12 }
-        moments.grow_by(
-          item.length.quarters * per_quarter * (1 + Int(part.is_in_quarters)),
-          sounding,
-        )
+        moments.grow_by(item.moments(bar, part), sounding)
       }
 
       if first_bar is none { first_bar = moments.size }
@@ -130,12 +134,42 @@ fn model(parts: [Part], metre: Metre) -> List<Pitch>? {
   notes
 }
 
+fn file_of(parts: [Part], metre: Metre) -> Text {
+  "X:1\nT:Any\nM:{metre.signature}\nK:C\n" + parts.map(part => part.written()).join("")
+}
+
 test "any tune is read as the model plays it" (parts: Parts, metre: Metre) {
-  file = "X:1\nT:Any\nM:{metre.signature}\nK:C\n" + parts.map(part => part.written()).join("")
-  [Found { reading, .. }] = abc.read(file) else panic("there's just one tune")
+  [Found { reading, .. }] = abc.read(file_of(parts, metre)) else panic("there's just one tune")
   if model(parts, metre) is some(notes) {
     expect reading == :tune(Tune { title: "Any", metre, notes })
   } else {
     expect reading is :skipped(flaw) and flaw.reason == "it has no notes"
   }
+}
+
+// How long each note is, as it's written, so with each repeat once.
+fn Part.note_lengths(self) -> List<Int> {
+  bars = if @form is :endings(first, second) { @bars + [first, second] } else { @bars }
+  bars.flat_map(bar => {
+    bar.items().filter(item => item.letter is not none).map(item => item.moments(bar, self))
+  })
+}
+
+test "add warns of any tune just if a quarter of its notes are quick" (parts: Parts, metre: Metre)
+    with scenarios {
+  lengths = parts.flat_map(part => part.note_lengths())
+  quick = lengths.count(length => length < 48)
+  scenarios.run(main.main, autostart: false, () => {
+    write_file("a.abc", file_of(parts, metre))
+    outcome = run_command("add t.fm a.abc")
+    expect outcome.exit_code == if lengths.is_empty() { 1 } else { 0 }
+    expect outcome.stderr
+      == if lengths.is_empty() {
+        "a.abc:1: it has no notes\n"
+      } else if F64(quick) / F64(lengths.size) >= 0.25 {
+        "a.abc:1: {quick} of {lengths.size} notes are quicker than an eighth, so some may be lost\n"
+      } else {
+        ""
+      }
+  })
 }
