@@ -71,6 +71,8 @@
   ignored too. An old-style chord, such as `+CEG+`, skips the tune.
 - A note takes its key and its `L:` from where it's written, and ties follow the order of playing, so
   one can lead into both endings. A tie between different notes is ignored, as a slur is.
+- For the warning of quick notes, each note of a tie counts, and `>` and `<` don't shorten a note.
+  Warnings come after all the reports of skipped tunes and stray music.
 - A `|:` that's never closed is played once. A tune is skipped if a first ending has no `:|`, if a
   second ending doesn't follow a `:|`, or if a triplet is unfinished or inside another.
 - A note outside C0 to B9 skips its tune, even if it's too quick to be kept.

@@ -82,6 +82,26 @@ starts, so quicker notes are lost: `(3ABc` is A4 B4. A long note is repeated, so
 you search for a held note by repeating it too. A rest holds the note before it. The first note fills
 any opening rests, and fills out a first bar that a bar line cuts short.
 
+If a quarter or more of an added tune's notes are shorter than an eighth, you get a warning on standard
+error, which doesn't change the exit code. Notes are counted as they're written, with each repeat
+once, and without rests or grace notes.
+
+    quick.abc:1: 16 of 16 notes are quicker than an eighth, so some may be lost
+
+To keep every note, make the shortest an eighth. For a tune in sixteenths, double its `L:`, and turn
+2/4 into 4/4 or 6/8 into 12/8 so that its bars still fit. For a triplet, leave out the `(3`, though
+that makes its bar longer. Then add the file again. The tune that was added first stays too.
+
+    Loses every other note      Keeps all 16
+
+    X:1                         X:1
+    T:Quick                     T:Quick
+    M:2/4                       M:4/4
+    K:G                         L:1/8
+    GABc defg|agfe dcBA|        K:G
+                                GABc defg|agfe dcBA|
+
+**The ABC that's read:**
 - A tune runs from its `X:` line to a blank line, another `X:` or the file's end. It needs `T:`, `M:`
   (2/4, 3/4, 4/4, 6/8, 9/8, 12/8, `C` or `C|`) and `K:`, in any mode. `L:` is 1/8 unless you say
   otherwise, or 1/16 in 2/4. A later `K:` or `L:` line applies from there.
@@ -199,7 +219,8 @@ checks as `build` does. Saving it all at once, and taking turns with other runs,
   That nothing else is put in before the index is made is only tested.
 
 **Most of reading ABC is only tested.** That includes the fields, pitches, lengths, rests and first
-bar, and passing everything that's found on to be added or reported. These parts are proved:
+bar, the warning of quick notes, and passing everything that's found on to be added or reported. These
+parts are proved:
 - The reader gives a tune, or a reason for skipping it, for each `X:` line.
 - It gives a line to report in each stretch that has stray music. Telling whether one line looks like
   music, choosing the first, and skipping the tune before it are only tested.

@@ -3,7 +3,7 @@ import unicode
 import ./flaw { Flaw }
 import ./key_signature { Signature }
 import ./notation { Staff }
-import ./score
+import ./score { QuickNotes }
 import ./timing { Fraction }
 import ./tune { Metre, Title, Tune, max_title_size }
 
@@ -11,7 +11,7 @@ import ./tune { Metre, Title, Tune, max_title_size }
 // that's outside any tune.
 pub data Found { line: Int, reading: Reading }
 
-pub type Reading = tune(Tune) | skipped(Flaw) | stray_music
+pub type Reading = tune(Tune, QuickNotes?) | skipped(Flaw) | stray_music
 
 pub fn read(file: [u8]) -> List<Found> {
   // No tune is passed over in silence.
@@ -120,7 +120,7 @@ fn tune_and_stray(lines: [[u8]], start: Size, unit: Unit) -> List<Found> {
 
   // Music with no title of its own may be the rest of this tune.
   has_title = lines[end..stray].any(line => line.trim_start().starts_with("T:"))
-  if reading is :tune(_) and not has_title {
+  if reading is :tune(..) and not has_title {
     reading = :skipped(Flaw { reason: "it may go on after a blank line (line {stray + 1})" })
   }
 
@@ -163,7 +163,7 @@ fn reading_of(lines: [[u8]], start: Size, end: Size, unit: Unit) -> Reading {
     }
   }
 
-  Reading.tune(draft.finish()) catch flaw { :skipped(flaw) }
+  draft.finish() catch flaw { :skipped(flaw) }
 }
 
 // What a tune's lines have said so far.
@@ -250,9 +250,11 @@ fn parse_unit(value: [u8]) -> Fraction? {
   of_whole.times(Fraction(8, 1))
 }
 
-fn Draft.finish(take self) -> Tune {
+fn Draft.finish(take self) -> Reading {
   title = @title else fail Flaw { reason: "it has no T:" }
   metre = @metre else fail Flaw { reason: "it has no M:" }
   if @key is none { fail Flaw { reason: "it has no K:" } }
-  Tune { title, metre, notes: timing.melody(score.play(@staff.finish()), metre) }
+  signs = @staff.finish()
+  notes = timing.melody(score.play(signs), metre)
+  :tune(Tune { title, metre, notes }, score.many_quick_notes(signs))
 }

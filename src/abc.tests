@@ -1,7 +1,7 @@
 import ./samples { notes }
 
 fn tune(title: Str, metre: Metre, names: Str) -> Reading {
-  :tune(Tune { title, metre, notes: notes(names) })
+  :tune(Tune { title, metre, notes: notes(names) }, none)
 }
 
 // Reads one tune, from the lines after its X:.

@@ -94,7 +94,7 @@ fn Entry.tune(self, file_length: Line?) -> Tune? {
 test "any file gives the tunes and the complaints that the model does" (book: Book) {
   model = Model.of(book)
   found = abc.read(model.lines.join("\n")).map(each => {
-    (each.line, if each.reading is :tune(tune) { tune } else { none })
+    (each.line, if each.reading is :tune(tune, _) { tune } else { none })
   })
 
   expect found == model.found

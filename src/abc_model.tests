@@ -141,7 +141,7 @@ fn file_of(parts: [Part], metre: Metre) -> Text {
 test "any tune is read as the model plays it" (parts: Parts, metre: Metre) {
   [Found { reading, .. }] = abc.read(file_of(parts, metre)) else panic("there's just one tune")
   if model(parts, metre) is some(notes) {
-    expect reading == :tune(Tune { title: "Any", metre, notes })
+    expect reading is :tune(tune, _) and tune == Tune { title: "Any", metre, notes }
   } else {
     expect reading is :skipped(flaw) and flaw.reason == "it has no notes"
   }

@@ -8,7 +8,7 @@ fn music_of(metre: Metre, key: Str, names: Str) -> Text {
 }
 
 fn expect_to_read_back(tune: Tune) {
-  expect abc.read(write(0, tune)) == [Found { line: 1, reading: :tune(tune) }]
+  expect abc.read(write(0, tune)) == [Found { line: 1, reading: :tune(tune, none) }]
 }
 
 test "a tune has its number, title, metre, unit and key" {

@@ -7,6 +7,7 @@ data SomeSkipped {}
 
 fn add(path: Path, files: [cli.File]) {
   var mine = List<Tune>(), complaints = List<Text>()
+  var warnings = List<Text?>()  // One for each of `mine`, which is only given if that tune is new.
   for file in files {
     in_file = abc.read(io.read(file.path()))
     if in_file.all(found => found.reading is :stray_music) {
@@ -15,7 +16,10 @@ fn add(path: Path, files: [cli.File]) {
 
     for found in take in_file {
       match take found.reading {
-        :tune(tune) => mine.push(tune)
+        :tune(tune, quick) => {
+          mine.push(tune)
+          warnings.push(quick.map(notes => report.quick_notes(file.text(), found.line, notes)))
+        }
         :skipped(flaw) => complaints.push(report.skipped(file.text(), found.line, flaw))
         :stray_music => complaints.push(report.stray_music(file.text(), found.line))
       }
@@ -32,6 +36,10 @@ fn add(path: Path, files: [cli.File]) {
 
   // These come first, since standard output's reader may go away.
   for complaint in complaints { io.print_error(complaint) }
+  for at, placed in places {
+    if placed.is_new and warnings[at] is some(warning) { io.print_error(warning) }
+  }
+
   io.write_stdout(report.added(mine, places))
   if not complaints.is_empty() { fail SomeSkipped {} }
 }

@@ -7,6 +7,7 @@ import ./humming { Hum }
 import ./merging { Placed }
 import ./pitch { Pitch }
 import ./ranking { Ranking }
+import ./score { QuickNotes }
 import ./search { Match }
 import ./sheet
 import ./source { Source }
@@ -36,6 +37,11 @@ pub fn skipped(file_name: Str, line: Int, flaw: Flaw) -> Text {
 
 pub fn stray_music(file_name: Str, line: Int) -> Text {
   at_line(file_name, line, "this music is outside any tune, so it wasn't added")
+}
+
+pub fn quick_notes(file_name: Str, line: Int, quick: QuickNotes) -> Text {
+  message = "{quick.count} of {quick.total} notes are quicker than an eighth, so some may be lost"
+  at_line(file_name, line, message)
 }
 
 // The message may quote the file.

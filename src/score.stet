@@ -19,6 +19,16 @@ pub type Sign =
   | first_ending
   | second_ending
 
+// Of a tune's `total` notes as they're written, `count` are shorter than an eighth.
+pub data QuickNotes { count: Size, total: Size }
+
+// Returns none unless a quarter or more of the notes are quick.
+pub fn many_quick_notes(signs: [Sign]) -> QuickNotes? {
+  total = signs.count(sign => sign is :note(_))
+  count = signs.count(sign => sign is :note(note) and note.length.over < note.length.under)
+  if 4 * count >= total { QuickNotes { count, total } } else { none }
+}
+
 pub fn play(signs: [Sign]) -> List<Event> { perform(write_out(signs)) }
 
 // Returns the notes, rests, ties and bar lines in the order that they're played.
