@@ -50,6 +50,18 @@ test "the first T:, trimmed and without its comment, is the title" {
   expect reading(concat([field, "\nT:", [0xff], "\nM:3/4\nK:C\nA"])) == tune(title, :waltz, "A")
 }
 
+test "a title is cleaned before it's trimmed and measured" {
+  longest = "a".repeat(max_title_size)
+  (field, expected) = each(
+    ("\u{200f} a\t\tb\u{1b}\u{fffd}\r \u{202e}\u{a0}", tune("a  b\u{fffd}", :jig, "A")),
+    ("\u{200e} {longest}\u{7f}", tune(longest, :jig, "A")),
+    ("a\t{longest[1..]}", skipped("its title is longer than 255 bytes (line 2)")),
+    ("\u{200f}\t\u{0}", skipped("its title is empty (line 2)")),
+  )
+
+  expect reading("T:{field}\nM:6/8\nK:C\nA") == expected
+}
+
 test "the unit is an eighth, or a sixteenth in 2/4, unless L: gives another" {
   metre = each(Metre.all)
   expect reading("T:t\nM: {metre.signature} % c\nK:C\nA2B2")

@@ -137,3 +137,14 @@ test "a tune in sixteenths keeps every note, if it's rewritten as README.md show
     expect run_command("find t.fm G A B c d e f# g a g f# e d c B A --list").stdout == "1 1 0\n"
   })
 }
+
+test "a title's tabs become spaces, and its direction marks are dropped" with scenarios {
+  on_machine(() => {
+    write_file("tab.abc", "X:1\nT:The\tKesh \u{200f}\nM:4/4\nK:G\n=FGA^f gfed|=F^FFf FGFG|\n")
+    expect run_command("add k.fm tab.abc")
+      == CommandResult { stdout: "Added The Kesh (tune 1, reel in 4/4)\n" }
+    write_file("back.abc", run_command("export k.fm --abc").stdout)
+    expect run_command("add k.fm back.abc")
+      == CommandResult { stdout: "Already have The Kesh (tune 1, reel in 4/4)\n" }
+  })
+}
