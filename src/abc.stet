@@ -1,4 +1,5 @@
 // Finds the tunes in a file of ABC notation, and reads each one's fields and music.
+import printf
 import unicode
 import ./flaw { Flaw }
 import ./key_signature { Signature }
@@ -233,6 +234,9 @@ fn unknown(what: Str, value: [u8]) -> Flaw {
 }
 
 fn parse_title(value: [u8]) -> Title {
+  // Printing doesn't change it.
+  claim if succeeds { printf.replace_control_chars(result) == result }
+
   title = unicode.trim(value.utf8() else fail Flaw { reason: "its title isn't UTF-8" })
   if title.is_empty() { fail Flaw { reason: "its title is empty" } }
   Title.of(title) else fail Flaw { reason: "its title is longer than {max_title_size} bytes" }

@@ -56,6 +56,27 @@ test "a percent sign in a title doesn't start a comment" {
   expect_to_read_back(Tune { title, metre: :jig, notes: notes("A") })
 }
 
+// What reading or printing a title treats specially, and anything else.
+type TitlePiece = tab | space | wide_space | direction_mark | backslash | percent | other(Char)
+
+test "any tune that's read has the same title when its ABC is read back" (
+  pieces: List<TitlePiece>,
+) {
+  field = pieces.map(piece => match piece {
+    :tab => "\t"
+    :space => " "
+    :wide_space => "\u{3000}"
+    :direction_mark => "\u{200f}"
+    :backslash => `\`
+    :percent => `\%`
+    :other(char) => "{char}"
+  })
+
+  if abc.read("X:1\nM:C\nK:C\nA\nT:{field.join("")}")[0].reading is :tune(tune, _) {
+    expect_to_read_back(tune)
+  }
+}
+
 test "a title can't add a line, or send a terminal a command" {
   expect title(Tune { title: "a\nK:D\u{1b}[2J", metre: :jig, notes: notes("A") })
     == "a\u{fffd}K:D\u{fffd}[2J"
