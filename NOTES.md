@@ -25,6 +25,8 @@
 10. Adding the same files again changes nothing.
 11. A tune's ABC is the same from `show` as from `export`.
 12. `add` never passes over a stretch with stray music in silence.
+13. Adding what `export --abc` prints adds nothing, unless an older `add` kept a control character or
+    a direction mark in a title.
 
 ## Other rules
 - The allowance counts wrong notes, in whichever key leaves the fewest. A missing or extra note isn't
@@ -80,4 +82,5 @@
 - With `--abc`, a note in the key has a sign just if it would be misread without one. So F4 F#4 F#4
   in G is `=F^FF`.
 - With `--abc`, a percent sign in a title is written `\%`, so that it doesn't start a comment. A
-  control character in one is printed as U+FFFD, as it is by every command.
+  control character that an older `add` kept in one is printed as U+FFFD, as it is by every command.
+- A U+FFFD that's written in a title is kept. A title's comment is cut off before it's cleaned.

@@ -108,13 +108,15 @@ that makes its bar longer. Then add the file again. The tune that was added firs
 - An `L:` line before a file's first `X:` or `T:` line is the default for that file's tunes, in every
   metre. Of several, the last counts. If it can't be used, just the tunes that need it are skipped.
   Other fields outside tunes are ignored.
+- In a title, each tab becomes a space, and other control characters and direction marks are dropped.
+  It's then trimmed.
 - Octave marks, accidentals, lengths, ties, rests (`z`) and triplets (`(3`) are read. An accidental
   holds in its own octave until the bar line, and beyond for a tied note.
 - Repeats are written out, with first and second endings. Without its `|:`, a repeat goes back to the
   latest `||`, `|]` or repeat's end, or else to the start.
 - Comments, other fields, chord names, grace notes, ornaments, slurs, `\`, `>` and `<` are ignored.
 - Anything else skips the tune, such as a chord, a `V:` or a change of metre. So does a note outside
-  C0 to B9, more than 4,096 eighths, or a title that isn't UTF-8 or has more than 255 bytes.
+  C0 to B9, more than 4,096 eighths, or a title that isn't UTF-8, is empty or has over 255 bytes.
 
 Three limits are there to stay, so that files which you've already added go on reading the same:
 - `[|` is a plain bar line, so a repeat with no `|:` doesn't go back to it.
@@ -224,6 +226,8 @@ parts are proved:
 - The reader gives a tune, or a reason for skipping it, for each `X:` line.
 - It gives a line to report in each stretch that has stray music. Telling whether one line looks like
   music, choosing the first, and skipping the tune before it are only tested.
+- A title that it reads has no character that's printed as U+FFFD instead. That the other characters
+  are kept is only tested.
 - Writing out repeats brings in no new note, and keeps each different note at least once. How often
   the notes are played, and in what order, is only tested.
 - Given how long each pitch sounds, each eighth has the one that's sounding as it starts.
@@ -281,5 +285,5 @@ src/walks.stet says what's supposed of a single step, and src/proofs/ has the lo
 - That ABC is read by the rules above, on examples and against slow models of generated tunes and
   files.
 - `add`'s refusals, its limit of a million tunes, and that it doesn't write when nothing is new.
-- That `add` reads printed ABC back as the same tunes, on generated melodies and the full collection,
-  and that a tune's ABC is the same from `show` as from `export`.
+- That `add` reads printed ABC back as the same tunes, on generated melodies and titles and the full
+  collection, and that a tune's ABC is the same from `show` as from `export`.

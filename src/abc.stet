@@ -1,4 +1,6 @@
 // Finds the tunes in a file of ABC notation, and reads each one's fields and music.
+part proofs/abc
+
 import printf
 import unicode
 import ./flaw { Flaw }
@@ -237,9 +239,27 @@ fn parse_title(value: [u8]) -> Title {
   // Printing doesn't change it.
   claim if succeeds { printf.replace_control_chars(result) == result }
 
-  title = unicode.trim(value.utf8() else fail Flaw { reason: "its title isn't UTF-8" })
+  cleaned = printable(value.utf8() else fail Flaw { reason: "its title isn't UTF-8" })
+  title = unicode.trim(cleaned)
+  proof has_chars_of_part(cleaned, title)
   if title.is_empty() { fail Flaw { reason: "its title is empty" } }
   Title.of(title) else fail Flaw { reason: "its title is longer than {max_title_size} bytes" }
+}
+
+// Turns each tab into a space, and drops whatever else would be printed as U+FFFD.
+fn printable(text: Str) -> Text {
+  claim every char in result.chars.remaining() { not char.is_unsafe_to_print() }
+
+  var kept = ""
+  for char in text.chars {
+    if char == '\t' {
+      kept.push(' ')
+    } else if not char.is_unsafe_to_print() {
+      kept.push_char(char)
+    }
+  }
+
+  kept
 }
 
 fn parse_metre(value: [u8]) -> Metre? {
