@@ -40,9 +40,10 @@ data Written { accidental: Int?, letter: u8, octave: Int }
 // An accidental holds in its own octave until the bar line. So a note in the key needs one too, if
 // an earlier one would change it.
 fn spell(bar: [Pitch], key: Signature) -> List<Written> {
-  // Whoever plays the bar plays the tune's own notes.
+  // Whoever plays the bar plays the tune's own notes, whichever way they carry accidentals.
   claim result.size == bar.size
-  claim every at in 0..bar.size { pitch_at(result, at, key) == bar[at] }
+  claim every at in 0..bar.size { pitch_at(result, at, key, :own_octave) == bar[at] }
+  claim every at in 0..bar.size { pitch_at(result, at, key, :every_octave) == bar[at] }
 
   // A note without a sign is always the key's own, whatever came before it.
   claim every at, note in result {
@@ -54,10 +55,10 @@ fn spell(bar: [Pitch], key: Signature) -> List<Written> {
   var written = List<Written>(), in_bar = Map<(u8, Int), Int>()
   for at, note in bar {
     invariant written.size == at
-    invariant every done in 0..at { pitch_at(written, done, key) == bar[done] }
+    invariant every done in 0..at { pitch_at(written, done, key, :own_octave) == bar[done] }
     invariant every letter: u8, octave: Int {
       if letter is 'A'..='G' {
-        change_after(written, letter, octave, key)
+        change_after(written, letter, octave, key, :own_octave)
           == (in_bar.get((letter, octave)) else key.change_to(letter))
       }
     }
@@ -73,9 +74,12 @@ fn spell(bar: [Pitch], key: Signature) -> List<Written> {
   written
 }
 
-spec fn pitch_at(bar: [Written], at: Int, key: Signature) -> Int {
+// How far a player carries an accidental, until the bar line.
+spec type Reach = own_octave | every_octave
+
+spec fn pitch_at(bar: [Written], at: Int, key: Signature, reach: Reach) -> Int {
   Written { letter, octave, .. } = bar[at]
-  natural(letter, octave) + change_after(bar[..at + 1], letter, octave, key)
+  natural(letter, octave) + change_after(bar[..at + 1], letter, octave, key, reach)
 }
 
 // A letter's pitch with no sharp or flat.
@@ -92,13 +96,21 @@ spec fn natural(letter: u8, octave: Int) -> Int {
 }
 
 // What a letter is raised by after these notes of a bar: its latest accidental, or else the key's.
-spec fn change_after(notes: [Written], letter: u8, octave: Int, key: Signature) -> Int {
+spec fn change_after(
+  notes: [Written],
+  letter: u8,
+  octave: Int,
+  key: Signature,
+  reach: Reach,
+) -> Int {
   last = notes.last() else return key.change_to(letter)
-  if last.letter == letter and last.octave == octave and last.accidental is some(semitones) {
+  if last.letter == letter
+      and (reach is :every_octave or last.octave == octave)
+      and last.accidental is some(semitones) {
     return semitones
   }
 
-  change_after(notes[..notes.size - 1], letter, octave, key)
+  change_after(notes[..notes.size - 1], letter, octave, key, reach)
 }
 
 // C is C4 and c is C5.
