@@ -1,12 +1,7 @@
 # Notes
 
 ## Open questions
-- Is it right that `--abc` also puts a sign on a note *in* the key, when an accidental earlier in its
-  bar would change it? The ticket only gives signs to notes outside the key, but F4 F#4 in G would
-  then be `=FF`, which plays as two F naturals, against rule 1. Here it's `=F^F`.
-- Should that sign also be written when the earlier accidental is in another octave? Here it isn't,
-  since by the rule for `add` an accidental holds in its own octave. A program that carries it to
-  every octave would play the second note of `=Ff` in G as F natural.
+None.
 
 ## Rules that must always hold
 1. Every tune comes back from the index note for note, with its own title and metre.
@@ -27,6 +22,7 @@
 12. `add` never passes over a stretch with stray music in silence.
 13. Adding what `export --abc` prints adds nothing, unless an older `add` kept a control character or
     a direction mark in a title.
+14. Printed ABC gives the tune's own notes, whichever way accidentals carry.
 
 ## Other rules
 - The allowance counts wrong notes, in whichever key leaves the fewest. A missing or extra note isn't
@@ -79,8 +75,6 @@
   second ending doesn't follow a `:|`, or if a triplet is unfinished or inside another.
 - A note outside C0 to B9 skips its tune, even if it's too quick to be kept.
 - Lengths are added exactly. A tune is skipped if that takes more than 2^50 parts to an eighth.
-- With `--abc`, a note in the key has a sign just if it would be misread without one. So F4 F#4 F#4
-  in G is `=F^FF`.
 - With `--abc`, a percent sign in a title is written `\%`, so that it doesn't start a comment. A
   control character that an older `add` kept in one is printed as U+FFFD, as it is by every command.
 - A U+FFFD that's written in a title is kept. A title's comment is cut off before it's cleaned.

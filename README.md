@@ -143,8 +143,9 @@ codes are as without the option.
   has `K:Bb`.
 - Each eighth is one letter, the same one that `show` gives it. `C` is C4 and `c` is C5, with `,` or
   `'` for each octave beyond. Held notes aren't joined, and repeats aren't folded up.
-- A note outside the key has `^`, `_` or `=` every time. A note in the key has one only where an
-  earlier accidental in the same bar and octave would change it, so F4 F#4 in G is `=F^F`.
+- A note outside the key has `^`, `_` or `=` every time. A note in the key has one just where it
+  would otherwise be misread, either by `add` or by a player that carries accidentals to every octave.
+  So in G, F4 F#4 F#4 is `=F^FF`, and F4 G4 A4 F#5 is `=FGA^f`.
 - Each full bar ends with `|`, and a line has four bars. Notes are grouped in twos in 2/4 and 3/4, in
   fours in 4/4, and otherwise in threes.
 
@@ -233,8 +234,10 @@ parts are proved:
 - Given how long each pitch sounds, each eighth has the one that's sounding as it starts.
 
 **A printed bar of ABC has the tune's notes.**
-- The letters, octaves and accidentals that `--abc` chooses for a bar give just that bar's pitches, if
-  an accidental holds in its own octave until the bar line. Every note outside the key gets a sign.
+- The letters, octaves and accidentals that `--abc` chooses for a bar give just that bar's pitches,
+  whether an accidental holds until the bar line in its own octave or in every octave.
+- Every note outside the key gets a sign. One in the key only does if it would otherwise be misread in
+  one of those two ways.
 - Choosing and naming the key, which letters it changes, cutting a tune into bars and turning all
   that into text are only tested.
 

@@ -37,8 +37,8 @@ fn music(tune: Tune, key: Signature) -> Text {
 // A note as it's written. Its letter is a capital, and its accidental is in semitones.
 data Written { accidental: Int?, letter: u8, octave: Int }
 
-// An accidental holds in its own octave until the bar line. So a note in the key needs one too, if
-// an earlier one would change it.
+// An accidental holds until the bar line: in its own octave for `add`, and in every octave for some
+// players. So a note in the key needs one too, if an earlier one would change it either way.
 fn spell(bar: [Pitch], key: Signature) -> List<Written> {
   // Whoever plays the bar plays the tune's own notes, whichever way they carry accidentals.
   claim result.size == bar.size
@@ -52,22 +52,38 @@ fn spell(bar: [Pitch], key: Signature) -> List<Written> {
     }
   }
 
-  var written = List<Written>(), in_bar = Map<(u8, Int), Int>()
+  // A note in the key only has a sign if some player would misread it without one.
+  claim every at, note in result {
+    if note.accidental == key.change_to(note.letter) { is_changed_before(result, at, key) }
+  }
+
+  // The latest accidental so far on each letter in each octave, and on each letter in any.
+  var written = List<Written>(), in_octave = Map<(u8, Int), Int>(), in_any = Map<u8, Int>()
   for at, note in bar {
     invariant written.size == at
     invariant every done in 0..at { pitch_at(written, done, key, :own_octave) == bar[done] }
+    invariant every done in 0..at { pitch_at(written, done, key, :every_octave) == bar[done] }
     invariant every letter: u8, octave: Int {
       if letter is 'A'..='G' {
         change_after(written, letter, octave, key, :own_octave)
-          == (in_bar.get((letter, octave)) else key.change_to(letter))
+            == (in_octave.get((letter, octave)) else key.change_to(letter))
+          and change_after(written, letter, octave, key, :every_octave)
+            == (in_any.get(letter) else key.change_to(letter))
       }
     }
 
     (letter, change) = pitch.letter_and_change(note, pitch.spelling_in(key))
     octave = Int(note) / 12
     in_key = key.change_to(letter)
-    needs_sign = change != in_key or change != (in_bar.get((letter, octave)) else in_key)
-    if needs_sign { in_bar[(letter, octave)] = change }
+    needs_sign = change != in_key
+      or change != (in_octave.get((letter, octave)) else in_key)
+      or change != (in_any.get(letter) else in_key)
+
+    if needs_sign {
+      in_octave[(letter, octave)] = change
+      in_any[letter] = change
+    }
+
     written.push(Written { accidental: if needs_sign { change } else { none }, letter, octave })
   }
 
@@ -80,6 +96,13 @@ spec type Reach = own_octave | every_octave
 spec fn pitch_at(bar: [Written], at: Int, key: Signature, reach: Reach) -> Int {
   Written { letter, octave, .. } = bar[at]
   natural(letter, octave) + change_after(bar[..at + 1], letter, octave, key, reach)
+}
+
+// By one reach or the other, the notes before this one leave its letter out of the key.
+spec fn is_changed_before(bar: [Written], at: Int, key: Signature) -> Bool {
+  Written { letter, octave, .. } = bar[at]
+  change_after(bar[..at], letter, octave, key, :own_octave) != key.change_to(letter)
+    or change_after(bar[..at], letter, octave, key, :every_octave) != key.change_to(letter)
 }
 
 // A letter's pitch with no sharp or flat.

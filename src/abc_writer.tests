@@ -44,10 +44,12 @@ test "a note outside the key has its sign every time" {
   expect music_of(:reel, "F", "Bb C# C# B B F#") == "B_D_D=B =B_G\n"
 }
 
-test "a note in the key has a sign just if an earlier one in its bar and octave would change it" {
+test "a note in the key has a sign just if an earlier one in its bar could change it" {
   expect music_of(:reel, "G", "F F# F# F F#") == "=F^FF=F ^F\n"
   expect music_of(:reel, "Bb", "Gb A G G E Eb") == "_GA=GG =E_E\n"
-  expect music_of(:polka, "G", "F f# G F  F#") == "=Ff G=F|F\n"
+  expect music_of(:polka, "G", "F f# G F  F#") == "=F^f G=F|F\n"
+  expect music_of(:reel, "G", "F f# F# f# F#") == "=F^f^Ff F\n"
+  expect music_of(:reel, "G", "F F# f# f F# F#3") == "=F^Ff=f ^FF,\n"
 }
 
 test "a percent sign in a title doesn't start a comment" {
