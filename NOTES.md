@@ -17,7 +17,7 @@ None.
 8. `add` never changes, loses or renumbers a tune that's in the index, even if it fails, crashes or
    runs beside another `add`.
 9. Each of my tunes is in the index just as the rules for ABC read it, or I'm told that it isn't.
-10. Adding the same files again changes nothing.
+10. Adding the same files again changes nothing, unless an older `add` read a tune differently.
 11. A tune's ABC is the same from `show` as from `export`.
 12. `add` never passes over a stretch with stray music in silence.
 13. Adding what `export --abc` prints adds nothing, unless an older `add` kept a control character or

@@ -60,7 +60,8 @@ list wrong places.
     Added The Kesh (tune 20001, jig in 6/8)
 
 **Keep your ABC files.** `build` replaces an index without asking, and the tunes that you added go
-with it.
+with it. No command removes or changes a single tune. If one was added by an older version and now
+reads differently, adding its file again adds the right one beside it.
 
 Tunes are added in order, after those already there. One with the same title, metre and notes as
 another gets `Already have`, and if nothing is new the index isn't written. A tune that can't be read
@@ -122,6 +123,20 @@ Three limits are there to stay, so that files which you've already added go on r
 - `[|` is a plain bar line, so a repeat with no `|:` doesn't go back to it.
 - A second ending that closes with `:|` or `::` is played twice: `|:A|1B:|2c:|` is A B A c c.
 - A field inside a line of music, such as `[K:D]`, skips the tune.
+
+**Some ABC is still added as you didn't mean it, with no warning:**
+- Joining files can hide an `X:`. If one ends with a field such as `Z:me` and no newline, the next
+  file's first tune can become part of its last. Only the first file's own `L:` counts, and it holds
+  for all the tunes. So give `add` the files separately.
+- An unclosed quote or `!` can pair with a later one on its line, and the notes between them are lost.
+  `GAB!cde!fga|`, with `!` as a line break, loses `cde`.
+- `P:` is ignored, so `P:ABA` plays each part once, in the order that they're written.
+- A bare `D.C.` is read as the notes D and C. Write it as `"D.C."` or `!D.C.!`, which are ignored.
+- A grace note's accidental doesn't carry, so `{^c}dcB` in G has C5 and not C#5.
+- A repeat with no `|:` after a second ending repeats that ending too: `|:G3|1A3:|2B3|c3|d3:|` plays
+  the bars G A G B c d B c d. Write the `|:`, or close the ending with `||`.
+- A `%` in a title starts a comment, so `T:The 100% Reel` is `The 100`. Write `\%`.
+- Music after a blank line isn't noticed if it has no `|` at all.
 
 ## Printing ABC
 
