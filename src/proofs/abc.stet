@@ -23,10 +23,8 @@ proof fn has_codes_at(whole: Str, part: Str, start: Int) {
   claim has_codes(whole, part)
 
   if part.size > 0 {
-    prove whole.bytes[start] == part.bytes[0]
     utf8_chars_cut(whole, start)
     utf8_chars_join(part, whole.bytes[start + part.size..])
-    prove whole.bytes[start..] == part.bytes + whole.bytes[start + part.size..]
   }
 }
 
