@@ -83,9 +83,9 @@ starts, so quicker notes are lost: `(3ABc` is A4 B4. A long note is repeated, so
 you search for a held note by repeating it too. A rest holds the note before it. The first note fills
 any opening rests, and fills out a first bar that a bar line cuts short.
 
-If a quarter or more of an added tune's notes are shorter than an eighth, you get a warning on standard
-error, which doesn't change the exit code. Notes are counted as they're written, with each repeat
-once, and without rests or grace notes.
+If a quarter or more of an added tune's notes are shorter than an eighth, you get a warning on
+standard error, which doesn't change the exit code. Notes are counted as they're written, with each
+repeat once, and without rests or grace notes.
 
     quick.abc:1: 16 of 16 notes are quicker than an eighth, so some may be lost
 
@@ -128,8 +128,8 @@ Three limits are there to stay, so that files which you've already added go on r
 - Joining files can hide an `X:`. If one ends with a field such as `Z:me` and no newline, the next
   file's first tune can become part of its last. Only the first file's own `L:` counts, and it holds
   for all the tunes. So give `add` the files separately.
-- An unclosed quote or `!` can pair with a later one on its line, and the notes between them are lost.
-  `GAB!cde!fga|`, with `!` as a line break, loses `cde`.
+- An unclosed quote or `!` can pair with a later one on its line, and the notes between them are
+  lost. `GAB!cde!fga|`, with `!` as a line break, loses `cde`.
 - `P:` is ignored, so `P:ABA` plays each part once, in the order that they're written.
 - A bare `D.C.` is read as the notes D and C. Write it as `"D.C."` or `!D.C.!`, which are ignored.
 - A grace note's accidental doesn't carry, so `{^c}dcB` in G has C5 and not C#5.
@@ -159,8 +159,8 @@ codes are as without the option.
 - Each eighth is one letter, the same one that `show` gives it. `C` is C4 and `c` is C5, with `,` or
   `'` for each octave beyond. Held notes aren't joined, and repeats aren't folded up.
 - A note outside the key has `^`, `_` or `=` every time. A note in the key has one just where it
-  would otherwise be misread, either by `add` or by a player that carries accidentals to every octave.
-  So in G, F4 F#4 F#4 is `=F^FF`, and F4 G4 A4 F#5 is `=FGA^f`.
+  would otherwise be misread, either by `add` or by a player that carries accidentals to every
+  octave. So in G, F4 F#4 F#4 is `=F^FF`, and F4 G4 A4 F#5 is `=FGA^f`.
 - Each full bar ends with `|`, and a line has four bars. Notes are grouped in twos in 2/4 and 3/4, in
   fours in 4/4, and otherwise in threes.
 
@@ -237,13 +237,13 @@ checks as `build` does. Saving it all at once, and taking turns with other runs,
   That nothing else is put in before the index is made is only tested.
 
 **Most of reading ABC is only tested.** That includes the fields, pitches, lengths, rests and first
-bar, the warning of quick notes, and passing everything that's found on to be added or reported. These
-parts are proved:
+bar, the warning of quick notes, and passing everything that's found on to be added or reported.
+These parts are proved:
 - The reader gives a tune, or a reason for skipping it, for each `X:` line.
 - It gives a line to report in each stretch that has stray music. Telling whether one line looks like
-  music, choosing the first, and skipping the tune before it are only tested.
-- A title that it reads has no character that's printed as U+FFFD instead. That the other characters
-  are kept is only tested.
+  music, reporting just the first, and skipping the tune before it are only tested.
+- The title that's made from a `T:` field has no character that printing would replace with U+FFFD.
+  That its other characters are kept is only tested.
 - Writing out repeats brings in no new note, and keeps each different note at least once. How often
   the notes are played, and in what order, is only tested.
 - Given how long each pitch sounds, each eighth has the one that's sounding as it starts.
@@ -251,8 +251,8 @@ parts are proved:
 **A printed bar of ABC has the tune's notes.**
 - The letters, octaves and accidentals that `--abc` chooses for a bar give just that bar's pitches,
   whether an accidental holds until the bar line in its own octave or in every octave.
-- Every note outside the key gets a sign. One in the key only does if it would otherwise be misread in
-  one of those two ways.
+- Every note outside the key gets a sign. One in the key only does if it would otherwise be misread
+  in one of those two ways.
 - Choosing and naming the key, which letters it changes, cutting a tune into bars and turning all
   that into text are only tested.
 
