@@ -37,7 +37,9 @@ Those tunes are new, so nobody remembers them yet. Let the program misremember o
 | `show INDEX TUNE --abc`, `export INDEX --abc` | Prints one tune or all of them as ABC, to play or to make sheet music from |
 
 A note is a letter, perhaps `#` or `b`, and an octave, from `C0` to `B9`. Middle C is `C4`. With no
-octave, `C` to `B` are in octave 4 and `c` to `b` in octave 5. Every note is an eighth note.
+octave, `C` to `B` are in octave 4 and `c` to `b` in octave 5. Every note is an eighth note. The
+index keeps no keys, so a tune is printed with sharps or with flats by the key signature that fits
+most of its notes.
 
 A tune ranks by its closest match: the fewest wrong notes, then the fewest semitones of error, and
 then how many matches it has that are as close.
@@ -67,7 +69,8 @@ Tunes are added in order, after those already there. One with the same title, me
 another gets `Already have`, and if nothing is new the index isn't written. A tune that can't be read
 is skipped, with its file, the line of its `X:` and the reason on standard error, and the rest are
 added. Nothing is added if a file is unreadable or has no `X:` line, if INDEX isn't an ordinary file
-or is damaged, or if there would be over 1,000,000 tunes. Several runs of `add` take turns.
+or is damaged, or if there would be over 1,000,000 tunes. Several runs of `add` take turns, and
+`build` waits for an `add` that's at work on the same index before it replaces it.
 
 **Music outside a tune is reported.** A blank line ends a tune, and only an `X:` at the very start of
 a line begins one. Outside a tune, a line is *stray music* if it has `|` before any `%`, and isn't a
@@ -183,8 +186,8 @@ On four cores, building takes 55 ms and 80 MB. A search for a dozen notes takes 
 one wrong, including opening the index, and 60 ms with six. A vague one takes longer, since every
 match is located: three notes have over two million matches, and take 0.2 s. The most that an index
 can hold is a million tunes, which take about 6 s and 3 GB to build. Three notes then take half a
-minute. A long fragment with a large allowance is slow even among 20,000 tunes: 190 notes take 2 s
-with 20 wrong, 13 s with 100, and 30 s with no limit.
+minute. A long fragment with a large allowance uses the index too, but is slow even among 20,000
+tunes: 190 notes take 2 s with 20 wrong, 13 s with 100, and 30 s with no limit.
 
 Adding 5,000 tunes to 20,000 takes 0.3 s and 110 MB, or 7 s if each has the full 4,096 notes. Long
 tunes that are nearly all alike are slow to sort: with 5,000 that each hold one note for 4,096
@@ -192,9 +195,9 @@ eighths, every `add` of a new tune takes 50 s. Adding the millionth tune takes 9
 
 Printing 20,000 tunes as ABC takes half a second, and a million take 6 s and 0.9 GB.
 
-An index in version 1 of the format still opens, but it's converted on every run, which takes about
-15 ms and 30 MB. Adding a tune saves it in version 2, and so does building it again with the same
-seed.
+An index in version 1 of the format still gives the same answers, but it's converted on every run,
+which takes about 15 ms and 30 MB. Adding a tune saves it in version 2, and so does building it again
+with the same seed.
 
 ## What's proved
 Three gaps are shared by all the rules below, and are only tested:
