@@ -3,7 +3,7 @@
 // an eighth.
 import server/scenarios { run_command, write_file }
 import ./abc { Found }
-import ./main
+import ./machine { on_machine }
 import ./pitch { Pitch }
 import ./tune { Metre, Tune }
 
@@ -159,7 +159,7 @@ test "add warns of any tune just if a quarter of its notes are quick" (parts: Pa
     with scenarios {
   lengths = parts.flat_map(part => part.note_lengths())
   quick = lengths.count(length => length < 48)
-  scenarios.run(main.main, autostart: false, () => {
+  on_machine(() => {
     write_file("a.abc", file_of(parts, metre))
     outcome = run_command("add t.fm a.abc")
     expect outcome.exit_code == if lengths.is_empty() { 1 } else { 0 }

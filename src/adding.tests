@@ -1,7 +1,6 @@
 // What `add` makes of a file of ABC, and what it tells the user, by the real main.
 import server/scenarios { CommandResult, run_command, write_file }
-
-fn on_machine(scene: fn()) { scenarios.run(main, autostart: false, scene) }
+import ./machine { on_machine }
 
 test "music outside a tune is reported, and a tune that it may belong to is skipped"
     with scenarios {

@@ -6,28 +6,8 @@ import server/scenarios {
   run_command, write_file,
 }
 import ./first_writer
+import ./machine { listing, on_machine, refusal, write_book }
 import ./samples { file_of, matches_in, notes }
-
-// Runs a test's commands on a machine where the file "book" is an index of three short tunes.
-fn with_book(scene: fn()) {
-  scenarios.run(main, autostart: false, () => {
-    write_file("book", file_of([
-      Tune { title: "The Hare", metre: :jig, notes: notes("D E F# A B A  d B A F# E D") },
-      Tune {
-        title: "The Wren",
-        metre: :polka,
-        notes: notes("F G A c  d c A F  G A Bb G  F G A c"),
-      },
-      Tune { title: "The Lark", metre: :polka, notes: notes("G A c d  e d B G") },
-    ]))
-
-    scene()
-  })
-}
-
-fn refusal(exit_code: u8, message: Str) -> CommandResult {
-  CommandResult { exit_code, stderr: "folktune: {message}\n" }
-}
 
 fn not_replaced(name: Str) -> CommandResult {
   advice = "choose another name, or remove it first"
@@ -35,7 +15,8 @@ fn not_replaced(name: Str) -> CommandResult {
 }
 
 test "show prints a whole tune" with scenarios {
-  with_book(() => {
+  on_machine(() => {
+    write_book()
     expect run_command("show book 2").stdout.lines() == [
       "The Wren (tune 2, polka in 2/4)",
       "     1 | F4  G4  A4  C5  | D5  C5  A4  F4  | G4  A4  Bb4 G4  | F4  G4  A4  C5  |",
@@ -48,7 +29,8 @@ test "show prints a whole tune" with scenarios {
 }
 
 test "find ranks the tunes, and underlines each match in its bars" with scenarios {
-  with_book(() => {
+  on_machine(() => {
+    write_book()
     expect run_command("find book D E F# A B").stdout.lines() == [
       "3 matches in 3 tunes.",
       "",
@@ -71,7 +53,8 @@ test "find ranks the tunes, and underlines each match in its bars" with scenario
 }
 
 test "find takes an allowance, a number of tunes to show, or a list" with scenarios {
-  with_book(() => {
+  on_machine(() => {
+    write_book()
     expect run_command("find book 'D E F# A B' --list").stdout == "1 1 0\n2 1 0\n3 1 1\n"
     expect run_command("find book F G A c --list --wrong 0").stdout == "1 1 0\n2 1 0\n2 13 0\n"
 
@@ -97,7 +80,8 @@ test "a tune's closest matches come first, and those in the same bars are shown 
 }
 
 test "find says when nothing matches, or the notes can't be read" with scenarios {
-  with_book(() => {
+  on_machine(() => {
+    write_book()
     expect run_command("find book C0 C9 C0 C9") == refusal(1, "no tune matches with --wrong 1")
     expect run_command("find book D H")
       == refusal(2, "\"H\" isn't a note: write them as D4, F#4 or Bb3, from C0 to B9")
@@ -107,7 +91,8 @@ test "find says when nothing matches, or the notes can't be read" with scenarios
 }
 
 test "find names the tune that hum was thinking of" (seed: u8) with scenarios {
-  with_book(() => {
+  on_machine(() => {
+    write_book()
     hummed = run_command("hum book --seed {seed}")
     heading =
       hummed.stderr.cut_text(" of ").1?.strip_suffix(".\n") else panic("no source was given")
@@ -119,7 +104,8 @@ test "find names the tune that hum was thinking of" (seed: u8) with scenarios {
 }
 
 test "export prints every tune" with scenarios {
-  with_book(() => {
+  on_machine(() => {
+    write_book()
     expect run_command("export book").stdout.lines() == [
       "1\tThe Hare\t6/8\tD4 E4 F#4 A4 B4 A4 D5 B4 A4 F#4 E4 D4",
       "2\tThe Wren\t2/4\tF4 G4 A4 C5 D5 C5 A4 F4 G4 A4 Bb4 G4 F4 G4 A4 C5",
@@ -129,7 +115,7 @@ test "export prints every tune" with scenarios {
 }
 
 test "build saves the tunes that its seed composes" with scenarios {
-  with_book(() => {
+  on_machine(() => {
     expect run_command("build new --tunes 3 --seed 9").stdout.starts_with("Indexed 3 tunes (")
     for number, tune in composer.collection(9, 3) {
       expect run_command("show new {number + 1}").stdout == report.whole_tune(number, tune)
@@ -146,7 +132,7 @@ test "build leaves a file that isn't an index as it was" with scenarios {
     ("sets/list.txt", "--tunes 1000000", "FOLK TUNES to learn\nFOLKTUNE\n"),
   )
 
-  with_book(() => {
+  on_machine(() => {
     write_file(name, text)
     expect run_command("build {name} {options}") == not_replaced(name)
     expect read_file(name) == text
@@ -158,7 +144,7 @@ test "build leaves a file that isn't an index as it was" with scenarios {
 test "build replaces an empty file, an index, and one that's cut short" with scenarios {
   three = "Indexed 3 tunes (704 notes) in 1,661 bytes: 18.88 bits a note, with the titles.\n"
   one = "Indexed 1 tune (432 notes) in 1,524 bytes: 28.22 bits a note, with the titles.\n"
-  with_book(() => {
+  on_machine(() => {
     write_file("new.fm", "")
     expect run_command("build new.fm --tunes 3 --seed 9") == CommandResult { stdout: three }
     expect run_command("build new.fm --tunes 1") == CommandResult { stdout: one }
@@ -179,7 +165,7 @@ test "build keeps any file of mine, and gives any other the index that a new nam
 ) with scenarios {
   contents = concat(["FOLKTUNE"[..likeness], rest])
   name = if is_linked { "link" } else { "old" }
-  with_book(() => {
+  on_machine(() => {
     write_file("old", contents)
     main_host().run_function(() => file_details.make_symlink("old", "link"))
     before = listing()
@@ -195,12 +181,9 @@ test "build keeps any file of mine, and gives any other the index that a new nam
   })
 }
 
-// The name, size, time and identity of everything in the working folder.
-fn listing() -> List<io.Entry> { main_host().run_function(() => io.list(".")) }
-
 test "build leaves a file that it may write but can't read" with scenarios {
   text = each("my notes", "FOLKTUNE")
-  with_book(() => {
+  on_machine(() => {
     write_file("old", text)
     main_host().run_function(() => file_details.chmod("old", 0o200))
     before = listing()
@@ -210,7 +193,7 @@ test "build leaves a file that it may write but can't read" with scenarios {
 }
 
 test "build keeps a file that appears after it has found the name free" with scenarios {
-  with_book(() => {
+  on_machine(() => {
     (outcome, _) = sim.pause_at_file_operation(
       2,
       1m,
@@ -232,7 +215,7 @@ test "an index in the first version of the format gives the same answers" with s
     "export book --abc",
   )
 
-  with_book(() => {
+  on_machine(() => {
     tunes = composer.collection(9, 3)
     write_file("book", file_of(tunes))
     expected = run_command(command)
@@ -244,7 +227,7 @@ test "an index in the first version of the format gives the same answers" with s
 // Each is narrow enough to be tried in place, and the drone then matches too often for that.
 test "a search in place prints what one in memory does, even if it gives up" with scenarios {
   fragment = each("D D D D D D D D D D", "D E F# A B A d B A F#")
-  with_book(() => {
+  on_machine(() => {
     file = file_of([
       Tune { title: "The Hare", metre: :jig, notes: notes("D E F# A B A  d B A F# E D") },
       Tune { title: "Drone", metre: :reel, notes: notes("G ".repeat(max_notes)) },
@@ -278,7 +261,8 @@ test "build's check notices one wrong note or title, on each side of a batch's e
 test "a damaged index is refused" with scenarios {
   command =
     each("show book 1", "find book D E", "find book D E F G A B c d e f", "hum book", "export book")
-  with_book(() => {
+  on_machine(() => {
+    write_book()
     var file = read_file_bytes("book") else panic("it was just written")
     file[file.size / 2] ^= 1
     write_file("book", file)
@@ -290,7 +274,10 @@ test "a damaged index is refused" with scenarios {
 }
 
 test "whatever fails during a build, the index is the old one or the new one" with scenarios {
-  with_book(() => check_all_or_nothing("build book --tunes 1", reads: ["show book 1"]))
+  on_machine(() => {
+    write_book()
+    check_all_or_nothing("build book --tunes 1", reads: ["show book 1"])
+  })
 }
 
 table Concurrent | arguments: Str {
@@ -303,7 +290,10 @@ test "two commands at once act as if one ran after the other" (
   first: Concurrent,
   second: Concurrent,
 ) with scenarios {
-  with_book(() => check_concurrent(first.arguments, second.arguments))
+  on_machine(() => {
+    write_book()
+    check_concurrent(first.arguments, second.arguments)
+  })
 }
 
 fn session_abc() -> Text {
@@ -346,7 +336,7 @@ fn odd_abc() -> Text {
 
 test "add starts an index, and the other commands treat its tunes like any others" with scenarios {
   is_empty_file = each(true, false)
-  with_book(() => {
+  on_machine(() => {
     if is_empty_file { write_file("mine.fm", "") }
     write_file("session.abc", session_abc())
     expect run_command("add mine.fm session.abc") == CommandResult {
@@ -385,7 +375,7 @@ test "add starts an index, and the other commands treat its tunes like any other
 }
 
 test "add says which tunes it had or skipped, and adds the rest" with scenarios {
-  with_book(() => {
+  on_machine(() => {
     write_file("session.abc", session_abc())
     write_file("odd.abc", odd_abc())
     expect run_command("add mine.fm session.abc").exit_code == 0
@@ -426,7 +416,7 @@ test "add says which tunes it had or skipped, and adds the rest" with scenarios 
 
 test "add puts a tune after the composed ones, and keeps a file that's no index" with scenarios {
   pedlar = "X:7\nT:The Pedlar, in D\nM:C\nK:D\nz4 DEFG|AFFG Aded|cede cBAG|\n"
-  with_book(() => {
+  on_machine(() => {
     write_file("pedlar.abc", pedlar)
     expect run_command("build t.fm --tunes 3 --seed 9").exit_code == 0
     expect run_command("add t.fm pedlar.abc")
@@ -455,7 +445,8 @@ fn run_harmless(command: Str) -> CommandResult {
 }
 
 test "adding the same files again doesn't write the index" with scenarios {
-  with_book(() => {
+  on_machine(() => {
+    write_book()
     write_abc("aba")
     (a, b) = ("a (tune 4, jig in 6/8)\n", "b (tune 5, jig in 6/8)\n")
     expect run_command("add book aba.abc").stdout == "Added {a}Added {b}Already have {a}"
@@ -466,7 +457,8 @@ test "adding the same files again doesn't write the index" with scenarios {
 
 test "if every tune is skipped, no index is started or written" with scenarios {
   name = each("book", "missing", "empty")
-  with_book(() => {
+  on_machine(() => {
+    write_book()
     write_file("empty", "")
     write_file("bad.abc", "\nX:1\nT:t\nM:\u{1b}[2J")
     expect run_harmless("add {name} bad.abc") == CommandResult {
@@ -486,7 +478,8 @@ test "add changes nothing if a file or the index can't be used" with scenarios {
     ("cut a.abc", 3, "the index is damaged: its checksum is wrong"),
   )
 
-  with_book(() => {
+  on_machine(() => {
+    write_book()
     write_abc("a")
     write_file("sets/list", "T:a\n")
     write_file("cut", (read_file_bytes("book") else panic("it was just written"))[..100])
@@ -496,7 +489,8 @@ test "add changes nothing if a file or the index can't be used" with scenarios {
 
 test "an index that can't be written is only refused if a tune is new" with scenarios {
   is_folder = each(true, false)
-  with_book(() => {
+  on_machine(() => {
+    write_book()
     write_abc("a")
     write_abc("ab")
     expect run_command("add book a.abc").exit_code == 0
@@ -538,7 +532,8 @@ test "any tunes that are added come back, after those that were there" (
 
 test "whatever fails during an add, the index has all of the new tunes or none" with scenarios {
   name = each("book", "new")
-  with_book(() => {
+  on_machine(() => {
+    write_book()
     write_abc("ab")
     check_all_or_nothing("add {name} ab.abc", reads: ["export {name}"])
   })
@@ -546,7 +541,8 @@ test "whatever fails during an add, the index has all of the new tunes or none" 
 
 test "two adds at once act as if one ran after the other" with scenarios {
   (name, other) = (each("book", "new"), each("ab", "bc"))
-  with_book(() => {
+  on_machine(() => {
+    write_book()
     write_abc("ab")
     write_abc("bc")
     check_concurrent("add {name} ab.abc", "add {name} {other}.abc")
@@ -557,7 +553,8 @@ test "a build and an add at once act as if one ran after the other" with scenari
   name = each("book", "new")
   (build, add) = ("build {name} --tunes 1", "add {name} ab.abc")
   (first, second) = each((build, add), (add, build))
-  with_book(() => {
+  on_machine(() => {
+    write_book()
     write_abc("ab")
     check_concurrent(first, second)
   })
@@ -586,7 +583,7 @@ test "show and export print my tunes as ABC" with scenarios {
     "X:5\nT:Five Notes\nM:12/8\nL:1/8\nK:C\nCDE GA\n",
   ]
 
-  with_book(() => {
+  on_machine(() => {
     write_file("set.abc", set_abc())
     expect run_command("add mine.fm set.abc") == CommandResult {
       stdout: "Added The Kesh (tune 1, jig in 6/8)\n"
@@ -608,7 +605,7 @@ test "show and export print my tunes as ABC" with scenarios {
 }
 
 test "export prints a composed tune as ABC" with scenarios {
-  with_book(() => {
+  on_machine(() => {
     expect run_command("build t.fm --tunes 1").exit_code == 0
     lines = [
       "X:1",
@@ -635,7 +632,7 @@ test "export prints a composed tune as ABC" with scenarios {
 }
 
 test "any tune's ABC is the same from show as from export" (tunes: List<Tune>) with scenarios {
-  with_book(() => {
+  on_machine(() => {
     write_file("book", file_of(tunes))
     shown = List.filled_by(tunes.size, at => run_command("show book {at + 1} --abc").stdout)
     expect run_command("export book --abc") == CommandResult { stdout: shown.join("\n") }
@@ -644,7 +641,8 @@ test "any tune's ABC is the same from show as from export" (tunes: List<Tune>) w
 
 test "errors and exit codes are the same with --abc" with scenarios {
   command = each("show book 4", "show lost 1", "show cut 1", "export lost", "export cut")
-  with_book(() => {
+  on_machine(() => {
+    write_book()
     write_file("cut", (read_file_bytes("book") else panic("it was just written"))[..100])
     plain = run_command(command)
     expect plain.exit_code >= 2 and run_command("{command} --abc") == plain
