@@ -128,9 +128,7 @@ fn with_tunes(had: [u8], mine: [Tune], most_tunes: Count) -> (List<u8>, List<Pla
     fail Mistake { message: "an index can't have more than {most_tunes.with_commas()} tunes" }
   }
 
-  file = index_file.encode(Contents.of(tunes))
-  if not gives_back(file, tunes) { panic("the new index doesn't give its tunes back") }
-  (file, places)
+  (round_trip.checked_index(tunes), places)
 }
 
 fn tunes_in(file: [u8]) -> List<Tune> {

@@ -18,6 +18,7 @@ import ./index_file
 import ./merging { Placed }
 import ./pitch { Pitch }
 import ./report
+import ./round_trip
 import ./search
 import ./source { Memory, Source }
 import ./tune { Tune, max_notes, max_tunes }
@@ -92,20 +93,19 @@ data NoMatch { allowance: Allowance }
 
 fn build(path: Path, options: Build) {
   // A file is only saved once it has given every tune back.
-  claim before io.save(_, saved, _) { gives_back(file: saved) returned true }
-  claim before save_in_turn(_, saved) { gives_back(file: saved) returned true }
+  claim before io.save(_, saved, _) { round_trip.gives_back(file: saved) returned true }
+  claim before save_in_turn(_, saved) { round_trip.gives_back(file: saved) returned true }
   claim never uses files except [io.save, save_in_turn, io.is_same_file, check_replaceable]
 
   // A file of the user's may appear while the index is being made, so a look before that won't do.
   claim before io.save(_, _, _) {
-    after gives_back(_, _) returned _ { was_seen_replaceable(path.display()) }
+    after round_trip.gives_back(_, _) returned _ { was_seen_replaceable(path.display()) }
   }
 
   check_replaceable(path)  // So that a refusal comes at once.
   cores.use_huge_pages()
   tunes = composer.collection(options.seed, options.tunes)
-  file = index_file.encode(Contents.of(tunes))
-  if not gives_back(file, tunes) { panic("the new index doesn't give its tunes back") }
+  file = round_trip.checked_index(tunes)
 
   // If the index goes to standard output, anything else that's printed would become part of it.
   is_printed = io.is_same_file(path, "/dev/stdout")
@@ -150,82 +150,6 @@ fn not_replaceable(path: Path) -> Mistake {
 
 fn begins_as_index(path: Path) -> Bool {
   io.open(path).read_exact(0, index_file.magic.size) == index_file.magic.bytes
-}
-
-fn gives_back(file: [u8], tunes: [Tune]) -> Bool {
-  claim if result {
-    index_file.decode(file) returns book
-      and book.size() == tunes.size
-      and every number, tune in tunes { book.has_tune(book.source, number, tune) }
-  }
-
-  {
-    book = index_file.decode(file)
-    if book.size() != tunes.size { return false }
-    open = OpenBook.of(book)
-    agreements = parallel.filled_by(book.size().ceil_div(batch_size), batch => {
-      gives_back_batch(open, tunes, batch)
-    })
-
-    prove every number, tune in tunes {
-      not agreements[number / batch_size] or book.has_tune(book.source, number, tune)
-    }
-
-    not agreements.has(false)
-  } catch _ {
-    false
-  }
-}
-
-fn gives_back_batch(open: OpenBook, tunes: [Tune], batch: Size) -> Bool {
-  claim every number, tune in tunes {
-    if result and number / batch_size == batch {
-      open.book.has_tune(open.book.source, number, tune)
-    }
-  }
-
-  found = open.batch(batch * batch_size) catch Damage(_) { return false }
-  found == tunes.chunk_up_to(batch, batch_size)
-}
-
-// That check takes the way that `export` does, which is several times quicker for a whole book, but
-// it holds for `show`, `find` and `hum` too. Each way of opening a file claims `is_book_of`, and
-// each way of recovering a tune claims `has_tune`.
-pub proof fn every_way_gives_back(file: Memory, tunes: [Tune], number: Size, tune: Tune) {
-  require gives_back(file.bytes, tunes)
-
-  claim every book: Tunebook<Memory> {
-    if index_file.is_book_of(book, file) and book.has_tune(file, number, tune) {
-      tunes.get(number) == tune
-    }
-  } by {
-    gives_back_to(book, file, tunes, number, tune)
-  }
-
-  claim every book: Tunebook<Disk> {
-    if index_file.is_book_of(book, file) and book.has_tune(file, number, tune) {
-      tunes.get(number) == tune
-    }
-  } by {
-    gives_back_to(book, file, tunes, number, tune)
-  }
-}
-
-proof fn gives_back_to<S: Source>(
-  book: Tunebook<S>,
-  file: Memory,
-  tunes: [Tune],
-  number: Size,
-  tune: Tune,
-) {
-  require gives_back(file.bytes, tunes)
-  require index_file.is_book_of(book, file), book.has_tune(file, number, tune)
-
-  claim tunes.get(number) == tune
-
-  if index_file.decode(file.bytes) returns checked {
-    tunebook.has_one_tune(book, checked, file, number, tune, tunes[number])
-  }
 }
 
 // What a command wants to know from an index.
