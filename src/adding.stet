@@ -55,7 +55,7 @@ fn check_addable(path: Path) {
     fail Mistake { message: "\"{path.display()}\" is also standard output, which would damage it" }
   }
 
-  if stat.size > 0 and not begins_as_index(path) { fail Damage.not_an_index }
+  if stat.size > 0 and not index_file.begins_as_index(path) { fail Damage.not_an_index }
 }
 
 data NothingToStart {}
@@ -143,11 +143,8 @@ fn tunes_in(file: [u8]) -> List<Tune> {
   }
 
   if file.is_empty() { return [] }
-  if index_file.is_first_version(file) {
-    decode_all(index_file.upgrade(file))
-  } else {
-    decode_all(file)
-  }
+  current = Current.of(file)
+  decode_all(current.bytes())
 }
 
 fn decode_all(file: [u8]) -> List<Tune> {

@@ -7,10 +7,11 @@
 //   8 bytes   the CRC-64 of all that
 //
 // Numbers have their lowest byte first.
+import cores
 import crc
 import io
 import ./damage { Damage }
-import ./disk { Disk }
+import ./disk { Disk, Loaded }
 import ./first_format
 import ./source { Buffer, Memory, Source }
 import ./tunebook { Contents, Tunebook }
@@ -52,6 +53,41 @@ pub spec fn is_book_of<S: Source>(book: Tunebook<S>, file: Memory) -> Bool {
   if end < directory_at { return false }
   body_at = directory_at + file.bytes.load_le64(header_size)
   body_at <= end and book.has_directory(file.bytes[directory_at..body_at], body_at, end)
+}
+
+pub fn begins_as_index(path: Path) -> Bool {
+  io.open(path).read_exact(0, magic.size) == magic.bytes
+}
+
+// Reads a whole file into memory, unless its start shows that it isn't an index.
+pub fn load(file: io.File) -> Loaded {
+  loaded = disk.load(file, magic) else fail Damage.not_an_index
+
+  // Huge pages speed up the upgrade that's to come, but would only slow down a search.
+  if is_first_version(loaded.contents()) { cores.use_huge_pages() }
+  loaded
+}
+
+// A file as `decode` needs it. Only one in the first version has to be copied for that.
+pub type Current = as_saved([u8]) | upgraded(List<u8>)
+
+pub fn Current.of(file: [u8]) -> Current fails Damage {
+  claim if succeeds {
+    if is_first_version(file) {
+      upgrade(file) returns upgraded and result.bytes() == upgraded
+    } else {
+      result.bytes() == file
+    }
+  }
+
+  if is_first_version(file) { :upgraded(upgrade(file)) } else { :as_saved(file) }
+}
+
+pub fn Current.bytes(self) -> [u8] {
+  match self {
+    :as_saved(file) => file
+    :upgraded(file) => file
+  }
 }
 
 pub fn is_first_version(file: [u8]) -> Bool { file.get(magic.size) == first_version }

@@ -20,9 +20,7 @@ fn small_file() -> List<u8> {
   if each(true, false) { file_of(small_tunes()) } else { first_writer.file(small_tunes()) }
 }
 
-fn current(file: [u8]) -> List<u8> {
-  if is_first_version(file) { upgrade(file) } else { copy file }
-}
+fn current(file: [u8]) -> List<u8> { copy Current.of(file).bytes() }
 
 fn tunes_in(file: [u8]) -> List<Tune> {
   upgraded = current(file)

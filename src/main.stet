@@ -11,10 +11,10 @@ import ./abc
 import ./abc_writer
 import ./composer
 import ./damage { Damage }
-import ./disk { Disk, Loaded, TooManyReads }
+import ./disk { TooManyReads }
 import ./first_format
 import ./humming
-import ./index_file
+import ./index_file { Current }
 import ./merging { Placed }
 import ./pitch { Pitch }
 import ./report
@@ -138,7 +138,7 @@ fn check_replaceable(path: Path) {
 
   stat = io.stat(path) else return
   if stat.kind is not :file or stat.size == 0 { return }
-  if not begins_as_index(path) { fail not_replaceable(path) }
+  if not index_file.begins_as_index(path) { fail not_replaceable(path) }
 }
 
 fn not_replaceable(path: Path) -> Mistake {
@@ -146,10 +146,6 @@ fn not_replaceable(path: Path) -> Mistake {
     message: "\"{path.display()}\" isn't a tune index, so it wasn't replaced: "
       + "choose another name, or remove it first",
   }
-}
-
-fn begins_as_index(path: Path) -> Bool {
-  io.open(path).read_exact(0, index_file.magic.size) == index_file.magic.bytes
 }
 
 // What a command wants to know from an index.
@@ -193,15 +189,9 @@ fn is_narrow(words: [Text], options: Find) -> Bool {
 }
 
 fn answer_in_memory(file: io.File, question: Question) -> Answer {
-  loaded = load(file)
-  answer(index_file.decode(loaded.contents()), question)
-}
-
-fn load(file: io.File) -> Loaded {
-  loaded = disk.load(file, index_file.magic) else fail Damage.not_an_index
-  if not index_file.is_first_version(loaded.contents()) { return loaded }
-  cores.use_huge_pages()
-  Loaded.of(index_file.upgrade(loaded.contents()))
+  loaded = index_file.load(file)
+  current = Current.of(loaded.contents())
+  answer(index_file.decode(current.bytes()), question)
 }
 
 fn answer<S: Source>(book: Tunebook<S>, question: Question) -> Answer {
@@ -255,8 +245,9 @@ fn show<S: Source>(book: Tunebook<S>, number: Count, options: Print) -> Answer {
 
 fn export(path: Path, options: Print) {
   cores.use_huge_pages()
-  loaded = load(io.open(path))
-  book = index_file.decode(loaded.contents())
+  loaded = index_file.load(io.open(path))
+  current = Current.of(loaded.contents())
+  book = index_file.decode(current.bytes())
 
   // A round keeps every core busy, without holding all the output at once.
   round_size = 8 * batch_size
