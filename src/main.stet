@@ -9,19 +9,20 @@ import random
 import system
 import ./abc
 import ./abc_writer
-import ./composer
+import ./building
 import ./damage { Damage }
 import ./disk { TooManyReads }
 import ./first_format
 import ./humming
 import ./index_file { Current }
 import ./merging { Placed }
+import ./mistake { Mistake }
 import ./pitch { Pitch }
 import ./report
 import ./round_trip
 import ./search
 import ./source { Memory, Source }
-import ./tune { Tune, max_notes, max_tunes }
+import ./tune { Count, Tune, max_notes, max_tunes }
 import ./tunebook { Contents, OpenBook, Tunebook, batch_size }
 
 // Finds half-remembered fragments among thousands of folk tunes, generated or your own.
@@ -55,7 +56,6 @@ data Print {
 type Files = List<cli.File> where it.size > 0
 type Words = List<Text> where it.size > 0
 type Allowance = Int where 0 <= it <= max_notes
-type Count = Int where 1 <= it <= max_tunes
 
 Command is cli.Cli
 Build is cli.Cli
@@ -73,80 +73,10 @@ claim before index_file.open(_) inside io.File.fail_if_changed { true }
 // No command writes a file except by saving it, and only where its latest look found nothing of the
 // user's: no ordinary file, an empty one, or one that begins as an index does. The two functions
 // that take turns with other runs claim as much of the bytes that they replace.
-claim never uses files except [files.read, io.save, save_in_turn, add_to_index]
-claim before io.save(path, _, _) { was_seen_replaceable(path.display()) }
-
-spec fn was_seen_replaceable(name: Str) -> Bool {
-  last io.stat(path) returned found
-    and path.display() == name
-    and if found is some(stat) and stat.kind is :file and stat.size != 0 {
-      last io.File.read_exact(file, 0, _) returned some(start)
-        and file.name == name
-        and start == "FOLKTUNE".bytes
-    }
-}
-
-// A request that can't be met, with the message for the user.
-data Mistake { message: Text }
+claim never uses files except [files.read, io.save, building.save_in_turn, add_to_index]
+claim before io.save(path, _, _) { building.was_seen_replaceable(path.display()) }
 
 data NoMatch { allowance: Allowance }
-
-fn build(path: Path, options: Build) {
-  // A file is only saved once it has given every tune back.
-  claim before io.save(_, saved, _) { round_trip.gives_back(file: saved) returned true }
-  claim before save_in_turn(_, saved) { round_trip.gives_back(file: saved) returned true }
-  claim never uses files except [io.save, save_in_turn, io.is_same_file, check_replaceable]
-
-  // A file of the user's may appear while the index is being made, so a look before that won't do.
-  claim before io.save(_, _, _) {
-    after round_trip.gives_back(_, _) returned _ { was_seen_replaceable(path.display()) }
-  }
-
-  check_replaceable(path)  // So that a refusal comes at once.
-  cores.use_huge_pages()
-  tunes = composer.collection(options.seed, options.tunes)
-  file = round_trip.checked_index(tunes)
-
-  // If the index goes to standard output, anything else that's printed would become part of it.
-  is_printed = io.is_same_file(path, "/dev/stdout")
-  check_replaceable(path)
-  io.save(path, file) catch io.Error { reason: :busy, .. } { save_in_turn(path, file) }
-  if not is_printed { io.write_stdout(report.built(tunes, file.size)) }
-}
-
-// Waits for any `add` that's at work on the file. That takes reading it, which a save doesn't.
-fn save_in_turn(path: Path, file: [u8]) {
-  claim never uses files except [io.update]
-
-  io.update(path, had => {
-    claim if succeeds {
-      result == file and if had is some(bytes) { bytes.is_empty() or bytes.starts_with("FOLKTUNE") }
-    }
-
-    if had is some(bytes) and bytes.size > 0 and not bytes.starts_with(index_file.magic) {
-      fail not_replaceable(path)
-    }
-
-    copy file
-  })
-}
-
-// Fails if `path` leads to an ordinary file that has something in it, and that doesn't begin as an
-// index does or can't be read. Pipes and devices aren't opened.
-fn check_replaceable(path: Path) {
-  claim if succeeds { was_seen_replaceable(path.display()) }
-
-  stat = io.stat(path) else return
-  if stat.kind is not :file or stat.size == 0 { return }
-  if not index_file.begins_as_index(path) { fail not_replaceable(path) }
-}
-
-fn not_replaceable(path: Path) -> Mistake {
-  Mistake {
-    message: "\"{path.display()}\" isn't a tune index, so it wasn't replaced: "
-      + "choose another name, or remove it first",
-  }
-}
 
 // What a command wants to know from an index.
 type Question = find(Words, Find) | hum(seed: u64) | show(Count, Print)
@@ -265,7 +195,7 @@ fn export(path: Path, options: Print) {
 
 fn run(command: Command) {
   match command {
-    :build(index, options) => build(index.path(), options)
+    :build(index, options) => building.build(index.path(), options.tunes, options.seed)
     :add(index, files) => add(index.path(), files)
     :find(index, words, options) => ask(index.path(), :find(words, options))
     :hum(index, options) => ask(index.path(), :hum(options.seed else Random.bytes(8).load_le64(0)))

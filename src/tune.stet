@@ -5,6 +5,9 @@ import ./pitch { Pitch }
 pub const max_notes = 4096
 pub const max_tunes = 1_000_000
 
+// A number of tunes, or the number that the user knows one by.
+pub type Count = Int where 1 <= it <= max_tunes
+
 // Every note is an eighth note.
 pub table Metre | dance: Str | signature: Str | notes_per_bar: Int | notes_per_beat: Int {
   reel          | "reel"     | "4/4"          | 8                  | 4
