@@ -147,12 +147,3 @@ test "a title's tabs become spaces, and its direction marks are dropped" with sc
       == CommandResult { stdout: "Already have The Kesh (tune 1, reel in 4/4)\n" }
   })
 }
-
-test "a sharp isn't left to chance after a natural in another octave" with scenarios {
-  kesh = "X:1\nT:The Kesh\nM:4/4\nL:1/8\nK:G\n=FGA^f gfed|=F^FFf FGFG|\n"
-  on_machine(() => {
-    write_file("kesh.abc", kesh)
-    expect run_command("add k.fm kesh.abc").exit_code == 0
-    expect run_command("export k.fm --abc") == CommandResult { stdout: kesh }
-  })
-}

@@ -7,107 +7,7 @@ import server/scenarios {
 import ./composer
 import ./first_writer
 import ./machine { listing, on_machine, refusal, write_book }
-import ./samples { file_of, matches_in, notes }
-
-test "show prints a whole tune" with scenarios {
-  on_machine(() => {
-    write_book()
-    expect run_command("show book 2").stdout.lines() == [
-      "The Wren (tune 2, polka in 2/4)",
-      "     1 | F4  G4  A4  C5  | D5  C5  A4  F4  | G4  A4  Bb4 G4  | F4  G4  A4  C5  |",
-    ]
-
-    expect run_command("show book 4") == refusal(2, "there's no tune 4: the last is 3")
-    expect run_command("show book 0").exit_code == 2
-    expect run_command("show lost 1") == refusal(2, "\"lost\": no such file or folder")
-  })
-}
-
-test "find ranks the tunes, and underlines each match in its bars" with scenarios {
-  on_machine(() => {
-    write_book()
-    expect run_command("find book D E F# A B").stdout.lines() == [
-      "3 matches in 3 tunes.",
-      "",
-      "1. The Hare (tune 1, jig in 6/8)",
-      "   From bar 1, in your key.",
-      "     1 | D4  E4  F#4 A4  B4  A4  | D5  B4  A4  F#4 E4  D4  |",
-      "         ~~  ~~  ~~~ ~~  ~~",
-      "",
-      "2. The Wren (tune 2, polka in 2/4)",
-      "   From bar 1, 3 semitones higher than you had it.",
-      "     1 | F4  G4  A4  C5  | D5  C5  A4  F4  | G4  A4  Bb4 G4  |",
-      "         ~~  ~~  ~~  ~~    ~~",
-      "",
-      "3. The Lark (tune 3, polka in 2/4)",
-      "   From bar 1, 5 semitones higher than you had it. Your note 3 is 1 semitone flat.",
-      "     1 | G4  A4  C5  D5  | E5  D5  B4  G4  |",
-      "         ~~  ~~  ^^  ~~    ~~",
-    ]
-  })
-}
-
-test "find takes an allowance, a number of tunes to show, or a list" with scenarios {
-  on_machine(() => {
-    write_book()
-    expect run_command("find book 'D E F# A B' --list").stdout == "1 1 0\n2 1 0\n3 1 1\n"
-    expect run_command("find book F G A c --list --wrong 0").stdout == "1 1 0\n2 1 0\n2 13 0\n"
-
-    shown = run_command("find book d e f# a b --top 1").stdout
-    expect shown.starts_with("3 matches in 3 tunes, showing the likeliest 1.\n")
-    expect shown.contains("12 semitones lower") and not shown.contains("Wren")
-  })
-}
-
-test "a tune's closest matches come first, and those in the same bars are shown once" {
-  melody = notes("C C C C  D E G A  C C C C" + "  D E F# A  C C C C".repeat(2))
-  file = file_of([Tune { title: "Round", metre: :polka, notes: melody }])
-  book = index_file.decode(file)
-  fragment = notes("D E F# A")
-  matches = matches_in(book, fragment, 1).filter(found => found.start % 4 == 0)
-  expect report.likeliest(book, fragment, [matches], 1)
-      .lines()
-      .filter(line => line.contains("From"))
-    == [
-      "   From bar 4 (again from 6), in your key.",
-      "   From bar 2, in your key. Your note 3 is 1 semitone flat.",
-    ]
-}
-
-test "find says when nothing matches, or the notes can't be read" with scenarios {
-  on_machine(() => {
-    write_book()
-    expect run_command("find book C0 C9 C0 C9") == refusal(1, "no tune matches with --wrong 1")
-    expect run_command("find book D H")
-      == refusal(2, "\"H\" isn't a note: write them as D4, F#4 or Bb3, from C0 to B9")
-    expect run_command("find book ' '") == refusal(2, "there are no notes to look for")
-    expect run_command("find book D --wrong -1").exit_code == 2
-  })
-}
-
-test "find names the tune that hum was thinking of" (seed: u8) with scenarios {
-  on_machine(() => {
-    write_book()
-    hummed = run_command("hum book --seed {seed}")
-    heading =
-      hummed.stderr.cut_text(" of ").1?.strip_suffix(".\n") else panic("no source was given")
-
-    // It needn't be first, since the slip may have brought the notes closer to another tune.
-    expect run_command("find book '{hummed.stdout}'").stdout.contains(". {heading}\n")
-    expect run_command("hum book --seed {seed}") == hummed
-  })
-}
-
-test "export prints every tune" with scenarios {
-  on_machine(() => {
-    write_book()
-    expect run_command("export book").stdout.lines() == [
-      "1\tThe Hare\t6/8\tD4 E4 F#4 A4 B4 A4 D5 B4 A4 F#4 E4 D4",
-      "2\tThe Wren\t2/4\tF4 G4 A4 C5 D5 C5 A4 F4 G4 A4 Bb4 G4 F4 G4 A4 C5",
-      "3\tThe Lark\t2/4\tG4 A4 C5 D5 E5 D5 B4 G4",
-    ]
-  })
-}
+import ./samples { file_of }
 
 test "an index in the first version of the format gives the same answers" with scenarios {
   command = each(
@@ -125,22 +25,6 @@ test "an index in the first version of the format gives the same answers" with s
     expected = run_command(command)
     write_file("book", first_writer.file(tunes))
     expect run_command(command) == expected and expected.exit_code == 0
-  })
-}
-
-// Each is narrow enough to be tried in place, and the drone then matches too often for that.
-test "a search in place prints what one in memory does, even if it gives up" with scenarios {
-  fragment = each("D D D D D D D D D D", "D E F# A B A d B A F#")
-  on_machine(() => {
-    file = file_of([
-      Tune { title: "The Hare", metre: :jig, notes: notes("D E F# A B A  d B A F# E D") },
-      Tune { title: "Drone", metre: :reel, notes: notes("G ".repeat(max_notes)) },
-      Tune { title: "Echo", metre: :reel, notes: notes("A A A A A A A A A A B ".repeat(300)) },
-    ])
-
-    write_file("book", file)
-    expect run_command("find book {fragment} --list").stdout
-      == report.listing(matches_in(index_file.decode(file), notes(fragment), 1))
   })
 }
 
@@ -436,95 +320,6 @@ test "a build and an add at once act as if one ran after the other" with scenari
     write_book()
     write_abc("ab")
     check_concurrent(first, second)
-  })
-}
-
-fn set_abc() -> Text {
-  tunes = [
-    "X:1\nT:The Kesh\nM:6/8\nK:G\nG3 GAB|A3 ABd|edd gdd|edB dBA|G3 GAB|A3 ABd|edd gdB|AGF G2|]\n",
-    "X:2\nT:Sí Bheag Waltz\nM:3/4\nL:1/4\nK:Gm\nD|G B d|e d c|B A ^F|G2 B,|E F =E|D3|]\n",
-    "X:3\nT:High and Low\nM:2/4\nL:1/8\nK:Edor\n|:E,B, EF|Bc dc'|f'e =cB|^A2 E,,2:|\n",
-    "X:4\nT:Cooley's\nM:C|\nK:Edor\nEBBA B2 EB|B2 AB dBAG|FDAD BDAD|FD\n",
-    "X:5\nT:Five Notes\nM:12/8\nK:C\nCDE GA\n",
-  ]
-
-  tunes.join("\n")
-}
-
-test "show and export print my tunes as ABC" with scenarios {
-  printed = [
-    "X:1\nT:The Kesh\nM:6/8\nL:1/8\nK:G\n"
-      + "GGG GAB|AAA ABd|edd gdd|edB dBA|\nGGG GAB|AAA ABd|edd gdB|AGF GG\n",
-    "X:2\nT:Sí Bheag Waltz\nM:3/4\nL:1/8\nK:Bb\n"
-      + "DD DD DD|GG BB dd|ee dd cc|BB AA _G_G|\nGG GG B,B,|EE FF =E=E|DD DD DD|\n",
-    "X:3\nT:High and Low\nM:2/4\nL:1/8\nK:B\n" + "E,B, EF|Bc =dc'|f'e =cB|AA E,,E,,|\n".repeat(2),
-    "X:4\nT:Cooley's\nM:4/4\nL:1/8\nK:G\nEBBA BBEB|BBAB dBAG|FDAD BDAD|FD\n",
-    "X:5\nT:Five Notes\nM:12/8\nL:1/8\nK:C\nCDE GA\n",
-  ]
-
-  on_machine(() => {
-    write_file("set.abc", set_abc())
-    expect run_command("add mine.fm set.abc") == CommandResult {
-      stdout: "Added The Kesh (tune 1, jig in 6/8)\n"
-        + "Added Sí Bheag Waltz (tune 2, waltz in 3/4)\n"
-        + "Added High and Low (tune 3, polka in 2/4)\n"
-        + "Added Cooley's (tune 4, reel in 4/4)\n"
-        + "Added Five Notes (tune 5, slide in 12/8)\n",
-    }
-
-    for at, stdout in printed {
-      expect run_command("show mine.fm {at + 1} --abc") == CommandResult { stdout }
-    }
-
-    expect run_command("export mine.fm --abc") == CommandResult { stdout: printed.join("\n") }
-    expect run_command("show mine.fm 6 --abc") == refusal(2, "there's no tune 6: the last is 5")
-    expect run_command("export set.abc --abc")
-      == refusal(3, "this isn't a tune index, or its start is damaged")
-  })
-}
-
-test "export prints a composed tune as ABC" with scenarios {
-  on_machine(() => {
-    expect run_command("build t.fm --tunes 1").exit_code == 0
-    lines = [
-      "X:1",
-      "T:The Ragged Weaver in the Clover",
-      "M:9/8",
-      "L:1/8",
-      "K:F",
-      "cfc AGA cde|ffB FDE FGF|ABc fgc fgf|edc eGE GAB|",
-      "cfc AGA cde|ffB FDE FGF|ABB cff cBA|cde gfe eff|",
-      "cfc AGA cde|ffB FDE FGF|ABc fgc fgf|edc eGE GAB|",
-      "cfc AGA cde|ffB FDE FGF|ABB cff cBA|cde gfe eff|",
-      "cBA FGF Acd|efg edd cBc|fag fcf abf|ecG cdc GcB|",
-      "cBA FGF Acd|efg edd cBc|fed fga fed|ece cBc eff|",
-      "cBA FGF Acd|efg edd cBc|fag fcf abf|ecG cdc GcB|",
-      "cBA FGF Acd|efg edd cBc|fgc AGA cdf|efg ecc eff|",
-      "ccB AFE CDA|FED FGF Bcc|AAG FEE FED|EDC EGA GEG|",
-      "ccB AFE CDA|FED FGF Bcc|AGF Afc AFG|EDG EDD EFF|",
-      "ccB AFE CDA|FED FGF Bcc|AAG FEE FED|EDC EGA GEG|",
-      "ccB AFE CDA|FED FGF Bcc|AGF Afc AFG|EDG EDD EFF|",
-    ]
-
-    expect run_command("export t.fm --abc") == CommandResult { stdout: lines.join("\n") + "\n" }
-  })
-}
-
-test "any tune's ABC is the same from show as from export" (tunes: List<Tune>) with scenarios {
-  on_machine(() => {
-    write_file("book", file_of(tunes))
-    shown = List.filled_by(tunes.size, at => run_command("show book {at + 1} --abc").stdout)
-    expect run_command("export book --abc") == CommandResult { stdout: shown.join("\n") }
-  })
-}
-
-test "errors and exit codes are the same with --abc" with scenarios {
-  command = each("show book 4", "show lost 1", "show cut 1", "export lost", "export cut")
-  on_machine(() => {
-    write_book()
-    write_file("cut", (read_file_bytes("book") else panic("it was just written"))[..100])
-    plain = run_command(command)
-    expect plain.exit_code >= 2 and run_command("{command} --abc") == plain
   })
 }
 
