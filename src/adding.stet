@@ -1,11 +1,22 @@
 // The add command. An FM-index can't be added to in place, so every tune is recovered from it, and
 // it's made again with the new ones at the end.
-part of main
+import cli
+import cores
+import io
+import ./abc
+import ./damage { Damage }
+import ./index_file { Current }
+import ./merging { Placed }
+import ./mistake { Mistake }
+import ./report
+import ./round_trip
+import ./tune { Count, Tune, max_tunes }
+import ./tunebook { OpenBook }
 
 // Some music wasn't added, and the user has been told which.
-data SomeSkipped {}
+pub data SomeSkipped {}
 
-fn add(path: Path, files: [cli.File]) {
+pub fn add(path: Path, files: [cli.File]) {
   var mine = List<Tune>(), complaints = List<Text>()
   var warnings = List<Text?>()  // One for each of `mine`, which is only given if that tune is new.
   for file in files {

@@ -1,149 +1,156 @@
-// What `add` makes of a file of ABC, and what it tells the user, by the real main.
-import server/scenarios { CommandResult, run_command, write_file }
-import ./machine { on_machine }
+// What `add` does to an index.
+import file_details
+import server/scenarios {
+  CommandResult, check_all_or_nothing, check_concurrent, main_host, read_file, read_file_bytes,
+  run_command, write_file,
+}
+import ./composer
+import ./first_writer
+import ./machine { listing, on_machine, refusal, write_book }
+import ./samples { file_of }
 
-test "music outside a tune is reported, and a tune that it may belong to is skipped"
-    with scenarios {
-  two = [
-    "X:1\nT:Two Parts\nM:6/8\nK:G\nGAB cde|\n\nfga gfe|\n",
-    "X:2\nT:Whole\nM:6/8\nK:G\nGAB AGF|\n",
-    " X:3\nT:Indented\nM:C|\nK:G\ngfed cBAG|\n",
-    "X:4\nT:Last\nM:6/8\nK:D\nDEF GAB|\n",
-    "Learned on a Tuesday % slow | fast\nN:jig | reel\n",
-  ]
+// Writes NAME.abc, which has a tune for each letter of its name.
+fn write_abc(name: Str) {
+  tunes = name.char_list().map(letter => "X:1\nT:{letter}\nM:6/8\nK:C\n{letter}GE\n")
+  write_file("{name}.abc", tunes.join("\n"))
+}
 
+// Runs a command that mustn't change any file.
+fn run_harmless(command: Str) -> CommandResult {
+  (files, book) = (listing(), read_file_bytes("book"))
+  outcome = run_command(command)
+  expect listing() == files and read_file_bytes("book") == book
+  outcome
+}
+
+test "add puts a tune after the composed ones, and keeps a file that's no index" with scenarios {
+  pedlar = "X:7\nT:The Pedlar, in D\nM:C\nK:D\nz4 DEFG|AFFG Aded|cede cBAG|\n"
   on_machine(() => {
-    write_file("two.abc", two.join("\n"))
-    expect run_command("add t.fm two.abc") == CommandResult {
+    write_file("pedlar.abc", pedlar)
+    expect run_command("build t.fm --tunes 3 --seed 9").exit_code == 0
+    expect run_command("add t.fm pedlar.abc")
+      == CommandResult { stdout: "Added The Pedlar, in D (tune 4, reel in 4/4)\n" }
+    expect run_command("find t.fm A4 F#4 F#4 G4 A4 D5 E5 D5 C#5 E5 D5 E5 --list").stdout
+      == "1 1 0\n1 33 0\n1 65 0\n1 97 0\n4 9 0\n"
+
+    expect run_command("add pedlar.abc pedlar.abc")
+      == refusal(3, "this isn't a tune index, or its start is damaged")
+    expect read_file("pedlar.abc") == pedlar
+  })
+}
+
+test "adding the same files again doesn't write the index" with scenarios {
+  on_machine(() => {
+    write_book()
+    write_abc("aba")
+    (a, b) = ("a (tune 4, jig in 6/8)\n", "b (tune 5, jig in 6/8)\n")
+    expect run_command("add book aba.abc").stdout == "Added {a}Added {b}Already have {a}"
+    expect run_harmless("add book aba.abc")
+      == CommandResult { stdout: "Already have {a}Already have {b}Already have {a}" }
+  })
+}
+
+test "an index in the first version is saved in the second, if a tune is new" {
+  tunes = composer.collection(9, 3)
+  had = first_writer.file(tunes[..2])
+  expect with_tunes(had, tunes[1..], max_tunes).0 == file_of(tunes)
+  expect with_tunes(had, tunes[..2], max_tunes).0 == had
+}
+
+test "any tunes that are added come back, after those that were there" (
+  had: List<Tune>,
+  mine: List<Tune>,
+) {
+  (file, places) = with_tunes(file_of(had), mine, max_tunes)
+  tunes = tunes_in(file)
+  expect tunes[..had.size] == had and places.map(placed => tunes[placed.number]) == mine
+  expect with_tunes(file, mine, max_tunes).0 == file
+}
+
+test "if every tune is skipped, no index is started or written" with scenarios {
+  name = each("book", "missing", "empty")
+  on_machine(() => {
+    write_book()
+    write_file("empty", "")
+    write_file("bad.abc", "\nX:1\nT:t\nM:\u{1b}[2J")
+    expect run_harmless("add {name} bad.abc") == CommandResult {
       exit_code: 1,
-      stdout: "Added Whole (tune 1, jig in 6/8)\nAdded Last (tune 2, jig in 6/8)\n",
-      stderr: "two.abc:1: it may go on after a blank line (line 7)\n"
-        + "two.abc:7: this music is outside any tune, so it wasn't added\n"
-        + "two.abc:19: this music is outside any tune, so it wasn't added\n",
-    }
-
-    write_file(
-      "lost.abc",
-      "T:No Number\nM:3/4\nL:1/4\nK:G\nG A B|\n\nX:1\nT:Plain Waltz\nM:3/4\nK:G\nGA Bc de|\n",
-    )
-
-    expect run_command("add t.fm lost.abc") == CommandResult {
-      exit_code: 1,
-      stdout: "Added Plain Waltz (tune 3, waltz in 3/4)\n",
-      stderr: "lost.abc:5: this music is outside any tune, so it wasn't added\n",
-    }
-
-    expect run_command("export t.fm").stdout.lines() == [
-      "1\tWhole\t6/8\tG4 A4 B4 A4 G4 F#4",
-      "2\tLast\t6/8\tD4 E4 F#4 G4 A4 B4",
-      "3\tPlain Waltz\t3/4\tG4 A4 B4 C5 D5 E5",
-    ]
-  })
-}
-
-test "a file with music and no X: line is refused" with scenarios {
-  on_machine(() => {
-    write_file("a.abc", " X:1\nT:a\nM:6/8\nK:G\nGAB|\n")
-    expect run_command("add t.fm a.abc") == CommandResult {
-      exit_code: 2,
-      stderr: "folktune: \"a.abc\" has no X: line, so it has no tunes in ABC\n",
+      stderr: "bad.abc:2: can't use the metre \"\u{fffd}[2J\" (line 4)\n",
     }
   })
 }
 
-test "a file's own L: is the default for its tunes, and for no other file's" with scenarios {
-  slow = [
-    "M:C|\nL:1/2\nL:1/4\n",
-    "X:1\nT:Slow Waltz\nM:3/4\nK:G\nG A B|c d e|\n",
-    "L:1/16\n",
-    "X:2\nT:Slow Polka\nM:2/4\nK:G\nG A|\nL:1/8\nBc de|\n",
-  ]
-
-  on_machine(() => {
-    write_file("slow.abc", slow.join("\n"))
-    write_file("plain.abc", "X:1\nT:Plain Waltz\nM:3/4\nK:G\nGA Bc de|\n")
-    expect run_command("add t.fm plain.abc").exit_code == 0
-    expect run_command("add t.fm slow.abc plain.abc") == CommandResult {
-      stdout: "Added Slow Waltz (tune 2, waltz in 3/4)\n"
-        + "Added Slow Polka (tune 3, polka in 2/4)\n"
-        + "Already have Plain Waltz (tune 1, waltz in 3/4)\n",
-    }
-
-    expect run_command("export t.fm").stdout.lines() == [
-      "1\tPlain Waltz\t3/4\tG4 A4 B4 C5 D5 E5",
-      "2\tSlow Waltz\t3/4\tG4 G4 A4 A4 B4 B4 C5 C5 D5 D5 E5 E5",
-      "3\tSlow Polka\t2/4\tG4 G4 A4 A4 B4 C5 D5 E5",
-    ]
-  })
-}
-
-test "a file's L: that can't be used skips just the tunes that need it" with scenarios {
-  length = each("1/0", "", "quick", "9223372036854775807")
-  tunes = [
-    "X:1\nT:Needs It\nM:6/8\nK:G\nz\nL:1/8\nGAB|\n",
-    "X:2\nT:Has Its Own\nM:6/8\nK:G\n|: \"G\"\nL:1/8\nGAB AGF:|\n",
-  ]
-
-  on_machine(() => {
-    write_file("a.abc", "L:1/4\nL:{length}\n" + tunes.join("\n"))
-    expect run_command("add t.fm a.abc") == CommandResult {
-      exit_code: 1,
-      stdout: "Added Has Its Own (tune 1, jig in 6/8)\n",
-      stderr: "a.abc:3: can't use the L: at the top of the file (line 7)\n",
-    }
-  })
-}
-
-test "a tune in sixteenths is added with a warning, just once" with scenarios {
-  warning = "quick.abc:1: 16 of 16 notes are quicker than an eighth, so some may be lost\n"
-  (added, had) =
-    ("Added Quick (tune 1, polka in 2/4)\n", "Already have Quick (tune 1, polka in 2/4)\n")
-  on_machine(() => {
-    write_file("quick.abc", "X:1\nT:Quick\nM:2/4\nK:G\nGABc defg|agfe dcBA|\n")
-    write_file("again.abc", "\nX:1\nT:Quick\nM:2/4\nK:G\nGABc defg|agfe dcBA|\n")
-    expect run_command("add t.fm quick.abc again.abc")
-      == CommandResult { stdout: added + had, stderr: warning }
-    expect run_command("add t.fm quick.abc") == CommandResult { stdout: had }
-    expect run_command("export t.fm").stdout == "1\tQuick\t2/4\tG4 B4 D5 F#5 A5 F#5 D5 B4\n"
-  })
-}
-
-test "the warning begins at a quarter of the notes, as they're written" with scenarios {
-  (music, count) = each(
-    ("(3ABc def gab gfe", "3 of 12"),
-    ("(3ABc def gab gfed", ""),
-    ("|:A/z/ B \{gab}c d:|", "1 of 4"),
-    ("|:A/z/:| B c d-d", ""),
-    ("(3A2B2c2 A>B A<B", ""),
+test "add changes nothing if a file or the index can't be used" with scenarios {
+  (arguments, exit_code, message) = each(
+    ("book a.abc lost.abc", 2, "\"lost.abc\": no such file or folder"),
+    ("new a.abc sets/list", 2, "\"sets/list\" has no X: line, so it has no tunes in ABC"),
+    ("sets a.abc", 2, "\"sets\" isn't an ordinary file"),
+    ("lost/new a.abc", 2, "\"lost/new\": no such file or folder"),
+    ("sets/list a.abc", 3, "this isn't a tune index, or its start is damaged"),
+    ("cut a.abc", 3, "the index is damaged: its checksum is wrong"),
   )
 
-  warning = "a.abc:6: {count} notes are quicker than an eighth, so some may be lost\n"
   on_machine(() => {
-    write_file("a.abc", "X:1\nT:Skipped\nM:2/4\nK:G\nGABc [CE]\nX:2\nT:t\nM:C\nK:G\n{music}\n")
-    expect run_command("add t.fm a.abc") == CommandResult {
-      exit_code: 1,
-      stdout: "Added t (tune 1, reel in 4/4)\n",
-      stderr: "a.abc:1: can't read \"[CE]\" (line 5)\n{if count == "" { "" } else { warning }}",
-    }
+    write_book()
+    write_abc("a")
+    write_file("sets/list", "T:a\n")
+    write_file("cut", (read_file_bytes("book") else panic("it was just written"))[..100])
+    expect run_harmless("add {arguments}") == refusal(u8(exit_code), message)
   })
 }
 
-test "a tune in sixteenths keeps every note, if it's rewritten as README.md shows" with scenarios {
+test "an index that can't be written is only refused if a tune is new" with scenarios {
+  is_folder = each(true, false)
   on_machine(() => {
-    write_file("a.abc", "X:1\nT:Quick\nM:4/4\nL:1/8\nK:G\nGABc defg|agfe dcBA|\n")
-    expect run_command("add t.fm a.abc")
-      == CommandResult { stdout: "Added Quick (tune 1, reel in 4/4)\n" }
-    expect run_command("find t.fm G A B c d e f# g a g f# e d c B A --list").stdout == "1 1 0\n"
+    write_book()
+    write_abc("a")
+    write_abc("ab")
+    expect run_command("add book a.abc").exit_code == 0
+    main_host().run_function(() => {
+      if is_folder { file_details.chmod(".", 0o555) } else { file_details.chmod("book", 0o444) }
+    })
+
+    expect run_harmless("add book ab.abc") == refusal(2, "\"book\": access is denied")
+    expect run_harmless("add book a.abc")
+      == CommandResult { stdout: "Already have a (tune 4, jig in 6/8)\n" }
   })
 }
 
-test "a title's tabs become spaces, and its direction marks are dropped" with scenarios {
+test "an index is filled to its limit, and no further" {
+  tunes = composer.collection(1, 4)
+  had = file_of(tunes[..2])
+  expect with_tunes(had, tunes[..3] + tunes[..3], 3).0 == file_of(tunes[..3])
+  expect with_tunes(had, tunes, 3) fails Mistake {
+    message: "an index can't have more than 3 tunes",
+  }
+}
+
+test "whatever fails during an add, the index has all of the new tunes or none" with scenarios {
+  name = each("book", "new")
   on_machine(() => {
-    write_file("tab.abc", "X:1\nT:The\tKesh \u{200f}\nM:4/4\nK:G\n=FGA^f gfed|=F^FFf FGFG|\n")
-    expect run_command("add k.fm tab.abc")
-      == CommandResult { stdout: "Added The Kesh (tune 1, reel in 4/4)\n" }
-    write_file("back.abc", run_command("export k.fm --abc").stdout)
-    expect run_command("add k.fm back.abc")
-      == CommandResult { stdout: "Already have The Kesh (tune 1, reel in 4/4)\n" }
+    write_book()
+    write_abc("ab")
+    check_all_or_nothing("add {name} ab.abc", reads: ["export {name}"])
+  })
+}
+
+test "two adds at once act as if one ran after the other" with scenarios {
+  (name, other) = (each("book", "new"), each("ab", "bc"))
+  on_machine(() => {
+    write_book()
+    write_abc("ab")
+    write_abc("bc")
+    check_concurrent("add {name} ab.abc", "add {name} {other}.abc")
+  })
+}
+
+test "a build and an add at once act as if one ran after the other" with scenarios {
+  name = each("book", "new")
+  (build, add) = ("build {name} --tunes 1", "add {name} ab.abc")
+  (first, second) = each((build, add), (add, build))
+  on_machine(() => {
+    write_book()
+    write_abc("ab")
+    check_concurrent(first, second)
   })
 }

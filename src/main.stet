@@ -1,23 +1,17 @@
-// The folktune command.
-part adding
-
+// The folktune command: its command line, the rules that hold for every run, and its exit codes.
 import cli
-import cores
 import io
 import system
-import ./abc
+import ./adding { SomeSkipped }
 import ./asking { Allowance, NoMatch, Query }
 import ./building
 import ./damage { Damage }
 import ./exporting
 import ./first_format
-import ./index_file { Current }
-import ./merging { Placed }
+import ./index_file
 import ./mistake { Mistake }
-import ./report
-import ./round_trip
-import ./tune { Count, Tune, max_tunes }
-import ./tunebook { OpenBook }
+import ./tune { Count }
+import ./tunebook
 
 // Finds half-remembered fragments among thousands of folk tunes, generated or your own.
 type Command =
@@ -66,13 +60,13 @@ claim before index_file.open(_) inside io.File.fail_if_changed { true }
 // No command writes a file except by saving it, and only where its latest look found nothing of the
 // user's: no ordinary file, an empty one, or one that begins as an index does. The two functions
 // that take turns with other runs claim as much of the bytes that they replace.
-claim never uses files except [files.read, io.save, building.save_in_turn, add_to_index]
+claim never uses files except [files.read, io.save, building.save_in_turn, adding.add_to_index]
 claim before io.save(path, _, _) { building.was_seen_replaceable(path.display()) }
 
 fn run(command: Command) {
   match command {
     :build(index, options) => building.build(index.path(), options.tunes, options.seed)
-    :add(index, files) => add(index.path(), files)
+    :add(index, files) => adding.add(index.path(), files)
     :find(index, words, Find { wrong, top, list }) => {
       asking.ask(index.path(), :find(Query { words, allowance: wrong, top, as_list: list }))
     }
