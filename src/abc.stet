@@ -3,6 +3,7 @@ part proofs/abc
 
 import printf
 import unicode
+import ./abc_line { looks_like_music, value_of }
 import ./flaw { Flaw }
 import ./key_signature { Signature }
 import ./notation { Staff }
@@ -69,11 +70,6 @@ spec fn is_reported(lines: [[u8]], at: Int, all_found: [Found]) -> Bool {
 
 spec fn has_no_start(lines: [[u8]], first: Int, last: Int) -> Bool {
   every at in first..last + 1 { not lines[at].starts_with("X:") }
-}
-
-// Outside a tune, music is known by its bar lines.
-fn looks_like_music(line: [u8]) -> Bool {
-  line.cut('%').0.has('|') and (not starts_as_field(line) or starts_as_repeat_end(line))
 }
 
 // Files that were joined together may have a byte order mark on any line.
@@ -180,40 +176,13 @@ type Draft {
 
 fn Draft.add_line(edit self, line: [u8]) {
   if line.trim_start().starts_with("%") { return }
-  if @is_field(line) { return @set(line[0], value_of(line)) }
+  if abc_line.is_field(line, may_be_music: @key is not none) {
+    return @set(line[0], value_of(line))
+  }
+
   key = @key else fail Flaw { reason: "there's no K: before the music" }
   metre = @metre else fail Flaw { reason: "there's no M: before the music" }
   @staff.add_line(line, key, @unit.length_in(metre))
-}
-
-fn Draft.is_field(self, line: [u8]) -> Bool {
-  starts_as_field(line) and (@key is none or not starts_as_repeat_end(line))
-}
-
-fn starts_as_field(line: [u8]) -> Bool {
-  line is [name, ':', ..] and (name.is_letter() or name == '+')
-}
-
-// A line of music can start with a note or a rest that ends a repeat, and so look like a field.
-fn starts_as_repeat_end(line: [u8]) -> Bool {
-  line is ['A'..='G' | 'a'..='g' | 'x' | 'z' | 'Z', ':', '|' | ':', ..]
-}
-
-fn value_of(field: [u8]) -> List<u8> { without_comment(field[2..]).trim() }
-
-// A percent sign starts a comment, unless it has a backslash before it.
-fn without_comment(value: [u8]) -> List<u8> {
-  var kept = List<u8>()
-  for byte in value {
-    if byte == '%' {
-      if not kept.ends_with("\\") { break }
-      _ = kept.pop()
-    }
-
-    kept.push(byte)
-  }
-
-  kept
 }
 
 fn Draft.set(edit self, name: u8, value: [u8]) {
