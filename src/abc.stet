@@ -4,11 +4,12 @@ part proofs/abc
 import printf
 import unicode
 import ./abc_line { looks_like_music, value_of }
+import ./abc_unit { Unit }
 import ./flaw { Flaw }
 import ./key_signature { Signature }
 import ./notation { Staff }
 import ./score { QuickNotes }
-import ./timing { Fraction }
+import ./timing
 import ./tune { Metre, Title, Tune, max_title_size }
 
 // `line` is the number of a tune's X: line, or of the first line of music in a stretch of text
@@ -77,23 +78,11 @@ fn lines_of(file: [u8]) -> List<[u8]> {
   file.lines().map(line => line.strip_prefix("\u{feff}") else line)
 }
 
-// The length of a note that's written without one.
-type Unit = by_metre | given(Fraction) | unusable
-
-fn Unit.length_in(self, metre: Metre) -> Fraction? {
-  match self {
-    :by_metre => Fraction(1, if metre is :polka { 2 } else { 1 })
-    :given(length) => length
-    :unusable => none
-  }
-}
-
 // An L: line after a title belongs to a tune, even if that has lost its X:.
 fn unit_of_file(lines: [[u8]]) -> Unit {
   top = lines[..lines.find_where(line => line is ['X' | 'T', ':', ..]) else lines.size]
   field = top.last_where(line => line.starts_with("L:")) else return :by_metre
-  length = parse_unit(value_of(field)) catch Flaw(_) { none }
-  :given(length else return :unusable)
+  abc_unit.parse(value_of(field)) catch Flaw(_) { :unusable }
 }
 
 // Reads the tune whose X: line is at `start`, and the text between it and the next.
@@ -182,26 +171,22 @@ fn Draft.add_line(edit self, line: [u8]) {
 
   key = @key else fail Flaw { reason: "there's no K: before the music" }
   metre = @metre else fail Flaw { reason: "there's no M: before the music" }
-  @staff.add_line(line, key, @unit.length_in(metre))
+  @staff.add_line(line, key, metre, @unit)
 }
 
 fn Draft.set(edit self, name: u8, value: [u8]) {
   match name {
     'T' => if @title is none { @title = parse_title(value) }
     'M' => {
-      metre = parse_metre(value) else fail unknown("metre", value)
+      metre = parse_metre(value) else fail flaw.cannot_use("metre", value)
       if @metre is some(earlier) and earlier != metre { fail Flaw { reason: "its metre changes" } }
       @metre = metre
     }
-    'K' => @key = key_signature.parse(value) else fail unknown("key", value)
-    'L' => @unit = :given(parse_unit(value) else fail unknown("note length", value))
+    'K' => @key = key_signature.parse(value) else fail flaw.cannot_use("key", value)
+    'L' => @unit = abc_unit.parse(value)
     'V' => fail Flaw { reason: "it has voices" }
     else => {}
   }
-}
-
-fn unknown(what: Str, value: [u8]) -> Flaw {
-  Flaw { reason: "can't use the {what} \"{value.utf8_lossy()}\"" }
 }
 
 fn parse_title(value: [u8]) -> Title {
@@ -234,13 +219,6 @@ fn printable(text: Str) -> Text {
 fn parse_metre(value: [u8]) -> Metre? {
   if value is ['C'] | ['C', '|'] { return :reel }
   Metre.all.first_where(metre => metre.signature.bytes == value)
-}
-
-// An L: field is a fraction of a whole note, which is eight eighths.
-fn parse_unit(value: [u8]) -> Fraction? {
-  (over, under) = value.cut('/')
-  of_whole = Fraction(try timing.parse_positive(over), try timing.parse_positive(under else "1"))
-  of_whole.times(Fraction(8, 1))
 }
 
 fn Draft.finish(take self) -> Reading {

@@ -93,6 +93,7 @@ test "a tune is skipped, with the reason" {
     ("M:2/2", "can't use the metre \"2/2\" (line 2)"),
     ("K:D clef=bass", "can't use the key \"D clef=bass\" (line 2)"),
     ("L:1/0", "can't use the note length \"1/0\" (line 2)"),
+    ("L:9223372036854775807", "it's longer than 4,096 eighth notes (line 2)"),
     ("T:t\nV:1", "it has voices (line 3)"),
     ("T:t\nM:6/8\nK:C\nA\nM:9/8", "its metre changes (line 6)"),
     ("T:t\nM:C\nK:C\nA[CEG] B", "can't read \"[CEG]\" (line 5)"),

@@ -1,19 +1,19 @@
 // Reads lines of music in ABC notation, as the signs of a score.
+import ./abc_unit { Unit }
 import ./flaw { Flaw }
 import ./key_signature { Signature }
 import ./pitch
 import ./score { Note, Sign }
 import ./timing { Fraction, Positive }
+import ./tune { Metre }
 
 // A tune's music so far. A triplet may go on from one line to the next.
 pub type Staff { signs: List<Sign> = [], left_in_triplet: Size = 0 }
 
 pub fn Staff.new() -> Staff { Staff {} }
 
-// `unit` is the length of a note that's written without one. It's none if the file's L: can't be
-// used, which only matters at a note or a rest.
-pub fn Staff.add_line(edit self, text: [u8], key: Signature, unit: Fraction?) {
-  var line = Line { rest: text, key, unit }
+pub fn Staff.add_line(edit self, text: [u8], key: Signature, metre: Metre, unit: Unit) {
+  var line = Line { rest: text, key, metre, unit }
   while line.rest.size > 0 and line.rest[0] != '%' {
     start = text.size - line.rest.size
     @add_next(edit line) catch Unknown(_) { fail unreadable(text[start..]) }
@@ -34,7 +34,7 @@ fn unreadable(text: [u8]) -> Flaw {
   Flaw { reason: "can't read \"{word.utf8_lossy()}\"" }
 }
 
-type Line { rest: [u8], key: Signature, unit: Fraction? }
+type Line { rest: [u8], key: Signature, metre: Metre, unit: Unit }
 
 // Spaces, line continuations, slurs, lilts and ornaments.
 const ignored = ascii_set(" \t\\()<>~.HJLMOPRSTuv")
@@ -147,7 +147,7 @@ fn Line.accidental(edit self) -> Int? {
 
 // Reads a length such as 2, 3/2 or /4. A slash with no number after it halves the length.
 fn Line.length(edit self) -> Fraction {
-  unit = @unit else fail Flaw { reason: "can't use the L: at the top of the file" }
+  unit = @unit.length_in(@metre)
   var length = Fraction(@number() else 1, 1).times(unit)
   while @eat("/") { length = length.times(Fraction(1, @number() else 2)) }
   length

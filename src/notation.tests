@@ -5,7 +5,7 @@ import ./samples { notes }
 fn read(music: Str) -> List<Pitch> {
   var staff = Staff.new()
   for line in music.lines() {
-    staff.add_line(line, Signature { sharps: 2 }, Fraction(1, 1))
+    staff.add_line(line, Signature { sharps: 2 }, :polka, :given(Fraction(1, 1)))
   }
 
   timing.melody(score.play(staff.finish()), :polka)
