@@ -1,16 +1,8 @@
-import ./samples { notes }
+import ./readings { read_as, skipped }
 
-fn tune(title: Str, metre: Metre, names: Str) -> Reading {
-  :tune(Tune { title, metre, notes: notes(names) }, none)
+fn of_entries(take entries: List<Entry>) -> Collection {
+  Collection { stray_at_top: none, entries }
 }
-
-// Reads one tune, from the lines after its X:.
-fn reading(lines: [u8]) -> Reading {
-  [found] = read(concat(["X:1\n", lines])) else panic("there's just one tune")
-  found.reading
-}
-
-fn skipped(reason: Str) -> Reading { :skipped(Flaw { reason }) }
 
 test "a tune runs from its X: line to a blank line, another X: or the file's end" {
   lines = [
@@ -18,89 +10,22 @@ test "a tune runs from its X: line to a blank line, another X: or the file's end
     "c [CEG]", "X: 9", "T:Two", "M:C", "K:C", "d", "X:", "X:2", "K:C", "M:C|", "e", "T:Four",
   ]
 
-  expect read(lines.join(each("\n", "\r\n")) + each("", "\n", "\r\n")) == [
-    Found { line: 3, reading: tune("One", :jig, "A A B B") },
-    Found { line: 12, reading: tune("Two", :reel, "d d") },
-    Found { line: 17, reading: skipped("it has no T:") },
-    Found { line: 18, reading: tune("Four", :reel, "e e") },
-  ]
+  expect read(lines.join(each("\n", "\r\n")) + each("", "\n", "\r\n")) == of_entries([
+    Entry { line: 3, reading: read_as("One", :jig, "A A B B") },
+    Entry { line: 12, reading: read_as("Two", :reel, "d d") },
+    Entry { line: 17, reading: skipped("it has no T:") },
+    Entry { line: 18, reading: read_as("Four", :reel, "e e") },
+  ])
 
-  expect read("T:Nothing\n X:1\n").is_empty() and read("").is_empty()
+  expect read("T:Nothing\n X:1\n") == of_entries([]) and read("") == of_entries([])
 }
 
 test "a tune with a flaw of its own keeps that reason, if stray music follows it" {
-  expect read("X:1\nT:t\nV:1\nA|\n\nB|\nc|") == [
-    Found { line: 1, reading: skipped("it has voices (line 3)") },
-    Found { line: 6, reading: :stray_music },
-  ]
+  expect read("X:1\nT:t\nV:1\nA|\n\nB|\nc|")
+    == of_entries([Entry { line: 1, reading: skipped("it has voices (line 3)"), stray_after: 6 }])
 }
 
 test "a byte order mark doesn't hide a tune" {
-  expect read("\u{feff}X:1\nT:A\nM:C\nK:C\nA\n\n".repeat(2)).map(found => found.line) == [1, 7]
-}
-
-test "the first T:, trimmed and without its comment, is the title" {
-  (field, title) = each(
-    ("T: \tSí  Bheag \u{a0}", "Sí  Bheag"),
-    ("T:Kesh % from Pat", "Kesh"),
-    (`T:100\% Irish`, "100% Irish"),
-    ("T:{"é".repeat(127)}a ", "{"é".repeat(127)}a"),
-  )
-
-  expect reading(concat([field, "\nT:", [0xff], "\nM:3/4\nK:C\nA"])) == tune(title, :waltz, "A")
-}
-
-test "a title is cleaned before it's trimmed and measured" {
-  longest = "a".repeat(max_title_size)
-  (field, expected) = each(
-    ("\u{200f} a\t\tb\u{1b}\u{fffd}\r \u{202e}\u{a0}", tune("a  b\u{fffd}", :jig, "A")),
-    ("\u{200e} {longest}\u{7f}", tune(longest, :jig, "A")),
-    ("a\t{longest[1..]}", skipped("its title is longer than 255 bytes (line 2)")),
-    ("\u{200f}\t\u{0}", skipped("its title is empty (line 2)")),
-  )
-
-  expect reading("T:{field}\nM:6/8\nK:C\nA") == expected
-}
-
-test "the unit is an eighth, or a sixteenth in 2/4, unless L: gives another" {
-  metre = each(Metre.all)
-  expect reading("T:t\nM: {metre.signature} % c\nK:C\nA2B2")
-    == tune("t", metre, if metre is :polka { "A B" } else { "A A B B" })
-  expect reading("T:t\nL:1/8\nM:{metre.signature}\nK:C\nAB") == tune("t", metre, "A B")
-}
-
-test "a later K: or L: applies from there, and a repeat keeps what it was written with" {
-  expect reading("T:t\nM:C\nK:G\nF8|:F\nK:F\nL:1/4\nM:4/4\nF:|^F\nK:Bb\nL:1\nF/8B/8")
-    == tune("t", :reel, "F# ".repeat(8) + "F# F F F# F F F# F# F# Bb")
-}
-
-test "other fields are ignored, but not music that looks like one" {
-  fields = concat(["R:jig\nC:|", [0xff], "\nQ:1/4=120\nK:C\nP:A\nw:| la\nB:Ryan's\n+:more\n"])
-  expect reading(concat(["T:t\nM:2/4\nL:1/8\n", fields, "A4|\nB:|\nc::"]))
-    == tune("t", :polka, "A A A A B A A A A B c c")
-}
-
-test "a tune is skipped, with the reason" {
-  (lines, reason) = each(
-    ("M:C\nK:C\nA", "it has no T:"),
-    ("T:t\nK:C", "it has no M:"),
-    ("T:t\nM:C", "it has no K:"),
-    ("T:t\nM:C\nK:C\n|z4|", "it has no notes"),
-    ("T:t\nK:C\nA", "there's no M: before the music (line 4)"),
-    ("T:t\nM:C\nA\nK:C", "there's no K: before the music (line 4)"),
-    ("T: % none", "its title is empty (line 2)"),
-    ("T:{"é".repeat(128)}", "its title is longer than 255 bytes (line 2)"),
-    ("M:2/2", "can't use the metre \"2/2\" (line 2)"),
-    ("K:D clef=bass", "can't use the key \"D clef=bass\" (line 2)"),
-    ("L:1/0", "can't use the note length \"1/0\" (line 2)"),
-    ("L:9223372036854775807", "it's longer than 4,096 eighth notes (line 2)"),
-    ("T:t\nV:1", "it has voices (line 3)"),
-    ("T:t\nM:6/8\nK:C\nA\nM:9/8", "its metre changes (line 6)"),
-    ("T:t\nM:C\nK:C\nA[CEG] B", "can't read \"[CEG]\" (line 5)"),
-    ("T:t\nM:C\nK:C\nC,,,,,", "it has a note outside C0 to B9"),
-    ("T:t\nM:C\nK:C\nA2049:|", "it's longer than 4,096 eighth notes"),
-  )
-
-  expect reading(lines) == skipped(reason)
-  expect reading(concat(["T:S", [0xed]])) == skipped("its title isn't UTF-8 (line 2)")
+  expect read("\u{feff}X:1\nT:A\nM:C\nK:C\nA\n\n".repeat(2))
+    == of_entries([1, 7].map(line => Entry { line, reading: read_as("A", :reel, "A") }))
 }

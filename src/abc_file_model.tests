@@ -93,9 +93,13 @@ fn Entry.tune(self, file_length: Line?) -> Tune? {
 
 test "any file gives the tunes and the complaints that the model does" (book: Book) {
   model = Model.of(book)
-  found = abc.read(model.lines.join("\n")).map(each => {
-    (each.line, if each.reading is :tune(tune, _) { tune } else { none })
-  })
+  collection = abc.read(model.lines.join("\n"))
+  var found = List<(Int, Tune?)>()
+  if collection.stray_at_top is some(line) { found.push((line, none)) }
+  for entry in collection.entries {
+    found.push((entry.line, if entry.reading is :tune(tune, _) { tune } else { none }))
+    if entry.stray_after is some(line) { found.push((line, none)) }
+  }
 
   expect found == model.found
 }

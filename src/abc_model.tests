@@ -2,9 +2,9 @@
 // model knows its order of playing without reading any signs, and it keeps a pitch for each 48th of
 // an eighth.
 import server/scenarios { run_command, write_file }
-import ./abc { Found }
 import ./machine { on_machine }
 import ./pitch { Pitch }
+import ./readings { only_reading }
 import ./tune { Metre, Tune }
 
 // With so few letters, accidentals and ties often meet the same one.
@@ -139,7 +139,7 @@ fn file_of(parts: [Part], metre: Metre) -> Text {
 }
 
 test "any tune is read as the model plays it" (parts: Parts, metre: Metre) {
-  [Found { reading, .. }] = abc.read(file_of(parts, metre)) else panic("there's just one tune")
+  reading = only_reading(file_of(parts, metre))
   if model(parts, metre) is some(notes) {
     expect reading is :tune(tune, _) and tune == Tune { title: "Any", metre, notes }
   } else {

@@ -1,4 +1,4 @@
-import ./abc { Found }
+import ./abc { Collection, Entry }
 import ./samples { notes }
 import ./tune { Melody, Metre, max_notes }
 
@@ -8,7 +8,8 @@ fn music_of(metre: Metre, key: Str, names: Str) -> Text {
 }
 
 fn expect_to_read_back(tune: Tune) {
-  expect abc.read(write(0, tune)) == [Found { line: 1, reading: :tune(tune, none) }]
+  expect abc.read(write(0, tune))
+    == Collection { stray_at_top: none, entries: [Entry { line: 1, reading: :tune(tune, none) }] }
 }
 
 test "a tune has its number, title, metre, unit and key" {
@@ -74,7 +75,7 @@ test "any tune that's read has the same title when its ABC is read back" (
     :other(char) => "{char}"
   })
 
-  if abc.read("X:1\nM:C\nK:C\nA\nT:{field.join("")}")[0].reading is :tune(tune, _) {
+  if abc.read("X:1\nM:C\nK:C\nA\nT:{field.join("")}").entries[0].reading is :tune(tune, _) {
     expect_to_read_back(tune)
   }
 }

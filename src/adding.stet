@@ -20,20 +20,22 @@ pub fn add(path: Path, files: [cli.File]) {
   var mine = List<Tune>(), complaints = List<Text>()
   var warnings = List<Text?>()  // One for each of `mine`, which is only given if that tune is new.
   for file in files {
-    in_file = abc.read(io.read(file.path()))
-    if in_file.all(found => found.reading is :stray_music) {
+    found = abc.read(io.read(file.path()))
+    if found.entries.is_empty() {
       fail Mistake { message: "\"{file.text()}\" has no X: line, so it has no tunes in ABC" }
     }
 
-    for found in take in_file {
-      match take found.reading {
+    if found.stray_at_top is some(line) { complaints.push(report.stray_music(file.text(), line)) }
+    for entry in take found.entries {
+      match take entry.reading {
         :tune(tune, quick) => {
           mine.push(tune)
-          warnings.push(quick.map(notes => report.quick_notes(file.text(), found.line, notes)))
+          warnings.push(quick.map(notes => report.quick_notes(file.text(), entry.line, notes)))
         }
-        :skipped(flaw) => complaints.push(report.skipped(file.text(), found.line, flaw))
-        :stray_music => complaints.push(report.stray_music(file.text(), found.line))
+        :skipped(flaw) => complaints.push(report.skipped(file.text(), entry.line, flaw))
       }
+
+      if entry.stray_after is some(line) { complaints.push(report.stray_music(file.text(), line)) }
     }
   }
 

@@ -1,5 +1,5 @@
 // The lemmas that the claim on titles rests on.
-part of abc
+part of abc_tune
 
 // The prover knows that trimming a text leaves a run of its bytes, but not of its characters.
 proof fn has_chars_of_part(whole: Str, part: Str) {
