@@ -13,48 +13,59 @@ import ./round_trip
 import ./tune { Count, Tune, max_tunes }
 import ./tunebook { OpenBook }
 
-// Some music wasn't added, and the user has been told which.
-pub data SomeSkipped {}
+// A tune was skipped or there was stray music, and the user has been told where.
+pub data MusicLeftOut {}
 
 pub fn add(path: Path, files: [cli.File]) {
-  var mine = List<Tune>(), complaints = List<Text>()
-  var warnings = List<Text?>()  // One for each of `mine`, which is only given if that tune is new.
-  for file in files {
-    found = abc.read(io.read(file.path()))
-    if found.entries.is_empty() {
-      fail Mistake { message: "\"{file.text()}\" has no X: line, so it has no tunes in ABC" }
-    }
-
-    if found.stray_at_top is some(line) { complaints.push(report.stray_music(file.text(), line)) }
-    for entry in take found.entries {
-      match take entry.reading {
-        :tune(tune, quick) => {
-          mine.push(tune)
-          warnings.push(quick.map(notes => report.quick_notes(file.text(), entry.line, notes)))
-        }
-        :skipped(flaw) => complaints.push(report.skipped(file.text(), entry.line, flaw))
-      }
-
-      if entry.stray_after is some(line) { complaints.push(report.stray_music(file.text(), line)) }
-    }
-  }
+  var gathered = Gathered {}
+  for file in files { gathered.add_file(file.text(), io.read(file.path())) }
 
   check_addable(path)
   cores.use_huge_pages()
-  places = add_to_index(path, mine) catch io.Error(error) {
+  places = add_to_index(path, gathered.tunes) catch io.Error(error) {
     // Taking a turn needs the right to write, though nothing may have to be written.
     if error.reason is not :denied | :read_only { fail error }
-    places_if_all_there(path, mine) else fail error
+    places_if_all_there(path, gathered.tunes) else fail error
   }
 
   // These come first, since standard output's reader may go away.
-  for complaint in complaints { io.print_error(complaint) }
-  for at, placed in places {
-    if placed.is_new and warnings[at] is some(warning) { io.print_error(warning) }
+  for complaint in gathered.complaints { io.print_error(complaint) }
+  for warning in gathered.warnings {
+    if places[warning.position].is_new { io.print_error(warning.text) }
   }
 
-  io.write_stdout(report.added(mine, places))
-  if not complaints.is_empty() { fail SomeSkipped {} }
+  io.write_stdout(report.added(gathered.tunes, places))
+  if not gathered.complaints.is_empty() { fail MusicLeftOut {} }
+}
+
+// The tunes in the user's files, and what there is to say about the files.
+data Gathered { tunes: List<Tune> = [], complaints: List<Text> = [], warnings: List<Warning> = [] }
+
+// It's about the tune at this position among those gathered, and is only given if that one is new.
+data Warning { position: Size, text: Text }
+
+fn Gathered.add_file(edit self, name: Str, contents: [u8]) {
+  found = abc.read(contents)
+  if found.entries.is_empty() {
+    fail Mistake { message: "\"{name}\" has no X: line, so it has no tunes in ABC" }
+  }
+
+  if found.stray_at_top is some(line) { @complaints.push(report.stray_music(name, line)) }
+  for entry in take found.entries {
+    match take entry.reading {
+      :tune(tune, quick) => {
+        if quick is some(notes) {
+          text = report.quick_notes(name, entry.line, notes)
+          @warnings.push(Warning { position: @tunes.size, text })
+        }
+
+        @tunes.push(tune)
+      }
+      :skipped(flaw) => @complaints.push(report.skipped(name, entry.line, flaw))
+    }
+
+    if entry.stray_after is some(line) { @complaints.push(report.stray_music(name, line)) }
+  }
 }
 
 // Refuses what can't be added to, without opening a pipe or reading all of some other file.

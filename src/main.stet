@@ -2,7 +2,7 @@
 import cli
 import io
 import system
-import ./adding { SomeSkipped }
+import ./adding { MusicLeftOut }
 import ./asking { Allowance, NoMatch, Query }
 import ./building
 import ./damage { Damage }
@@ -83,7 +83,7 @@ fn main() -> u8 {
   run(command) catch e {
     return match e {
       NoMatch(miss) => complain(1, "no tune matches with --wrong {miss.allowance}")
-      SomeSkipped(_) => 1
+      MusicLeftOut(_) => 1
       Mistake(mistake) => complain(2, mistake.message)
       io.Error(error) => if error.reason is :closed { 141 } else { complain(2, "{error}") }
       Damage(damage) => complain(3, damage.message)
