@@ -8,7 +8,7 @@ const bars_per_line = 4
 
 // Tunes are numbered from 0 here, and from 1 in what's written.
 pub fn write(number: Size, tune: Tune) -> Text {
-  key = pitch.signature_for(tune.notes)
+  key = key_signature.best_fit(tune.notes)
   "X:{number + 1}\nT:{title(tune)}\nM:{tune.metre.signature}\nL:1/8\nK:{key.major_key()}\n"
     + music(tune, key)
 }
@@ -72,7 +72,7 @@ fn spell(bar: [Pitch], key: Signature) -> List<Written> {
       }
     }
 
-    (letter, change) = pitch.letter_and_change(note, pitch.spelling_in(key))
+    (letter, change) = pitch.letter_and_change(note, key.spelling())
     octave = Int(note) / 12
     in_key = key.change_to(letter)
     needs_sign = change != in_key

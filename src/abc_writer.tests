@@ -100,7 +100,7 @@ test "every pitch has the letter that show gives it, and reads back beside its n
   tune = Tune { title: "t", metre: :slide, notes: around + scale }
   expect_to_read_back(tune)
 
-  spelling = pitch.spelling_for(tune.notes)
+  spelling = key_signature.best_fit(tune.notes).spelling()
   letters = write(0, tune).lines()[5..].join("").upper_ascii().bytes.filter(c => c.is_letter())
   expect letters == tune.notes.map(note => pitch.name(note, spelling)[0])
 }

@@ -1,4 +1,6 @@
-// Keys as ABC writes them, such as G, F#m or D Mixolydian, and which notes each one changes.
+// Key signatures: reading a key as ABC writes it, such as G, F#m or D Mixolydian, which notes each
+// one changes, and which one a tune is printed in.
+import ./pitch { Pitch, Spelling }
 
 // Flats count as negative sharps.
 pub data Signature { sharps: Int }
@@ -44,4 +46,32 @@ pub fn Signature.major_key(self) -> Text {
 
   letter = Char(by_fifths[(@sharps + 1).floor_mod(7)])
   if @sharps < -1 { "{letter}b" } else { "{letter}" }
+}
+
+pub fn Signature.spelling(self) -> Spelling {
+  if @sharps < 0 { :flats } else { :sharps }
+}
+
+// A signature, and its seven notes in semitones above C.
+data Scale { signature: Signature, notes: List<Int> }
+
+fn Scale.of(signature: Signature) -> Scale {
+  notes = by_fifths.lower_ascii().bytes.map(letter => {
+    natural = pitch.semitones_above_c(letter) else panic("it's a note's letter")
+    (natural + signature.change_to(letter)).floor_mod(12)
+  })
+
+  Scale { signature, notes }
+}
+
+// The signatures that a tune may be printed in, simplest first, and sharps before flats.
+const scales = [0, 1, -1, 2, -2, 3, -3, 4, -4, 5, -5].map(sharps => Scale.of(Signature { sharps }))
+
+// The index keeps no keys, so a tune is spelled by the signature that fits most of its notes. Of
+// those that fit equally well, the first wins.
+pub fn best_fit(notes: [Pitch]) -> Signature {
+  var counts = [0; 12]
+  for note in notes { counts[note % 12] += 1 }
+  best = scales.max_by(scale => scale.notes.sum(note => counts[note])) else panic("there are some")
+  best.signature
 }

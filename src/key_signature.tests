@@ -1,4 +1,4 @@
-import ./pitch
+import ./samples { notes }
 
 test parse {
   "G"            => Signature { sharps: 1 }
@@ -42,4 +42,24 @@ test "every mode on every note has that mode's steps" {
         == steps
     }
   }
+}
+
+test "a tune is spelled as its key would be" {
+  expect best_fit(notes("D E F# G A B c# d")).spelling() == :sharps
+  expect best_fit(notes("E F# G# A B c# d# e")).spelling() == :sharps
+  expect best_fit(notes("F G A Bb c d e f")).spelling() == :flats
+  expect best_fit(notes("G A Bb c d eb f g")).spelling() == :flats
+}
+
+test "a major scale is in its own key" {
+  key = each("C", "G", "D", "A", "E", "B", "F", "Bb", "Eb", "Ab", "Db")
+  scale = [0, 2, 4, 5, 7, 9, 11].map(step => Pitch(notes(key)[0] + step))
+  expect best_fit(scale).major_key() == key
+}
+
+test "of the signatures that fit equally well, the simplest wins, and then the one with sharps" {
+  expect best_fit(notes("C D E G A")).major_key() == "C"
+  expect best_fit(notes("Bb C D")).major_key() == "F"
+  expect best_fit(notes("F# Bb")).major_key() == "B"
+  expect best_fit(notes("F# Bb C E")).major_key() == "G"
 }

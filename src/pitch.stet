@@ -1,5 +1,4 @@
 // Pitches, and their names.
-import ./key_signature { Signature }
 
 pub const highest = 119
 
@@ -48,7 +47,8 @@ pub fn parse(word: [u8]) -> Pitch? {
   Pitch.of(12 * octave + natural + accidental)
 }
 
-table semitones_above_c(letter: u8) -> Int? {
+// Takes a small letter.
+pub table semitones_above_c(letter: u8) -> Int? {
   'c'  => 0
   'd'  => 2
   'e'  => 4
@@ -57,31 +57,4 @@ table semitones_above_c(letter: u8) -> Int? {
   'a'  => 9
   'b'  => 11
   else => none
-}
-
-pub fn spelling_for(notes: [Pitch]) -> Spelling { spelling_in(signature_for(notes)) }
-
-pub fn spelling_in(key: Signature) -> Spelling {
-  if key.sharps < 0 { :flats } else { :sharps }
-}
-
-// The index keeps no keys, so a tune is spelled by the key signature that fits most of its notes.
-// Of those that fit equally well, the simplest wins.
-pub fn signature_for(notes: [Pitch]) -> Signature {
-  var counts = [0; 12], best = 0, best_count = 0
-  for note in notes { counts[note % 12] += 1 }
-  for sharps in [0, 1, -1, 2, -2, 3, -3, 4, -4, 5, -5] {
-    var count = 0
-    for note, times in counts { count += times * Int(is_in_signature(Pitch(note), sharps)) }
-    if count > best_count { (best, best_count) = (sharps, count) }
-  }
-
-  Signature { sharps: best }
-}
-
-// A signature's notes are seven neighbors on the circle of fifths. With no sharps they start at F,
-// and each sharp moves them on by one. Flats count as negative sharps.
-fn is_in_signature(note: Pitch, sharps: Int) -> Bool {
-  fifths_above_f = 7 * Int(note) + 1
-  (fifths_above_f - sharps).floor_mod(12) < 7
 }

@@ -4,6 +4,7 @@ import ./abc_writer
 import ./excerpts { Excerpt }
 import ./flaw { Flaw }
 import ./humming { Hum }
+import ./key_signature
 import ./merging { Placed }
 import ./pitch { Pitch }
 import ./ranking { Ranking }
@@ -54,7 +55,7 @@ pub fn whole_tune(number: Size, tune: Tune) -> Text {
 }
 
 pub fn note_line(notes: [Pitch]) -> Text {
-  spelling = pitch.spelling_for(notes)
+  spelling = key_signature.best_fit(notes).spelling()
   notes.map(note => pitch.name(note, spelling)).join(" ") + "\n"
 }
 

@@ -1,4 +1,5 @@
 // Writes a tune out in numbered lines of bars, and can underline some of its notes.
+import ./key_signature
 import ./pitch
 import ./tune { Metre, Tune }
 
@@ -47,7 +48,7 @@ pub fn surroundings(tune: Tune, passage: Passage) -> (Int, Int) {
 }
 
 fn lines(tune: Tune, from: Int, to: Int, passage: Passage) -> Text {
-  spelling = pitch.spelling_for(tune.notes)
+  spelling = key_signature.best_fit(tune.notes).spelling()
   bar = tune.metre.notes_per_bar
   notes_per_line = bars_per_line(tune.metre) * bar
   var text = ""
