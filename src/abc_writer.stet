@@ -1,5 +1,4 @@
 // Writes a tune in ABC notation, with a letter for each eighth note.
-import printf
 import ./key_signature { Signature }
 import ./pitch { Pitch }
 import ./tune { Tune }
@@ -9,12 +8,12 @@ const bars_per_line = 4
 // Tunes are numbered from 0 here, and from 1 in what's written.
 pub fn write(number: Size, tune: Tune) -> Text {
   key = key_signature.best_fit(tune.notes)
-  "X:{number + 1}\nT:{title(tune)}\nM:{tune.metre.signature}\nL:1/8\nK:{key.major_key()}\n"
+  "X:{number + 1}\nT:{title_field(tune)}\nM:{tune.metre.signature}\nL:1/8\nK:{key.major_key()}\n"
     + music(tune, key)
 }
 
-// A title comes from a file, which anyone could have made. A bare percent sign starts a comment.
-fn title(tune: Tune) -> Text { printf.replace_control_chars(tune.title).replace("%", `\%`) }
+// A bare percent sign would start a comment.
+fn title_field(tune: Tune) -> Text { tune.printable_title().replace("%", `\%`) }
 
 fn music(tune: Tune, key: Signature) -> Text {
   var text = ""

@@ -54,7 +54,7 @@ test "a note in the key has a sign just if an earlier one in its bar could chang
 }
 
 test "a percent sign in a title doesn't start a comment" {
-  expect title(Tune { title: "100% Irish", metre: :jig, notes: notes("A") }) == `100\% Irish`
+  expect title_field(Tune { title: "100% Irish", metre: :jig, notes: notes("A") }) == `100\% Irish`
   title = each("100% Irish", "%", `a\%b`, `%%\`, `Caf\'e`)
   expect_to_read_back(Tune { title, metre: :jig, notes: notes("A") })
 }
@@ -81,7 +81,7 @@ test "any tune that's read has the same title when its ABC is read back" (
 }
 
 test "a title can't add a line, or send a terminal a command" {
-  expect title(Tune { title: "a\nK:D\u{1b}[2J", metre: :jig, notes: notes("A") })
+  expect title_field(Tune { title: "a\nK:D\u{1b}[2J", metre: :jig, notes: notes("A") })
     == "a\u{fffd}K:D\u{fffd}[2J"
 }
 

@@ -7,24 +7,47 @@ pub type Pitch = u8 where it <= highest
 
 pub type Spelling = sharps | flats
 
-const sharp_names: List<Text> = ["C", "C#", "D", "D#", "E", "F", "F#", "G", "G#", "A", "A#", "B"]
-const flat_names: List<Text> = ["C", "Db", "D", "Eb", "E", "F", "Gb", "G", "Ab", "A", "Bb", "B"]
-
-pub fn name(pitch: Pitch, spelling: Spelling) -> Text {
+// The letter of a pitch's name, and the semitones that its sharp or flat adds to that.
+pub fn letter_and_change(pitch: Pitch, spelling: Spelling) -> (u8, Int) {
   match spelling {
-    :sharps => "{sharp_names[pitch % 12]}{pitch / 12}"
-    :flats => "{flat_names[pitch % 12]}{pitch / 12}"
+    :sharps => with_sharps[pitch % 12]
+    :flats => with_flats[pitch % 12]
   }
 }
 
-// The letter of a pitch's name, and the semitones that its sharp or flat adds to that.
-pub fn letter_and_change(pitch: Pitch, spelling: Spelling) -> (u8, Int) {
-  (spelled, change) = match spelling {
-    :sharps => (sharp_names[pitch % 12][..], 1)
-    :flats => (flat_names[pitch % 12][..], -1)
-  }
+const with_sharps: [(u8, Int); 12] = [
+  ('C', 0),
+  ('C', 1),
+  ('D', 0),
+  ('D', 1),
+  ('E', 0),
+  ('F', 0),
+  ('F', 1),
+  ('G', 0),
+  ('G', 1),
+  ('A', 0),
+  ('A', 1),
+  ('B', 0),
+]
 
-  (spelled[0], if spelled.size > 1 { change } else { 0 })
+const with_flats: [(u8, Int); 12] = [
+  ('C', 0),
+  ('D', -1),
+  ('D', 0),
+  ('E', -1),
+  ('E', 0),
+  ('F', 0),
+  ('G', -1),
+  ('G', 0),
+  ('A', -1),
+  ('A', 0),
+  ('B', -1),
+  ('B', 0),
+]
+
+pub fn name(pitch: Pitch, spelling: Spelling) -> Text {
+  (letter, change) = letter_and_change(pitch, spelling)
+  "{Char(letter)}{["b", "", "#"][change + 1]}{pitch / 12}"
 }
 
 // Reads a letter, then perhaps # or b, then perhaps an octave. With no octave, a capital is in

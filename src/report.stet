@@ -62,7 +62,9 @@ pub fn note_line(notes: [Pitch]) -> Text {
 pub fn export_lines(first: Size, tunes: [Tune]) -> Text {
   var text = ""
   for at, tune in tunes {
-    text.add("{first + at + 1}\t{title(tune)}\t{tune.metre.signature}\t{note_line(tune.notes)}")
+    text.add(
+      "{first + at + 1}\t{tune.printable_title()}\t{tune.metre.signature}\t{note_line(tune.notes)}"
+    )
   }
 
   text
@@ -147,11 +149,8 @@ fn offset(semitones: Int, up: Str, down: Str) -> Text {
 }
 
 fn heading(number: Size, tune: Tune) -> Text {
-  "{title(tune)} (tune {number + 1}, {tune.metre.dance} in {tune.metre.signature})"
+  "{tune.printable_title()} (tune {number + 1}, {tune.metre.dance} in {tune.metre.signature})"
 }
-
-// A title comes from a file, which anyone could have made.
-fn title(tune: Tune) -> Text { printf.replace_control_chars(tune.title) }
 
 fn counted(count: Int, one: Str, many: Str) -> Text {
   "{count.with_commas()} {if count == 1 { one } else { many }}"

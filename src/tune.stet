@@ -1,4 +1,5 @@
 // A tune: evenly timed notes, with a title and a metre.
+import printf
 import ./pitch { Pitch }
 
 // Together, these limits let the index number every note in 32 bits.
@@ -24,3 +25,6 @@ pub type Title = Text where it.size <= max_title_size
 pub type Melody = List<Pitch> where 1 <= it.size <= max_notes
 
 pub data Tune { title: Title, metre: Metre, notes: Melody }
+
+// A title comes from a file, which anyone could have made.
+pub fn Tune.printable_title(self) -> Text { printf.replace_control_chars(@title) }
