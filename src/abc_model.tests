@@ -134,12 +134,12 @@ fn model(parts: [Part], metre: Metre) -> List<Pitch>? {
   notes
 }
 
-fn file_of(parts: [Part], metre: Metre) -> Text {
+fn abc_of(parts: [Part], metre: Metre) -> Text {
   "X:1\nT:Any\nM:{metre.signature}\nK:C\n" + parts.map(part => part.written()).join("")
 }
 
 test "any tune is read as the model plays it" (parts: Parts, metre: Metre) {
-  reading = only_reading(file_of(parts, metre))
+  reading = only_reading(abc_of(parts, metre))
   if model(parts, metre) is some(notes) {
     expect reading is :tune(tune, _) and tune == Tune { title: "Any", metre, notes }
   } else {
@@ -160,7 +160,7 @@ test "add warns of any tune just if a quarter of its notes are quick" (parts: Pa
   lengths = parts.flat_map(part => part.note_lengths())
   quick = lengths.count(length => length < 48)
   on_machine(() => {
-    write_file("a.abc", file_of(parts, metre))
+    write_file("a.abc", abc_of(parts, metre))
     outcome = run_command("add t.fm a.abc")
     expect outcome.exit_code == if lengths.is_empty() { 1 } else { 0 }
     expect outcome.stderr

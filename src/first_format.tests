@@ -2,17 +2,12 @@ import crc
 import random
 import ./composer
 import ./first_writer
+import ./samples { long_tunes }
 import ./tune { Tune }
 
 // The pinned sum is the one that version 1's own tests had.
 test "the writer in these tests gives the bytes that version 1 did" {
-  tunes = Metre.all.map(metre => Tune {
-    title: metre.name,
-    metre,
-    notes: List.filled_by(3000, at => Pitch(at * (at + metre.notes_per_bar) % 23)),
-  })
-
-  expect crc.crc32(0, first_writer.file(tunes.sorted_by(tune => tune.title))) == 2_178_321_237
+  expect crc.crc32(0, first_writer.file(long_tunes())) == 2_178_321_237
 }
 
 fn expect_read_back(tunes: [Tune]) {

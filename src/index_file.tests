@@ -1,10 +1,9 @@
 import system { FakeDisk }
 import ./composer
 import ./first_writer
-import ./samples { file_of, matches_in, notes }
-import ./tune { Metre, Tune }
+import ./samples { file_of, long_tunes, matches_in, notes }
+import ./tune { Tune }
 import ./tunebook { OpenBook }
-import ./pitch { Pitch }
 
 with Fs, system.Disk, FileInfo, FileControl = FakeDisk.new()
 
@@ -66,14 +65,7 @@ test "the first version's format, worked by hand" {
 
 // The block size, the order of the slots and the order of the metres are all part of the format.
 test "the format of a longer file doesn't change without a new version" {
-  tunes = Metre.all.map(metre => Tune {
-    title: metre.name,
-    metre,
-    notes: List.filled_by(3000, at => Pitch(at * (at + metre.notes_per_bar) % 23)),
-  })
-
-  file = file_of(tunes.sorted_by(tune => tune.title))
-  expect (version, crc.crc32(0, file)) == (2, 2_035_387_933)
+  expect (version, crc.crc32(0, file_of(long_tunes()))) == (2, 2_035_387_933)
 }
 
 fn expect_recovered(tunes: [Tune]) {
