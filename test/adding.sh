@@ -1,6 +1,7 @@
 #!/bin/sh
 # Adds thousands of tunes to the full collection, alone and from several runs at once.
 set -e
+. "$(dirname "$0")/refuses.sh"
 
 # Writes $2 reels of 384 notes, titled "$1 1" and so on, to $1.abc, and as `export` would to $1.tsv.
 compose() {
@@ -70,20 +71,16 @@ sed -n 's/^Added //p' said? | sort | cmp - headings
 sed 's/^Added //; s/^Already have //' said? | sort -u | cmp - headings
 
 # What can't be added to is refused at once, without waiting on a pipe or reading a huge file.
-refuses() {
-  code=0
-  (ulimit -t 2; "$PROGRAM" add "$2" Shared.abc 2> err) || code=$?
-  if [ $code != "$1" ] || [ ! -s err ]; then
-    echo "add $2 exited with $code" >&2
-    exit 1
-  fi
-}
-
 mkfifo pipe
 dd if=/dev/null of=huge bs=1000000 seek=100000 2> /dev/null  # 100 GB, all of it a hole.
-{ refuses 2 pipe; refuses 2 /dev/null; refuses 2 /dev/zero; refuses 3 huge; } > out
+{
+  for name in pipe /dev/null /dev/zero; do
+    refuses 2 "isn't an ordinary file" add $name Shared.abc
+  done
+  refuses 3 "isn't a tune index" add huge Shared.abc
+} > out
 test ! -s out
 
 cp tunes.fm copy.fm
-refuses 2 tunes.fm >> tunes.fm
+refuses 2 'is also standard output' add tunes.fm Shared.abc >> tunes.fm
 cmp tunes.fm copy.fm

@@ -1,6 +1,7 @@
 #!/bin/sh
 # However a file that isn't an index is named, build refuses it at once, and changes nothing.
 set -e
+. "$(dirname "$0")/refuses.sh"
 
 mkdir mine
 echo 'The Kesh, in G' | tee original > mine/notes
@@ -13,24 +14,19 @@ ls -lni mine > before
 ls -lnd mine >> before
 
 # Two seconds of CPU time are too few to compose a million tunes, or to read the huge file.
-refuses() {
-  code=0
-  (ulimit -t 2; "$PROGRAM" build "$1" --tunes 1000000 2> err) || code=$?
-  if [ $code != 2 ] || ! grep -qF "\"$1\" isn't a tune index, so it wasn't replaced" err; then
-    echo "build $1 wasn't refused at once" >&2
-    exit 1
-  fi
+build_keeps() {
+  refuses 2 "\"$1\" isn't a tune index, so it wasn't replaced" build "$1" --tunes 1000000
 }
 
 for name in notes link link_to_link hard_link huge; do
-  refuses mine/$name > out
+  build_keeps mine/$name > out
   test ! -s out
 done
 
-refuses /dev/stdout >> mine/notes
-refuses /dev/stdout 1<> mine/notes
-refuses /dev/stdin < mine/notes
-refuses /dev/fd/3 3>> mine/notes
+build_keeps /dev/stdout >> mine/notes
+build_keeps /dev/stdout 1<> mine/notes
+build_keeps /dev/stdin < mine/notes
+build_keeps /dev/fd/3 3>> mine/notes
 
 cmp original mine/notes
 { ls -lni mine; ls -lnd mine; } | cmp - before

@@ -1,5 +1,5 @@
 #!/bin/sh
-# Runs the built program, $PROGRAM, on the full collection of 20,000 tunes.
+# The index of all 20,000 tunes is compact, goes through pipes, and is refused if it's damaged.
 set -e
 
 "$PROGRAM" build tunes.fm > built
