@@ -102,16 +102,16 @@ test "a block that's cut short, or whose digits lead nowhere, is refused" {
 }
 
 test "unpacking refuses a line whose counts are wrong, and a digit that has no slot" {
-  var bytes = written([7, 7, 5, 7]), steps = List.filled(rows, u16(0))
-  Block { bytes }.unpack(edit steps)
-  expect steps[..4] == [0, 1, rows, 2]
+  var bytes = written([7, 7, 5, 7]), links = List.filled(rows, u16(0))
+  Block { bytes }.unpack(edit links)
+  expect links[..4] == [0, 1, rows, 2]
 
   bytes[each(38 + 8, 38 + 69 + 32)] ^= 1
-  expect Block { bytes }.unpack(edit steps) fails Damage.inconsistent
+  expect Block { bytes }.unpack(edit links) fails Damage.inconsistent
 }
 
 test "unpacking refuses a digit that has no slot, even if the counts agree with it" {
-  var bytes = written([7, 7, 5, 7]), steps = List.filled(rows, u16(0))
+  var bytes = written([7, 7, 5, 7]), links = List.filled(rows, u16(0))
   bytes[2] = 1
-  expect Block { bytes }.unpack(edit steps) fails Damage.inconsistent
+  expect Block { bytes }.unpack(edit links) fails Damage.inconsistent
 }

@@ -1,49 +1,50 @@
 // Works out the code and the rank of all of a block's rows at once, a level at a time.
 part of block
 
-// An unpacked row is a *step*: its slot times 4,096, plus a rank to add to that slot's base. The
-// slots from this one on are all given as this one, and their rows have to be looked up.
-pub const step_slots = 15
+// An unpacked row is a *link*, which leads to the row before it in the text. That's its slot times
+// 4,096, plus a rank to add to that slot's base. The slots from this one on are all given as this
+// one, and their rows have to be looked up.
+pub const link_slots = 15
 
-// The step gives the row's code and its rank, unless it says to look them up.
-pub spec fn Block.has_step(self, row: Int, step: Int) -> Bool {
-  slot = step / rows
-  step == step_slots * rows
-    or (0 <= step
-      and slot < min(step_slots, @slot_count())
+// The link gives the row's code and its rank, unless it says to look them up.
+pub spec fn Block.has_link(self, row: Int, link: Int) -> Bool {
+  slot = link / rows
+  link == link_slots * rows
+    or (0 <= link
+      and slot < min(link_slots, @slot_count())
       and @code_at(row) == @slot_code(slot)
-      and @rank_at(row) == @slot_base(slot) + step % rows)
+      and @rank_at(row) == @slot_base(slot) + link % rows)
 }
 
-// Returns the code and the base of each slot that a step can name.
+// Returns the code and the base of each slot that a link can name.
 pub fn Block.named_slots(self) -> List<(u8, Int)> fails Damage {
-  claim if succeeds { result.size == min(step_slots, @slot_count()) }
+  claim if succeeds { result.size == min(link_slots, @slot_count()) }
   claim if succeeds {
     every slot, (code, base) in result { code == @slot_code(slot) and base == @slot_base(slot) }
   }
 
   slots = @slots()
-  List.filled_by(min(step_slots, slots.codes.size), slot => (slots.codes[slot], slots.base(slot)))
+  List.filled_by(min(link_slots, slots.codes.size), slot => (slots.codes[slot], slots.base(slot)))
 }
 
-// Sets each row's step. It checks the counts in each line that it passes, so a search would find
+// Sets each row's link. It checks the counts in each line that it passes, so a search would find
 // the same ranks.
-pub simd fn Block.unpack(self, edit steps: [u16]) fails Damage {
-  require steps.size == rows
+pub simd fn Block.unpack(self, edit links: [u16]) fails Damage {
+  require links.size == rows
 
   claim if succeeds {
-    every row, step in steps { @has_step(row, step) }
+    every row, link in links { @has_link(row, link) }
   }
 
   slot_count = @slots().codes.size
 
   // This has the row of each digit that's been reached, so an escape adds its own to the end.
   var owners = List.filled_by(rows, row => u16(row)), ranks = [0; slots_per_level], position = 0
-  for level in 0..step_slots / slots_per_level {
+  for level in 0..link_slots / slots_per_level {
     // Between levels, all the digits that are still to come are in the next.
     invariant @has_counted(ranks, position, owners.size)
       and @are_owners(owners, position, owners.size, slots_per_level * level)
-      and @are_pending(steps, owners, position)
+      and @are_pending(links, owners, position)
 
     (first_slot, level_end) = (slots_per_level * level, owners.size)
     while position < level_end {
@@ -51,7 +52,7 @@ pub simd fn Block.unpack(self, edit steps: [u16]) fails Damage {
       invariant position <= level_end <= owners.size
         and @has_counted(ranks, position, owners.size)
         and @are_owners(owners, position, level_end, first_slot)
-        and @are_pending(steps, owners, position)
+        and @are_pending(links, owners, position)
 
       window = @window(position)
       counts = ranks[0] + (ranks[1] << count_bits) + (ranks[2] << (2 * count_bits))
@@ -64,14 +65,14 @@ pub simd fn Block.unpack(self, edit steps: [u16]) fails Damage {
       proof @digits_add_up(end)
       proof @span_counts(span, escape)
       spec earlier = owners
-      span.set_steps(proof_only(self), first_slot, slot_count, owners, edit ranks, edit steps)
+      span.set_links(proof_only(self), first_slot, slot_count, owners, edit ranks, edit links)
       add_owners(span.mask(escape), span.start(), edit owners)
       proof @owners_go_on(span, earlier, owners, level_end, first_slot)
       position = end
     }
   }
 
-  for row in owners[position..] { steps[row] = step_slots * rows }
+  for row in owners[position..] { links[row] = link_slots * rows }
 }
 
 // Some digits of one level, which are all in one pair of words.
@@ -86,18 +87,18 @@ inline fn Span.mask(self, digit: Digit) -> u64 {
     & (~u64(0) >> (@start() + 64 - @to))
 }
 
-// Sets the steps of the rows whose digits here aren't escapes, and adds those to the ranks.
-inline fn Span.set_steps(
+// Sets the links of the rows whose digits here aren't escapes, and adds those to the ranks.
+inline fn Span.set_links(
   self,
   block: ProofOnly<Block>,
   first_slot: Int,
   slot_count: Int,
   owners: [u16],
   edit ranks: [Int; slots_per_level],
-  edit steps: [u16],
+  edit links: [u16],
 ) fails Damage {
-  proved require block.has_span(self) and slot_count == block.slot_count() and steps.size == rows
-  proved require 0 <= first_slot <= step_slots - slots_per_level and @to <= owners.size
+  proved require block.has_span(self) and slot_count == block.slot_count() and links.size == rows
+  proved require 0 <= first_slot <= link_slots - slots_per_level and @to <= owners.size
   proved require every digit, rank in ranks {
     rank == block.digits_before(digit, @from) and block.digits_before(digit, @to) <= rows
   }
@@ -108,10 +109,10 @@ inline fn Span.set_steps(
     every digit, rank in ranks { rank == block.digits_before(digit, @to) }
   }
 
-  claim if succeeds { block.keeps_steps(steps, old steps) }
+  claim if succeeds { block.keeps_links(links, old links) }
   claim if succeeds {
     every at in @from..@to {
-      block.digit_at(at) == escape or block.has_step(owners[at], steps[owners[at]])
+      block.digit_at(at) == escape or block.has_link(owners[at], links[owners[at]])
     }
   }
 
@@ -120,35 +121,35 @@ inline fn Span.set_steps(
       rank == block.digits_before(each, if each < digit { @to } else { @from })
     }
 
-    invariant block.keeps_steps(steps, old steps)
+    invariant block.keeps_links(links, old links)
     invariant every at in @from..@to {
-      block.digit_at(at) >= digit or block.has_step(owners[at], steps[owners[at]])
+      block.digit_at(at) >= digit or block.has_link(owners[at], links[owners[at]])
     }
 
     found = @mask(digit)
     if found != 0 and first_slot + digit >= slot_count { fail :inconsistent }
-    first_step = (first_slot + digit) * rows + ranks[digit]
+    first_link = (first_slot + digit) * rows + ranks[digit]
     proof block.span_counts(self, digit)
-    proof block.steps_count_up(self, digit, first_slot, owners)
+    proof block.links_count_up(self, digit, first_slot, owners)
     ranks[digit] += found.count_ones()
-    scatter_steps(found, first_step, @start(), owners, edit steps)
+    scatter_links(found, first_link, @start(), owners, edit links)
   }
 }
 
-// Gives the owners of a mask's digits the steps from this one on.
-inline fn scatter_steps(mask: u64, first_step: Int, start: Int, owners: [u16], edit steps: [u16]) {
-  claim are_scattered(steps, old steps, mask, 64, first_step, start, owners)
+// Gives the owners of a mask's digits the links from this one on.
+inline fn scatter_links(mask: u64, first_link: Int, start: Int, owners: [u16], edit links: [u16]) {
+  claim are_scattered(links, old links, mask, 64, first_link, start, owners)
 
-  var left = mask, step = first_step
+  var left = mask, link = first_link
   spec var done = 0
   while left != 0 {
-    invariant is_rest(left, mask, done) and step == first_step + ones_below(mask, done)
-    invariant are_scattered(steps, old steps, mask, done, first_step, start, owners)
+    invariant is_rest(left, mask, done) and link == first_link + ones_below(mask, done)
+    invariant are_scattered(links, old links, mask, done, first_link, start, owners)
 
     bit = masks.first_set_bit(left)
     proof no_ones_between(mask, done, bit)
-    steps[owners[start + bit]] = u16(step)
-    (left, step) = (masks.clear_first_set_bit(left), step + 1)
+    links[owners[start + bit]] = u16(link)
+    (left, link) = (masks.clear_first_set_bit(left), link + 1)
     spec done = bit + 1
   }
 }

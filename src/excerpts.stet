@@ -1,7 +1,7 @@
 // Lays a fragment over the places in a tune where it matched.
 import ./fit
 import ./pitch { Pitch }
-import ./sheet { Mark, Passage }
+import ./sheet { Passage, Underline }
 import ./tune { Tune }
 
 pub data Excerpt {
@@ -31,10 +31,11 @@ pub fn gather(tune: Tune, fragment: [Pitch], starts: [Size]) -> List<Excerpt> {
 fn lay_over(tune: Tune, fragment: [Pitch], start: Size) -> Excerpt {
   require not fragment.is_empty(), start + fragment.size <= tune.notes.size
 
-  // A note is marked right just when, in the key that's reported, it's the tune's own note.
-  claim result.passage.start == start and result.passage.marks.size == fragment.size
+  // A note is underlined as right just when, in the key that's reported, it's the tune's own note.
+  claim result.passage.start == start and result.passage.underlines.size == fragment.size
   claim every at in 0..fragment.size {
-    (result.passage.marks[at] == :right) == (fragment[at] + result.shift == tune.notes[start + at])
+    (result.passage.underlines[at] == :right)
+      == (fragment[at] + result.shift == tune.notes[start + at])
   }
 
   // No other key would leave fewer wrong, and putting each error right gives the tune's own note.
@@ -53,6 +54,6 @@ fn lay_over(tune: Tune, fragment: [Pitch], start: Size) -> Excerpt {
     fit.wrong_in(errors, other) == fit.wrong_in(gaps, shift - other)
   }
 
-  marks = errors.map(error => if error == 0 { Mark.right } else { Mark.wrong })
-  Excerpt { passage: Passage { start, marks }, shift, errors, repeats: [] }
+  underlines = errors.map(error => if error == 0 { Underline.right } else { Underline.wrong })
+  Excerpt { passage: Passage { start, underlines }, shift, errors, repeats: [] }
 }

@@ -44,7 +44,7 @@ pub spec fn gaps_of(fragment: [Pitch], symbols: [u8]) -> [Int] {
 
 // So a count of wrong gaps is a count of wrong notes, in some key.
 pub proof fn gaps_are_in_one_key(fragment: [Pitch], symbols: [u8], notes: [Pitch]) {
-  require fragment.size == notes.size, intervals.are_steps_of(symbols, notes)
+  require fragment.size == notes.size, intervals.are_intervals_of(symbols, notes)
 
   claim every at in 0..notes.size {
     gaps_of(fragment, symbols)[at] + notes[symbols.size] - fragment[symbols.size]

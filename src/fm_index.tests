@@ -163,7 +163,7 @@ test "ranks carry across blocks and groups, to an end that's on an edge or just 
   expect_agreement(strings, [4, 1, 2, 3, 4])
 }
 
-test "strings come back together even if a block has more symbols than a step can name" {
+test "strings come back together even if a block has more symbols than a link can name" {
   var rng = random.new(1)
   expect_agreement(List.filled_by(70, _ => List.filled_by(70, _ => u8(rng.between(1, 255)))), [9])
 }

@@ -12,8 +12,8 @@ pub inline fn symbol(semitones: Int) -> u8? {
   if -pitch.highest <= semitones <= pitch.highest { u8(unison + semitones) } else { none }
 }
 
-// Whether the symbols are the steps between these notes.
-pub spec fn are_steps_of(symbols: [u8], notes: [Pitch]) -> Bool {
+// Whether the symbols are the intervals between these notes.
+pub spec fn are_intervals_of(symbols: [u8], notes: [Pitch]) -> Bool {
   notes.size == symbols.size + 1
     and every at in 0..symbols.size { notes[at] + semitones(symbols[at]) == notes[at + 1] }
 }
@@ -22,7 +22,7 @@ pub fn of(notes: [Pitch]) -> List<u8> {
   require not notes.is_empty()
 
   claim never panics
-  claim are_steps_of(result, notes)
+  claim are_intervals_of(result, notes)
 
   // No leap, however wide, can be taken for the end of a tune.
   claim every symbol in result { symbol != separator }
@@ -34,16 +34,16 @@ pub fn of(notes: [Pitch]) -> List<u8> {
 pub fn melody(opening: Pitch, symbols: [u8]) -> List<Pitch>? {
   // If there's a melody with this opening and these intervals, it's the one that's returned.
   claim every original: [Pitch] {
-    if are_steps_of(symbols, original) and original[0] == opening { result == original }
+    if are_intervals_of(symbols, original) and original[0] == opening { result == original }
   }
 
-  claim if result is some(melody) { are_steps_of(symbols, melody) and melody[0] == opening }
+  claim if result is some(melody) { are_intervals_of(symbols, melody) and melody[0] == opening }
 
   var notes = List.filled(symbols.size + 1, opening), note = opening
   for at, symbol in symbols {
     invariant notes.size == symbols.size + 1 and note == notes[at]
     invariant every original: [Pitch] {
-      if are_steps_of(symbols, original) and original[0] == opening {
+      if are_intervals_of(symbols, original) and original[0] == opening {
         every earlier in 0..=at { notes[earlier] == original[earlier] }
       }
     }

@@ -3,13 +3,13 @@ import ./key_signature
 import ./pitch
 import ./tune { Metre, Tune }
 
-pub table Mark | symbol: Str {
-  right        | "~"
-  wrong        | "^"
+pub table Underline | symbol: Str {
+  right             | "~"
+  wrong             | "^"
 }
 
-// The marks go under the notes from `start` on, one each.
-pub data Passage { start: Size, marks: List<Mark> }
+// The underlines go under the notes from `start` on, one each.
+pub data Passage { start: Size, underlines: List<Underline> }
 
 const note_width = 4
 const margin_width = 6
@@ -25,7 +25,7 @@ table bars_per_line(metre: Metre) -> Int {
 pub fn bar_number(metre: Metre, note: Size) -> Int { note / metre.notes_per_bar + 1 }
 
 pub fn whole(tune: Tune) -> Text {
-  lines(tune, 0, tune.notes.size, Passage { start: 0, marks: [] })
+  lines(tune, 0, tune.notes.size, Passage { start: 0, underlines: [] })
 }
 
 pub fn around(tune: Tune, passage: Passage) -> Text {
@@ -35,15 +35,15 @@ pub fn around(tune: Tune, passage: Passage) -> Text {
 
 // Returns the range of notes in the bars that a passage touches, and one more bar on each side.
 pub fn surroundings(tune: Tune, passage: Passage) -> (Int, Int) {
-  require passage.start + passage.marks.size <= tune.notes.size
+  require passage.start + passage.underlines.size <= tune.notes.size
 
   // The whole passage is shown, from a bar line, and nothing outside the tune.
   claim 0 <= result.0 <= passage.start and result.0 % tune.metre.notes_per_bar == 0
-  claim passage.start + passage.marks.size <= result.1 <= tune.notes.size
+  claim passage.start + passage.underlines.size <= result.1 <= tune.notes.size
 
   bar = tune.metre.notes_per_bar
   from = (passage.start / bar - 1) * bar
-  to = ((passage.start + passage.marks.size).ceil_div(bar) + 1) * bar
+  to = ((passage.start + passage.underlines.size).ceil_div(bar) + 1) * bar
   (max(from, 0), min(to, tune.notes.size))
 }
 
@@ -54,19 +54,19 @@ fn lines(tune: Tune, from: Int, to: Int, passage: Passage) -> Text {
   var text = ""
   for line_start in from..to by notes_per_line {
     var names = "{bar_number(tune.metre, line_start)}".pad_start(margin_width) + " "
-    var underline = ""
+    var below = ""
     for at in line_start..min(line_start + notes_per_line, to) {
       if at % bar == 0 { names.add("| ") }
       name = pitch.name(tune.notes[at], spelling)
-      if passage.marks.get(at - passage.start) is some(mark) {
-        underline = underline.pad_end(names.size) + mark.symbol.repeat(name.size)
+      if passage.underlines.get(at - passage.start) is some(underline) {
+        below = below.pad_end(names.size) + underline.symbol.repeat(name.size)
       }
 
       names.add(name.pad_end(note_width))
     }
 
     text.add("{names}|\n")
-    if not underline.is_empty() { text.add("{underline}\n") }
+    if not below.is_empty() { text.add("{below}\n") }
   }
 
   text

@@ -16,13 +16,13 @@ test "a whole tune is written in numbered lines, even if its last bar is short" 
 }
 
 test "a passage is underlined, with a bar on each side" {
-  expect around(polka(), Passage { start: 9, marks: [:wrong, :right, :right] }).lines() == [
+  expect around(polka(), Passage { start: 9, underlines: [:wrong, :right, :right] }).lines() == [
     "     2 | A4  B4  C#5 D5  | D5  C#5 B4  A4  | G4  F#4 E4  D4  |",
     "                               ^^^ ~~  ~~",
   ]
 }
 
 test "the bars around a passage stop at the ends of the tune" {
-  expect surroundings(polka(), Passage { start: 0, marks: [:right] }) == (0, 8)
-  expect surroundings(polka(), Passage { start: 22, marks: [:right] }) == (16, 23)
+  expect surroundings(polka(), Passage { start: 0, underlines: [:right] }) == (0, 8)
+  expect surroundings(polka(), Passage { start: 22, underlines: [:right] }) == (16, 23)
 }

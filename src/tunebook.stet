@@ -104,7 +104,7 @@ pub spec fn Tunebook.has_tune(self, file: Memory, number: Size, tune: Tune) -> B
     opening: tune.notes[0],
   })
     and any symbols: List<u8> {
-      @index.spells(file, number, symbols) and intervals.are_steps_of(symbols, tune.notes)
+      @index.spells(file, number, symbols) and intervals.are_intervals_of(symbols, tune.notes)
     }
 }
 

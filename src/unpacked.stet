@@ -7,27 +7,27 @@ part of fm_index
 pub type Unpacked {
   pub readonly index: read Index,
   pub readonly memory: Memory,
-  steps: List<u16>,          // For each row, as Block.unpack gives them.
+  links: List<u16>,          // For each row, as Block.unpack gives them.
   targets: List<Targets>,    // For each block.
   sampled_rows: List<u32>,   // In order of string and offset.
   first_samples: List<Int>,  // Where each string's start in those.
 }
-  // The tables give each row the step that its block does.
-  claim @index.are_unpacked(@memory, @steps, @targets, @index.block_starts.size - 1)
+  // The tables give each row the link that its block does.
+  claim @index.are_unpacked(@memory, @links, @targets, @index.block_starts.size - 1)
 
 // Where a slot's ranks lead, times 256, plus its symbol.
 type Target = Int
-type Targets = [Target; block.step_slots + 1]
+type Targets = [Target; block.link_slots + 1]
 
 const no_row = u32.max_value()
 
 pub fn Index.unpack(self, memory: Memory) -> Unpacked {
   claim if succeeds { identical(result.index, self) and result.memory == memory }
 
-  ((sampled_rows, first_samples), (steps, targets)) =
-    parallel.both_complete(() => @unpack_samples(memory), () => @unpack_steps(memory))
+  ((sampled_rows, first_samples), (links, targets)) =
+    parallel.both_complete(() => @unpack_samples(memory), () => @unpack_links(memory))
 
-  Unpacked { index: self, memory, steps, targets, sampled_rows, first_samples }
+  Unpacked { index: self, memory, links, targets, sampled_rows, first_samples }
 }
 
 fn Index.block_in(self, memory: Memory, number: Int) -> Block {
@@ -35,48 +35,48 @@ fn Index.block_in(self, memory: Memory, number: Int) -> Block {
   Block { bytes: memory.bytes[at..at + size] }
 }
 
-fn Index.unpack_steps(self, memory: Memory) -> (List<u16>, List<Targets>) {
+fn Index.unpack_links(self, memory: Memory) -> (List<u16>, List<Targets>) {
   claim if succeeds {
     @are_unpacked(memory, result.0, result.1, @block_starts.size - 1)
   }
 
   blocks = @block_starts.size - 1
-  var steps = List.filled(blocks * block.rows, u16(0))
-  var targets = List.filled(blocks, [Target(0); block.step_slots + 1])
+  var links = List.filled(blocks * block.rows, u16(0))
+  var targets = List.filled(blocks, [Target(0); block.link_slots + 1])
 
   // A pass notes its failure, since a proof can't follow passes that fail.
   var is_sound = List.filled(blocks, true)
   parallel.each_index(blocks, number => {
     invariant every row in 0..number * block.rows {
       not is_sound[row / block.rows]
-        or @is_unpacked(memory, row, steps[row], targets[row / block.rows])
+        or @is_unpacked(memory, row, links[row], targets[row / block.rows])
     }
 
     {
-      targets[number] = @unpack_block(memory, number, edit steps.chunk(number, block.rows))
+      targets[number] = @unpack_block(memory, number, edit links.chunk(number, block.rows))
     } catch Damage(_) {
       is_sound[number] = false
     }
   })
 
   if is_sound.has(false) { fail Damage.inconsistent }
-  (steps, targets)
+  (links, targets)
 }
 
-fn Index.unpack_block(self, memory: Memory, number: Size, edit steps: [u16]) -> Targets {
+fn Index.unpack_block(self, memory: Memory, number: Size, edit links: [u16]) -> Targets {
   claim if succeeds {
-    every row, step in steps {
-      @is_unpacked(memory, number * block.rows + row, step, result)
+    every row, link in links {
+      @is_unpacked(memory, number * block.rows + row, link, result)
     }
   }
 
   here = @block_in(memory, number)
-  var targets = [Target(0); block.step_slots + 1]
+  var targets = [Target(0); block.link_slots + 1]
   for slot, (code, base) in here.named_slots() {
     targets[slot] = 256 * (@group_row(number, code) + base) + @alphabet.symbol(code)
   }
 
-  here.unpack(edit steps)
+  here.unpack(edit links)
   targets
 }
 
@@ -249,7 +249,7 @@ simd fn Unpacked.step_lanes(self, edit lanes: [Lane], from: Int, to: Int, edit s
   claim if succeeds { @have_moved(lanes, old lanes, from - to) }
   claim if succeeds { @have_written(symbols, old symbols, old lanes, from, to) }
 
-  (steps, targets) = (@steps[..@index.rows], @targets[..])
+  (links, targets) = (@links[..@index.rows], @targets[..])
   for offset in reverse to + 1..from + 1 {
     spec earlier = lanes
     for at, edit lane in lanes {
@@ -260,17 +260,17 @@ simd fn Unpacked.step_lanes(self, edit lanes: [Lane], from: Int, to: Int, edit s
       // Lanes needn't be kept apart: it's enough that each symbol came from one of them.
       invariant @have_written(symbols, old symbols, old lanes, from, to)
 
-      step = steps.get(lane.row) else fail Damage.inconsistent
-      slot = step / block.rows
-      target = if slot < block.step_slots {
+      link = links.get(lane.row) else fail Damage.inconsistent
+      slot = link / block.rows
+      target = if slot < block.link_slots {
         targets[lane.row / block.rows][slot]
       } else {
         @look_up(lane.row)
       }
 
-      lane.row = (target >> 8) + step % block.rows
+      lane.row = (target >> 8) + link % block.rows
       symbols[offset + lane.at] = u8(target & 0xff)
-      steps.prefetch(lane.row)
+      links.prefetch(lane.row)
     }
   }
 }

@@ -5,26 +5,26 @@ spec fn Index.leads_to(self, file: Memory, row: Int, target: Int, rank: Int) -> 
   (target >> 8) + rank == @row_before(file, row) and target & 0xff == @symbol_before(file, row)
 }
 
-spec fn Index.is_unpacked(self, file: Memory, row: Int, step: u16, targets: Targets) -> Bool {
-  slot = step / block.rows
-  if slot < block.step_slots {
-    @leads_to(file, row, targets[slot], step % block.rows)
+spec fn Index.is_unpacked(self, file: Memory, row: Int, link: u16, targets: Targets) -> Bool {
+  slot = link / block.rows
+  if slot < block.link_slots {
+    @leads_to(file, row, targets[slot], link % block.rows)
   } else {
-    step % block.rows == 0
+    link % block.rows == 0
   }
 }
 
 spec fn Index.are_unpacked(
   self,
   file: Memory,
-  steps: [u16],
+  links: [u16],
   targets: [Targets],
   blocks: Int,
 ) -> Bool {
   blocks <= targets.size
-    and steps.size == targets.size * block.rows
+    and links.size == targets.size * block.rows
     and every row in 0..blocks * block.rows {
-      @is_unpacked(file, row, steps[row], targets[row / block.rows])
+      @is_unpacked(file, row, links[row], targets[row / block.rows])
     }
 }
 

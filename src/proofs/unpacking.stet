@@ -19,16 +19,16 @@ spec fn Block.are_owners(
   }
 }
 
-// Each row has its step, or a digit that's still to come.
-spec fn Block.are_pending(self, steps: [u16], owners: [u16], position: Int) -> Bool {
-  position >= 0 and every row, step in steps {
-    @has_step(row, step) or any at in position..owners.size { owners[at] == row }
+// Each row has its link, or a digit that's still to come.
+spec fn Block.are_pending(self, links: [u16], owners: [u16], position: Int) -> Bool {
+  position >= 0 and every row, link in links {
+    @has_link(row, link) or any at in position..owners.size { owners[at] == row }
   }
 }
 
-spec fn Block.keeps_steps(self, steps: [u16], earlier: [u16]) -> Bool {
-  steps.size == earlier.size
-    and every row, step in steps { step == earlier[row] or @has_step(row, step) }
+spec fn Block.keeps_links(self, links: [u16], earlier: [u16]) -> Bool {
+  links.size == earlier.size
+    and every row, link in links { link == earlier[row] or @has_link(row, link) }
 }
 
 spec fn Block.is_counted(self, line: Int) -> Bool {
@@ -157,15 +157,15 @@ proof fn Block.span_counts(self, span: Span, digit: Digit) {
   }
 }
 
-proof fn Block.steps_count_up(self, span: Span, digit: Digit, first_slot: Int, owners: [u16]) {
-  require @has_span(span), digit < escape, 0 <= first_slot <= step_slots - slots_per_level
+proof fn Block.links_count_up(self, span: Span, digit: Digit, first_slot: Int, owners: [u16]) {
+  require @has_span(span), digit < escape, 0 <= first_slot <= link_slots - slots_per_level
   require span.mask(digit) == 0 or first_slot + digit < @slot_count()
   require span.to <= owners.size, @digits_before(digit, span.to) <= rows
   require every at in span.from..span.to { @owns(owners[at], at, first_slot) }
 
   claim every bit in 0..64 {
     if is_set(span.mask(digit), bit) {
-      @has_step(
+      @has_link(
         owners[span.start() + bit],
         (first_slot + digit) * rows
           + @digits_before(digit, span.from)
@@ -175,16 +175,16 @@ proof fn Block.steps_count_up(self, span: Span, digit: Digit, first_slot: Int, o
   } by {
     @span_counts(span, digit)
     at = span.start() + bit
-    @step_is_cell(owners[at], at, first_slot, @digit_rank(digit, at))
+    @link_is_cell(owners[at], at, first_slot, @digit_rank(digit, at))
   }
 }
 
-proof fn Block.step_is_cell(self, row: Int, position: Int, first_slot: Int, rank: Int) {
+proof fn Block.link_is_cell(self, row: Int, position: Int, first_slot: Int, rank: Int) {
   require @owns(row, position, first_slot), @digit_at(position) < escape
-  require 0 <= first_slot, first_slot + @digit_at(position) < min(step_slots, @slot_count())
+  require 0 <= first_slot, first_slot + @digit_at(position) < min(link_slots, @slot_count())
   require rank == @digit_rank(@digit_at(position), position), 0 <= rank < rows
 
-  claim @has_step(row, (first_slot + @digit_at(position)) * rows + rank)
+  claim @has_link(row, (first_slot + @digit_at(position)) * rows + rank)
 }
 
 // `left` is the mask without its lowest `done` bits.
@@ -201,23 +201,23 @@ proof fn no_ones_between(mask: u64, from: Int, to: Int) {
   if from < to { no_ones_between(mask, from, to - 1) }
 }
 
-// Just the owners of the mask's lowest `done` bits have new steps.
+// Just the owners of the mask's lowest `done` bits have new links.
 spec fn are_scattered(
-  steps: [u16],
+  links: [u16],
   earlier: [u16],
   mask: u64,
   done: Int,
-  first_step: Int,
+  first_link: Int,
   start: Int,
   owners: [u16],
 ) -> Bool {
-  steps.size == earlier.size and every row, step in steps {
-    (step == earlier[row]
+  links.size == earlier.size and every row, link in links {
+    (link == earlier[row]
         and every bit in 0..done { not is_set(mask, bit) or owners.get(start + bit) != row })
       or any bit in 0..done {
         is_set(mask, bit)
           and owners.get(start + bit) == row
-          and step == first_step + ones_below(mask, bit)
+          and link == first_link + ones_below(mask, bit)
       }
   }
 }
