@@ -58,9 +58,19 @@ fn answer_in_place(file: io.File, question: Question) -> Answer? {
   }
 }
 
+// These only choose how the file is read, and never change an answer. A fragment of fewer notes
+// tends to match in many places, and a larger allowance makes the search branch widely.
+const fewest_narrow_notes = 8
+const most_narrow_allowance = 2
+
+// A wrong note disturbs two intervals, so it takes two more notes to make up for one.
+const notes_per_wrong_note = 2
+
 // Whether a search is likely to have few branches and few matches.
 fn is_narrow(query: Query) -> Bool {
-  query.allowance <= 2 and query.words.sum(each => each.words().count()) >= 8 + 2 * query.allowance
+  notes = query.words.sum(each => each.words().count())
+  query.allowance <= most_narrow_allowance
+    and notes >= fewest_narrow_notes + notes_per_wrong_note * query.allowance
 }
 
 fn answer_in_memory(file: io.File, question: Question) -> Answer {

@@ -40,13 +40,16 @@ pub const slack = 32
 // A value is read with one load, from any bit of a byte.
 pub const most_value_bits = 56
 
-pub const rows_per_mark_list = 256
+// A mark keeps just its row's low byte, and the rest of the row chooses its list.
+const mark_list_shift = 8
+pub const rows_per_mark_list = 1 << mark_list_shift
 const mark_lists_at = 4
 const lines_at = mark_lists_at + 2 * (rows / rows_per_mark_list + 1)
 
 const escape = 3
 const slots_per_level = 3
-const digits_per_line = 256
+const line_shift = 8
+const digits_per_line = 1 << line_shift
 const line_size = 69
 const counts_at = 32
 const counts_size = 5
@@ -67,8 +70,9 @@ pub data Mark { row: u16, value: u64 }
 
 // A block is seldom in the cache, so a walk asks ahead of time for a row's marks and first digit.
 pub inline fn prefetch(bytes: [u8], block_at: Int, row: Int) {
-  half_line_at = block_at + lines_at + line_size * (row >> 8) + counts_at * ((row >> 7) & 1)
-  bytes.prefetch(block_at + mark_lists_at + 2 * (row >> 8))
+  half = (row >> (line_shift - 1)) & 1
+  half_line_at = block_at + lines_at + line_size * (row >> line_shift) + counts_at * half
+  bytes.prefetch(block_at + mark_lists_at + 2 * (row >> mark_list_shift))
   bytes.prefetch(half_line_at)
   bytes.prefetch(half_line_at + counts_at + counts_size - 1)
 }

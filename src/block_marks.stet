@@ -1,20 +1,24 @@
 // Finds a block's marks, and reads their values.
 part of block
 
+// This many marks are compared with a row at once, by masks.bitmask_x16.
+const marks_at_once = 16
+
 // The first marked row from some row on, and where its mark is. If there's none before the next
 // multiple of 256, `row` is that multiple.
 pub data NextMark { row: Int, at: Int, is_found: Bool }
 
 pub inline fn Block.next_mark(self, row: Int) -> NextMark fails Damage {
-  bounds = @bytes.le32(mark_lists_at + 2 * (row >> 8)) else fail :inconsistent
+  bounds = @bytes.le32(mark_lists_at + 2 * (row >> mark_list_shift)) else fail :inconsistent
   var at = Int(bounds & 0xffff)
   end = Int(bounds >> 16)
   low_byte = u8(row & 0xff)
   loop {
-    some_marks = @bytes.slice(at, at + 17) else fail :inconsistent
+    // The byte after them lets `ahead` be worked out without a branch, even if all are passed.
+    some_marks = @bytes.slice(at, at + marks_at_once + 1) else fail :inconsistent
     passed = masks.bitmask_x16(lane => some_marks[lane] >= low_byte).trailing_zeros()
     at += passed
-    if passed < 16 or at >= end {
+    if passed < marks_at_once or at >= end {
       is_found = at < end
       ahead = rows_per_mark_list + (-Int(is_found) & (Int(some_marks[passed]) - rows_per_mark_list))
       return NextMark { row: (row & -rows_per_mark_list) + ahead, at, is_found }
@@ -51,9 +55,9 @@ pub inline fn Block.whole_run(self, row: Int, size: u32, reach: u8) -> Run? fail
   require 0 <= row < rows
 
   start = Block { bytes: try @bytes.slice(0, min_size) }
-  bounds = start.bytes.load_le32(mark_lists_at + 2 * (row >> 8))
+  bounds = start.bytes.load_le32(mark_lists_at + 2 * (row >> mark_list_shift))
   (first, end) = (Int(bounds & 0xffff), Int(bounds >> 16))
-  some_marks = try @bytes.slice(first, first + 16)
+  some_marks = try @bytes.slice(first, first + marks_at_once)
   (low_byte, span) = (u8(row & 0xff), u8(min(size, 64)) + min(reach, 64))
   near = masks.bitmask_x16(lane => some_marks[lane] -% low_byte < span)
   if near.trailing_zeros() < end - first { return none }

@@ -18,7 +18,7 @@ data Window {
 inline fn Block.window(self, position: Int) -> Window fails Damage {
   claim if succeeds { @has_window(result, position) }
 
-  start = lines_at + line_size * (position >> 8)
+  start = lines_at + line_size * (position >> line_shift)
   line = @bytes.slice(start, start + line_size) else fail :inconsistent
   pair = (position >> 6) & 3
   (own, other) = (pair_at(pair), pair_at(pair ^ 1))

@@ -132,13 +132,15 @@ fn load_regular(file: io.File) -> Loaded {
   if size < huge_page / 4 { return Loaded.of(file.read_all()) }
 
   var bytes = List.filled((size + 2 * huge_page).round_up(huge_page), u8(0))
-  count = file.fail_if_changed(
-    () => file.read_at(0, edit bytes[huge_page..=huge_page + size])
+
+  // This asks for a byte more than the file had, to notice if it has grown.
+  is_unchanged = file.fail_if_changed(
+    () => file.read_at(0, edit bytes[huge_page..=huge_page + size]) == size
   ) catch io.Error { reason: :changed, .. } {
-    -1
+    false
   }
 
   // This reads it again for as long as it keeps changing.
-  if count != size { return Loaded.of(file.read_all()) }
+  if not is_unchanged { return Loaded.of(file.read_all()) }
   Loaded { bytes, start: huge_page, end: huge_page + size }
 }

@@ -49,6 +49,10 @@ pub spec fn has_tune(candidates: [Candidate], tune: Int) -> Bool {
 // The counts of a search's matches and of their tunes, and its likeliest tunes.
 pub data Ranking { match_count: Size, tune_count: Size, candidates: List<Candidate> }
 
+// Scoring takes a pass over all of a book's tunes. With this many tunes to each match, it's quicker
+// to sort the matches. Either way gives the same ranking.
+const tunes_per_rare_match = 32
+
 // Returns the `top` tunes that `rank` would put first. The matches are from a book with this many
 // tunes, in any order.
 pub fn likeliest(batches: [List<Match>], tunes: Size, top: Size) -> Ranking {
@@ -73,7 +77,7 @@ pub fn likeliest(batches: [List<Match>], tunes: Size, top: Size) -> Ranking {
   }
 
   match_count = batches.sum(batch => batch.size)
-  if match_count <= tunes / 32 {
+  if match_count <= tunes / tunes_per_rare_match {
     var candidates = rank_all(batches.flatten())
     tune_count = candidates.size
     candidates.truncate(top)

@@ -214,6 +214,9 @@ pub simd fn Reader.locate(edit self, take start: List<Walker>, found: fn(u32, Pl
   if not walkers.is_empty() { fail Damage.inconsistent }
 }
 
+// A walker's block is asked for this many walkers early, so that it's in the cache by its turn.
+const prefetch_distance = 10
+
 // Moves to `next` the walkers whose rows all take the same step, which is most of them.
 simd fn Index.step_whole(
   self,
@@ -224,7 +227,7 @@ simd fn Index.step_whole(
   (bytes, starts) = (memory.bytes, @block_starts[..])
   var left = 0
   for at in 0..walkers.size {
-    if walkers.get(at + 10) is some(later) {
+    if walkers.get(at + prefetch_distance) is some(later) {
       block.prefetch(bytes, starts[later.row / block.rows], later.row % block.rows)
     }
 

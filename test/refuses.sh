@@ -2,8 +2,8 @@
 #
 #   refuses CODE MESSAGE ARGUMENT...
 #
-# Ends the script unless the program exits with CODE and says MESSAGE, within two seconds of CPU time.
-# Standard input and output are the caller's, since some refusals are about them.
+# Ends the script unless the program exits with CODE and says MESSAGE, within two seconds of CPU
+# time. Standard input and output are the caller's, since some refusals are about them.
 refuses() {
   expected_code=$1 message=$2
   shift 2
