@@ -152,6 +152,12 @@ fn with_tunes(had: [u8], mine: [Tune], most_tunes: Count) -> (List<u8>, List<Pla
     fail Mistake { message: "an index can't have more than {most_tunes.with_commas()} tunes" }
   }
 
+  // The index only grows by a tune that it didn't have.
+  prove any placed in places { placed.is_new }
+  prove any tune in mine {
+    every number: Size { not has_tune_at(had, number, tune) }
+  }
+
   (round_trip.checked_index(tunes), places)
 }
 

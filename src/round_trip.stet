@@ -11,7 +11,10 @@ import ./tune { Tune }
 import ./tunebook { Contents, OpenBook, Tunebook, batch_size }
 
 pub fn checked_index(tunes: [Tune]) -> List<u8> {
-  claim gives_back(result, tunes)
+  claim not index_file.is_first_version(result)
+  claim index_file.decode(result) returns book
+    and book.size() == tunes.size
+    and every number, tune in tunes { book.has_tune(book.source, number, tune) }
 
   file = index_file.encode(Contents.of(tunes))
   if not gives_back(file, tunes) { panic("the new index doesn't give its tunes back") }
