@@ -45,7 +45,14 @@ const with_flats: [(u8, Int); 12] = [
   ('B', 0),
 ]
 
-pub fn name(pitch: Pitch, spelling: Spelling) -> Text {
+pub fn name(pitch: Pitch, spelling: Spelling) -> Text { names[Int(spelling)][pitch] }
+
+// `export` prints millions of names, so they're all made when the program is built.
+const names = Spelling.all.map(spelling => {
+  List.filled_by(highest + 1, pitch => make_name(Pitch(pitch), spelling))
+})
+
+fn make_name(pitch: Pitch, spelling: Spelling) -> Text {
   (letter, change) = letter_and_change(pitch, spelling)
   "{Char(letter)}{["b", "", "#"][change + 1]}{pitch / 12}"
 }
