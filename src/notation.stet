@@ -147,8 +147,8 @@ fn Line.accidental(edit self) -> Int? {
 
 // Reads a length such as 2, 3/2 or /4. A slash with no number after it halves the length.
 fn Line.length(edit self) -> Fraction {
-  unit = @unit.length_in(@metre)
-  var length = Fraction(@number() else 1, 1).times(unit)
+  var length = @unit.length_in(@metre)
+  if @number() is some(units) { length = Fraction(units, 1).times(length) }
   while @eat("/") { length = length.times(Fraction(1, @number() else 2)) }
   length
 }
