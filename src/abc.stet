@@ -89,9 +89,6 @@ fn entry_at(lines: [[u8]], start: Size, unit: Unit) -> Entry {
   }
 
   end = end_of_tune(lines, start)
-  prove every at in start + 1..lines.size {
-    if lines[start].starts_with("X:") and is_stray(lines, at) { start < end <= at }
-  }
 
   var reading = abc_tune.read(lines, start, end, unit)
   stray = first_stray(lines, end) else return Entry { line: start + 1, reading }

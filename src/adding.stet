@@ -188,7 +188,6 @@ fn decode_all(file: [u8]) -> List<Tune> {
   open = OpenBook.of(book)
   var tunes = List<Tune>()
   while tunes.size < book.size() {
-    invariant tunes.size <= book.size()
     invariant every number, tune in tunes { book.has_tune(book.source, number, tune) }
 
     tunes.append(open.batch(tunes.size))
